@@ -1,0 +1,20 @@
+# Notes
+
+## Open questions about the spec
+- **How small is "tiny"?** It gives no number. Here the traffic grows with the number of blocks that
+  are reported and with the logarithm of the shard's size. There's no cap, since one would leave
+  some disagreements wider than a block.
+- **What is a write generation?** Here it's a write's number in a log that every site applies in
+  order. A range's generation is that of the last write that touched it.
+- **Can the equations single out an innocent site?** Yes, if at least as many sites as there are
+  parity shards are damaged in one block, in a way that mimics damage at another site. Comparing
+  the full shards would be fooled too. The audit follows the equations.
+
+## Rules that must always hold
+1. Shards that agree never raise an alarm.
+2. Signatures from different write generations are never compared.
+3. A site is blamed only when the equations single it out. Any other disagreement is reported with
+   no culprit.
+4. Every disagreement that the signatures show is narrowed to a block and reported.
+5. What wasn't checked is never passed off as clean.
+6. The bytes exchanged stay tiny, and the report counts them truthfully.
