@@ -39,6 +39,15 @@ pub fn inverse(a: u8) -> u8 {
   product
 }
 
+const inverses: List<u8> = List.filled_by(255, below => inverse(u8(below + 1)))
+
+// Divides each of a word's eight bytes by factor.
+pub fn unscale(word: u64, factor: u8) -> u64 {
+  require factor != 0
+
+  scale(word, inverses[factor - 1])
+}
+
 // A factor's products with every value of a byte's low and high halves. Each table fits in a vector
 // register, where one shuffle looks up 16 or 32 bytes.
 pub data Multiplier { low: [u8; 16], high: [u8; 16] }

@@ -33,6 +33,10 @@ test "a word's bytes are scaled separately" (word: u64, factor: u8) {
     == arrays.map(word.le_bytes(), byte => schoolbook_product(byte, factor))
 }
 
+test "unscaling undoes scaling" (word: u64) {
+  for factor in 1..256 { expect unscale(scale(word, u8(factor)), u8(factor)) == word }
+}
+
 test "a scaled slice is added byte by byte" (pairs: List<(u8, u8)>, factor: u8) {
   var sum = pairs.map(pair => pair.0)
   add_scaled(edit sum, pairs.map(pair => pair.1), factor)
