@@ -1,0 +1,81 @@
+// The two messages that cross the link. Numbers are little-endian.
+//
+//   request: format (1 byte), challenge (8), and for each span its start (8) and end (8)
+//   reply:   for each span its generation (8) and signature (8), and then a seal (4)
+//
+// The seal is the CRC-32C of the site's number (8), the request and the rest of the reply. Without
+// it, a reply that was garbled, late or from another site would look like damage to a shard.
+
+must only panic explicitly
+
+import crc
+import ./signature { Challenge }
+import ./verdict { Stamp }
+
+const format: u8 = 1
+const request_header_size = 9
+const span_size = 16
+const stamp_size = 16
+const seal_size = 4
+
+// The bytes of a shard from start up to, but not including, end.
+pub data Span { start: Size, end: Size } where start < end
+
+pub data Request { challenge: Challenge, spans: List<Span> }
+
+pub fn Request.encode(self) -> List<u8> {
+  var bytes: List<u8> = [format]
+  bytes.put_le64(@challenge.low_terms)
+  for span in @spans {
+    bytes.put_le64(u64(span.start))
+    bytes.put_le64(u64(span.end))
+  }
+
+  bytes
+}
+
+pub fn Request.decode(bytes: [u8]) -> Request? {
+  if bytes.size < request_header_size or bytes[0] != format { return none }
+  body = bytes[request_header_size..]
+  if body.size % span_size != 0 { return none }
+
+  var spans = List<Span>()
+  for index in 0..body.size / span_size {
+    start = try Size.of(body.load_le64(index * span_size))
+    end = try Size.of(body.load_le64(index * span_size + 8))
+    if start >= end { return none }
+    spans.push(Span { start, end })
+  }
+
+  Request { challenge: Challenge { low_terms: bytes.load_le64(1) }, spans }
+}
+
+pub fn encode_reply(site: Size, request: [u8], stamps: [Stamp]) -> List<u8> {
+  var reply = List<u8>()
+  for stamp in stamps {
+    reply.put_le64(stamp.generation)
+    reply.put_le64(stamp.signature)
+  }
+
+  reply.put_le32(seal(site, request, reply))
+  reply
+}
+
+// Returns none unless this is the site's reply to this request, which asked for `count` spans.
+pub fn decode_reply(site: Size, request: [u8], count: Size, reply: [u8]) -> List<Stamp>? {
+  if reply.size != count * stamp_size + seal_size { return none }
+  body = reply[..count * stamp_size]
+  if reply.load_le32(body.size) != seal(site, request, body) { return none }
+
+  var stamps = List<Stamp>()
+  for index in 0..count {
+    at = index * stamp_size
+    stamps.push(Stamp { generation: body.load_le64(at), signature: body.load_le64(at + 8) })
+  }
+
+  stamps
+}
+
+fn seal(site: Size, request: [u8], body: [u8]) -> u32 {
+  crc.crc32c(crc.crc32c(crc.crc32c(0, u64(site).le_bytes()), request), body)
+}
