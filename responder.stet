@@ -1,8 +1,10 @@
 // A site's half of an audit.
 
-import ./signer { Signer }
-import ./verdict { Generation, Stamp }
-import ./wire { Request, Span }
+pub module
+
+import ./parityaudit { Generation, Signer, Span }
+import ./verdict { Stamp }
+import ./wire { Request }
 
 pub type CantAnswer = malformed_request | outside_shard(Span) | wrong_size_read(Span)
 

@@ -19,11 +19,11 @@ pub type Signer {
   overflow: [u64; 256],
   // The coefficients of the challenge's 64th power, lowest first.
   wide_terms: [Multiplier; 8],
-  pub readonly signature: Signature = 0,
+  internal readonly signature: Signature = 0,
   pub readonly bytes_signed: Int = 0,
 }
 
-pub fn Signer.new(challenge: Challenge) -> Signer {
+internal fn Signer.new(challenge: Challenge) -> Signer {
   var overflow = [u64(0); 256]
   for byte in 0..256 { overflow[byte] = field.scale(challenge.low_terms, u8(byte)) }
 
@@ -36,7 +36,7 @@ pub fn Signer.new(challenge: Challenge) -> Signer {
 }
 
 // Starts a new signature under the same challenge.
-pub fn Signer.reset(edit self) {
+internal fn Signer.reset(edit self) {
   @signature = 0
   @bytes_signed = 0
 }

@@ -1,0 +1,26 @@
+// How the shards are cut into blocks.
+
+import ./erasure_code { ErasureCode }
+import ./wire { Span }
+
+pub type BlockSize = Size where it >= 1
+
+// Every shard has the same size. Blocks are numbered from 0, and the last one may be short.
+pub data Layout { code: ErasureCode, shard_size: Size, block_size: BlockSize = 4096 }
+
+// The blocks from first up to, but not including, end.
+pub data Blocks { first: Size, end: Size } where first < end
+
+pub fn Layout.block_count(self) -> Size { @shard_size.ceil_div(@block_size) }
+
+pub fn Layout.span_of(self, blocks: Blocks) -> Span {
+  require blocks.end <= @block_count()
+
+  Span { start: blocks.first * @block_size, end: min(blocks.end * @block_size, @shard_size) }
+}
+
+pub fn Layout.span_of_block(self, block: Size) -> Span {
+  require block < @block_count()
+
+  @span_of(Blocks { first: block, end: block + 1 })
+}

@@ -1,0 +1,96 @@
+// Sites that keep made-up shards in memory, for trying an audit without a network.
+
+pub module
+
+import random
+import ./parityaudit { Generation, Layout }
+import ./responder
+
+// A site's part of a write. Every site gets one, so that all of them learn its generation.
+data Write { block: Size, generation: Generation, bytes: List<u8> }
+
+type Site {
+  shard: List<u8>,
+  block_generations: List<Generation>,
+  is_paused: Bool = false,
+  backlog: List<Write> = [],
+}
+
+pub type Cluster {
+  pub readonly layout: Layout,
+  sites: List<Site>,
+  rng: random.Rng,
+  // The number of the latest write, or 0 if there has been none.
+  pub readonly generation: Generation = 0,
+}
+
+// Returns sites whose shards agree. The seed decides their bytes.
+pub fn Cluster.new(take layout: Layout, seed: u64) -> Cluster {
+  var rng = random.new(seed), sites = List<Site>()
+  for shard in take made_up_stripe(layout, layout.shard_size, edit rng) {
+    sites.push(Site { shard, block_generations: List.filled(layout.block_count(), u64(0)) })
+  }
+
+  Cluster { layout, sites, rng }
+}
+
+// Returns `size` bytes for each site, which satisfy the parity equations.
+fn made_up_stripe(layout: Layout, size: Size, edit rng: random.Rng) -> List<List<u8>> {
+  var stripe = List.filled_by(layout.code.data_sites, _ => rng.bytes(size))
+  parity = layout.code.parity_of(stripe)
+  stripe.append(parity)
+  stripe
+}
+
+pub fn Cluster.shard(self, site: Size) -> [u8] { @sites[site].shard }
+
+// Flips the bits of one byte that are set in mask, as a failing disk might. It's not a write, so
+// the generation stays as it was.
+pub fn Cluster.damage(edit self, site: Size, offset: Size, mask: u8 = 1) {
+  @sites[site].shard[offset] ^= mask
+}
+
+// Replaces a block with new made-up bytes at every site. A paused site gets it when it resumes.
+pub fn Cluster.write(edit self, block: Size) {
+  span = @layout.span_of_block(block)
+  @generation += 1
+  for site, bytes in take made_up_stripe(@layout, span.end - span.start, edit @rng) {
+    @sites[site].backlog.push(Write { block, generation: @generation, bytes })
+    if not @sites[site].is_paused { @sites[site].catch_up(@layout) }
+  }
+}
+
+// Makes a site fall behind on writes. It still answers audits.
+pub fn Cluster.pause(edit self, site: Size) { @sites[site].is_paused = true }
+
+pub fn Cluster.resume(edit self, site: Size) {
+  @sites[site].is_paused = false
+  @sites[site].catch_up(@layout)
+}
+
+fn Site.catch_up(edit self, layout: Layout) {
+  for write in @backlog {
+    span = layout.span_of_block(write.block)
+    @shard[span.start..span.end].copy_from(write.bytes)
+    @block_generations[write.block] = write.generation
+  }
+
+  @backlog.clear()
+}
+
+// Returns one site's reply to an auditor's request.
+pub fn Cluster.ask(self, site: Size, request: [u8]) -> List<u8> fails responder.CantAnswer {
+  block_size = @layout.block_size
+  responder.answer(request, site, @layout.shard_size, (span, edit signer) => {
+    signer.add(@sites[site].shard[span.start..span.end])
+    touched = @sites[site].block_generations[span.start / block_size..span.end.ceil_div(block_size)]
+    touched.max() else panic("a span is never empty")
+  })
+}
+
+// Returns every site's reply, in order.
+pub fn Cluster.ask_all(self, request: [u8]) -> List<List<u8>> fails responder.CantAnswer {
+  var replies = List<List<u8>>()
+  for site in 0..@sites.size { replies.push(@ask(site, request)) }
+  replies
+}

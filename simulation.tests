@@ -1,0 +1,46 @@
+import ./erasure_code { ErasureCode }
+import ./signature { Challenge }
+import ./wire { Request, Span }
+
+// Four blocks, of which the last has five bytes.
+fn small_cluster() -> Cluster {
+  Cluster(Layout { code: ErasureCode.cauchy(2, 2), shard_size: 35, block_size: 10 }, 1)
+}
+
+fn Cluster.agrees(self) -> Bool {
+  @layout.code.parity_of([copy @shard(0), copy @shard(1)]) == [copy @shard(2), copy @shard(3)]
+}
+
+fn Cluster.generation_at(self, site: Size, start: Size, end: Size) -> Generation {
+  request = Request { challenge: Challenge { low_terms: 1 }, spans: [Span { start, end }] }.encode()
+  stamps = wire.decode_reply(site, request, 1, @ask_all(request)[site]) else panic("a bad reply")
+  stamps[0].generation
+}
+
+test "the shards agree until one is damaged, and again once the block is rewritten" {
+  var cluster = small_cluster()
+  expect cluster.agrees() and cluster.shard(0) != cluster.shard(1)
+  cluster.damage(each(0..4), 34)
+  expect not cluster.agrees()
+  cluster.write(3)
+  expect cluster.agrees()
+}
+
+test "a span's generation is that of the last write that touched it" {
+  var cluster = small_cluster()
+  cluster.write(2)
+  cluster.write(0)
+  expect cluster.generation_at(1, 10, 20) == 0
+  expect cluster.generation_at(1, 10, 21) == 1
+  expect cluster.generation_at(1, 9, 35) == 2
+}
+
+test "a paused site gets its writes when it resumes" {
+  var cluster = small_cluster()
+  cluster.pause(3)
+  cluster.write(1)
+  cluster.write(1)
+  expect not cluster.agrees() and cluster.generation_at(3, 0, 35) == 0
+  cluster.resume(3)
+  expect cluster.agrees() and cluster.generation_at(3, 0, 35) == 2
+}
