@@ -72,3 +72,84 @@ test "a site that's behind raises no alarm, and hides no damage in other blocks"
 test "empty shards are clean, with nothing sent" {
   expect audit_of(Cluster(Layout { code: ErasureCode.cauchy(2, 2), shard_size: 0 }, 1)) == Report {}
 }
+
+test "a shard that's wrong throughout is listed in full, in messages of a bounded size" {
+  layout = Layout { code: ErasureCode.cauchy(2, 2), shard_size: 3000, block_size: 1 }
+  var cluster = Cluster(layout, 1), largest = 0
+  for offset in 0..3000 { cluster.damage(1, offset, 0xff) }
+  found = audit(layout, 1, request => {
+    largest = max(largest, request.size)
+    cluster.ask_all(request)
+  })
+
+  expect found.repairs == List.filled_by(3000, block => Repair { block, site: 1, generation: 0 })
+  expect found.bytes_exchanged == 4 * (13 * found.rounds + 32 * (2 * 3000 - 1))
+  expect largest == 9 + 16 * 1024
+}
+
+test "a bad reply blames nobody, and its round can be sent again" {
+  var cluster = cluster_with(2)
+  cluster.damage(3, 700)
+  var auditor = Auditor(cluster.layout, 1)
+  auditor.receive(cluster.ask_all(auditor.request() else panic("no first round")))
+  earlier = cluster.ask_all(auditor.request() else panic("no second round"))
+  auditor.receive(earlier)
+
+  request = auditor.request() else panic("no third round")
+  var replies = cluster.ask_all(request)
+  match each("garbled", "missing", "late", "swapped") {
+    "garbled" => replies[2][8] ^= 1
+    "missing" => replies[2] = []
+    "late" => replies[2] = earlier[2]
+    else => replies.swap(2, 4)
+  }
+
+  wasted = 6 * request.size + replies.sum(reply => reply.size)
+  expect auditor.receive(replies) fails BadReply { site: 2 }
+  expect auditor.request() == request
+
+  while auditor.request() is some(next) { auditor.receive(cluster.ask_all(next)) }
+  smooth = audit_of(cluster)
+  expect auditor.report()
+    == Report { ..smooth, bytes_exchanged: smooth.bytes_exchanged + wasted, rounds: 8 }
+}
+
+test "an audit that's stopped early isn't clean, and says what's left" {
+  var cluster = cluster_with(2)
+  cluster.damage(3, 700)
+  var auditor = Auditor(cluster.layout, 1)
+  expect auditor.report().unfinished == [Blocks { first: 0, end: 64 }]
+  while auditor.bytes_exchanged() < 500 and auditor.request() is some(request) {
+    auditor.receive(cluster.ask_all(request))
+  }
+
+  found = auditor.report()
+  expect not found.is_clean() and found.repairs.is_empty()
+  expect found.unfinished == [Blocks { first: 0, end: 16 }, Blocks { first: 16, end: 32 }]
+}
+
+data LinkDown {}
+
+fn ask_over_dead_link(_request: [u8]) -> List<List<u8>> { fail LinkDown {} }
+
+test "a link's own failure reaches the caller" {
+  expect audit(cluster_with(2).layout, 1, ask_over_dead_link) fails LinkDown {}
+}
+
+// No shard this large fits in memory, so the replies are written by hand. They're those of shards
+// that are all zeros, apart from site 2's last byte, which is 1.
+test "a bit in the largest possible shard is found with under 4 KB a site" {
+  layout = Layout { code: ErasureCode.cauchy(4, 2), shard_size: 1 << 56, block_size: 4096 }
+  offset = (1 << 56) - 1
+  found = audit(layout, 1, request => {
+    spans = (Request.decode(request) else panic("a bad request")).spans
+    List.filled_by(6, site => {
+      wire.encode_reply(site, request, spans.map(span => {
+        Stamp { generation: 0, signature: if site == 2 and span.end > offset { 1 } else { 0 } }
+      }))
+    })
+  })
+
+  expect found.repairs == [Repair { block: offset / 4096, site: 2, generation: 0 }]
+  expect found.bytes_exchanged == 6 * (45 + 44 * 77)
+}

@@ -1,0 +1,163 @@
+// Compares audits with a model that hauls every byte, and uses none of the package's arithmetic.
+
+import parityaudit { Auditor, ErasureCode, Layout, Repair, Report }
+import parityaudit/simulation { Cluster }
+
+// Three data sites with one, two or three parities, and a code with sites that look alike.
+table Code | rows: List<List<u8>> {
+  raid5    | [[1, 1, 1]]
+  raid6    | [[1, 1, 1], [1, 2, 4]]
+  triple   | [[1, 1, 1], [1, 2, 4], [1, 4, 16]]
+  lopsided | [[1, 1, 0], [3, 3, 1]]
+}
+
+const blocks = 7
+const block_size = 10
+const shard_size = 64  // The last block is short.
+
+type Block = Int where 0 <= it < blocks
+type Offset = Int where 0 <= it < shard_size
+type Step = damage(u8, Offset, u8) | write(Block) | pause(u8) | resume(u8)
+type Steps = List<Step> where it.size <= 12
+
+// The cluster, and the model's own record of which writes each site is missing.
+type World { code: Code, cluster: Cluster, missed: Map<Int, Set<Int>>, last_write: [u64; blocks] }
+
+fn World.new(code: Code, seed: u64) -> World {
+  layout = Layout { code: ErasureCode.from_rows(code.rows), shard_size, block_size }
+  World { code, cluster: Cluster(layout, seed), missed: Map(), last_write: [0; blocks] }
+}
+
+fn World.sites(self) -> Int { 3 + @code.rows.size }
+
+fn World.apply(edit self, step: Step) {
+  match step {
+    :damage(site, offset, mask) => @cluster.damage(Int(site) % @sites(), offset, mask)
+    :write(block) => {
+      @cluster.write(block)
+      @last_write[block] = @cluster.generation
+      for _, edit missed_blocks in @missed { missed_blocks.add(block) }
+    }
+    // Site 0 is never paused, so a write that one site has missed has reached another.
+    :pause(pick) => {
+      site = 1 + Int(pick) % (@sites() - 1)
+      @cluster.pause(site)
+      _ = @missed.get_or_insert(site, Set())
+    }
+    :resume(pick) => {
+      site = 1 + Int(pick) % (@sites() - 1)
+      @cluster.resume(site)
+      _ = @missed.swap_remove(site)
+    }
+  }
+}
+
+fn product(a: u8, b: u8) -> u8 {
+  if b == 0 { return 0 }
+  doubled = (a <<% 1) ^ if a >= 0x80 { 0x1d } else { 0 }
+  product(doubled, b / 2) ^ if b % 2 == 1 { a } else { 0 }
+}
+
+// A column has one byte from each site.
+fn World.is_valid(self, column: [u8]) -> Bool {
+  for index, row in @code.rows {
+    parity = product(column[0], row[0]) ^ product(column[1], row[1]) ^ product(column[2], row[2])
+    if parity != column[3 + index] { return false }
+  }
+
+  true
+}
+
+fn World.can_be_mended_at(self, site: Int, column: [u8]) -> Bool {
+  var mended = copy column
+  for byte in 0..256 {
+    mended[site] = u8(byte)
+    if @is_valid(mended) { return true }
+  }
+
+  false
+}
+
+fn World.expected_report(self) -> Report {
+  var report = Report {}
+  sites = List.filled_by(@sites(), site => site)
+  for block in 0..blocks {
+    if @missed.any((_, missed_blocks) => missed_blocks.has(block)) {
+      report.mixed_generations.push(block)
+      continue
+    }
+
+    var bad_columns = List<List<u8>>()
+    for offset in block * block_size..min((block + 1) * block_size, shard_size) {
+      column = sites.map(site => @cluster.shard(site)[offset])
+      if not @is_valid(column) { bad_columns.push(column) }
+    }
+
+    if bad_columns.is_empty() { continue }
+    suspects = sites.filter(site => bad_columns.all(column => @can_be_mended_at(site, column)))
+    if suspects.size == 1 {
+      report.repairs.push(Repair { block, site: suspects[0], generation: @last_write[block] })
+    } else {
+      report.inconsistent.push(block)
+    }
+  }
+
+  report
+}
+
+test "an audit finds what hauling the shards would" (code: Code, steps: Steps, seed: u64) {
+  var world = World(code, seed)
+  for step in steps { world.apply(step) }
+
+  var auditor = Auditor(world.cluster.layout, seed), carried = 0, rounds = 0
+  while auditor.request() is some(request) {
+    replies = world.cluster.ask_all(request)
+    for reply in replies { carried += request.size + reply.size }
+    rounds += 1
+    auditor.receive(replies)
+  }
+
+  found = auditor.report()
+  expect found == Report { ..world.expected_report(), bytes_exchanged: carried, rounds }
+
+  // Seven blocks are halved three times, and each reported block costs two ranges each time.
+  reported = found.repairs.size + found.inconsistent.size + found.mixed_generations.size
+  expect rounds <= 4 and carried <= world.sites() * (13 * rounds + 32 * (1 + 2 * 3 * reported))
+}
+
+type Traffic = List<Step> where it.size <= 40
+
+// Steps come between one site's reply and the next, so each site sees a different moment.
+test "writes during an audit raise no alarm, and hide no damage elsewhere" (
+  traffic: Traffic,
+  damaged_site: u8,
+  damaged_block: Block?,
+  seed: u64,
+) {
+  var world = World(:raid6, seed), expected = List<Repair>()
+  if damaged_block is some(block) {
+    world.apply(:damage(damaged_site, block * block_size, 1))
+    expected.push(Repair { block, site: Int(damaged_site) % 5, generation: 0 })
+  }
+
+  var steps = traffic.filter(step => match step {
+    :damage(_, _, _) => false
+    :write(block) => damaged_block != block
+    :pause(_) | :resume(_) => true
+  })
+
+  var auditor = Auditor(world.cluster.layout, seed)
+  while auditor.request() is some(request) {
+    var replies = List<List<u8>>()
+    for site in 0..5 {
+      if steps.pop() is some(step) { world.apply(step) }
+      replies.push(world.cluster.ask(site, request))
+    }
+
+    auditor.receive(replies)
+  }
+
+  found = auditor.report()
+  expect found.repairs == expected and found.inconsistent.is_empty()
+  expect found.mixed_generations.all(block => world.last_write[block] != 0)
+}
