@@ -1,0 +1,38 @@
+// Audits six shards of 256 MiB, from healthy to one that's wrong in every block, and times it.
+
+import parityaudit { ErasureCode, Layout, Repair }
+import parityaudit/simulation { Cluster }
+
+const shard_size = 256 << 20
+const block_size = 4096
+const blocks = shard_size / block_size
+const damaged_site = 3
+
+fn check(cluster: Cluster, damaged: [Int], max_bytes: Int) {
+  start = Clock.monotonic()
+  report = parityaudit.audit(cluster.layout, 1, request => cluster.ask_all(request))
+  took = Clock.monotonic() - start
+  Console.print(
+    "{damaged.size} damaged: {report.bytes_exchanged} bytes, {report.rounds} rounds, {took}"
+  )
+
+  expected = damaged.map(block => Repair { block, site: damaged_site, generation: 0 })
+  if report.repairs != expected { panic("the repair list is wrong") }
+  if not report.inconsistent.is_empty() { panic("a culprit wasn't named") }
+  if report.bytes_exchanged > max_bytes { panic("too many bytes were exchanged") }
+}
+
+fn main() {
+  var cluster = Cluster(Layout { code: ErasureCode.cauchy(4, 2), shard_size, block_size }, 1)
+  check(cluster, [], max_bytes: 270)
+
+  cluster.damage(damaged_site, 500 * block_size)
+  check(cluster, [500], max_bytes: 8000)
+
+  scattered = List.filled_by(100, index => 500 + 641 * index)
+  for block in scattered { cluster.damage(damaged_site, block * block_size + 1) }
+  check(cluster, scattered, max_bytes: 400_000)
+
+  for block in 0..blocks { cluster.damage(damaged_site, block * block_size + 2) }
+  check(cluster, List.filled_by(blocks, block => block), max_bytes: 6 * shard_size / 60)
+}
