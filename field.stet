@@ -1,6 +1,8 @@
 // Arithmetic in GF(2^8), modulo x^8 + x^4 + x^3 + x^2 + 1, which is the field that RAID 6 and most
 // Reed-Solomon codes use. Addition is `^`.
 
+part laws/field
+
 const low_bit_of_each_byte: u64 = 0x0101_0101_0101_0101
 
 // Multiplies each of a word's eight bytes by x.

@@ -1,0 +1,59 @@
+// The laws of the field that other proofs rely on.
+
+part of field
+
+pub proof fn scale_distributes(a: u64, b: u64, factor: u8) {
+  claim scale(a ^ b, factor) == scale(a, factor) ^ scale(b, factor)
+}
+
+proof fn factors_add(word: u64, a: u8, b: u8) {
+  claim scale(word, a ^ b) == scale(word, a) ^ scale(word, b)
+}
+
+proof fn scale_splits(word: u64, factor: u8) {
+  claim scale(word, factor)
+    == (if factor % 2 == 1 { word } else { 0 }) ^ scale(double(word), factor / 2)
+}
+
+proof fn multiply_splits(a: u8, b: u8) {
+  claim multiply(a, b) == (if b % 2 == 1 { a } else { 0 }) ^ multiply(multiply(a, 2), b / 2)
+}
+
+proof fn doubling_the_factor(word: u64, factor: u8) {
+  claim scale(word, multiply(factor, 2)) == double(scale(word, factor))
+}
+
+pub proof fn zero_absorbs(word: u64, factor: u8) {
+  claim scale(word, 0) == 0 and scale(0, factor) == 0 and multiply(factor, 0) == 0
+}
+
+pub proof fn scale_associates(word: u64, a: u8, b: u8) {
+  decreases b
+  claim scale(scale(word, a), b) == scale(word, multiply(a, b))
+
+  zero_absorbs(word, a)
+  zero_absorbs(scale(word, a), a)
+  if b > 0 {
+    scale_splits(scale(word, a), b)
+    multiply_splits(a, b)
+    doubling_the_factor(word, a)
+    scale_associates(word, multiply(a, 2), b / 2)
+    factors_add(word, if b % 2 == 1 { a } else { 0 }, multiply(multiply(a, 2), b / 2))
+  }
+}
+
+pub proof fn multiply_commutes(a: u8, b: u8) { claim multiply(a, b) == multiply(b, a) }
+
+proof fn inverses_are_right(factor: u8) {
+  require factor != 0
+  claim multiply(factor, inverses[factor - 1]) == 1
+}
+
+pub proof fn unscale_undoes_scale(word: u64, factor: u8) {
+  require factor != 0
+  claim unscale(scale(word, factor), factor) == word
+
+  inverses_are_right(factor)
+  scale_associates(word, factor, inverses[factor - 1])
+  prove scale(word, 1) == word
+}
