@@ -4,6 +4,8 @@
 // Their signature is its remainder on division by a challenge, which is a polynomial of degree 8.
 // Taking a remainder is linear, so if some shards obey a parity equation, their signatures do too.
 
+part laws/signature
+
 import random
 import ./field
 
@@ -53,9 +55,26 @@ pub fn Challenge.append(self, signature: Signature, byte: u8) -> Signature {
   ((signature <<% 8) | byte) ^ field.scale(@low_terms, u8(signature >> 56))
 }
 
-// The definition of a signature, a byte at a time.
+// Signs a byte at a time. The vector code in signer.stet is tested against this.
 pub fn Challenge.sign_slowly(self, bytes: [u8]) -> Signature {
+  claim result == @signature_of_first(bytes.size, bytes)
+
   var signature: Signature = 0
-  for byte in bytes { signature = @append(signature, byte) }
+  for at, byte in bytes {
+    invariant signature == @signature_of_first(at, bytes)
+
+    signature = @append(signature, byte)
+  }
+
   signature
+}
+
+pub spec fn Challenge.signature_of_first(self, count: Int, bytes: [u8]) -> Signature {
+  require 0 <= count <= bytes.size
+
+  if count == 0 {
+    0
+  } else {
+    @append(@signature_of_first(count - 1, bytes), bytes[count - 1])
+  }
 }

@@ -6,7 +6,7 @@ pub proof fn scale_distributes(a: u64, b: u64, factor: u8) {
   claim scale(a ^ b, factor) == scale(a, factor) ^ scale(b, factor)
 }
 
-proof fn factors_add(word: u64, a: u8, b: u8) {
+pub proof fn factors_add(word: u64, a: u8, b: u8) {
   claim scale(word, a ^ b) == scale(word, a) ^ scale(word, b)
 }
 
@@ -42,8 +42,6 @@ pub proof fn scale_associates(word: u64, a: u8, b: u8) {
   }
 }
 
-pub proof fn multiply_commutes(a: u8, b: u8) { claim multiply(a, b) == multiply(b, a) }
-
 proof fn inverses_are_right(factor: u8) {
   require factor != 0
   claim multiply(factor, inverses[factor - 1]) == 1
@@ -56,4 +54,9 @@ pub proof fn unscale_undoes_scale(word: u64, factor: u8) {
   inverses_are_right(factor)
   scale_associates(word, factor, inverses[factor - 1])
   prove scale(word, 1) == word
+}
+
+pub proof fn scale_is_bytewise(word: u64, byte: u8, factor: u8) {
+  claim u8(scale(word, factor) >> 56) == multiply(u8(word >> 56), factor)
+  claim scale((word <<% 8) | byte, factor) == (scale(word, factor) <<% 8) | multiply(byte, factor)
 }

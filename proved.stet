@@ -1,0 +1,241 @@
+// The harms that must never happen, stated without looking at how a verdict is reached. This file
+// is only here for its proofs.
+
+import ./erasure_code { ErasureCode }
+import ./field
+import ./signature { Challenge }
+import ./verdict { Stamp, judge, partial_syndrome }
+
+// Whatever the code, the challenge and the bytes, shards that agree raise no alarm.
+pub proof fn agreeing_shards_raise_no_alarm(
+  code: ErasureCode,
+  challenge: Challenge,
+  shards: [List<u8>],
+  stamps: [Stamp],
+) {
+  require shards.size == code.sites(), stamps.size == code.sites()
+  require shards_agree(code, shards) and are_signatures_of(challenge, shards, stamps)
+
+  claim judge(code, stamps) is :consistent | :mixed_generations
+
+  agreeing_shards_satisfy_the_equations(code, challenge, shards, stamps)
+}
+
+// If the stamps are those of shards that agree, apart from one site's, no other site is blamed.
+pub proof fn one_damaged_site_gets_no_other_blamed(
+  code: ErasureCode,
+  challenge: Challenge,
+  shards: [List<u8>],
+  healthy: [Stamp],
+  stamps: [Stamp],
+  damaged: Size,
+) {
+  require shards.size == code.sites(), healthy.size == code.sites(), stamps.size == code.sites()
+  require shards_agree(code, shards) and are_signatures_of(challenge, shards, healthy)
+  require damaged < code.sites() and differ_only_at(damaged, healthy, stamps)
+
+  claim if judge(code, stamps) is :culprit(blamed) { blamed == damaged }
+
+  agreeing_shards_satisfy_the_equations(code, challenge, shards, healthy)
+  change = stamps[damaged].signature ^ healthy[damaged].signature
+  prove every equation in 0..code.parity_sites() {
+    partial_syndrome(code, stamps, equation, stamps.size)
+      == field.scale(change, code.weight(equation, damaged))
+  } by {
+    prove verdict.all_syndromes(code, healthy)[equation] == 0
+    one_change_shifts_a_syndrome(code, healthy, stamps, damaged, equation, stamps.size)
+  }
+
+  prove verdict.explains(code, damaged, change, verdict.all_syndromes(code, stamps))
+  prove verdict.is_suspect(code, damaged, verdict.all_syndromes(code, stamps))
+}
+
+// The shards have one size, and their bytes satisfy every equation at every offset.
+pub spec fn shards_agree(code: ErasureCode, shards: [List<u8>]) -> Bool {
+  require shards.size == code.sites()
+
+  (every shard in shards { shard.size == shards[0].size })
+    and every equation in 0..code.parity_sites() {
+      every offset in 0..shards[0].size {
+        byte_sum(code, shards, equation, offset, shards.size) == 0
+      }
+    }
+}
+
+// What an equation's terms for the first few sites add up to, at one offset.
+pub spec fn byte_sum(
+  code: ErasureCode,
+  shards: [List<u8>],
+  equation: Int,
+  offset: Int,
+  sites: Int,
+) -> u8 {
+  require 0 <= equation < code.parity_sites(), 0 <= sites <= shards.size == code.sites()
+  require every shard in shards { 0 <= offset < shard.size }
+
+  if sites == 0 { return 0 }
+  last = sites - 1
+  term = field.multiply(shards[last][offset], code.weight(equation, last))
+  byte_sum(code, shards, equation, offset, last) ^ term
+}
+
+pub spec fn are_signatures_of(challenge: Challenge, shards: [List<u8>], stamps: [Stamp]) -> Bool {
+  require shards.size == stamps.size
+
+  every site, shard in shards {
+    stamps[site].signature == challenge.signature_of_first(shard.size, shard)
+  }
+}
+
+pub spec fn differ_only_at(site: Int, before: [Stamp], after: [Stamp]) -> Bool {
+  require before.size == after.size
+
+  every other, stamp in after { other == site or stamp.signature == before[other].signature }
+}
+
+// The rest are steps of those two proofs.
+
+// As byte_sum, for the signatures of each shard's first `count` bytes.
+spec fn signature_sum(
+  code: ErasureCode,
+  challenge: Challenge,
+  shards: [List<u8>],
+  equation: Int,
+  count: Int,
+  sites: Int,
+) -> u64 {
+  require 0 <= equation < code.parity_sites(), 0 <= sites <= shards.size == code.sites()
+  require every shard in shards { 0 <= count <= shard.size }
+
+  if sites == 0 { return 0 }
+  last = sites - 1
+  term = field.scale(challenge.signature_of_first(count, shards[last]), code.weight(equation, last))
+  signature_sum(code, challenge, shards, equation, count, last) ^ term
+}
+
+// The sum of the signatures is the signature of the sums.
+proof fn signature_sum_steps(
+  code: ErasureCode,
+  challenge: Challenge,
+  shards: [List<u8>],
+  equation: Int,
+  count: Int,
+  sites: Int,
+) {
+  require 0 <= equation < code.parity_sites(), 0 <= sites <= shards.size == code.sites()
+  require every shard in shards { 0 <= count <= shard.size }
+  decreases sites
+
+  claim signature_sum(code, challenge, shards, equation, count, sites)
+    == if count == 0 {
+      0
+    } else {
+      challenge.append(
+        signature_sum(code, challenge, shards, equation, count - 1, sites),
+        byte_sum(code, shards, equation, count - 1, sites),
+      )
+    }
+
+  field.zero_absorbs(challenge.low_terms, 0)
+  if sites > 0 {
+    last = sites - 1
+    weight = code.weight(equation, last)
+    signature_sum_steps(code, challenge, shards, equation, count, last)
+    field.zero_absorbs(0, weight)
+    if count > 0 {
+      earlier = challenge.signature_of_first(count - 1, shards[last])
+      byte = shards[last][count - 1]
+      signature.append_scales(challenge, earlier, byte, weight)
+      signature.append_adds(
+        challenge,
+        signature_sum(code, challenge, shards, equation, count - 1, last),
+        field.scale(earlier, weight),
+        byte_sum(code, shards, equation, count - 1, last),
+        field.multiply(byte, weight),
+      )
+    }
+  }
+}
+
+proof fn signature_sum_is_zero(
+  code: ErasureCode,
+  challenge: Challenge,
+  shards: [List<u8>],
+  equation: Int,
+  count: Int,
+) {
+  require shards.size == code.sites() and shards_agree(code, shards)
+  require 0 <= equation < code.parity_sites(), 0 <= count <= shards[0].size
+  decreases count
+
+  claim signature_sum(code, challenge, shards, equation, count, shards.size) == 0
+
+  signature_sum_steps(code, challenge, shards, equation, count, shards.size)
+  field.zero_absorbs(challenge.low_terms, 0)
+  if count > 0 {
+    signature_sum_is_zero(code, challenge, shards, equation, count - 1)
+  }
+}
+
+proof fn agreeing_shards_satisfy_the_equations(
+  code: ErasureCode,
+  challenge: Challenge,
+  shards: [List<u8>],
+  stamps: [Stamp],
+) {
+  require shards.size == code.sites(), stamps.size == code.sites()
+  require shards_agree(code, shards) and are_signatures_of(challenge, shards, stamps)
+
+  claim verdict.equations_hold(code, stamps)
+
+  size = shards[0].size
+  prove every equation in 0..code.parity_sites() {
+    partial_syndrome(code, stamps, equation, stamps.size) == 0
+  } by {
+    prove every sites in 0..=stamps.size {
+      partial_syndrome(code, stamps, equation, sites)
+        == signature_sum(code, challenge, shards, equation, size, sites)
+    }
+
+    signature_sum_is_zero(code, challenge, shards, equation, size)
+  }
+}
+
+proof fn one_change_shifts_a_syndrome(
+  code: ErasureCode,
+  before: [Stamp],
+  after: [Stamp],
+  site: Int,
+  equation: Int,
+  sites: Int,
+) {
+  require before.size == code.sites(), after.size == code.sites()
+  require 0 <= site < code.sites() and differ_only_at(site, before, after)
+  require 0 <= equation < code.parity_sites(), 0 <= sites <= code.sites()
+  decreases sites
+
+  spec change = after[site].signature ^ before[site].signature
+  claim partial_syndrome(code, after, equation, sites)
+    == partial_syndrome(code, before, equation, sites)
+      ^ if site < sites { field.scale(change, code.weight(equation, site)) } else { 0 }
+
+  if sites > 0 {
+    last = sites - 1
+    weight = code.weight(equation, last)
+    one_change_shifts_a_syndrome(code, before, after, site, equation, last)
+    field.scale_distributes(after[last].signature, before[last].signature, weight)
+    sums_regroup(
+      partial_syndrome(code, before, equation, last),
+      field.scale(before[last].signature, weight),
+      if last == site {
+        field.scale(after[last].signature, weight)
+      } else {
+        field.scale(change, code.weight(equation, site))
+      },
+    )
+  }
+}
+
+proof fn sums_regroup(a: u64, b: u64, c: u64) {
+  claim (a ^ c) ^ b == (a ^ b) ^ c and a ^ c == (a ^ b) ^ (c ^ b)
+}
