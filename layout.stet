@@ -11,6 +11,8 @@ pub data Layout { code: ErasureCode, shard_size: Size, block_size: BlockSize = 4
 // The blocks from first up to, but not including, end.
 pub data Blocks { first: Size, end: Size } where first < end
 
+pub fn Blocks.has(self, block: Int) -> Bool { @first <= block < @end }
+
 pub fn Layout.block_count(self) -> Size { @shard_size.ceil_div(@block_size) }
 
 pub fn Layout.span_of(self, blocks: Blocks) -> Span {

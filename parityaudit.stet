@@ -74,6 +74,11 @@ fn Auditor.batch(self) -> [Blocks] { @found.unfinished.last_items(max_ranges_per
 pub fn Auditor.receive(edit self, replies: [List<u8>]) fails BadReply {
   require replies.size == @layout.code.sites()
 
+  claim if fails {
+    @found
+      == Report { ..old @found, bytes_exchanged: @found.bytes_exchanged, rounds: @found.rounds }
+  }
+
   request = @request() else panic("the audit has finished, so there's no request to reply to")
   @found.rounds += 1
   @found.bytes_exchanged += replies.size * request.size + replies.sum(reply => reply.size)

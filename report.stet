@@ -33,6 +33,16 @@ pub fn Report.is_clean(self) -> Bool {
 // Records the verdict on some blocks. A verdict on several is never a finding, since different
 // sites may be at fault in different blocks, so their halves are left to be checked.
 internal fn Report.record(edit self, blocks: Blocks, verdict: Verdict, generation: Generation) {
+  // Halving drops no block, and nothing that was found earlier is forgotten.
+  claim every block: Size {
+    @lists(block) == ((old self).lists(block) or (verdict is not :consistent and blocks.has(block)))
+  }
+
+  claim every repair in @repairs {
+    (old @repairs).has(repair)
+      or (verdict == :culprit(repair.site) and blocks.first == repair.block == blocks.end - 1)
+  }
+
   block = blocks.first
   match verdict {
     :consistent => {}
@@ -52,4 +62,11 @@ internal fn Report.sort(edit self) {
   @inconsistent.sort()
   @mixed_generations.sort()
   @unfinished.sort_by(blocks => blocks.first)
+}
+
+pub spec fn Report.lists(self, block: Int) -> Bool {
+  (any repair in @repairs { repair.block == block })
+    or @inconsistent.has(block)
+    or @mixed_generations.has(block)
+    or any blocks in @unfinished { blocks.has(block) }
 }
