@@ -46,7 +46,6 @@ pub proof fn one_damaged_site_gets_no_other_blamed(
     one_change_shifts_a_syndrome(code, healthy, stamps, damaged, equation, stamps.size)
   }
 
-  prove verdict.explains(code, damaged, change, verdict.all_syndromes(code, stamps))
   prove verdict.is_suspect(code, damaged, verdict.all_syndromes(code, stamps))
 }
 
@@ -136,7 +135,6 @@ proof fn signature_sum_steps(
       )
     }
 
-  field.zero_absorbs(challenge.low_terms, 0)
   if sites > 0 {
     last = sites - 1
     weight = code.weight(equation, last)

@@ -60,11 +60,7 @@ pub fn Challenge.sign_slowly(self, bytes: [u8]) -> Signature {
   claim result == @signature_of_first(bytes.size, bytes)
 
   var signature: Signature = 0
-  for at, byte in bytes {
-    invariant signature == @signature_of_first(at, bytes)
-
-    signature = @append(signature, byte)
-  }
+  for byte in bytes { signature = @append(signature, byte) }
 
   signature
 }

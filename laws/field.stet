@@ -32,7 +32,6 @@ pub proof fn scale_associates(word: u64, a: u8, b: u8) {
   claim scale(scale(word, a), b) == scale(word, multiply(a, b))
 
   zero_absorbs(word, a)
-  zero_absorbs(scale(word, a), a)
   if b > 0 {
     scale_splits(scale(word, a), b)
     multiply_splits(a, b)
