@@ -18,3 +18,13 @@
 4. Every disagreement that the signatures show is narrowed to a block and reported.
 5. What wasn't checked is never passed off as clean.
 6. The bytes exchanged stay tiny, and the report counts them truthfully.
+
+## Other rules
+- Every site has to answer. There's no audit of the remaining sites while one is down.
+- At most one site is named for a block, even if there are enough parities to locate two.
+- A block that's at mixed generations isn't compared among the sites that are up to date, and isn't
+  asked for again in the same audit.
+- Only a shard's first `shard_size` bytes are audited. A site whose shard is shorter refuses the request.
+- A code in which some data site is in no parity is refused.
+- A round asks for at most 1,024 ranges.
+- A round whose replies are refused still counts in the bytes and the rounds.
