@@ -1,5 +1,3 @@
-import arrays
-
 // Multiplies two polynomials over GF(2), and then divides by the field's polynomial.
 fn schoolbook_product(a: u8, b: u8) -> u8 {
   var product = 0
@@ -29,8 +27,8 @@ test "every byte but zero has an inverse" {
 }
 
 test "a word's bytes are scaled separately" (word: u64, factor: u8) {
-  expect scale(word, factor).le_bytes()
-    == arrays.map(word.le_bytes(), byte => schoolbook_product(byte, factor))
+  scaled = scale(word, factor).le_bytes()
+  for at, byte in word.le_bytes() { expect scaled[at] == schoolbook_product(byte, factor) }
 }
 
 test "unscaling undoes scaling" (word: u64) {

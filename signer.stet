@@ -5,7 +5,6 @@
 // divisions, one in each lane. It's a multiple of the challenge, so its remainder of 512 bytes has
 // the same signature as the whole input.
 
-import arrays
 import ./field { Multiplier }
 import ./signature { Challenge, Signature }
 
@@ -27,10 +26,10 @@ internal fn Signer.new(challenge: Challenge) -> Signer {
   var overflow = [u64(0); 256]
   for byte in 0..256 { overflow[byte] = field.scale(challenge.low_terms, u8(byte)) }
 
-  wide_terms = arrays.map(
-    challenge.low_terms.le_bytes(),
-    term => Multiplier(field.square_repeatedly(term, lane_doublings)),
-  )
+  var wide_terms = [Multiplier(0); 8]
+  for power, term in challenge.low_terms.le_bytes() {
+    wide_terms[power] = Multiplier(field.square_repeatedly(term, lane_doublings))
+  }
 
   Signer { overflow, wide_terms }
 }
