@@ -95,7 +95,7 @@ Proved, of the verdict on one range, with signatures as the plain long division 
 - Shards that agree raise no alarm, whatever the code and the seed.
 - Signatures from different generations are never compared.
 - A site is named only if it's the one site whose signature could be changed to satisfy every
-  equation, and such a site is always named when an equation fails.
+  equation. If the generations match and an equation fails, such a site is always named.
 - If just one site is damaged, no other site is blamed.
 
 Proved, of the report:
