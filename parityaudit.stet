@@ -51,6 +51,8 @@ pub fn audit<E>(
 pub type Auditor { pub readonly layout: Layout, challenge: Challenge, found: Report }
 
 pub fn Auditor.new(take layout: Layout, seed: u64) -> Auditor {
+  claim result.challenge == Challenge.from_seed(seed)
+
   var found = Report {}
   if layout.block_count() > 0 {
     found.unfinished.push(Blocks { first: 0, end: layout.block_count() })

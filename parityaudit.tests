@@ -69,6 +69,29 @@ test "a site that's behind raises no alarm, and hides no damage in other blocks"
   expect audit_of(cluster).mixed_generations.is_empty()
 }
 
+test "every round of an audit uses the challenge that its seed draws" (seed: u64) {
+  var cluster = cluster_with(2), challenges = List<Challenge>()
+  cluster.damage(3, 700)
+  _ = audit(cluster.layout, seed, request => {
+    challenges.push((Request.decode(request) else panic("a bad request")).challenge)
+    cluster.ask_all(request)
+  })
+
+  expect challenges == List.filled(7, Challenge.from_seed(seed))
+}
+
+test "damage that hides from one seed is found with another" {
+  // The damage is the challenge itself, which leaves no remainder.
+  var cluster = cluster_with(2)
+  for at, mask in concat([[u8(1)], Challenge.from_seed(7).low_terms.be_bytes()]) {
+    cluster.damage(3, 640 + at, mask)
+  }
+
+  expect audit_of(cluster, seed: 7).is_clean()
+  expect audit_of(cluster, seed: each(8, 7 + (1 << 32), 7 + (1 << 63))).repairs
+    == [Repair { block: 20, site: 3, generation: 0 }]
+}
+
 test "empty shards are clean, with nothing sent" {
   expect audit_of(Cluster(Layout { code: ErasureCode.cauchy(2, 2), shard_size: 0 }, 1)) == Report {}
 }

@@ -19,6 +19,8 @@ pub data Challenge { low_terms: u64 }
 // them, and a difference that spans n bytes is a multiple of at most n / 8. So whatever the damage
 // is, the chance that a random challenge misses it is at most about n / 2^64.
 pub fn Challenge.from_seed(seed: u64) -> Challenge {
+  claim result.is_irreducible()
+
   var rng = random.new(seed)
   loop {
     candidate = Challenge { low_terms: rng.next() }

@@ -61,7 +61,29 @@ test "about one polynomial in eight is irreducible" {
   expect 70 <= irreducible <= 130
 }
 
+fn Challenge.has_root(self) -> Bool {
+  for root in 0..256 {
+    var value: u8 = 1
+    for term in @low_terms.be_bytes() { value = field.multiply(value, u8(root)) ^ term }
+    if value == 0 { return true }
+  }
+
+  false
+}
+
+// Most polynomials have a root, and looking for one shares no code with is_irreducible.
+test "a drawn challenge is irreducible" (seed: u64) {
+  for step in 0..4 {
+    challenge = Challenge.from_seed(seed +% u64(step))
+    expect challenge.is_irreducible() and not challenge.has_root()
+  }
+}
+
 test "the seed decides the challenge" {
   expect Challenge.from_seed(1) == Challenge.from_seed(1)
   expect Challenge.from_seed(1) != Challenge.from_seed(2)
+}
+
+test "every bit of the seed counts" {
+  expect Challenge.from_seed(u64(1) << each(0..64)) != Challenge.from_seed(0)
 }
