@@ -1,3 +1,4 @@
+import ./responder
 import ./simulation { Cluster }
 
 // Four data sites, with 64 blocks of 32 bytes.
@@ -69,6 +70,26 @@ test "a site that's behind raises no alarm, and hides no damage in other blocks"
   expect audit_of(cluster).mixed_generations.is_empty()
 }
 
+// Four sites hold one block of zeros, except that site 1 has a 1 and may be at another generation.
+fn audit_at(generation: Generation, odd_generation: Generation) -> Report {
+  audit(Layout { code: ErasureCode.cauchy(2, 2), shard_size: 1 }, 1, request => {
+    List.filled_by(4, site => responder.answer(request, site, 1, (_, edit signer) => {
+      signer.add([u8(site == 1)])
+      if site == 1 { odd_generation } else { generation }
+    }))
+  })
+}
+
+test "generations that differ in any one bit aren't compared" {
+  found = audit_at(5, 5 ^ (u64(1) << each(0..64)))
+  expect found == Report { mixed_generations: [0], bytes_exchanged: 4 * 45, rounds: 1 }
+}
+
+test "a repair has all the bits of its generation" {
+  generation = each(u64(1) << 32, u64(1) << 63, u64.max_value())
+  expect audit_at(generation, generation).repairs == [Repair { block: 0, site: 1, generation }]
+}
+
 test "every round of an audit uses the challenge that its seed draws" (seed: u64) {
   var cluster = cluster_with(2), challenges = List<Challenge>()
   cluster.damage(3, 700)
@@ -108,6 +129,31 @@ test "a shard that's wrong throughout is listed in full, in messages of a bounde
   expect found.repairs == List.filled_by(3000, block => Repair { block, site: 1, generation: 0 })
   expect found.bytes_exchanged == 4 * (13 * found.rounds + 32 * (2 * 3000 - 1))
   expect largest == 9 + 16 * 1024
+}
+
+// There are more ranges than fit in a round, so later blocks are settled before earlier ones.
+test "each list of a report is in order of block, after every round" {
+  layout = Layout { code: ErasureCode.cauchy(2, 2), shard_size: 3000, block_size: 2 }
+  var cluster = Cluster(layout, 1)
+  cluster.pause(3)
+  for block in 0..1500 {
+    if block % 3 == 2 { cluster.write(block) } else { cluster.damage(0, 2 * block) }
+    if block % 3 == 1 { cluster.damage(1, 2 * block + 1) }
+  }
+
+  var auditor = Auditor(layout, 1)
+  while auditor.request() is some(request) {
+    auditor.receive(cluster.ask_all(request))
+    so_far = auditor.report()
+    expect so_far.repairs.map(repair => repair.block).is_sorted()
+    expect so_far.inconsistent.is_sorted() and so_far.mixed_generations.is_sorted()
+    expect so_far.unfinished.map(blocks => blocks.first).is_sorted()
+  }
+
+  found = auditor.report()
+  expect found.repairs.map(repair => repair.block) == List.filled_by(500, n => 3 * n)
+  expect found.inconsistent == List.filled_by(500, n => 3 * n + 1)
+  expect found.mixed_generations == List.filled_by(500, n => 3 * n + 2)
 }
 
 test "a bad reply blames nobody, and its round can be sent again" {
