@@ -6,6 +6,11 @@
   some disagreements wider than a block.
 - **What is a write generation?** Here it's a write's number in a log that every site applies in
   order. A range's generation is that of the last write that touched it.
+- **What if a site loses a write, and applies later ones?** A wide range can then have one generation
+  at every site while a block in it doesn't, so its signatures are compared. That only ever halves
+  the range, or clears it if the shards agree. But if a later write covers just part of the same
+  block, the loss can't be seen in its generation, and a site may be blamed. README.md tells sites to
+  hold such a write back, since the auditor can't check that.
 - **Can the equations single out an innocent site?** Yes, if at least as many sites as there are
   parity shards are damaged in one block, in a way that mimics damage at another site. Comparing
   the full shards would be fooled too. The audit follows the equations.
@@ -18,6 +23,8 @@
 4. Every disagreement that the signatures show is narrowed to a block and reported.
 5. What wasn't checked is never passed off as clean.
 6. The bytes exchanged stay tiny, and the report counts them truthfully.
+7. A block whose generation differs between sites, as it does after a late or lost write, never gets
+   a site blamed and is never called inconsistent.
 
 ## Other rules
 - Every site has to answer. There's no audit of the remaining sites while one is down.

@@ -65,6 +65,17 @@ A range's generation is the number of the last write that touched it. Every site
 every write, in order, even one that leaves its own bytes alone. It has to read a span's bytes and
 its generation at the same instant.
 
+**If a site loses a write** but has later ones, it looks up to date on any range that has a later
+write. Its stale bytes make that range disagree, so it's halved down to the block, where the
+generations differ. You get that block in `mixed_generations`, with no site blamed and nothing called
+inconsistent. It's there in every audit until the block is written again, so a block that stays in
+that list needs its write sent again. The report doesn't say which site lacks it. If the lost write
+wouldn't have changed the site's bytes, the shards do agree, and the block may not be listed at all.
+
+That relies on a block's generation standing for all of its bytes. So if your writes can cover just
+part of a block, a site mustn't apply one unless it has that block's previous write. Otherwise its
+stale bytes have the newest generation, and can't be told from damage.
+
 `audit` fails if your link does, or if a reply is garbled, late or from the wrong site. To retry a
 round or to cap the traffic, use an `Auditor`: send `request()` to every site, pass the replies to
 `receive` (an empty one for a site that's silent), and call `report()` whenever you like.

@@ -13,7 +13,8 @@ pub data Report {
   // Blocks that disagree, with no culprit named.
   inconsistent: List<Size> = [],
   // Blocks that weren't compared, since the sites were at different generations. Audit them again
-  // once the writes have arrived.
+  // once the writes have arrived. If a site has lost one, the block stays here until it's
+  // rewritten.
   mixed_generations: List<Size> = [],
   // What's still to be checked or narrowed. It's empty once the audit has finished.
   unfinished: List<Blocks> = [],

@@ -22,6 +22,7 @@ CantAnswer is Shown {
 //
 // For each span, read_span adds those bytes of the shard to the signer, and returns the generation
 // of the last write that touched any of them. No write may land on the span while it does so.
+// Sites that give one generation for a block must have applied the same writes to its bytes.
 pub fn answer<E>(
   request: [u8],
   site: Size,

@@ -68,6 +68,9 @@ pub fn Cluster.resume(edit self, site: Size) {
   @sites[site].catch_up(@layout)
 }
 
+// Drops the writes that a paused site is behind on, so that it never gets them. It gets later ones.
+pub fn Cluster.lose_writes(edit self, site: Size) { @sites[site].backlog.clear() }
+
 fn Site.catch_up(edit self, layout: Layout) {
   for write in @backlog {
     span = layout.span_of_block(write.block)

@@ -44,3 +44,14 @@ test "a paused site gets its writes when it resumes" {
   cluster.resume(3)
   expect cluster.agrees() and cluster.generation_at(3, 0, 35) == 2
 }
+
+test "a site that lost a write looks up to date on a span that has a later one" {
+  var cluster = small_cluster()
+  cluster.pause(3)
+  cluster.write(1)
+  cluster.lose_writes(3)
+  cluster.write(2)
+  cluster.resume(3)
+  expect not cluster.agrees()
+  expect cluster.generation_at(3, 0, 35) == 2 and cluster.generation_at(3, 10, 20) == 0
+}

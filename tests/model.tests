@@ -17,15 +17,23 @@ const shard_size = 64  // The last block is short.
 
 type Block = Int where 0 <= it < blocks
 type Offset = Int where 0 <= it < shard_size
-type Step = damage(u8, Offset, u8) | write(Block) | pause(u8) | resume(u8)
+type Step = damage(u8, Offset, u8) | write(Block) | pause(u8) | resume(u8) | lose_write(u8, Block)
 type Steps = List<Step> where it.size <= 12
 
 // The cluster, and the model's own record of which writes each site is missing.
-type World { code: Code, cluster: Cluster, missed: Map<Int, Set<Int>>, last_write: [u64; blocks] }
+type World {
+  code: Code,
+  cluster: Cluster,
+  // For each paused site, the blocks whose writes are waiting for it.
+  missed: Map<Int, Set<Int>> = Map(),
+  // The blocks whose last write some site will never get.
+  lost: Set<Int> = Set(),
+  last_write: [u64; blocks] = [0; blocks],
+}
 
 fn World.new(code: Code, seed: u64) -> World {
   layout = Layout { code: ErasureCode.from_rows(code.rows), shard_size, block_size }
-  World { code, cluster: Cluster(layout, seed), missed: Map(), last_write: [0; blocks] }
+  World { code, cluster: Cluster(layout, seed) }
 }
 
 fn World.sites(self) -> Int { 3 + @code.rows.size }
@@ -36,6 +44,7 @@ fn World.apply(edit self, step: Step) {
     :write(block) => {
       @cluster.write(block)
       @last_write[block] = @cluster.generation
+      _ = @lost.swap_remove(block)
       for _, edit missed_blocks in @missed { missed_blocks.add(block) }
     }
     // Site 0 is never paused, so a write that one site has missed has reached another.
@@ -48,6 +57,15 @@ fn World.apply(edit self, step: Step) {
       site = 1 + Int(pick) % (@sites() - 1)
       @cluster.resume(site)
       _ = @missed.swap_remove(site)
+    }
+    // The site loses this write, along with any that were waiting for it, and then carries on.
+    :lose_write(pick, block) => {
+      site = 1 + Int(pick) % (@sites() - 1)
+      @apply(:pause(pick))
+      @apply(:write(block))
+      @cluster.lose_writes(site)
+      @lost.add_all(@missed[site])
+      @apply(:resume(pick))
     }
   }
 }
@@ -82,7 +100,7 @@ fn World.expected_report(self) -> Report {
   var report = Report {}
   sites = List.filled_by(@sites(), site => site)
   for block in 0..blocks {
-    if @missed.any((_, missed_blocks) => missed_blocks.has(block)) {
+    if @lost.has(block) or @missed.any((_, missed_blocks) => missed_blocks.has(block)) {
       report.mixed_generations.push(block)
       continue
     }
@@ -142,7 +160,7 @@ test "writes during an audit raise no alarm, and hide no damage elsewhere" (
 
   var steps = traffic.filter(step => match step {
     :damage(_, _, _) => false
-    :write(block) => damaged_block != block
+    :write(block) | :lose_write(_, block) => damaged_block != block
     :pause(_) | :resume(_) => true
   })
 

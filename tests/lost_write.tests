@@ -1,0 +1,88 @@
+// Sites that lost a write but have the later ones, and so look up to date on most ranges.
+
+import parityaudit { ErasureCode, Generation, Layout, Repair, Report }
+import parityaudit/responder
+import parityaudit/simulation { Cluster }
+
+// Eight blocks of 16 bytes, at two data sites and some parity sites.
+fn cluster_with(parity_sites: Size) -> Cluster {
+  Cluster(Layout { code: ErasureCode.cauchy(2, parity_sites), shard_size: 128, block_size: 16 }, 1)
+}
+
+fn write_losing_it(edit cluster: Cluster, block: Size, sites: [Size]) {
+  for site in sites { cluster.pause(site) }
+  cluster.write(block)
+  for site in sites {
+    cluster.lose_writes(site)
+    cluster.resume(site)
+  }
+}
+
+fn findings_of(
+  layout: Layout,
+  ask_all: fn([u8]) -> List<List<u8>> fails responder.CantAnswer,
+) -> Report {
+  Report { ..parityaudit.audit(layout, 1, ask_all), bytes_exchanged: 0, rounds: 0 }
+}
+
+fn findings_in(cluster: Cluster) -> Report {
+  findings_of(cluster.layout, request => cluster.ask_all(request))
+}
+
+test "a lost write's block is at mixed generations, wherever the later write is" {
+  var cluster = cluster_with(each(1, 2))
+  write_losing_it(edit cluster, 5, each([0], [2], [0, 1], [0, 2]))
+  cluster.write(each(0, 4, 6, 7))
+  expect findings_in(cluster) == Report { mixed_generations: [5] }
+}
+
+test "a lost write hides no damage in the next block" {
+  var cluster = cluster_with(2)
+  write_losing_it(edit cluster, 5, [0])
+  cluster.write(4)
+  site = each(0..4)
+  cluster.damage(site, 4 * 16)
+  expect findings_in(cluster)
+    == Report { repairs: [Repair { block: 4, site, generation: 2 }], mixed_generations: [5] }
+}
+
+test "a lost write is reported until its block is written again" {
+  var cluster = cluster_with(2)
+  write_losing_it(edit cluster, 5, [1])
+  for block in [0, 1, 2, 3, 4, 6, 7] { cluster.write(block) }
+  expect findings_in(cluster) == Report { mixed_generations: [5] }
+  cluster.write(5)
+  expect findings_in(cluster).is_clean()
+}
+
+// The simulation only writes whole blocks and changes every site's bytes, so these are by hand.
+// Each site has a shard of two bytes, and a generation for each block. The parities are RAID 6's.
+fn findings_by_hand(shards: [[u8; 2]], generations: [List<Generation>]) -> Report {
+  block_size = 2 / generations[0].size
+  layout = Layout { code: ErasureCode.from_rows([[1, 1], [1, 2]]), shard_size: 2, block_size }
+  findings_of(layout, request => {
+    List.filled_by(4, site => responder.answer(request, site, 2, (span, edit signer) => {
+      signer.add(shards[site][span.start..span.end])
+      touched = generations[site][span.start / block_size..span.end / block_size]
+      touched.max() else panic("an empty span")
+    }))
+  })
+}
+
+// Writes 1 and 2 set the first and second bytes of data site 0, and so those of both parities.
+test "a lost write that wouldn't have changed the site's bytes can go unreported" {
+  expect findings_by_hand([[7, 9], [0, 0], [7, 9], [7, 9]], [[1, 2], [0, 2], [1, 2], [1, 2]])
+    .is_clean()
+}
+
+// The same writes now go to halves of one block, and site 0 loses the first.
+test "a site that holds back a write to part of a stale block isn't blamed" {
+  expect findings_by_hand([[0, 0], [0, 0], [7, 9], [7, 9]], [[0], [2], [2], [2]])
+    == Report { mixed_generations: [0] }
+}
+
+// This is why README.md tells a site to hold it back. No reply could tell this from damage.
+test "a site that applies a write to part of a stale block looks damaged" {
+  expect findings_by_hand([[0, 9], [0, 0], [7, 9], [7, 9]], [[2], [2], [2], [2]])
+    == Report { repairs: [Repair { block: 0, site: 0, generation: 2 }] }
+}
