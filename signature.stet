@@ -67,6 +67,20 @@ pub fn Challenge.sign_slowly(self, bytes: [u8]) -> Signature {
   signature
 }
 
+pub spec fn Challenge.signature_of(self, bytes: [u8]) -> Signature {
+  @signature_of_first(bytes.size, bytes)
+}
+
+// The signature of some bytes with this many zeros after them.
+pub spec fn Challenge.shift(self, signature: Signature, zeros: Int) -> Signature {
+  if zeros <= 0 { signature } else { @append(@shift(signature, zeros - 1), 0) }
+}
+
+// The signature of whatever had the signature `start`, followed by bytes.
+pub spec fn Challenge.extend(self, start: Signature, bytes: [u8]) -> Signature {
+  @shift(start, bytes.size) ^ @signature_of(bytes)
+}
+
 pub spec fn Challenge.signature_of_first(self, count: Int, bytes: [u8]) -> Signature {
   require 0 <= count <= bytes.size
 

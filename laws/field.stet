@@ -59,3 +59,5 @@ pub proof fn scale_is_bytewise(word: u64, byte: u8, factor: u8) {
   claim u8(scale(word, factor) >> 56) == multiply(u8(word >> 56), factor)
   claim scale((word <<% 8) | byte, factor) == (scale(word, factor) <<% 8) | multiply(byte, factor)
 }
+
+pub proof fn sums_associate(a: u64, b: u64, c: u64) { claim (a ^ b) ^ c == a ^ (b ^ c) }
