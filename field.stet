@@ -55,6 +55,8 @@ pub fn unscale(word: u64, factor: u8) -> u64 {
 pub data Multiplier { low: [u8; 16], high: [u8; 16] }
 
 pub fn Multiplier.new(factor: u8) -> Multiplier {
+  claim result.is_for(factor)
+
   var low = [u8(0); 16], high = [u8(0); 16]
   for half in 0..16 {
     low[half] = multiply(u8(half), factor)
@@ -65,6 +67,12 @@ pub fn Multiplier.new(factor: u8) -> Multiplier {
 }
 
 pub inline fn Multiplier.times(self, byte: u8) -> u8 { @low[byte & 15] ^ @high[byte >> 4] }
+
+pub spec fn Multiplier.is_for(self, factor: u8) -> Bool {
+  every half in 0..16 {
+    @low[half] == multiply(u8(half), factor) and @high[half] == multiply(u8(half << 4), factor)
+  }
+}
 
 // Adds factor times each byte of source to the same byte of sum.
 pub simd fn add_scaled(edit sum: [u8], source: [u8], factor: u8) {

@@ -57,7 +57,7 @@ pub fn Challenge.append(self, signature: Signature, byte: u8) -> Signature {
   ((signature <<% 8) | byte) ^ field.scale(@low_terms, u8(signature >> 56))
 }
 
-// Signs a byte at a time. The vector code in signer.stet is tested against this.
+// Signs a byte at a time. The vector code in signer.stet is proved to give the same.
 pub fn Challenge.sign_slowly(self, bytes: [u8]) -> Signature {
   claim result == @signature_of_first(bytes.size, bytes)
 

@@ -61,3 +61,25 @@ pub proof fn scale_is_bytewise(word: u64, byte: u8, factor: u8) {
 }
 
 pub proof fn sums_associate(a: u64, b: u64, c: u64) { claim (a ^ b) ^ c == a ^ (b ^ c) }
+
+pub proof fn scales_commute(word: u64, a: u8, b: u8) {
+  claim scale(scale(word, a), b) == scale(scale(word, b), a)
+
+  scale_associates(word, a, b)
+  scale_associates(word, b, a)
+  prove multiply(a, b) == multiply(b, a) by bits
+}
+
+pub proof fn tables_multiply(multiplier: Multiplier, factor: u8, byte: u8) {
+  require multiplier.is_for(factor)
+  claim multiplier.times(byte) == multiply(byte, factor)
+
+  prove multiply(byte, factor)
+    == multiply(byte & 15, factor) ^ multiply((byte >> 4) << 4, factor) by bits
+}
+
+pub proof fn sums_interchange(a: u64, b: u64, c: u64, d: u64) {
+  claim (a ^ b) ^ (c ^ d) == (a ^ c) ^ (b ^ d)
+}
+
+pub proof fn sums_cancel(a: u64, b: u64, c: u64) { claim (a ^ b) ^ (b ^ c) == a ^ c }
