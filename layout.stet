@@ -13,10 +13,20 @@ pub data Blocks { first: Size, end: Size } where first < end
 
 pub fn Blocks.has(self, block: Int) -> Bool { @first <= block < @end }
 
-pub fn Layout.block_count(self) -> Size { @shard_size.ceil_div(@block_size) }
+pub fn Layout.block_count(self) -> Size {
+  // Every byte is in a block, and no block is empty.
+  claim (result - 1) * @block_size < @shard_size <= result * @block_size
+
+  @shard_size.ceil_div(@block_size)
+}
 
 pub fn Layout.span_of(self, blocks: Blocks) -> Span {
   require blocks.end <= @block_count()
+
+  claim every offset: Size {
+    (result.start <= offset < result.end)
+      == (offset < @shard_size and blocks.has(offset / @block_size))
+  }
 
   Span { start: blocks.first * @block_size, end: min(blocks.end * @block_size, @shard_size) }
 }

@@ -24,9 +24,13 @@ pub data Span { start: Size, end: Size } where start < end
 pub data Request { challenge: Challenge, spans: List<Span> }
 
 pub fn Request.encode(self) -> List<u8> {
+  claim is_request(result, @challenge, @spans)
+
   var bytes: List<u8> = [format]
   bytes.put_le64(@challenge.low_terms)
-  for span in @spans {
+  for index, span in @spans {
+    invariant is_request(bytes, @challenge, @spans[..index])
+
     bytes.put_le64(u64(span.start))
     bytes.put_le64(u64(span.end))
   }
@@ -35,6 +39,12 @@ pub fn Request.encode(self) -> List<u8> {
 }
 
 pub fn Request.decode(bytes: [u8]) -> Request? {
+  claim if result is some(request) {
+    is_request(bytes, request.challenge, request.spans)
+  } else {
+    every request: Request { not is_request(bytes, request.challenge, request.spans) }
+  }
+
   if bytes.size < request_header_size or bytes[0] != format { return none }
   body = bytes[request_header_size..]
   if body.size % span_size != 0 { return none }
@@ -51,8 +61,14 @@ pub fn Request.decode(bytes: [u8]) -> Request? {
 }
 
 pub fn encode_reply(site: Size, request: [u8], stamps: [Stamp]) -> List<u8> {
+  claim is_reply(site, request, stamps.size, result)
+  claim every index, stamp in stamps { stamp_in(result, index) == stamp }
+
   var reply = List<u8>()
-  for stamp in stamps {
+  for index, stamp in stamps {
+    invariant reply.size == 16 * index
+    invariant every earlier in 0..index { stamp_in(reply, earlier) == stamps[earlier] }
+
     reply.put_le64(stamp.generation)
     reply.put_le64(stamp.signature)
   }
@@ -63,6 +79,11 @@ pub fn encode_reply(site: Size, request: [u8], stamps: [Stamp]) -> List<u8> {
 
 // Returns none unless this is the site's reply to this request, which asked for `count` spans.
 pub fn decode_reply(site: Size, request: [u8], count: Size, reply: [u8]) -> List<Stamp>? {
+  claim (result is not none) == is_reply(site, request, count, reply)
+  claim if result is some(stamps) {
+    stamps.size == count and every index, stamp in stamps { stamp == stamp_in(reply, index) }
+  }
+
   if reply.size != count * stamp_size + seal_size { return none }
   body = reply[..count * stamp_size]
   if reply.load_le32(body.size) != seal(site, request, body) { return none }
@@ -78,4 +99,28 @@ pub fn decode_reply(site: Size, request: [u8], count: Size, reply: [u8]) -> List
 
 fn seal(site: Size, request: [u8], body: [u8]) -> u32 {
   crc.crc32c(crc.crc32c(crc.crc32c(0, u64(site).le_bytes()), request), body)
+}
+
+// The claims above are written in terms of these definitions, which follow the table at the top.
+
+pub spec fn is_request(bytes: [u8], challenge: Challenge, spans: [Span]) -> Bool {
+  bytes.size == 9 + 16 * spans.size
+    and bytes[0] == 1
+    and bytes.load_le64(1) == challenge.low_terms
+    and every index, span in spans {
+      bytes.load_le64(9 + 16 * index) == span.start and bytes.load_le64(17 + 16 * index) == span.end
+    }
+}
+
+// Whether this has `count` stamps, and is sealed for this site and request.
+pub spec fn is_reply(site: Size, request: [u8], count: Size, reply: [u8]) -> Bool {
+  heading = crc.crc32c_of(crc.crc32c_of(0, u64(site).le_bytes()), request)
+  reply.size == 16 * count + 4
+    and reply.load_le32(16 * count) == crc.crc32c_of(heading, reply[..16 * count])
+}
+
+pub spec fn stamp_in(reply: [u8], index: Int) -> Stamp {
+  require 0 <= index, 16 * index + 16 <= reply.size
+
+  Stamp { generation: reply.load_le64(16 * index), signature: reply.load_le64(16 * index + 8) }
 }
