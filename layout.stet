@@ -13,6 +13,8 @@ pub data Blocks { first: Size, end: Size } where first < end
 
 pub fn Blocks.has(self, block: Int) -> Bool { @first <= block < @end }
 
+pub fn Blocks.count(self) -> Size { @end - @first }
+
 pub fn Layout.block_count(self) -> Size {
   // Every byte is in a block, and no block is empty.
   claim (result - 1) * @block_size < @shard_size <= result * @block_size

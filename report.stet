@@ -25,6 +25,12 @@ pub data Report {
 
 // Whether every block was compared, and agreed.
 pub fn Report.is_clean(self) -> Bool {
+  claim result == every block: Size { not @lists(block) }
+
+  prove if not @repairs.is_empty() { @lists(@repairs[0].block) }
+  prove if not @inconsistent.is_empty() { @lists(@inconsistent[0]) }
+  prove if not @mixed_generations.is_empty() { @lists(@mixed_generations[0]) }
+  prove if not @unfinished.is_empty() { @lists(@unfinished[0].first) }
   @repairs.is_empty()
     and @inconsistent.is_empty()
     and @mixed_generations.is_empty()
@@ -34,6 +40,8 @@ pub fn Report.is_clean(self) -> Bool {
 // Records the verdict on some blocks. A verdict on several is never a finding, since different
 // sites may be at fault in different blocks, so their halves are left to be checked.
 internal fn Report.record(edit self, blocks: Blocks, verdict: Verdict, generation: Generation) {
+  claim @is_after(old self, blocks, verdict, generation)
+
   // Halving drops no block, and nothing that was found earlier is forgotten.
   claim every block: Size {
     @lists(block) == ((old self).lists(block) or (verdict is not :consistent and blocks.has(block)))
@@ -47,8 +55,8 @@ internal fn Report.record(edit self, blocks: Blocks, verdict: Verdict, generatio
   block = blocks.first
   match verdict {
     :consistent => {}
-    _ if blocks.end - blocks.first > 1 => {
-      middle = blocks.first + (blocks.end - blocks.first) / 2
+    _ if blocks.count() > 1 => {
+      middle = blocks.first + blocks.count() / 2
       @unfinished.push(Blocks { first: blocks.first, end: middle })
       @unfinished.push(Blocks { first: middle, end: blocks.end })
     }
@@ -59,6 +67,8 @@ internal fn Report.record(edit self, blocks: Blocks, verdict: Verdict, generatio
 }
 
 internal fn Report.sort(edit self) {
+  claim @is_sorted() and @has_same_entries(old self)
+
   @repairs.sort_by(repair => repair.block)
   @inconsistent.sort()
   @mixed_generations.sort()
@@ -70,4 +80,57 @@ pub spec fn Report.lists(self, block: Int) -> Bool {
     or @inconsistent.has(block)
     or @mixed_generations.has(block)
     or any blocks in @unfinished { blocks.has(block) }
+}
+
+// Whether this is the earlier report with one more verdict, in the list that's meant for it.
+internal spec fn Report.is_after(
+  self,
+  earlier: Report,
+  blocks: Blocks,
+  verdict: Verdict,
+  generation: Generation,
+) -> Bool {
+  block = blocks.first
+  is_one = blocks.end == block + 1
+  @repairs
+      == earlier.repairs
+        + (if is_one and verdict is :culprit(site) {
+          [Repair { block, site, generation }]
+        } else {
+          []
+        })
+    and @inconsistent
+      == earlier.inconsistent + (if is_one and verdict is :inconsistent { [block] } else { [] })
+    and @mixed_generations
+      == earlier.mixed_generations
+        + (if is_one and verdict is :mixed_generations { [block] } else { [] })
+    and @unfinished
+      == earlier.unfinished + (if is_one or verdict is :consistent { [] } else { halves(blocks) })
+    and @bytes_exchanged == earlier.bytes_exchanged
+    and @rounds == earlier.rounds
+}
+
+internal spec fn halves(blocks: Blocks) -> [Blocks] {
+  require blocks.first + 1 < blocks.end
+
+  middle = (blocks.first + blocks.end) / 2
+  [Blocks { first: blocks.first, end: middle }, Blocks { first: middle, end: blocks.end }]
+}
+
+pub spec fn Report.is_sorted(self) -> Bool {
+  (every at in 1..@repairs.size { @repairs[at - 1].block <= @repairs[at].block })
+    and (every at in 1..@inconsistent.size { @inconsistent[at - 1] <= @inconsistent[at] })
+    and (every at in 1..@mixed_generations.size {
+      @mixed_generations[at - 1] <= @mixed_generations[at]
+    })
+    and every at in 1..@unfinished.size { @unfinished[at - 1].first <= @unfinished[at].first }
+}
+
+internal spec fn Report.has_same_entries(self, other: Report) -> Bool {
+  is_permutation(@repairs, other.repairs)
+    and is_permutation(@inconsistent, other.inconsistent)
+    and is_permutation(@mixed_generations, other.mixed_generations)
+    and is_permutation(@unfinished, other.unfinished)
+    and @bytes_exchanged == other.bytes_exchanged
+    and @rounds == other.rounds
 }
