@@ -6,6 +6,7 @@
 pub module
 
 import ./erasure_code
+import ./evidence { Judgment }
 import ./layout
 import ./report
 import ./signature { Challenge }
@@ -48,10 +49,21 @@ pub fn audit<E>(
 }
 
 // An audit that's run a round at a time, for a caller that wants to retry a round or stop early.
-pub type Auditor { pub readonly layout: Layout, challenge: Challenge, found: Report }
+pub type Auditor {
+  pub readonly layout: Layout,
+  internal readonly challenge: Challenge,
+  internal readonly found: Report,
+  // Every range that has been judged. It's only here for the claims.
+  internal readonly judgments: ProofOnly<List<Judgment>> = proof_only([]),
+}
+  // These hold whatever replies it's given, and wherever it's stopped.
+  claim evidence.are_fair(@judgments, @layout.code)
+  claim evidence.has_findings_of(@found, @judgments)
+  claim evidence.accounts_for_blocks(@found, @judgments, @layout.block_count())
 
 pub fn Auditor.new(take layout: Layout, seed: u64) -> Auditor {
   claim result.challenge == Challenge.from_seed(seed)
+  claim result.layout == old layout and result.judgments.is_empty()
 
   var found = Report {}
   if layout.block_count() > 0 {
@@ -64,28 +76,50 @@ pub fn Auditor.new(take layout: Layout, seed: u64) -> Auditor {
 // Returns what to send to every site, or none if the audit has finished. It stays the same until
 // its replies have been accepted.
 pub fn Auditor.request(self) -> List<u8>? {
+  claim (result is none) == @found.unfinished.is_empty()
+  claim if result is some(request) { @is_asked_by(request) }
+
   if @found.unfinished.is_empty() { return none }
   Request { challenge: @challenge, spans: @batch().map(blocks => @layout.span_of(blocks)) }.encode()
 }
 
 // The newest ranges go first, which keeps the list of them short however much is damaged.
-fn Auditor.batch(self) -> [Blocks] { @found.unfinished.last_items(max_ranges_per_round) }
+internal fn Auditor.batch(self) -> [Blocks] { @found.unfinished.last_items(max_ranges_per_round) }
 
 // Takes every site's reply to the request, in order. If one is refused, the round's traffic is
 // counted and nothing else changes, so the request can be sent again.
 pub fn Auditor.receive(edit self, replies: [List<u8>]) fails BadReply {
   require replies.size == @layout.code.sites()
 
-  claim if fails {
-    @found
-      == Report { ..old @found, bytes_exchanged: @found.bytes_exchanged, rounds: @found.rounds }
+  spec asked = (old self).batch()
+
+  // It takes the replies just when each is its site's reply to this request.
+  claim (old self).request() is some(sent)
+    and succeeds == every site, reply in replies { wire.is_reply(site, sent, asked.size, reply) }
+
+  // Each range that was asked for is judged by its own stamps. Auditor's claims then say what's in
+  // the report.
+  claim if succeeds {
+    @judgments.size == old @judgments.size + asked.size
+      and @judgments[..old @judgments.size] == old @judgments
+      and every index, blocks in asked {
+        @judgments[old @judgments.size + index].is_read_from(replies, index, blocks)
+      }
   }
 
+  claim if fails {
+    @found
+        == Report { ..old @found, bytes_exchanged: @found.bytes_exchanged, rounds: @found.rounds }
+      and @judgments == old @judgments
+  }
+
+  claim @layout == old @layout and @challenge == old @challenge
+
   request = @request() else panic("the audit has finished, so there's no request to reply to")
+  batch = copy @batch()
   @found.rounds += 1
   @found.bytes_exchanged += replies.size * request.size + replies.sum(reply => reply.size)
 
-  batch = copy @batch()
   var stamps_by_site = List<List<Stamp>>()
   for site, reply in replies {
     stamps = wire.decode_reply(site, request, batch.size, reply) else fail BadReply { site }
@@ -93,9 +127,31 @@ pub fn Auditor.receive(edit self, replies: [List<u8>]) fails BadReply {
   }
 
   @found.unfinished.truncate(@found.unfinished.size - batch.size)
+  prove old @found.unfinished == @found.unfinished + batch
   for index, blocks in batch {
+    invariant evidence.are_fair(@judgments, @layout.code)
+    invariant evidence.has_findings_of(@found, @judgments)
+    invariant every block: Size {
+      evidence.times_accounted_for(block, @found, @judgments)
+          + batch[index..].count(left => left.has(block))
+        == evidence.times_accounted_for(block, old @found, old @judgments)
+    }
+
+    invariant @judgments.size == old @judgments.size + index
+    invariant @judgments[..old @judgments.size] == old @judgments
+    invariant every earlier in 0..index {
+      @judgments[old @judgments.size + earlier].is_read_from(replies, earlier, batch[earlier])
+    }
+
     stamps = stamps_by_site.map(of_site => of_site[index])
-    @found.record(blocks, verdict.judge(@layout.code, stamps), stamps[0].generation)
+    judged = verdict.judge(@layout.code, stamps)
+    spec before = @found
+    @found.record(blocks, judged, stamps[0].generation)
+
+    spec judgment = Judgment { blocks, stamps, verdict: judged }
+    proof evidence.recording_keeps_the_findings(before, @found, @judgments, judgment)
+    proof evidence.recording_accounts_for_its_blocks(before, @found, @judgments, judgment)
+    @judgments = proof_only(@judgments + [judgment])
   }
 }
 
@@ -103,7 +159,17 @@ pub fn Auditor.bytes_exchanged(self) -> Int { @found.bytes_exchanged }
 
 // Returns what's been found so far, with each list in order of block.
 pub fn Auditor.report(self) -> Report {
+  claim result.is_sorted() and result.has_same_entries(@found)
+  claim evidence.has_findings_of(result, @judgments)
+  claim evidence.accounts_for_blocks(result, @judgments, @layout.block_count())
+
   var sorted = copy @found
   sorted.sort()
   sorted
+}
+
+// Whether this request has the auditor's challenge, and asks for the bytes of its next ranges.
+internal spec fn Auditor.is_asked_by(self, request: [u8]) -> Bool {
+  (every blocks in @batch() { blocks.end <= @layout.block_count() })
+    and wire.is_request(request, @challenge, @batch().map(blocks => @layout.span_of(blocks)))
 }

@@ -16,6 +16,7 @@ pub type Verdict = consistent | mixed_generations | culprit(Size) | inconsistent
 pub fn judge(code: ErasureCode, stamps: [Stamp]) -> Verdict {
   require stamps.size == code.sites()
 
+  claim is_due(code, stamps, result)
   claim (result is :mixed_generations) == not is_one_generation(stamps)
   claim (result is :consistent) == (is_one_generation(stamps) and equations_hold(code, stamps))
   claim if result is :culprit(site) { is_singled_out(code, site, all_syndromes(code, stamps)) }
@@ -120,6 +121,19 @@ fn implied_change(code: ErasureCode, site: Size, syndromes: [Signature]) -> Sign
 }
 
 // The claims above are written in terms of these definitions.
+
+// Whether this is the verdict that the spec gives for these stamps.
+pub spec fn is_due(code: ErasureCode, stamps: [Stamp], verdict: Verdict) -> Bool {
+  opaque
+
+  if stamps.size != code.sites() { return false }
+  if not is_one_generation(stamps) { return verdict is :mixed_generations }
+  if equations_hold(code, stamps) { return verdict is :consistent }
+  syndromes = all_syndromes(code, stamps)
+  if verdict is :culprit(site) { return is_singled_out(code, site, syndromes) }
+  verdict is :inconsistent
+    and every site in 0..code.sites() { not is_singled_out(code, site, syndromes) }
+}
 
 pub spec fn is_one_generation(stamps: [Stamp]) -> Bool {
   every stamp in stamps { stamp.generation == stamps[0].generation }

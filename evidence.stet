@@ -1,0 +1,74 @@
+// What a report rests on. An Auditor keeps a list of these judgments for its claims alone, so none
+// of this is built.
+
+part laws/evidence
+
+import ./erasure_code { ErasureCode }
+import ./layout { Blocks }
+import ./report { Repair, Report }
+import ./verdict { Stamp, Verdict }
+import ./wire
+
+// The stamps that the sites gave for a range, in order of site, and what was made of them.
+pub spec data Judgment { blocks: Blocks, stamps: List<Stamp>, verdict: Verdict }
+
+pub spec fn Judgment.is_on(self, block: Int) -> Bool {
+  @blocks.first == block and @blocks.end == block + 1
+}
+
+pub spec fn Judgment.calls_for(self, repair: Repair) -> Bool {
+  @is_on(repair.block)
+    and @verdict == :culprit(repair.site)
+    and @stamps.size > 0
+    and @stamps[0].generation == repair.generation
+}
+
+pub spec fn Judgment.clears(self, block: Int) -> Bool {
+  @verdict is :consistent and @blocks.has(block)
+}
+
+// Whether it's on these blocks, by the stamp at this position in each site's reply.
+pub spec fn Judgment.is_read_from(self, replies: [List<u8>], index: Int, blocks: Blocks) -> Bool {
+  require index >= 0
+
+  @blocks == blocks and @stamps.size == replies.size and every site, reply in replies {
+    16 * index + 16 <= reply.size and @stamps[site] == wire.stamp_in(reply, index)
+  }
+}
+
+// Each verdict is the one that the spec gives for its stamps.
+pub spec fn are_fair(judgments: [Judgment], code: ErasureCode) -> Bool {
+  every judgment in judgments { verdict.is_due(code, judgment.stamps, judgment.verdict) }
+}
+
+// The report's findings are exactly the verdicts on single blocks, each in the list for its kind.
+pub spec fn has_findings_of(report: Report, judgments: [Judgment]) -> Bool {
+  (every repair: Repair {
+    report.repairs.has(repair) == any judgment in judgments { judgment.calls_for(repair) }
+  })
+    and (every block: Size {
+      report.inconsistent.has(block)
+        == any judgment in judgments { judgment.is_on(block) and judgment.verdict is :inconsistent }
+    })
+    and every block: Size {
+      report.mixed_generations.has(block) == any judgment in judgments {
+        judgment.is_on(block) and judgment.verdict is :mixed_generations
+      }
+    }
+}
+
+// How often a block has been listed in the report, or cleared by a verdict.
+pub spec fn times_accounted_for(block: Int, report: Report, judgments: [Judgment]) -> Int {
+  report.repairs.count(repair => repair.block == block)
+    + report.inconsistent.count(each => each == block)
+    + report.mixed_generations.count(each => each == block)
+    + report.unfinished.count(blocks => blocks.has(block))
+    + judgments.count(judgment => judgment.clears(block))
+}
+
+// Each of the shard's blocks is either listed once or cleared once, and there are no others.
+pub spec fn accounts_for_blocks(report: Report, judgments: [Judgment], block_count: Int) -> Bool {
+  every block: Size {
+    times_accounted_for(block, report, judgments) == if block < block_count { 1 } else { 0 }
+  }
+}
