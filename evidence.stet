@@ -27,13 +27,30 @@ pub spec fn Judgment.clears(self, block: Int) -> Bool {
   @verdict is :consistent and @blocks.has(block)
 }
 
-// Whether it's on these blocks, by the stamp at this position in each site's reply.
-pub spec fn Judgment.is_read_from(self, replies: [List<u8>], index: Int, blocks: Blocks) -> Bool {
+// Whether its stamps are those at this position in each site's reply.
+pub spec fn Judgment.is_read_from(self, replies: [List<u8>], index: Int) -> Bool {
+  opaque
+
   require index >= 0
 
-  @blocks == blocks and @stamps.size == replies.size and every site, reply in replies {
+  @stamps.size == replies.size and every site, reply in replies {
     16 * index + 16 <= reply.size and @stamps[site] == wire.stamp_in(reply, index)
   }
+}
+
+// Whether the later judgments are the earlier ones, and then one on each range that was asked for.
+pub spec fn add_round(
+  earlier: [Judgment],
+  later: [Judgment],
+  asked: [Blocks],
+  replies: [List<u8>],
+) -> Bool {
+  later.size == earlier.size + asked.size
+    and later[..earlier.size] == earlier
+    and every index, blocks in asked {
+      later[earlier.size + index].blocks == blocks
+        and later[earlier.size + index].is_read_from(replies, index)
+    }
 }
 
 // Each verdict is the one that the spec gives for its stamps.

@@ -5,12 +5,15 @@
 
 pub module
 
+part laws/parityaudit
+
 import ./erasure_code
 import ./evidence { Judgment }
 import ./layout
 import ./report
 import ./signature { Challenge }
 import ./signer
+import ./traffic
 import ./verdict { Stamp }
 import ./wire { Request }
 
@@ -43,8 +46,10 @@ pub fn audit<E>(
   seed: u64,
   ask_all: fn([u8]) -> List<List<u8>> fails E,
 ) -> Report fails E | BadReply {
+  claim if succeeds { result.unfinished.is_empty() }
+
   var auditor = Auditor(layout, seed)
-  while auditor.request() is some(request) { auditor.receive(ask_all(request)) }
+  auditor.finish(ask_all)
   auditor.report()
 }
 
@@ -55,15 +60,23 @@ pub type Auditor {
   internal readonly found: Report,
   // Every range that has been judged. It's only here for the claims.
   internal readonly judgments: ProofOnly<List<Judgment>> = proof_only([]),
+  // The traffic of the rounds that were refused, which is also only for the claims.
+  internal readonly refused_bytes: ProofOnly<Int> = proof_only(0),
 }
   // These hold whatever replies it's given, and wherever it's stopped.
   claim evidence.are_fair(@judgments, @layout.code)
   claim evidence.has_findings_of(@found, @judgments)
   claim evidence.accounts_for_blocks(@found, @judgments, @layout.block_count())
+  claim traffic.come_from_halving(@judgments, @found.unfinished, @layout.block_count())
+  claim 0
+    <= @refused_bytes
+    <= @found.bytes_exchanged
+    <= @refused_bytes + 45 * @layout.code.sites() * @judgments.size
 
 pub fn Auditor.new(take layout: Layout, seed: u64) -> Auditor {
   claim result.challenge == Challenge.from_seed(seed)
   claim result.layout == old layout and result.judgments.is_empty()
+  claim result.found.bytes_exchanged == 0 and result.found.rounds == 0
 
   var found = Report {}
   if layout.block_count() > 0 {
@@ -77,7 +90,7 @@ pub fn Auditor.new(take layout: Layout, seed: u64) -> Auditor {
 // its replies have been accepted.
 pub fn Auditor.request(self) -> List<u8>? {
   claim (result is none) == @found.unfinished.is_empty()
-  claim if result is some(request) { @is_asked_by(request) }
+  claim if result is some(request) { @is_asked_by(request) and request.size <= 9 + 16 * 1024 }
 
   if @found.unfinished.is_empty() { return none }
   Request { challenge: @challenge, spans: @batch().map(blocks => @layout.span_of(blocks)) }.encode()
@@ -100,11 +113,7 @@ pub fn Auditor.receive(edit self, replies: [List<u8>]) fails BadReply {
   // Each range that was asked for is judged by its own stamps. Auditor's claims then say what's in
   // the report.
   claim if succeeds {
-    @judgments.size == old @judgments.size + asked.size
-      and @judgments[..old @judgments.size] == old @judgments
-      and every index, blocks in asked {
-        @judgments[old @judgments.size + index].is_read_from(replies, index, blocks)
-      }
+    evidence.add_round(old @judgments, @judgments, asked, replies)
   }
 
   claim if fails {
@@ -113,35 +122,45 @@ pub fn Auditor.receive(edit self, replies: [List<u8>]) fails BadReply {
       and @judgments == old @judgments
   }
 
+  // Every byte is counted. A round that's accepted costs each site 13, and 32 for each range.
+  spec cost = replies.sum(reply => 9 + 16 * asked.size + reply.size)
+  claim @found.bytes_exchanged == old @found.bytes_exchanged + cost
+  claim @found.rounds == old @found.rounds + 1
+  claim if succeeds {
+    cost == replies.size * (13 + 32 * asked.size) and asked.size >= 1
+  }
+
+  claim @refused_bytes == old @refused_bytes + if fails { cost } else { 0 }
+
   claim @layout == old @layout and @challenge == old @challenge
 
   request = @request() else panic("the audit has finished, so there's no request to reply to")
   batch = copy @batch()
   @found.rounds += 1
-  @found.bytes_exchanged += replies.size * request.size + replies.sum(reply => reply.size)
+  bytes = replies.size * request.size + replies.sum(reply => reply.size)
+  @found.bytes_exchanged += bytes
 
   var stamps_by_site = List<List<Stamp>>()
   for site, reply in replies {
-    stamps = wire.decode_reply(site, request, batch.size, reply) else fail BadReply { site }
+    invariant stamps_by_site.size == site
+    invariant every earlier in 0..site {
+      wire.has_stamps(replies[earlier], stamps_by_site[earlier])
+        and stamps_by_site[earlier].size == batch.size
+    }
+
+    stamps = wire.decode_reply(site, request, batch.size, reply) else {
+      @refused_bytes = proof_only(@refused_bytes + bytes)
+      fail BadReply { site }
+    }
+
     stamps_by_site.push(stamps)
   }
 
   @found.unfinished.truncate(@found.unfinished.size - batch.size)
   prove old @found.unfinished == @found.unfinished + batch
   for index, blocks in batch {
-    invariant evidence.are_fair(@judgments, @layout.code)
-    invariant evidence.has_findings_of(@found, @judgments)
-    invariant every block: Size {
-      evidence.times_accounted_for(block, @found, @judgments)
-          + batch[index..].count(left => left.has(block))
-        == evidence.times_accounted_for(block, old @found, old @judgments)
-    }
-
-    invariant @judgments.size == old @judgments.size + index
-    invariant @judgments[..old @judgments.size] == old @judgments
-    invariant every earlier in 0..index {
-      @judgments[old @judgments.size + earlier].is_read_from(replies, earlier, batch[earlier])
-    }
+    invariant is_in_step(@found, @judgments, batch[index..], @layout)
+    invariant evidence.add_round(old @judgments, @judgments, batch[..index], replies)
 
     stamps = stamps_by_site.map(of_site => of_site[index])
     judged = verdict.judge(@layout.code, stamps)
@@ -149,9 +168,24 @@ pub fn Auditor.receive(edit self, replies: [List<u8>]) fails BadReply {
     @found.record(blocks, judged, stamps[0].generation)
 
     spec judgment = Judgment { blocks, stamps, verdict: judged }
-    proof evidence.recording_keeps_the_findings(before, @found, @judgments, judgment)
-    proof evidence.recording_accounts_for_its_blocks(before, @found, @judgments, judgment)
+    prove judgment.is_read_from(replies, index)
+    proof recording_keeps_in_step(before, @found, @judgments, judgment, batch[index..], @layout)
     @judgments = proof_only(@judgments + [judgment])
+  }
+}
+
+fn Auditor.finish<E>(edit self, ask_all: fn([u8]) -> List<List<u8>> fails E) fails E | BadReply {
+  // No replies can keep it going.
+  claim terminates
+
+  while @request() is some(request) {
+    invariant @layout == old @layout
+    decreases 2 * @layout.block_count() - @judgments.size
+
+    spec before = self
+    @receive(ask_all(request))
+    prove @judgments.size > before.judgments.size
+    prove @judgments.size <= 2 * @layout.block_count()
   }
 }
 

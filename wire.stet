@@ -61,8 +61,7 @@ pub fn Request.decode(bytes: [u8]) -> Request? {
 }
 
 pub fn encode_reply(site: Size, request: [u8], stamps: [Stamp]) -> List<u8> {
-  claim is_reply(site, request, stamps.size, result)
-  claim every index, stamp in stamps { stamp_in(result, index) == stamp }
+  claim is_reply(site, request, stamps.size, result) and has_stamps(result, stamps)
 
   var reply = List<u8>()
   for index, stamp in stamps {
@@ -80,9 +79,7 @@ pub fn encode_reply(site: Size, request: [u8], stamps: [Stamp]) -> List<u8> {
 // Returns none unless this is the site's reply to this request, which asked for `count` spans.
 pub fn decode_reply(site: Size, request: [u8], count: Size, reply: [u8]) -> List<Stamp>? {
   claim (result is not none) == is_reply(site, request, count, reply)
-  claim if result is some(stamps) {
-    stamps.size == count and every index, stamp in stamps { stamp == stamp_in(reply, index) }
-  }
+  claim if result is some(stamps) { stamps.size == count and has_stamps(reply, stamps) }
 
   if reply.size != count * stamp_size + seal_size { return none }
   body = reply[..count * stamp_size]
@@ -119,7 +116,14 @@ pub spec fn is_reply(site: Size, request: [u8], count: Size, reply: [u8]) -> Boo
     and reply.load_le32(16 * count) == crc.crc32c_of(heading, reply[..16 * count])
 }
 
+pub spec fn has_stamps(reply: [u8], stamps: [Stamp]) -> Bool {
+  16 * stamps.size <= reply.size
+    and every index, stamp in stamps { stamp_in(reply, index) == stamp }
+}
+
 pub spec fn stamp_in(reply: [u8], index: Int) -> Stamp {
+  opaque
+
   require 0 <= index, 16 * index + 16 <= reply.size
 
   Stamp { generation: reply.load_le64(16 * index), signature: reply.load_le64(16 * index + 8) }

@@ -1,0 +1,49 @@
+// Steps of the proof that a round keeps an Auditor's claims.
+
+part of parityaudit
+
+// Auditor's claims, partway through a round, when some ranges are waiting and aren't in the report.
+spec fn is_in_step(
+  found: Report,
+  judgments: [Judgment],
+  waiting: [Blocks],
+  layout: Layout,
+) -> Bool {
+  opaque
+
+  evidence.are_fair(judgments, layout.code)
+    and evidence.has_findings_of(found, judgments)
+    and traffic.come_from_halving(judgments, found.unfinished + waiting, layout.block_count())
+    and every block: Size {
+      evidence.times_accounted_for(block, found, judgments)
+          + waiting.count(blocks => blocks.has(block))
+        == if block < layout.block_count() { 1 } else { 0 }
+    }
+}
+
+proof fn recording_keeps_in_step(
+  before: Report,
+  after: Report,
+  judgments: [Judgment],
+  judgment: Judgment,
+  waiting: [Blocks],
+  layout: Layout,
+) {
+  require is_in_step(before, judgments, waiting, layout), waiting.first() == judgment.blocks
+  require verdict.is_due(layout.code, judgment.stamps, judgment.verdict),
+    evidence.records(before, after, judgment)
+  claim is_in_step(after, judgments + [judgment], waiting[1..], layout)
+
+  prove before.unfinished + waiting == before.unfinished + [judgment.blocks] + waiting[1..]
+
+  evidence.recording_keeps_the_findings(before, after, judgments, judgment)
+  evidence.recording_accounts_for_its_blocks(before, after, judgments, judgment)
+  traffic.recording_keeps_to_halving(
+    before,
+    after,
+    judgments,
+    judgment,
+    waiting[1..],
+    layout.block_count(),
+  )
+}
