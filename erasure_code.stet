@@ -63,6 +63,8 @@ pub fn ErasureCode.parity_of(self, data: [List<u8>]) -> List<List<u8>> {
   require data.size == @data_sites
   require every shard in data { shard.size == data[0].size }
 
+  claim result.size == @parity_sites() and every shard in result { shard.size == data[0].size }
+
   @rows.map(row => {
     var parity = List.filled(data[0].size, u8(0))
     for site, shard in data { field.add_scaled(edit parity, shard, row[site]) }

@@ -3,6 +3,7 @@
 pub module
 
 import ./parityaudit { Generation, Signer, Span }
+import ./signature { Challenge }
 import ./verdict { Stamp }
 import ./wire { Request }
 
@@ -29,12 +30,35 @@ pub fn answer<E>(
   shard_size: Size,
   read_span: fn(Span, edit Signer) -> Generation fails E,
 ) -> List<u8> fails E | CantAnswer {
+  // The reply has a stamp for each span, in order, of just what read_span gave for that span.
+  claim if succeeds {
+    Request.decode(request) is some(asked)
+      and wire.is_reply(site, request, asked.spans.size, result)
+      and every index, span in asked.spans {
+        was_read(asked.challenge, span, wire.stamp_in(result, index))
+      }
+  }
+
+  // It only refuses for the reason that it gives.
+  claim if fails CantAnswer.malformed_request { Request.decode(request) is none }
+  claim if fails CantAnswer.outside_shard(span) {
+    span.end > shard_size and Request.decode(request) is some(asked) and asked.spans.has(span)
+  }
+
+  claim if fails CantAnswer.wrong_size_read(_) {
+    any read_afresh(span, signer) returned _ { signer.signed.size != span.end - span.start }
+  }
+
   decoded = Request.decode(request) else fail CantAnswer.malformed_request
   var signer = Signer(decoded.challenge), stamps = List<Stamp>()
-  for span in decoded.spans {
+  for index, span in decoded.spans {
+    invariant stamps.size == index and signer.challenge == decoded.challenge
+    invariant every earlier in 0..index {
+      was_read(decoded.challenge, decoded.spans[earlier], stamps[earlier])
+    }
+
     if span.end > shard_size { fail CantAnswer.outside_shard(span) }
-    signer.reset()
-    generation = read_span(span, edit signer)
+    generation = read_afresh(span, edit signer, read_span)
 
     // The signature of a short read would get a healthy shard blamed.
     if signer.bytes_signed != span.end - span.start { fail CantAnswer.wrong_size_read(span) }
@@ -42,4 +66,24 @@ pub fn answer<E>(
   }
 
   wire.encode_reply(site, request, stamps)
+}
+
+fn read_afresh<E>(
+  span: Span,
+  edit signer: Signer,
+  read_span: fn(Span, edit Signer) -> Generation fails E,
+) -> Generation fails E {
+  signer.reset()
+  read_span(span, edit signer)
+}
+
+// Whether a read of this span gave the stamp's generation, and as many bytes as the span has, whose
+// plain signature is the stamp's.
+spec fn was_read(challenge: Challenge, span: Span, stamp: Stamp) -> Bool {
+  any read_afresh(which, signer) returned generation {
+    which == span
+      and stamp.generation == generation
+      and stamp.signature == challenge.signature_of(signer.signed)
+      and signer.signed.size == span.end - span.start
+  }
 }

@@ -3,8 +3,11 @@
 pub module
 
 import random
-import ./parityaudit { Generation, Layout }
+import ./parityaudit { Generation, Layout, Span }
 import ./responder
+import ./signature { Challenge }
+import ./verdict { Stamp }
+import ./wire { Request }
 
 // A site's part of a write. Every site gets one, so that all of them learn its generation.
 data Write { block: Size, generation: Generation, bytes: List<u8> }
@@ -23,6 +26,8 @@ pub type Cluster {
   // The number of the latest write, or 0 if there has been none.
   pub readonly generation: Generation = 0,
 }
+  claim @sites.size == @layout.code.sites()
+  claim every site in @sites { site.fits(@layout) }
 
 // Returns sites whose shards agree. The seed decides their bytes.
 pub fn Cluster.new(take layout: Layout, seed: u64) -> Cluster {
@@ -36,6 +41,8 @@ pub fn Cluster.new(take layout: Layout, seed: u64) -> Cluster {
 
 // Returns `size` bytes for each site, which satisfy the parity equations.
 fn made_up_stripe(layout: Layout, size: Size, edit rng: random.Rng) -> List<List<u8>> {
+  claim result.size == layout.code.sites() and every shard in result { shard.size == size }
+
   var stripe = List.filled_by(layout.code.data_sites, _ => rng.bytes(size))
   parity = layout.code.parity_of(stripe)
   stripe.append(parity)
@@ -83,6 +90,14 @@ fn Site.catch_up(edit self, layout: Layout) {
 
 // Returns one site's reply to an auditor's request.
 pub fn Cluster.ask(self, site: Size, request: [u8]) -> List<u8> fails responder.CantAnswer {
+  claim every responder.read_afresh(span, signer) returned generation {
+    @is_newest_write(site, span, generation)
+      and signer.signed == @shards()[site][span.start..span.end]
+  }
+
+  claim succeeds == @can_answer(request)
+  claim if succeeds { @is_honest_reply(site, request, result) }
+
   block_size = @layout.block_size
   responder.answer(request, site, @layout.shard_size, (span, edit signer) => {
     signer.add(@sites[site].shard[span.start..span.end])
@@ -93,7 +108,73 @@ pub fn Cluster.ask(self, site: Size, request: [u8]) -> List<u8> fails responder.
 
 // Returns every site's reply, in order.
 pub fn Cluster.ask_all(self, request: [u8]) -> List<List<u8>> fails responder.CantAnswer {
+  claim succeeds == @can_answer(request)
+  claim if succeeds { @are_honest_replies(request, result) }
+
   var replies = List<List<u8>>()
   for site in 0..@sites.size { replies.push(@ask(site, request)) }
   replies
+}
+
+// The claims above are written in terms of these definitions.
+
+spec fn Site.fits(self, layout: Layout) -> Bool {
+  @shard.size == layout.shard_size and @block_generations.size == layout.block_count()
+}
+
+internal spec fn Cluster.shards(self) -> [List<u8>] {
+  claim result.size == @layout.code.sites()
+    and every shard in result { shard.size == @layout.shard_size }
+
+  @sites.map(site => site.shard)
+}
+
+internal spec fn Cluster.generation_of(self, site: Int, block: Int) -> Generation {
+  require 0 <= site < @layout.code.sites(), 0 <= block < @layout.block_count()
+
+  @sites[site].block_generations[block]
+}
+
+internal spec fn Cluster.can_answer(self, request: [u8]) -> Bool {
+  Request.decode(request) is some(asked)
+    and every span in asked.spans { span.end <= @layout.shard_size }
+}
+
+internal spec fn Cluster.are_honest_replies(self, request: [u8], replies: [List<u8>]) -> Bool {
+  replies.size == @layout.code.sites()
+    and every site, reply in replies { @is_honest_reply(site, request, reply) }
+}
+
+// Whether this is the site's reply to the request, with the true stamp for each span.
+internal spec fn Cluster.is_honest_reply(self, site: Size, request: [u8], reply: [u8]) -> Bool {
+  Request.decode(request) is some(asked)
+    and wire.is_reply(site, request, asked.spans.size, reply)
+    and every index, span in asked.spans {
+      @is_honest_stamp(site, asked.challenge, span, wire.stamp_in(reply, index))
+    }
+}
+
+internal spec fn Cluster.is_honest_stamp(
+  self,
+  site: Size,
+  challenge: Challenge,
+  span: Span,
+  stamp: Stamp,
+) -> Bool {
+  @is_newest_write(site, span, stamp.generation)
+    and stamp.signature == challenge.signature_of(@shards()[site][span.start..span.end])
+}
+
+internal spec fn Cluster.is_newest_write(
+  self,
+  site: Size,
+  span: Span,
+  generation: Generation,
+) -> Bool {
+  first = span.start / @layout.block_size
+  end = span.end.ceil_div(@layout.block_size)
+  site < @layout.code.sites()
+    and span.end <= @layout.shard_size
+    and (any block in first..end { @generation_of(site, block) == generation })
+    and every block in first..end { @generation_of(site, block) <= generation }
 }
