@@ -4,8 +4,9 @@
 part laws/evidence
 
 import ./erasure_code { ErasureCode }
-import ./layout { Blocks }
+import ./layout { Blocks, Layout }
 import ./report { Repair, Report }
+import ./signature { Challenge }
 import ./verdict { Stamp, Verdict }
 import ./wire
 
@@ -51,6 +52,22 @@ pub spec fn add_round(
       later[earlier.size + index].blocks == blocks
         and later[earlier.size + index].is_read_from(replies, index)
     }
+}
+
+// Whether the request asked for the judgment's blocks, and its stamps are the replies' for them.
+pub spec fn is_answer(
+  judgment: Judgment,
+  layout: Layout,
+  challenge: Challenge,
+  request: [u8],
+  replies: [List<u8>],
+) -> Bool {
+  opaque
+
+  judgment.blocks.end <= layout.block_count() and any index: Size {
+    wire.asks_for(request, challenge, index, layout.span_of(judgment.blocks))
+      and judgment.is_read_from(replies, index)
+  }
 }
 
 // Each verdict is the one that the spec gives for its stamps.

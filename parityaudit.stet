@@ -46,7 +46,21 @@ pub fn audit<E>(
   seed: u64,
   ask_all: fn([u8]) -> List<List<u8>> fails E,
 ) -> Report fails E | BadReply {
-  claim if succeeds { result.unfinished.is_empty() }
+  // It returns the report of a finished Auditor with this layout and seed, which judged each range
+  // by what ask_all returned for it. So Auditor's claims hold of that report.
+  claim if succeeds {
+    result.unfinished.is_empty() and result.is_sorted() and any auditor: Auditor {
+      auditor.layout == old layout
+        and auditor.challenge == Challenge.from_seed(seed)
+        and auditor.refused_bytes == 0
+        and result.has_same_entries(auditor.found)
+        and auditor.has_only_answers()
+    }
+  }
+
+  // It only asks for bytes that the shards have, and only fails if the link does or a reply is bad.
+  claim before ask(request) { wire.is_within(request, (old layout).shard_size) }
+  claim if fails { has_link_failed() }
 
   var auditor = Auditor(layout, seed)
   auditor.finish(ask_all)
@@ -91,6 +105,7 @@ pub fn Auditor.new(take layout: Layout, seed: u64) -> Auditor {
 pub fn Auditor.request(self) -> List<u8>? {
   claim (result is none) == @found.unfinished.is_empty()
   claim if result is some(request) { @is_asked_by(request) and request.size <= 9 + 16 * 1024 }
+  claim if result is some(request) { wire.is_within(request, @layout.shard_size) }
 
   if @found.unfinished.is_empty() { return none }
   Request { challenge: @challenge, spans: @batch().map(blocks => @layout.span_of(blocks)) }.encode()
@@ -175,18 +190,36 @@ pub fn Auditor.receive(edit self, replies: [List<u8>]) fails BadReply {
 }
 
 fn Auditor.finish<E>(edit self, ask_all: fn([u8]) -> List<List<u8>> fails E) fails E | BadReply {
+  proved require @judgments.is_empty()
+
   // No replies can keep it going.
   claim terminates
+  claim if fails { has_link_failed() }
+  claim if succeeds {
+    @found.unfinished.is_empty() and @refused_bytes == old @refused_bytes and @has_only_answers()
+  }
+
+  claim @layout == old @layout and @challenge == old @challenge
 
   while @request() is some(request) {
     invariant @layout == old @layout
+      and @challenge == old @challenge
+      and @refused_bytes == old @refused_bytes
+    invariant @has_only_answers()
     decreases 2 * @layout.block_count() - @judgments.size
 
     spec before = self
-    @receive(ask_all(request))
+    replies = ask(request, ask_all)
+    @receive(replies)
     prove @judgments.size > before.judgments.size
     prove @judgments.size <= 2 * @layout.block_count()
+    proof a_round_adds_answers(before, self, request, replies)
   }
+}
+
+// A claim can name this function's calls, and not a closure's.
+fn ask<E>(request: [u8], ask_all: fn([u8]) -> List<List<u8>> fails E) -> List<List<u8>> fails E {
+  ask_all(request)
 }
 
 pub fn Auditor.bytes_exchanged(self) -> Int { @found.bytes_exchanged }
@@ -206,4 +239,17 @@ pub fn Auditor.report(self) -> Report {
 internal spec fn Auditor.is_asked_by(self, request: [u8]) -> Bool {
   (every blocks in @batch() { blocks.end <= @layout.block_count() })
     and wire.is_request(request, @challenge, @batch().map(blocks => @layout.span_of(blocks)))
+}
+
+// Whether each of its judgments is by the replies to a request that was sent.
+internal spec fn Auditor.has_only_answers(self) -> Bool {
+  every judgment in @judgments {
+    any ask(request) returned replies {
+      evidence.is_answer(judgment, @layout, @challenge, request, replies)
+    }
+  }
+}
+
+spec fn has_link_failed() -> Bool {
+  ask failed _ or any ask(request) returned replies { not wire.are_replies(request, replies) }
 }

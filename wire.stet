@@ -109,6 +109,29 @@ pub spec fn is_request(bytes: [u8], challenge: Challenge, spans: [Span]) -> Bool
     }
 }
 
+// Whether a request has this challenge, and this span at this position.
+pub spec fn asks_for(bytes: [u8], challenge: Challenge, index: Int, span: Span) -> Bool {
+  index >= 0
+    and 25 + 16 * index <= bytes.size
+    and bytes.load_le64(1) == challenge.low_terms
+    and bytes.load_le64(9 + 16 * index) == span.start
+    and bytes.load_le64(17 + 16 * index) == span.end
+}
+
+pub spec fn is_within(request: [u8], shard_size: Int) -> Bool {
+  any asked: Request {
+    is_request(request, asked.challenge, asked.spans)
+      and every span in asked.spans { span.end <= shard_size }
+  }
+}
+
+// Whether these are the sites' replies to a request, in order.
+pub spec fn are_replies(request: [u8], replies: [List<u8>]) -> Bool {
+  9 <= request.size <= 1 << 48
+    and replies.size <= 1 << 48
+    and every site, reply in replies { is_reply(site, request, (request.size - 9) / 16, reply) }
+}
+
 // Whether this has `count` stamps, and is sealed for this site and request.
 pub spec fn is_reply(site: Size, request: [u8], count: Size, reply: [u8]) -> Bool {
   heading = crc.crc32c_of(crc.crc32c_of(0, u64(site).le_bytes()), request)

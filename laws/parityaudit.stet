@@ -47,3 +47,20 @@ proof fn recording_keeps_in_step(
     layout.block_count(),
   )
 }
+
+proof fn a_round_adds_answers(before: Auditor, after: Auditor, request: [u8], replies: [List<u8>]) {
+  require before.is_asked_by(request),
+    evidence.add_round(before.judgments, after.judgments, before.batch(), replies)
+  claim every at in before.judgments.size..after.judgments.size {
+    evidence.is_answer(after.judgments[at], before.layout, before.challenge, request, replies)
+  } by {
+    index = at - before.judgments.size
+    prove after.judgments[at].blocks == before.batch()[index]
+    prove wire.asks_for(
+      request,
+      before.challenge,
+      index,
+      before.layout.span_of(before.batch()[index]),
+    )
+  }
+}
