@@ -48,15 +48,7 @@ pub fn audit<E>(
 ) -> Report fails E | BadReply {
   // It returns the report of a finished Auditor with this layout and seed, which judged each range
   // by what ask_all returned for it. So Auditor's claims hold of that report.
-  claim if succeeds {
-    result.unfinished.is_empty() and result.is_sorted() and any auditor: Auditor {
-      auditor.layout == old layout
-        and auditor.challenge == Challenge.from_seed(seed)
-        and auditor.refused_bytes == 0
-        and result.has_same_entries(auditor.found)
-        and auditor.has_only_answers()
-    }
-  }
+  claim if succeeds { is_outcome(result, old layout, Challenge.from_seed(seed)) }
 
   // It only asks for bytes that the shards have, and only fails if the link does or a reply is bad.
   claim before ask(request) { wire.is_within(request, (old layout).shard_size) }
@@ -239,6 +231,16 @@ pub fn Auditor.report(self) -> Report {
 internal spec fn Auditor.is_asked_by(self, request: [u8]) -> Bool {
   (every blocks in @batch() { blocks.end <= @layout.block_count() })
     and wire.is_request(request, @challenge, @batch().map(blocks => @layout.span_of(blocks)))
+}
+
+internal spec fn is_outcome(finished: Report, audited: Layout, challenge: Challenge) -> Bool {
+  finished.unfinished.is_empty() and finished.is_sorted() and any auditor: Auditor {
+    auditor.layout == audited
+      and auditor.challenge == challenge
+      and auditor.refused_bytes == 0
+      and finished.has_same_entries(auditor.found)
+      and auditor.has_only_answers()
+  }
 }
 
 // Whether each of its judgments is by the replies to a request that was sent.

@@ -1,10 +1,55 @@
 // The harms that must never happen, stated without looking at how a verdict is reached. This file
 // is only here for its proofs.
 
+part laws/whole_audit
+
 import ./erasure_code { ErasureCode }
 import ./field
+import ./evidence { Judgment }
+import ./parityaudit { Auditor, Blocks, Report, Span }
 import ./signature { Challenge }
+import ./simulation { Cluster }
 import ./verdict { Stamp, judge, partial_syndrome }
+import ./wire { Request }
+
+// A whole audit, from the sites' bytes to the caller's report, of sites that hold any bytes at any
+// generations. No write lands while it runs.
+pub fn audit_of(cluster: Cluster, seed: u64) -> Report {
+  // Sites that answer truthfully are never refused.
+  claim succeeds and result.unfinished.is_empty()
+  claim succeeds and raises_no_false_alarm(result, cluster)
+
+  challenge = Challenge.from_seed(seed)
+  report = audit_by_true_replies(cluster, seed)
+  prove every auditor: Auditor {
+    if auditor.layout == cluster.layout and auditor.has_only_answers() {
+      every judgment in auditor.judgments { is_truthful(judgment, cluster, auditor.challenge) }
+    }
+  }
+
+  prove is_audit_of(report, cluster, challenge)
+  proof an_audit_keeps_the_rules(report, cluster, challenge)
+  report
+}
+
+// A block is only listed for repair, or as inconsistent, if every site has it at one generation
+// and its bytes really disagree. So a late or lost write gets nobody blamed.
+pub spec fn raises_no_false_alarm(report: Report, cluster: Cluster) -> Bool {
+  opaque
+
+  (every repair in report.repairs {
+    is_damaged(cluster, repair.block)
+      and repair.generation == cluster.generation_of(0, repair.block)
+  })
+    and (every block in report.inconsistent { is_damaged(cluster, block) })
+    and every block in report.mixed_generations {
+      block < cluster.layout.block_count() and not is_at_one_generation(cluster, block)
+    }
+}
+
+pub spec fn is_damaged(cluster: Cluster, block: Int) -> Bool {
+  is_at_one_generation(cluster, block) and not block_agrees(cluster, block)
+}
 
 // Whatever the code, the challenge and the bytes, shards that agree raise no alarm.
 pub proof fn agreeing_shards_raise_no_alarm(
@@ -47,6 +92,24 @@ pub proof fn one_damaged_site_gets_no_other_blamed(
   }
 
   prove verdict.is_suspect(code, damaged, verdict.all_syndromes(code, stamps))
+}
+
+pub spec fn is_at_one_generation(cluster: Cluster, block: Int) -> Bool {
+  0 <= block < cluster.layout.block_count() and every site in 0..cluster.layout.code.sites() {
+    cluster.generation_of(site, block) == cluster.generation_of(0, block)
+  }
+}
+
+// The sites' bytes satisfy every equation at every offset of the block.
+pub spec fn block_agrees(cluster: Cluster, block: Int) -> Bool {
+  code = cluster.layout.code
+  every offset in 0..cluster.layout.shard_size {
+    if offset / cluster.layout.block_size == block {
+      every equation in 0..code.parity_sites() {
+        byte_sum(code, cluster.shards(), equation, offset, code.sites()) == 0
+      }
+    }
+  }
 }
 
 // The shards have one size, and their bytes satisfy every equation at every offset.

@@ -1,0 +1,220 @@
+// Steps of the proofs about a whole audit.
+
+part of proved
+
+// The judgment's stamps are the true ones for its blocks.
+spec fn is_truthful(judgment: Judgment, cluster: Cluster, challenge: Challenge) -> Bool {
+  opaque
+
+  judgment.blocks.end <= cluster.layout.block_count()
+    and judgment.stamps.size == cluster.layout.code.sites()
+    and every site, stamp in judgment.stamps {
+      cluster.is_honest_stamp(site, challenge, cluster.layout.span_of(judgment.blocks), stamp)
+    }
+}
+
+spec fn has_audited(
+  auditor: Auditor,
+  cluster: Cluster,
+  challenge: Challenge,
+  report: Report,
+) -> Bool {
+  auditor.layout == cluster.layout
+    and auditor.challenge == challenge
+    and auditor.refused_bytes == 0
+    and report.has_same_entries(auditor.found)
+    and every judgment in auditor.judgments { is_truthful(judgment, cluster, challenge) }
+}
+
+spec fn is_audit_of(report: Report, cluster: Cluster, challenge: Challenge) -> Bool {
+  opaque
+
+  any auditor: Auditor { has_audited(auditor, cluster, challenge, report) }
+}
+
+spec fn are_truthful(cluster: Cluster, request: [u8], replies: [List<u8>]) -> Bool {
+  opaque
+
+  every judgment: Judgment {
+    every challenge: Challenge {
+      if evidence.is_answer(judgment, cluster.layout, challenge, request, replies) {
+        is_truthful(judgment, cluster, challenge)
+      }
+    }
+  }
+}
+
+proof fn an_answer_is_truthful(
+  cluster: Cluster,
+  request: [u8],
+  replies: [List<u8>],
+  judgment: Judgment,
+  challenge: Challenge,
+) {
+  about are_truthful(cluster, request, replies),
+    evidence.is_answer(judgment, cluster.layout, challenge, request, replies)
+  claim if are_truthful(cluster, request, replies)
+      and evidence.is_answer(judgment, cluster.layout, challenge, request, replies) {
+    is_truthful(judgment, cluster, challenge)
+  }
+}
+
+fn audit_by_true_replies(cluster: Cluster, seed: u64) -> Report {
+  claim every parityaudit.ask(request) returned replies { are_truthful(cluster, request, replies) }
+  claim every parityaudit.ask(request) returned replies { wire.are_replies(request, replies) }
+  claim succeeds
+
+  parityaudit.audit(cluster.layout, seed, request => ask_sites(cluster, request))
+}
+
+fn ask_sites(cluster: Cluster, request: [u8]) -> List<List<u8>> {
+  claim if succeeds {
+    are_truthful(cluster, request, result) and wire.are_replies(request, result)
+  }
+
+  claim if wire.is_within(request, cluster.layout.shard_size) { succeeds }
+
+  cluster.ask_all(request)
+}
+
+// Each site's bytes in a span.
+spec fn pieces(cluster: Cluster, span: Span) -> [List<u8>] {
+  require span.end <= cluster.layout.shard_size
+  claim result.size == cluster.layout.code.sites()
+    and every piece in result { piece.size == span.end - span.start }
+
+  cluster.shards().map(shard => shard[span.start..span.end])
+}
+
+proof fn pieces_keep_their_sums(
+  cluster: Cluster,
+  span: Span,
+  equation: Int,
+  offset: Int,
+  sites: Int,
+) {
+  require span.end <= cluster.layout.shard_size, 0 <= offset < span.end - span.start
+  require 0 <= equation < cluster.layout.code.parity_sites(),
+    0 <= sites <= cluster.layout.code.sites()
+  decreases sites
+  claim byte_sum(cluster.layout.code, pieces(cluster, span), equation, offset, sites)
+    == byte_sum(cluster.layout.code, cluster.shards(), equation, span.start + offset, sites)
+
+  if sites > 0 {
+    pieces_keep_their_sums(cluster, span, equation, offset, sites - 1)
+  }
+}
+
+proof fn agreeing_blocks_make_agreeing_pieces(cluster: Cluster, blocks: Blocks) {
+  require blocks.end <= cluster.layout.block_count()
+  require every block in blocks.first..blocks.end { block_agrees(cluster, block) }
+  claim shards_agree(cluster.layout.code, pieces(cluster, cluster.layout.span_of(blocks)))
+
+  code = cluster.layout.code
+  span = cluster.layout.span_of(blocks)
+  prove every equation in 0..code.parity_sites() {
+    every offset in 0..span.end - span.start {
+      byte_sum(code, pieces(cluster, span), equation, offset, code.sites()) == 0
+    }
+  } by {
+    prove blocks.has((span.start + offset) / cluster.layout.block_size)
+    prove block_agrees(cluster, (span.start + offset) / cluster.layout.block_size)
+    pieces_keep_their_sums(cluster, span, equation, offset, code.sites())
+  }
+}
+
+proof fn agreeing_blocks_satisfy_the_equations(
+  judgment: Judgment,
+  cluster: Cluster,
+  challenge: Challenge,
+) {
+  require is_truthful(judgment, cluster, challenge)
+  require every block in judgment.blocks.first..judgment.blocks.end { block_agrees(cluster, block) }
+  claim verdict.equations_hold(cluster.layout.code, judgment.stamps)
+
+  agreeing_blocks_make_agreeing_pieces(cluster, judgment.blocks)
+  agreeing_shards_satisfy_the_equations(
+    cluster.layout.code,
+    challenge,
+    pieces(cluster, cluster.layout.span_of(judgment.blocks)),
+    judgment.stamps,
+  )
+}
+
+proof fn generations_are_the_newest(judgment: Judgment, cluster: Cluster, challenge: Challenge) {
+  require is_truthful(judgment, cluster, challenge)
+
+  spec blocks = judgment.blocks
+  claim judgment.stamps.size == cluster.layout.code.sites()
+    and blocks.end <= cluster.layout.block_count()
+  claim every site, stamp in judgment.stamps {
+    (any block in blocks.first..blocks.end {
+      cluster.generation_of(site, block) == stamp.generation
+    })
+      and every block in blocks.first..blocks.end {
+        cluster.generation_of(site, block) <= stamp.generation
+      }
+  }
+
+  span = cluster.layout.span_of(blocks)
+  prove span.start / cluster.layout.block_size == blocks.first
+  prove span.end.ceil_div(cluster.layout.block_size) == blocks.end
+}
+
+spec fn is_true_of_its_block(judgment: Judgment, cluster: Cluster) -> Bool {
+  block = judgment.blocks.first
+  if not judgment.is_on(block) { return true }
+  match judgment.verdict {
+    :consistent => true
+    :mixed_generations =>
+      block < cluster.layout.block_count() and not is_at_one_generation(cluster, block)
+    :culprit(_) | :inconsistent => is_damaged(cluster, block)
+      and judgment.stamps.size > 0
+      and judgment.stamps[0].generation == cluster.generation_of(0, block)
+  }
+}
+
+proof fn a_verdict_on_a_block_is_true(judgment: Judgment, cluster: Cluster, challenge: Challenge) {
+  require is_truthful(judgment, cluster, challenge)
+  require verdict.is_due(cluster.layout.code, judgment.stamps, judgment.verdict)
+  claim is_true_of_its_block(judgment, cluster)
+
+  block = judgment.blocks.first
+  if judgment.is_on(block) {
+    generations_are_the_newest(judgment, cluster, challenge)
+    prove every site, stamp in judgment.stamps {
+      stamp.generation == cluster.generation_of(site, block)
+    }
+
+    prove verdict.is_one_generation(judgment.stamps) == is_at_one_generation(cluster, block)
+    if block_agrees(cluster, block) {
+      agreeing_blocks_satisfy_the_equations(judgment, cluster, challenge)
+    }
+  }
+}
+
+proof fn findings_are_true(
+  auditor: Auditor,
+  cluster: Cluster,
+  challenge: Challenge,
+  report: Report,
+) {
+  require has_audited(auditor, cluster, challenge, report)
+  claim raises_no_false_alarm(report, cluster)
+
+  prove every judgment in auditor.judgments { is_true_of_its_block(judgment, cluster) } by {
+    a_verdict_on_a_block_is_true(judgment, cluster, challenge)
+  }
+
+  prove evidence.has_findings_of(report, auditor.judgments)
+}
+
+proof fn an_audit_keeps_the_rules(report: Report, cluster: Cluster, challenge: Challenge) {
+  claim if is_audit_of(report, cluster, challenge) { raises_no_false_alarm(report, cluster) }
+
+  prove every auditor: Auditor {
+    if has_audited(auditor, cluster, challenge, report) { raises_no_false_alarm(report, cluster) }
+  } by {
+    findings_are_true(auditor, cluster, challenge, report)
+  }
+}
