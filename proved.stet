@@ -9,6 +9,7 @@ import ./evidence { Judgment }
 import ./parityaudit { Auditor, Blocks, Report, Span }
 import ./signature { Challenge }
 import ./simulation { Cluster }
+import ./traffic
 import ./verdict { Stamp, judge, partial_syndrome }
 import ./wire { Request }
 
@@ -18,6 +19,14 @@ pub fn audit_of(cluster: Cluster, seed: u64) -> Report {
   // Sites that answer truthfully are never refused.
   claim succeeds and result.unfinished.is_empty()
   claim succeeds and raises_no_false_alarm(result, cluster)
+  claim succeeds and blames_no_bystander(result, cluster)
+  claim succeeds and clears_only_by_signatures(result, cluster, Challenge.from_seed(seed))
+  claim succeeds and exchanges_little(result, cluster)
+
+  // Shards that agree, at sites that are all up to date, are clean.
+  claim succeeds
+    and (result.is_clean()
+      or any block in 0..cluster.layout.block_count() { not is_sound(cluster, block) })
 
   challenge = Challenge.from_seed(seed)
   report = audit_by_true_replies(cluster, seed)
@@ -45,6 +54,84 @@ pub spec fn raises_no_false_alarm(report: Report, cluster: Cluster) -> Bool {
     and every block in report.mixed_generations {
       block < cluster.layout.block_count() and not is_at_one_generation(cluster, block)
     }
+}
+
+// If a block could be mended by changing one site's bytes alone, no other site is blamed for it.
+pub spec fn blames_no_bystander(report: Report, cluster: Cluster) -> Bool {
+  opaque
+
+  every repair in report.repairs {
+    every mended: Cluster {
+      every site in 0..cluster.layout.code.sites() {
+        if is_mended_at(site, repair.block, cluster, mended) { repair.site == site }
+      }
+    }
+  }
+}
+
+pub spec fn is_mended_at(site: Int, block: Int, cluster: Cluster, mended: Cluster) -> Bool {
+  mended.layout == cluster.layout
+    and block_agrees(mended, block)
+    and every other in 0..cluster.layout.code.sites() {
+      every offset in 0..cluster.layout.shard_size {
+        if other != site and offset / cluster.layout.block_size == block {
+          mended.shards()[other][offset] == cluster.shards()[other][offset]
+        }
+      }
+    }
+}
+
+// A block that isn't listed is in a range where the signatures of the sites' bytes satisfy every
+// equation.
+pub spec fn clears_only_by_signatures(
+  report: Report,
+  cluster: Cluster,
+  challenge: Challenge,
+) -> Bool {
+  opaque
+
+  every block in 0..cluster.layout.block_count() {
+    report.lists(block) or any blocks: Blocks {
+      blocks.has(block) and signatures_agree(cluster, challenge, blocks)
+    }
+  }
+}
+
+pub spec fn signatures_agree(cluster: Cluster, challenge: Challenge, blocks: Blocks) -> Bool {
+  blocks.end <= cluster.layout.block_count()
+    and verdict.equations_hold(
+      cluster.layout.code,
+      signatures_in(cluster, challenge, cluster.layout.span_of(blocks)),
+    )
+}
+
+// Each site's plain signature of a span. The equations don't look at the generations.
+pub spec fn signatures_in(cluster: Cluster, challenge: Challenge, span: Span) -> [Stamp] {
+  require span.end <= cluster.layout.shard_size
+  claim result.size == cluster.layout.code.sites()
+
+  cluster.shards().map(shard => Stamp {
+    generation: 0,
+    signature: challenge.signature_of(shard[span.start..span.end]),
+  })
+}
+
+// A site exchanges at most 45 bytes, and 90 more for each unsound block and each halving of the
+// shard.
+pub spec fn exchanges_little(report: Report, cluster: Cluster) -> Bool {
+  opaque
+
+  halvings = traffic.depth(cluster.layout.block_count())
+  report.bytes_exchanged
+    <= cluster.layout.code.sites() * (45 + 90 * halvings * unsound_blocks(cluster).size)
+}
+
+pub spec fn unsound_blocks(cluster: Cluster) -> [Int] {
+  range_list(0, cluster.layout.block_count()).filter(block => not is_sound(cluster, block))
+}
+
+pub spec fn is_sound(cluster: Cluster, block: Int) -> Bool {
+  is_at_one_generation(cluster, block) and block_agrees(cluster, block)
 }
 
 pub spec fn is_damaged(cluster: Cluster, block: Int) -> Bool {
@@ -82,16 +169,7 @@ pub proof fn one_damaged_site_gets_no_other_blamed(
   claim if judge(code, stamps) is :culprit(blamed) { blamed == damaged }
 
   agreeing_shards_satisfy_the_equations(code, challenge, shards, healthy)
-  change = stamps[damaged].signature ^ healthy[damaged].signature
-  prove every equation in 0..code.parity_sites() {
-    partial_syndrome(code, stamps, equation, stamps.size)
-      == field.scale(change, code.weight(equation, damaged))
-  } by {
-    prove verdict.all_syndromes(code, healthy)[equation] == 0
-    one_change_shifts_a_syndrome(code, healthy, stamps, damaged, equation, stamps.size)
-  }
-
-  prove verdict.is_suspect(code, damaged, verdict.all_syndromes(code, stamps))
+  a_lone_change_makes_a_suspect(code, healthy, stamps, damaged)
 }
 
 pub spec fn is_at_one_generation(cluster: Cluster, block: Int) -> Bool {
@@ -260,6 +338,30 @@ proof fn agreeing_shards_satisfy_the_equations(
 
     signature_sum_is_zero(code, challenge, shards, equation, size)
   }
+}
+
+proof fn a_lone_change_makes_a_suspect(
+  code: ErasureCode,
+  healthy: [Stamp],
+  stamps: [Stamp],
+  damaged: Int,
+) {
+  require healthy.size == code.sites(),
+    stamps.size == code.sites(),
+    verdict.equations_hold(code, healthy)
+  require 0 <= damaged < code.sites() and differ_only_at(damaged, healthy, stamps)
+  claim verdict.is_suspect(code, damaged, verdict.all_syndromes(code, stamps))
+
+  change = stamps[damaged].signature ^ healthy[damaged].signature
+  prove every equation in 0..code.parity_sites() {
+    partial_syndrome(code, stamps, equation, stamps.size)
+      == field.scale(change, code.weight(equation, damaged))
+  } by {
+    prove verdict.all_syndromes(code, healthy)[equation] == 0
+    one_change_shifts_a_syndrome(code, healthy, stamps, damaged, equation, stamps.size)
+  }
+
+  prove verdict.is_suspect(code, damaged, verdict.all_syndromes(code, stamps))
 }
 
 proof fn one_change_shifts_a_syndrome(

@@ -68,13 +68,13 @@ pub proof fn recording_keeps_to_halving(
 }
 
 // Whether each range that was halved has one of these blocks in it.
-pub spec fn explain_the_halving(troubled: [Size], judgments: [Judgment]) -> Bool {
+pub spec fn explain_the_halving(troubled: [Int], judgments: [Judgment]) -> Bool {
   every judgment in judgments {
     if is_halved(judgment) { has_any(judgment.blocks, troubled) }
   }
 }
 
-pub spec fn has_any(blocks: Blocks, some_blocks: [Size]) -> Bool {
+pub spec fn has_any(blocks: Blocks, some_blocks: [Int]) -> Bool {
   any block in some_blocks { blocks.has(block) }
 }
 
@@ -83,7 +83,7 @@ pub proof fn few_ranges_are_judged(
   judgments: [Judgment],
   open: [Blocks],
   block_count: Int,
-  troubled: [Size],
+  troubled: [Int],
 ) {
   require come_from_halving(judgments, open, block_count), explain_the_halving(troubled, judgments)
   claim judgments.size <= 1 + 2 * depth(block_count) * troubled.size
@@ -95,7 +95,7 @@ proof fn few_ranges_are_halved(
   judgments: [Judgment],
   open: [Blocks],
   block_count: Int,
-  troubled: [Size],
+  troubled: [Int],
 ) {
   require come_from_halving(judgments, open, block_count)
   decreases troubled.size
@@ -105,7 +105,10 @@ proof fn few_ranges_are_halved(
   if troubled.last() is some(last) {
     earlier = troubled[..troubled.size - 1]
     few_ranges_are_halved(judgments, open, block_count, earlier)
-    prove most_halvings(last, judgments, open) <= depth(block_count)
+    prove most_halvings(last, judgments, open) <= depth(block_count) by {
+      cases 0 <= last <= 1 << 56
+    }
+
     prove judgments.count(judgment => is_halved(judgment) and has_any(judgment.blocks, troubled))
       <= judgments.count(judgment => is_halved(judgment) and has_any(judgment.blocks, earlier))
         + judgments.count(judgment => is_halved(judgment) and judgment.blocks.has(last))

@@ -209,12 +209,157 @@ proof fn findings_are_true(
   prove evidence.has_findings_of(report, auditor.judgments)
 }
 
+proof fn a_verdict_blames_no_bystander(
+  judgment: Judgment,
+  cluster: Cluster,
+  challenge: Challenge,
+  mended: Cluster,
+  site: Int,
+) {
+  require is_truthful(judgment, cluster, challenge)
+  require verdict.is_due(cluster.layout.code, judgment.stamps, judgment.verdict)
+  require 0 <= site < cluster.layout.code.sites()
+  require judgment.blocks.count() == 1
+    and is_mended_at(site, judgment.blocks.first, cluster, mended)
+  claim if judgment.verdict is :culprit(blamed) { blamed == site }
+
+  code = cluster.layout.code
+  span = cluster.layout.span_of(judgment.blocks)
+  healthy = signatures_in(mended, challenge, span)
+  agreeing_blocks_make_agreeing_pieces(mended, judgment.blocks)
+  agreeing_shards_satisfy_the_equations(code, challenge, pieces(mended, span), healthy)
+  prove every offset in span.start..span.end {
+    offset / cluster.layout.block_size == judgment.blocks.first
+  }
+
+  prove every other in 0..code.sites() {
+    if other != site {
+      mended.shards()[other][span.start..span.end] == cluster.shards()[other][span.start..span.end]
+    }
+  }
+
+  a_lone_change_makes_a_suspect(code, healthy, judgment.stamps, site)
+}
+
+proof fn repairs_blame_no_bystander(
+  auditor: Auditor,
+  cluster: Cluster,
+  challenge: Challenge,
+  report: Report,
+) {
+  require has_audited(auditor, cluster, challenge, report)
+  claim blames_no_bystander(report, cluster)
+
+  prove evidence.has_findings_of(report, auditor.judgments)
+  prove every judgment in auditor.judgments {
+    every mended: Cluster {
+      every site in 0..cluster.layout.code.sites() {
+        if judgment.blocks.count() == 1
+            and is_mended_at(site, judgment.blocks.first, cluster, mended) {
+          judgment.verdict is not :culprit(_) or judgment.verdict == :culprit(site)
+        }
+      }
+    }
+  } by {
+    a_verdict_blames_no_bystander(judgment, cluster, challenge, mended, site)
+  }
+}
+
+proof fn a_clearing_verdict_is_true(judgment: Judgment, cluster: Cluster, challenge: Challenge) {
+  require is_truthful(judgment, cluster, challenge)
+  require verdict.is_due(cluster.layout.code, judgment.stamps, :consistent)
+  claim signatures_agree(cluster, challenge, judgment.blocks)
+
+  code = cluster.layout.code
+  stamps = signatures_in(cluster, challenge, cluster.layout.span_of(judgment.blocks))
+  prove every site, stamp in stamps { stamp.signature == judgment.stamps[site].signature }
+  prove every equation in 0..code.parity_sites() {
+    partial_syndrome(code, stamps, equation, stamps.size) == 0
+  } by {
+    prove verdict.all_syndromes(code, judgment.stamps)[equation] == 0
+    prove every sites in 0..=stamps.size {
+      partial_syndrome(code, stamps, equation, sites)
+        == partial_syndrome(code, judgment.stamps, equation, sites)
+    }
+  }
+}
+
+proof fn unlisted_blocks_were_cleared(
+  auditor: Auditor,
+  cluster: Cluster,
+  challenge: Challenge,
+  report: Report,
+) {
+  require has_audited(auditor, cluster, challenge, report)
+  claim clears_only_by_signatures(report, cluster, challenge)
+
+  prove every judgment in auditor.judgments {
+    if judgment.verdict is :consistent { signatures_agree(cluster, challenge, judgment.blocks) }
+  } by {
+    a_clearing_verdict_is_true(judgment, cluster, challenge)
+  }
+
+  prove every block in 0..cluster.layout.block_count() {
+    report.lists(block) or any judgment in auditor.judgments { judgment.clears(block) }
+  } by {
+    prove evidence.times_accounted_for(block, report, auditor.judgments) == 1
+  }
+}
+
+proof fn sound_blocks_are_consistent(judgment: Judgment, cluster: Cluster, challenge: Challenge) {
+  require is_truthful(judgment, cluster, challenge)
+  require verdict.is_due(cluster.layout.code, judgment.stamps, judgment.verdict)
+  claim judgment.verdict is :consistent or traffic.has_any(judgment.blocks, unsound_blocks(cluster))
+
+  generations_are_the_newest(judgment, cluster, challenge)
+  if every block in judgment.blocks.first..judgment.blocks.end { is_sound(cluster, block) } {
+    agreeing_blocks_satisfy_the_equations(judgment, cluster, challenge)
+    prove verdict.is_one_generation(judgment.stamps)
+  }
+}
+
+proof fn only_unsound_blocks_cost_bytes(
+  auditor: Auditor,
+  cluster: Cluster,
+  challenge: Challenge,
+  report: Report,
+) {
+  require has_audited(auditor, cluster, challenge, report)
+  claim exchanges_little(report, cluster)
+
+  unsound = unsound_blocks(cluster)
+  prove every judgment in auditor.judgments {
+    judgment.verdict is :consistent or traffic.has_any(judgment.blocks, unsound)
+  } by {
+    sound_blocks_are_consistent(judgment, cluster, challenge)
+  }
+
+  traffic.few_ranges_are_judged(
+    auditor.judgments,
+    auditor.found.unfinished,
+    cluster.layout.block_count(),
+    unsound,
+  )
+}
+
+spec fn keeps_the_rules(report: Report, cluster: Cluster, challenge: Challenge) -> Bool {
+  raises_no_false_alarm(report, cluster)
+    and blames_no_bystander(report, cluster)
+    and clears_only_by_signatures(report, cluster, challenge)
+    and exchanges_little(report, cluster)
+}
+
 proof fn an_audit_keeps_the_rules(report: Report, cluster: Cluster, challenge: Challenge) {
-  claim if is_audit_of(report, cluster, challenge) { raises_no_false_alarm(report, cluster) }
+  claim if is_audit_of(report, cluster, challenge) { keeps_the_rules(report, cluster, challenge) }
 
   prove every auditor: Auditor {
-    if has_audited(auditor, cluster, challenge, report) { raises_no_false_alarm(report, cluster) }
+    if has_audited(auditor, cluster, challenge, report) {
+      keeps_the_rules(report, cluster, challenge)
+    }
   } by {
     findings_are_true(auditor, cluster, challenge, report)
+    repairs_blame_no_bystander(auditor, cluster, challenge, report)
+    unlisted_blocks_were_cleared(auditor, cluster, challenge, report)
+    only_unsound_blocks_cost_bytes(auditor, cluster, challenge, report)
   }
 }
