@@ -6,7 +6,8 @@ part laws/whole_audit
 import ./erasure_code { ErasureCode }
 import ./field
 import ./evidence { Judgment }
-import ./parityaudit { Auditor, Blocks, Report, Span }
+import ./parityaudit { Auditor, Blocks, Generation, Layout, Report, Span }
+import ./responder
 import ./signature { Challenge }
 import ./simulation { Cluster }
 import ./traffic
@@ -136,6 +137,28 @@ pub spec fn is_sound(cluster: Cluster, block: Int) -> Bool {
 
 pub spec fn is_damaged(cluster: Cluster, block: Int) -> Bool {
   is_at_one_generation(cluster, block) and not block_agrees(cluster, block)
+}
+
+// A claim on a function that takes a closure is proved for the closures that this package passes.
+// These two can return anything, or fail, so the claims of `audit` and `answer` hold for any link
+// and any disk.
+pub port Outside {
+  ask_all(request: [u8]) -> List<List<u8>> fails Down
+  next_chunk(span: Span) -> List<u8>? fails Down
+  generation_of(span: Span) -> Generation fails Down
+}
+
+pub data Down {}
+
+pub fn audit_over_any_link(layout: Layout, seed: u64) -> Report {
+  parityaudit.audit(layout, seed, request => Outside.ask_all(request))
+}
+
+pub fn answer_from_any_disk(request: [u8], site: Size, shard_size: Size) -> List<u8> {
+  responder.answer(request, site, shard_size, (span, edit signer) => {
+    while Outside.next_chunk(span) is some(chunk) { signer.add(chunk) }
+    Outside.generation_of(span)
+  })
 }
 
 // Whatever the code, the challenge and the bytes, shards that agree raise no alarm.
