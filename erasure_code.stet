@@ -24,6 +24,8 @@ BadCode is Shown {
 // The code that existing shards were written with. For example, RAID 5 is [[1, 1, 1]], and RAID 6
 // is [[1, 1, 1], [1, 2, 4]].
 pub fn ErasureCode.from_rows(take rows: List<List<u8>>) -> ErasureCode fails BadCode {
+  claim if succeeds { result.rows == old rows and result.protects_every_site() }
+
   data_sites = rows.first()?.size else fail :no_parity
   if rows.any(row => row.size != data_sites) { fail :uneven_rows }
   if data_sites == 0 { fail :no_data }
@@ -64,10 +66,42 @@ pub fn ErasureCode.parity_of(self, data: [List<u8>]) -> List<List<u8>> {
   require every shard in data { shard.size == data[0].size }
 
   claim result.size == @parity_sites() and every shard in result { shard.size == data[0].size }
+  claim every equation, shard in result {
+    every offset, byte in shard { byte == @data_sum(data, equation, offset, @data_sites) }
+  }
 
-  @rows.map(row => {
+  List.filled_by(@rows.size, equation => {
     var parity = List.filled(data[0].size, u8(0))
-    for site, shard in data { field.add_scaled(edit parity, shard, row[site]) }
+    for site, shard in data {
+      invariant parity.size == data[0].size
+      invariant every offset, byte in parity { byte == @data_sum(data, equation, offset, site) }
+
+      field.add_scaled(edit parity, shard, @rows[equation][site])
+    }
+
     parity
   })
+}
+
+pub spec fn ErasureCode.protects_every_site(self) -> Bool {
+  every site in 0..@data_sites {
+    any row in @rows { row[site] != 0 }
+  }
+}
+
+// The sum over the first few data sites of a row's factor times their byte at this offset.
+pub spec fn ErasureCode.data_sum(
+  self,
+  data: [List<u8>],
+  equation: Int,
+  offset: Int,
+  sites: Int,
+) -> u8 {
+  require 0 <= equation < @parity_sites(), 0 <= sites <= data.size == @data_sites
+  require every shard in data { 0 <= offset < shard.size }
+
+  if sites == 0 { return 0 }
+  last = sites - 1
+  @data_sum(data, equation, offset, last)
+    ^ field.multiply(data[last][offset], @rows[equation][last])
 }

@@ -78,6 +78,12 @@ pub spec fn Multiplier.is_for(self, factor: u8) -> Bool {
 pub simd fn add_scaled(edit sum: [u8], source: [u8], factor: u8) {
   require sum.size == source.size
 
+  claim every at, byte in source { sum[at] == (old sum)[at] ^ multiply(byte, factor) }
+
   multiplier = Multiplier(factor)
+  prove every byte: u8 { multiplier.times(byte) == multiply(byte, factor) } by {
+    tables_multiply(multiplier, factor, byte)
+  }
+
   for at in 0..sum.size { sum[at] ^= multiplier.times(source[at]) }
 }

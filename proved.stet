@@ -176,6 +176,33 @@ pub proof fn agreeing_shards_raise_no_alarm(
   agreeing_shards_satisfy_the_equations(code, challenge, shards, stamps)
 }
 
+// What the other claims call agreeing is what the encoder writes.
+pub proof fn encoded_shards_agree(code: ErasureCode, data: [List<u8>]) {
+  require data.size == code.data_sites and every shard in data { shard.size == data[0].size }
+
+  claim shards_agree(code, data + code.parity_of(data))
+
+  shards = data + code.parity_of(data)
+  prove every equation in 0..code.parity_sites() {
+    every offset in 0..data[0].size { byte_sum(code, shards, equation, offset, shards.size) == 0 }
+  } by {
+    parity = code.data_sum(data, equation, offset, data.size)
+    prove every sites in 0..=data.size {
+      byte_sum(code, shards, equation, offset, sites)
+        == code.data_sum(data, equation, offset, sites)
+    }
+
+    prove every byte: u8 {
+      field.multiply(byte, 0) == 0 and field.multiply(byte, 1) == byte
+    }
+
+    prove every sites in data.size..=shards.size {
+      byte_sum(code, shards, equation, offset, sites)
+        == if sites <= data.size + equation { parity } else { 0 }
+    }
+  }
+}
+
 // If the stamps are those of shards that agree, apart from one site's, no other site is blamed.
 pub proof fn one_damaged_site_gets_no_other_blamed(
   code: ErasureCode,

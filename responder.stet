@@ -39,7 +39,7 @@ pub fn answer<E>(
       }
   }
 
-  // It only refuses for the reason that it gives.
+  // It only refuses for the reason that it gives, if read_span's own failure is of another type.
   claim if fails CantAnswer.malformed_request { Request.decode(request) is none }
   claim if fails CantAnswer.outside_shard(span) {
     span.end > shard_size and Request.decode(request) is some(asked) and asked.spans.has(span)
