@@ -117,6 +117,12 @@ pub fn Auditor.receive(edit self, replies: [List<u8>]) fails BadReply {
   claim (old self).request() is some(sent)
     and succeeds == every site, reply in replies { wire.is_reply(site, sent, asked.size, reply) }
 
+  claim if fails BadReply { site } {
+    (old self).request() is some(sent)
+      and site < replies.size
+      and not wire.is_reply(site, sent, asked.size, replies[site])
+  }
+
   // Each range that was asked for is judged by its own stamps. Auditor's claims then say what's in
   // the report.
   claim if succeeds {

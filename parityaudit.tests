@@ -1,3 +1,4 @@
+import random
 import ./responder
 import ./simulation { Cluster }
 
@@ -181,6 +182,37 @@ test "a bad reply blames nobody, and its round can be sent again" {
   smooth = audit_of(cluster)
   expect auditor.report()
     == Report { ..smooth, bytes_exchanged: smooth.bytes_exchanged + wasted, rounds: 8 }
+}
+
+test "an audit fails with the site whose reply is bad" {
+  cluster = cluster_with(2)
+  site = each(0..6)
+  expect audit(cluster.layout, 1, request => {
+    var replies = cluster.ask_all(request)
+    replies[site] = []
+    replies
+  }) fails BadReply { site }
+}
+
+// The stamps are made up for each request, so a range's halves needn't bear out its own verdict.
+test "an audit ends, and lists no block twice, whatever the sites reply" (size: u8, seed: u64) {
+  layout = Layout { code: ErasureCode.cauchy(2, 2), shard_size: size, block_size: 1 }
+  var rng = random.new(seed), ranges = 0
+  found = audit(layout, seed, request => {
+    spans = (Request.decode(request) else panic("a bad request")).spans
+    ranges += spans.size
+    expect ranges < 2 * layout.block_count()
+    List.filled_by(4, site => {
+      wire.encode_reply(site, request, spans.map(_ => {
+        Stamp { generation: u64(rng.below(16) == 0), signature: u64(rng.below(2)) }
+      }))
+    })
+  })
+
+  listed = found.repairs.map(repair => repair.block) + found.inconsistent + found.mixed_generations
+  expect Set.of(listed).size == listed.size and listed.all(block => block < size)
+  expect found.unfinished.is_empty()
+  expect found.bytes_exchanged == 4 * (13 * found.rounds + 32 * ranges)
 }
 
 test "an audit that's stopped early isn't clean, and says what's left" {
