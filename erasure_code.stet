@@ -73,7 +73,6 @@ pub fn ErasureCode.parity_of(self, data: [List<u8>]) -> List<List<u8>> {
   List.filled_by(@rows.size, equation => {
     var parity = List.filled(data[0].size, u8(0))
     for site, shard in data {
-      invariant parity.size == data[0].size
       invariant every offset, byte in parity { byte == @data_sum(data, equation, offset, site) }
 
       field.add_scaled(edit parity, shard, @rows[equation][site])

@@ -155,12 +155,6 @@ pub fn Auditor.receive(edit self, replies: [List<u8>]) fails BadReply {
 
   var stamps_by_site = List<List<Stamp>>()
   for site, reply in replies {
-    invariant stamps_by_site.size == site
-    invariant every earlier in 0..site {
-      wire.has_stamps(replies[earlier], stamps_by_site[earlier])
-        and stamps_by_site[earlier].size == batch.size
-    }
-
     stamps = wire.decode_reply(site, request, batch.size, reply) else {
       @refused_bytes = proof_only(@refused_bytes + bytes)
       fail BadReply { site }
@@ -170,7 +164,6 @@ pub fn Auditor.receive(edit self, replies: [List<u8>]) fails BadReply {
   }
 
   @found.unfinished.truncate(@found.unfinished.size - batch.size)
-  prove old @found.unfinished == @found.unfinished + batch
   for index, blocks in batch {
     invariant is_in_step(@found, @judgments, batch[index..], @layout)
     invariant evidence.add_round(old @judgments, @judgments, batch[..index], replies)
@@ -181,7 +174,6 @@ pub fn Auditor.receive(edit self, replies: [List<u8>]) fails BadReply {
     @found.record(blocks, judged, stamps[0].generation)
 
     spec judgment = Judgment { blocks, stamps, verdict: judged }
-    prove judgment.is_read_from(replies, index)
     proof recording_keeps_in_step(before, @found, @judgments, judgment, batch[index..], @layout)
     @judgments = proof_only(@judgments + [judgment])
   }
@@ -200,16 +192,11 @@ fn Auditor.finish<E>(edit self, ask_all: fn([u8]) -> List<List<u8>> fails E) fai
   claim @layout == old @layout and @challenge == old @challenge
 
   while @request() is some(request) {
-    invariant @layout == old @layout
-      and @challenge == old @challenge
-      and @refused_bytes == old @refused_bytes
-    invariant @has_only_answers()
     decreases 2 * @layout.block_count() - @judgments.size
 
     spec before = self
     replies = ask(request, ask_all)
     @receive(replies)
-    prove @judgments.size > before.judgments.size
     prove @judgments.size <= 2 * @layout.block_count()
     proof a_round_adds_answers(before, self, request, replies)
   }

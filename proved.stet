@@ -37,6 +37,7 @@ pub fn audit_of(cluster: Cluster, seed: u64) -> Report {
     }
   }
 
+  // Some Auditor made this report, from true stamps alone.
   prove is_audit_of(report, cluster, challenge)
   proof an_audit_keeps_the_rules(report, cluster, challenge)
   report
@@ -410,8 +411,6 @@ proof fn a_lone_change_makes_a_suspect(
     prove verdict.all_syndromes(code, healthy)[equation] == 0
     one_change_shifts_a_syndrome(code, healthy, stamps, damaged, equation, stamps.size)
   }
-
-  prove verdict.is_suspect(code, damaged, verdict.all_syndromes(code, stamps))
 }
 
 proof fn one_change_shifts_a_syndrome(

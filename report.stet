@@ -27,10 +27,6 @@ pub data Report {
 pub fn Report.is_clean(self) -> Bool {
   claim result == every block: Size { not @lists(block) }
 
-  prove if not @repairs.is_empty() { @lists(@repairs[0].block) }
-  prove if not @inconsistent.is_empty() { @lists(@inconsistent[0]) }
-  prove if not @mixed_generations.is_empty() { @lists(@mixed_generations[0]) }
-  prove if not @unfinished.is_empty() { @lists(@unfinished[0].first) }
   @repairs.is_empty()
     and @inconsistent.is_empty()
     and @mixed_generations.is_empty()

@@ -146,6 +146,8 @@ simd fn divide_in_lanes(
     spec moved = rows
     for lane in 0..lanes {
       invariant every upper in 1..8 { rows[upper] == moved[upper] }
+
+      // The new bytes take the place of the row below.
       invariant is_sum(rows[0], bytes[at..at + lanes], terms[0], top, lane)
 
       rows[0][lane] = bytes[at + lane] ^ terms[0].times(top[lane])

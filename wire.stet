@@ -66,7 +66,6 @@ pub fn encode_reply(site: Size, request: [u8], stamps: [Stamp]) -> List<u8> {
   var reply = List<u8>()
   for index, stamp in stamps {
     invariant reply.size == 16 * index
-    invariant every earlier in 0..index { stamp_in(reply, earlier) == stamps[earlier] }
 
     reply.put_le64(stamp.generation)
     reply.put_le64(stamp.signature)

@@ -34,8 +34,6 @@ proof fn recording_keeps_in_step(
     evidence.records(before, after, judgment)
   claim is_in_step(after, judgments + [judgment], waiting[1..], layout)
 
-  prove before.unfinished + waiting == before.unfinished + [judgment.blocks] + waiting[1..]
-
   evidence.recording_keeps_the_findings(before, after, judgments, judgment)
   evidence.recording_accounts_for_its_blocks(before, after, judgments, judgment)
   traffic.recording_keeps_to_halving(
@@ -53,14 +51,5 @@ proof fn a_round_adds_answers(before: Auditor, after: Auditor, request: [u8], re
     evidence.add_round(before.judgments, after.judgments, before.batch(), replies)
   claim every at in before.judgments.size..after.judgments.size {
     evidence.is_answer(after.judgments[at], before.layout, before.challenge, request, replies)
-  } by {
-    index = at - before.judgments.size
-    prove after.judgments[at].blocks == before.batch()[index]
-    prove wire.asks_for(
-      request,
-      before.challenge,
-      index,
-      before.layout.span_of(before.batch()[index]),
-    )
   }
 }

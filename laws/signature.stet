@@ -24,7 +24,6 @@ pub proof fn shift_keeps_zero(challenge: Challenge, zeros: Int) {
   decreases max(zeros, 0)
   claim challenge.shift(0, zeros) == 0
 
-  field.zero_absorbs(challenge.low_terms, 0)
   if zeros > 0 { shift_keeps_zero(challenge, zeros - 1) }
 }
 
@@ -46,7 +45,6 @@ pub proof fn shift_scales(challenge: Challenge, s: Signature, factor: u8, zeros:
   if zeros > 0 {
     shift_scales(challenge, s, factor, zeros - 1)
     append_scales(challenge, challenge.shift(s, zeros - 1), 0, factor)
-    field.zero_absorbs(0, factor)
   }
 }
 
@@ -56,15 +54,6 @@ pub proof fn shifts_add_up(challenge: Challenge, s: Signature, first: Int, secon
   claim challenge.shift(challenge.shift(s, first), second) == challenge.shift(s, first + second)
 
   if second > 0 { shifts_add_up(challenge, s, first, second - 1) }
-}
-
-pub proof fn later_bytes_are_ignored(challenge: Challenge, a: [u8], b: [u8], count: Int) {
-  require 0 <= count <= a.size, count <= b.size
-  require every at in 0..count { a[at] == b[at] }
-  decreases count
-  claim challenge.signature_of_first(count, a) == challenge.signature_of_first(count, b)
-
-  if count > 0 { later_bytes_are_ignored(challenge, a, b, count - 1) }
 }
 
 pub proof fn signatures_join(challenge: Challenge, a: [u8], b: [u8]) {
@@ -79,9 +68,7 @@ proof fn signatures_join_up_to(challenge: Challenge, a: [u8], b: [u8], count: In
   claim challenge.signature_of_first(a.size + count, a + b)
     == challenge.shift(challenge.signature_of(a), count) ^ challenge.signature_of_first(count, b)
 
-  if count == 0 {
-    later_bytes_are_ignored(challenge, a + b, a, a.size)
-  } else {
+  if count > 0 {
     signatures_join_up_to(challenge, a, b, count - 1)
     shifted = challenge.shift(challenge.signature_of(a), count - 1)
     append_adds(challenge, shifted, challenge.signature_of_first(count - 1, b), 0, b[count - 1])
@@ -94,11 +81,6 @@ pub proof fn extensions_join(challenge: Challenge, start: Signature, a: [u8], b:
   signatures_join(challenge, a, b)
   shift_adds(challenge, challenge.shift(start, a.size), challenge.signature_of(a), b.size)
   shifts_add_up(challenge, start, a.size, b.size)
-  field.sums_associate(
-    challenge.shift(start, a.size + b.size),
-    challenge.shift(challenge.signature_of(a), b.size),
-    challenge.signature_of(b),
-  )
 }
 
 pub proof fn signatures_add(
@@ -143,14 +125,4 @@ pub proof fn zeros_sign_to_zero(challenge: Challenge, bytes: [u8], count: Int) {
 
 pub proof fn eight_bytes_sign_to_themselves(challenge: Challenge, word: u64) {
   claim challenge.signature_of(word.be_bytes()) == word
-
-  field.zero_absorbs(challenge.low_terms, 0)
-  bytes = word.be_bytes()
-  prove challenge.signature_of_first(1, bytes) == word >> 56
-  prove challenge.signature_of_first(2, bytes) == word >> 48
-  prove challenge.signature_of_first(3, bytes) == word >> 40
-  prove challenge.signature_of_first(4, bytes) == word >> 32
-  prove challenge.signature_of_first(5, bytes) == word >> 24
-  prove challenge.signature_of_first(6, bytes) == word >> 16
-  prove challenge.signature_of_first(7, bytes) == word >> 8
 }

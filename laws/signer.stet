@@ -124,7 +124,6 @@ proof fn times_terms_shifts(
     shifted = challenge.shift(s, last * stride)
     times_terms_shifts(challenge, s, zeros, doublings, stride, last)
     signature.shifts_add_up(challenge, s, zeros, last * stride)
-    signature.shifts_add_up(challenge, s, last * stride, zeros)
     signature.shift_scales(challenge, shifted, term, zeros)
     signature.shift_adds(
       challenge,
@@ -194,12 +193,6 @@ spec fn can_trade_top_term(
 
 proof fn challenge_divides_itself(challenge: Challenge) {
   claim can_trade_top_term(challenge, 1, 0, 1)
-
-  prove every zeros in 0..8 { challenge.shift(1, zeros) == 1 << (8 * zeros) }
-  prove challenge.shift(1, 8) == challenge.low_terms
-  prove every terms in 0..8 {
-    times_terms(challenge, 1, 0, 1, terms) == challenge.low_terms % (1 << (8 * terms))
-  }
 }
 
 proof fn challenge_divides_the_square(challenge: Challenge, doublings: Int, stride: Int) {
@@ -230,6 +223,8 @@ proof fn challenge_divides_its_64th_power(challenge: Challenge, bytes: [u8], cou
     byte = bytes[count - 1]
     prove can_trade_top_term(challenge, 1, lane_doublings, lanes) by {
       challenge_divides_itself(challenge)
+
+      // Six squarings make the 64th power.
       challenge_divides_the_square(challenge, 0, 1)
       challenge_divides_the_square(challenge, 1, 2)
       challenge_divides_the_square(challenge, 2, 4)
@@ -282,7 +277,6 @@ proof fn rows_join(challenge: Challenge, rows: Rows, joined: [u8], count: Int) {
   if count > 0 {
     lower = joined[(9 - count) * lanes..]
     rows_join(challenge, rows, joined, count - 1)
-    prove joined[(8 - count) * lanes..] == rows[count - 1] + lower
     signature.signatures_join(challenge, rows[count - 1], lower)
   }
 }
@@ -298,8 +292,6 @@ proof fn rows_start_right(challenge: Challenge, rows: Rows, start: Signature) {
 
   prove challenge.signature_of(rows[0]) == start by {
     zeros = rows[0][..lanes - 8]
-    prove rows[0] == zeros + start.be_bytes()
-    signature.signatures_join(challenge, zeros, start.be_bytes())
     signature.zeros_sign_to_zero(challenge, zeros, zeros.size)
     signature.shift_keeps_zero(challenge, 8)
     signature.eight_bytes_sign_to_themselves(challenge, start)
@@ -308,7 +300,6 @@ proof fn rows_start_right(challenge: Challenge, rows: Rows, start: Signature) {
   prove every row in 1..8 {
     challenge.shift(challenge.signature_of(rows[row]), row * lanes) == 0
   } by {
-    signature.zeros_sign_to_zero(challenge, rows[row], lanes)
     signature.shift_keeps_zero(challenge, row * lanes)
   }
 

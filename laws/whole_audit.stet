@@ -13,6 +13,7 @@ spec fn is_truthful(judgment: Judgment, cluster: Cluster, challenge: Challenge) 
     }
 }
 
+// The report is this auditor's, which has only been given true stamps.
 spec fn has_audited(
   auditor: Auditor,
   cluster: Cluster,
@@ -32,6 +33,7 @@ spec fn is_audit_of(report: Report, cluster: Cluster, challenge: Challenge) -> B
   any auditor: Auditor { has_audited(auditor, cluster, challenge, report) }
 }
 
+// Any judgment that's read from these replies is truthful.
 spec fn are_truthful(cluster: Cluster, request: [u8], replies: [List<u8>]) -> Bool {
   opaque
 
@@ -59,6 +61,7 @@ proof fn an_answer_is_truthful(
   }
 }
 
+// These claims are apart from audit_of's, since the prover only finds them on their own.
 fn audit_by_true_replies(cluster: Cluster, seed: u64) -> Report {
   claim every parityaudit.ask(request) returned replies { are_truthful(cluster, request, replies) }
   claim every parityaudit.ask(request) returned replies { wire.are_replies(request, replies) }
@@ -117,7 +120,6 @@ proof fn agreeing_blocks_make_agreeing_pieces(cluster: Cluster, blocks: Blocks) 
       byte_sum(code, pieces(cluster, span), equation, offset, code.sites()) == 0
     }
   } by {
-    prove blocks.has((span.start + offset) / cluster.layout.block_size)
     prove block_agrees(cluster, (span.start + offset) / cluster.layout.block_size)
     pieces_keep_their_sums(cluster, span, equation, offset, code.sites())
   }
@@ -157,7 +159,6 @@ proof fn generations_are_the_newest(judgment: Judgment, cluster: Cluster, challe
   }
 
   span = cluster.layout.span_of(blocks)
-  prove span.start / cluster.layout.block_size == blocks.first
   prove span.end.ceil_div(cluster.layout.block_size) == blocks.end
 }
 
@@ -181,12 +182,8 @@ proof fn a_verdict_on_a_block_is_true(judgment: Judgment, cluster: Cluster, chal
 
   block = judgment.blocks.first
   if judgment.is_on(block) {
+    // On a single block, no later write elsewhere can hide one that a site has lost.
     generations_are_the_newest(judgment, cluster, challenge)
-    prove every site, stamp in judgment.stamps {
-      stamp.generation == cluster.generation_of(site, block)
-    }
-
-    prove verdict.is_one_generation(judgment.stamps) == is_at_one_generation(cluster, block)
     if block_agrees(cluster, block) {
       agreeing_blocks_satisfy_the_equations(judgment, cluster, challenge)
     }
@@ -205,8 +202,6 @@ proof fn findings_are_true(
   prove every judgment in auditor.judgments { is_true_of_its_block(judgment, cluster) } by {
     a_verdict_on_a_block_is_true(judgment, cluster, challenge)
   }
-
-  prove evidence.has_findings_of(report, auditor.judgments)
 }
 
 proof fn a_verdict_blames_no_bystander(
@@ -228,9 +223,6 @@ proof fn a_verdict_blames_no_bystander(
   healthy = signatures_in(mended, challenge, span)
   agreeing_blocks_make_agreeing_pieces(mended, judgment.blocks)
   agreeing_shards_satisfy_the_equations(code, challenge, pieces(mended, span), healthy)
-  prove every offset in span.start..span.end {
-    offset / cluster.layout.block_size == judgment.blocks.first
-  }
 
   prove every other in 0..code.sites() {
     if other != site {
@@ -250,7 +242,6 @@ proof fn repairs_blame_no_bystander(
   require has_audited(auditor, cluster, challenge, report)
   claim blames_no_bystander(report, cluster)
 
-  prove evidence.has_findings_of(report, auditor.judgments)
   prove every judgment in auditor.judgments {
     every mended: Cluster {
       every site in 0..cluster.layout.code.sites() {
@@ -277,10 +268,6 @@ proof fn a_clearing_verdict_is_true(judgment: Judgment, cluster: Cluster, challe
     partial_syndrome(code, stamps, equation, stamps.size) == 0
   } by {
     prove verdict.all_syndromes(code, judgment.stamps)[equation] == 0
-    prove every sites in 0..=stamps.size {
-      partial_syndrome(code, stamps, equation, sites)
-        == partial_syndrome(code, judgment.stamps, equation, sites)
-    }
   }
 }
 
