@@ -49,6 +49,7 @@ pub fn audit<E>(
   // It returns the report of a finished Auditor with this layout and seed, which judged each range
   // by what ask_all returned for it. So Auditor's claims hold of that report.
   claim if succeeds { is_outcome(result, old layout, Challenge.from_seed(seed)) }
+  claim if succeeds { result.bytes_exchanged == bytes_carried() }
 
   // It only asks for bytes that the shards have, and only fails if the link does or a reply is bad.
   claim before ask(request) { wire.is_within(request, (old layout).shard_size) }
@@ -189,14 +190,22 @@ fn Auditor.finish<E>(edit self, ask_all: fn([u8]) -> List<List<u8>> fails E) fai
     @found.unfinished.is_empty() and @refused_bytes == old @refused_bytes and @has_only_answers()
   }
 
+  claim if succeeds {
+    @found.bytes_exchanged == old @found.bytes_exchanged + bytes_carried()
+  }
+
   claim @layout == old @layout and @challenge == old @challenge
 
   while @request() is some(request) {
+    invariant @found.bytes_exchanged == old @found.bytes_exchanged + bytes_carried()
     decreases 2 * @layout.block_count() - @judgments.size
 
     spec before = self
     replies = ask(request, ask_all)
     @receive(replies)
+    prove every reply in replies { request.size == reply.size + 5 }
+    prove @found.bytes_exchanged
+      == before.found.bytes_exchanged + replies.sum(reply => 2 * reply.size + 5)
     prove @judgments.size <= 2 * @layout.block_count()
     proof a_round_adds_answers(before, self, request, replies)
   }
@@ -247,4 +256,14 @@ internal spec fn Auditor.has_only_answers(self) -> Bool {
 
 spec fn has_link_failed() -> Bool {
   ask failed _ or any ask(request) returned replies { not wire.are_replies(request, replies) }
+}
+
+// What has crossed the link, if every reply was good. A good one is 5 bytes shorter than its
+// request.
+spec fn bytes_carried() -> Int {
+  ask.calls.sum(call => if call.result is some(replies) {
+    replies.sum(reply => 2 * reply.size + 5)
+  } else {
+    0
+  })
 }
