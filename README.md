@@ -71,6 +71,7 @@ generations differ. You get that block in `mixed_generations`, with no site blam
 inconsistent. It's there in every audit until the block is written again, so a block that stays in
 that list needs its write sent again. The report doesn't say which site lacks it. If the lost write
 wouldn't have changed the site's bytes, the shards do agree, and the block may not be listed at all.
+To try it on a `Cluster`, `pause` a site, `write` a block, and then call `lose_writes` and `resume`.
 
 That relies on a block's generation standing for all of its bytes. So if your writes can cover just
 part of a block, a site mustn't apply one unless it has that block's previous write. Otherwise its
@@ -102,23 +103,54 @@ facts come from the algebra, and aren't machine-checked. It finds accidents, and
 against a site that lies.
 
 ## What's proved, and what's tested
-Proved, of the verdict on one range, with signatures as the plain long division defines them:
-- Shards that agree raise no alarm, whatever the code and the seed.
-- Signatures from different generations are never compared.
-- A site is named only if it's the one site whose signature could be changed to satisfy every
-  equation. If the generations match and an equation fails, such a site is always named.
-- If just one site is damaged, no other site is blamed.
+**Proved of the report that you get,** from `audit` or from an `Auditor` at any point, whatever the
+sites reply (parityaudit.stet):
+- Each range is judged by the signatures and generations that the sites sent for that range.
+- Signatures that come with different generations are never compared. A single block like that is
+  listed in `mixed_generations`, and nowhere else.
+- A block is in `repairs` just when its generations matched, an equation failed, and that's the one
+  site whose signature could be changed to satisfy them all. If there's no such site, it's in
+  `inconsistent`.
+- Each block is either listed once, or in a range whose generations matched and whose signatures
+  satisfied every equation. `is_clean()` is true just when no block is listed. The lists are in order.
+- Every request has the challenge that your seed draws.
+- A round is accepted just when each reply has the right size and seal. A refused one changes
+  nothing but the counts of traffic, and `BadReply` names a site whose reply was bad.
+- `bytes_exchanged` is the size of all the requests and replies. An accepted round costs a site 13
+  bytes, and 32 for each range.
+- The rounds of `audit` come to an end if your link's calls do, and it leaves nothing `unfinished`.
 
-Proved, of the report:
-- Recording a verdict drops no block that wasn't found consistent, and only adds a repair for a
-  single block and the site that the verdict names.
-- A refused reply changes nothing in it but the counts of traffic.
+**Proved of a site** (responder.stet and signer.stet):
+- `Signer.add`, vector code included, gives the plain long division's signature of all that was
+  added, however it was cut into chunks.
+- For each span, a reply has that signature of the bytes that your reader added, and the generation
+  that it returned. That those are the right bytes and generation is up to your reader.
 
-Only tested:
-- That the vector code gives the plain signature, and that the field and the codes are the usual ones.
-- The messages, and that each range is judged by its own signatures. Whole audits are compared with
-  a model that hauls every byte, and are run while writes arrive.
-- The count of bytes, its bounds, and that an audit ends.
+**Proved from the bytes to the report,** for simulated sites that hold any bytes at any generations,
+while no write lands (`audit_of` in proved.stet):
+- Shards that agree, at sites that are all up to date, are clean.
+- A block is only listed for repair, or as inconsistent, if every site has it at one generation and
+  its bytes really disagree. So a late or lost write gets no site blamed.
+- If a block could be mended at one site alone, no other site is blamed for it.
+- A block that isn't listed is in a range where the signatures of the bytes satisfy every equation.
+- A site exchanges at most 45 + 90 × d × ⌈log2 n⌉ bytes, where d of the n blocks disagree or are at
+  mixed generations.
+- The shards that `parity_of` writes are ones that agree.
 
-Checked at run time: each reply's CRC-32C, which ties it to its site and request, and that a site
-signed exactly as many bytes as it was asked for.
+**Where the proofs stop.** They're about calls that return, so they don't rule out a panic. They
+don't say that damage changes a signature, or that a garbled reply fails its seal, since each is
+only very likely. They take the field's multiplication as the code defines it.
+
+**Only tested:**
+- That damage is found, and that a lost write's block does get listed. Whole audits are compared
+  with a model that hauls every byte.
+- That writes which land during an audit raise no alarm.
+- That the test for an irreducible challenge is right, that drawing one ends, and that different
+  seeds draw different ones.
+- That the field and the Cauchy codes are the usual ones, and how many damaged sites they tell apart.
+- That a reply which is garbled, late or from another site is refused.
+- That an audit takes few rounds, and how the simulation writes, pauses and loses writes.
+
+**Checked at run time:** each reply's CRC-32C, which ties it to its site and request, and that a site
+signed exactly as many bytes as it was asked for. `receive` panics if it isn't given one reply for
+each site, or if the audit has finished.
