@@ -19,15 +19,11 @@ import ./wire { Request }
 pub fn audit_of(cluster: Cluster, seed: u64) -> Report {
   // Sites that answer truthfully are never refused.
   claim succeeds and result.unfinished.is_empty()
+  claim succeeds and is_clean_if_sound(result, cluster)
   claim succeeds and raises_no_false_alarm(result, cluster)
   claim succeeds and blames_no_bystander(result, cluster)
   claim succeeds and clears_only_by_signatures(result, cluster, Challenge.from_seed(seed))
   claim succeeds and exchanges_little(result, cluster)
-
-  // Shards that agree, at sites that are all up to date, are clean.
-  claim succeeds
-    and (result.is_clean()
-      or any block in 0..cluster.layout.block_count() { not is_sound(cluster, block) })
 
   challenge = Challenge.from_seed(seed)
   report = audit_by_true_replies(cluster, seed)
@@ -41,6 +37,13 @@ pub fn audit_of(cluster: Cluster, seed: u64) -> Report {
   prove is_audit_of(report, cluster, challenge)
   proof an_audit_keeps_the_rules(report, cluster, challenge)
   report
+}
+
+// Shards that agree, at sites that are all up to date, are clean.
+pub spec fn is_clean_if_sound(report: Report, cluster: Cluster) -> Bool {
+  opaque
+
+  report.is_clean() or any block in 0..cluster.layout.block_count() { not is_sound(cluster, block) }
 }
 
 // A block is only listed for repair, or as inconsistent, if every site has it at one generation

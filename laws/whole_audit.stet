@@ -23,6 +23,7 @@ spec fn has_audited(
   auditor.layout == cluster.layout
     and auditor.challenge == challenge
     and auditor.refused_bytes == 0
+    and report.unfinished.is_empty()
     and report.has_same_entries(auditor.found)
     and every judgment in auditor.judgments { is_truthful(judgment, cluster, challenge) }
 }
@@ -198,6 +199,7 @@ proof fn findings_are_true(
 ) {
   require has_audited(auditor, cluster, challenge, report)
   claim raises_no_false_alarm(report, cluster)
+  claim is_clean_if_sound(report, cluster)
 
   prove every judgment in auditor.judgments { is_true_of_its_block(judgment, cluster) } by {
     a_verdict_on_a_block_is_true(judgment, cluster, challenge)
@@ -330,7 +332,8 @@ proof fn only_unsound_blocks_cost_bytes(
 }
 
 spec fn keeps_the_rules(report: Report, cluster: Cluster, challenge: Challenge) -> Bool {
-  raises_no_false_alarm(report, cluster)
+  is_clean_if_sound(report, cluster)
+    and raises_no_false_alarm(report, cluster)
     and blames_no_bystander(report, cluster)
     and clears_only_by_signatures(report, cluster, challenge)
     and exchanges_little(report, cluster)
