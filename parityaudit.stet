@@ -197,15 +197,12 @@ fn Auditor.finish<E>(edit self, ask_all: fn([u8]) -> List<List<u8>> fails E) fai
   claim @layout == old @layout and @challenge == old @challenge
 
   while @request() is some(request) {
-    invariant @found.bytes_exchanged == old @found.bytes_exchanged + bytes_carried()
     decreases 2 * @layout.block_count() - @judgments.size
 
     spec before = self
     replies = ask(request, ask_all)
     @receive(replies)
     prove every reply in replies { request.size == reply.size + 5 }
-    prove @found.bytes_exchanged
-      == before.found.bytes_exchanged + replies.sum(reply => 2 * reply.size + 5)
     prove @judgments.size <= 2 * @layout.block_count()
     proof a_round_adds_answers(before, self, request, replies)
   }

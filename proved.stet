@@ -27,6 +27,8 @@ pub fn audit_of(cluster: Cluster, seed: u64) -> Report {
 
   challenge = Challenge.from_seed(seed)
   report = audit_by_true_replies(cluster, seed)
+
+  // Every reply was true, so every judgment that was read from one is.
   prove every auditor: Auditor {
     if auditor.layout == cluster.layout and auditor.has_only_answers() {
       every judgment in auditor.judgments { is_truthful(judgment, cluster, auditor.challenge) }

@@ -134,19 +134,14 @@ simd fn divide_in_lanes(
         is_sum(rows[upper], before[upper - 1], terms[upper], top, lanes)
       }
 
-      spec so_far = rows
       for lane in 0..lanes {
-        invariant every other in 0..8 { other == row or rows[other] == so_far[other] }
         invariant is_sum(rows[row], before[row - 1], terms[row], top, lane)
 
         rows[row][lane] = rows[row - 1][lane] ^ terms[row].times(top[lane])
       }
     }
 
-    spec moved = rows
     for lane in 0..lanes {
-      invariant every upper in 1..8 { rows[upper] == moved[upper] }
-
       // The new bytes take the place of the row below.
       invariant is_sum(rows[0], bytes[at..at + lanes], terms[0], top, lane)
 

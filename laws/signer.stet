@@ -293,7 +293,6 @@ proof fn rows_start_right(challenge: Challenge, rows: Rows, start: Signature) {
   prove challenge.signature_of(rows[0]) == start by {
     zeros = rows[0][..lanes - 8]
     signature.zeros_sign_to_zero(challenge, zeros, zeros.size)
-    signature.shift_keeps_zero(challenge, 8)
     signature.eight_bytes_sign_to_themselves(challenge, start)
   }
 

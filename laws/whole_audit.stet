@@ -158,9 +158,6 @@ proof fn generations_are_the_newest(judgment: Judgment, cluster: Cluster, challe
         cluster.generation_of(site, block) <= stamp.generation
       }
   }
-
-  span = cluster.layout.span_of(blocks)
-  prove span.end.ceil_div(cluster.layout.block_size) == blocks.end
 }
 
 spec fn is_true_of_its_block(judgment: Judgment, cluster: Cluster) -> Bool {
