@@ -194,6 +194,16 @@ test "an audit fails with the site whose reply is bad" {
   }) fails BadReply { site }
 }
 
+test "an audit fails with the site that its link left out" {
+  cluster = cluster_with(2)
+  site = each(0..6)
+  expect audit(cluster.layout, 1, request => {
+    var replies = cluster.ask_all(request)
+    _ = replies.remove(site)
+    replies
+  }) fails BadReply { site }
+}
+
 // The stamps are made up for each request, so a range's halves needn't bear out its own verdict.
 test "an audit ends, and lists no block twice, whatever the sites reply" (size: u8, seed: u64) {
   layout = Layout { code: ErasureCode.cauchy(2, 2), shard_size: size, block_size: 1 }
