@@ -204,6 +204,44 @@ test "an audit fails with the site that its link left out" {
   }) fails BadReply { site }
 }
 
+type Mishap = lose(u8) | repeat(u8) | swap(u8, u8) | stray(List<u8>)
+type Mishaps = List<Mishap> where it.size <= 8
+
+fn Mishap.befall(self, edit replies: List<List<u8>>) {
+  count = replies.size
+  match self {
+    :stray(bytes) => replies.push(bytes)
+    _ if count == 0 => {}
+    :lose(at) => _ = replies.remove(Int(at) % count)
+    :repeat(at) => replies.insert(Int(at) % count, copy replies[Int(at) % count])
+    :swap(a, b) => replies.swap(Int(a) % count, Int(b) % count)
+  }
+}
+
+test "any list of replies is accepted, or refused at its first wrong place" (mishaps: Mishaps) {
+  cluster = cluster_with(2)
+  var auditor = Auditor(cluster.layout, 1)
+  request = auditor.request() else panic("no first round")
+  sent = cluster.ask_all(request)
+  var arrived = copy sent
+  for mishap in mishaps { mishap.befall(edit arrived) }
+
+  if arrived == sent {
+    auditor.receive(arrived)
+    expect auditor.report().is_clean()
+    return
+  }
+
+  var site: Size = 0
+  while arrived.get(site) == sent.get(site) { site += 1 }
+  expect auditor.receive(arrived) fails BadReply { site }
+  expect auditor.report() == Report {
+    unfinished: [Blocks { first: 0, end: 64 }],
+    bytes_exchanged: 6 * request.size + arrived.sum(reply => reply.size),
+    rounds: 1,
+  }
+}
+
 // The stamps are made up for each request, so a range's halves needn't bear out its own verdict.
 test "an audit ends, and lists no block twice, whatever the sites reply" (size: u8, seed: u64) {
   layout = Layout { code: ErasureCode.cauchy(2, 2), shard_size: size, block_size: 1 }
