@@ -77,9 +77,10 @@ That relies on a block's generation standing for all of its bytes. So if your wr
 part of a block, a site mustn't apply one unless it has that block's previous write. Otherwise its
 stale bytes have the newest generation, and can't be told from damage.
 
-`audit` fails if your link does, or if a reply is garbled, late or from the wrong site. To retry a
-round or to cap the traffic, use an `Auditor`: send `request()` to every site, pass the replies to
-`receive` (an empty one for a site that's silent), and call `report()` whenever you like.
+`audit` fails if your link does, or if a reply is missing, garbled, late or from the wrong site.
+`BadReply` names the first such site, or gives the number of sites if there's a reply too many. To
+retry a round or to cap the traffic, use an `Auditor`: send `request()` to every site, pass the
+replies to `receive` in order of site, and call `report()` whenever you like.
 
 ## What it costs
 A site exchanges 13 bytes a round and 32 bytes a range. These are for six shards of 256 MiB in
@@ -114,8 +115,9 @@ sites reply (parityaudit.stet):
 - Each block is either listed once, or in a range whose generations matched and whose signatures
   satisfied every equation. `is_clean()` is true just when no block is listed. The lists are in order.
 - Every request has the challenge that your seed draws.
-- A round is accepted just when each reply has the right size and seal. A refused one changes
-  nothing but the counts of traffic, and `BadReply` names a site whose reply was bad.
+- A round is accepted just when there's one reply for each site, with the right size and seal. A
+  refused one changes nothing but the counts of traffic, and `BadReply` gives a place in the list
+  where a reply was bad, missing or extra.
 - `bytes_exchanged` is the size of all the requests and replies. An accepted round costs a site 13
   bytes, and 32 for each range.
 - The rounds of `audit` come to an end if your link's calls do, and it leaves nothing `unfinished`.
@@ -152,5 +154,4 @@ only very likely. They take the field's multiplication as the code defines it.
 - That an audit takes few rounds, and how the simulation writes, pauses and loses writes.
 
 **Checked at run time:** each reply's CRC-32C, which ties it to its site and request, and that a site
-signed exactly as many bytes as it was asked for. `receive` panics if it isn't given one reply for
-each site, or if the audit has finished.
+signed exactly as many bytes as it was asked for. `receive` panics if the audit has finished.

@@ -31,11 +31,13 @@ pub type Repair = report.Repair
 // This keeps a message to about 16 KiB. Any other ranges wait for a later round.
 const max_ranges_per_round = 1024
 
+// The first site whose reply is wrong or missing. If they're all good and there's another after
+// them, it's the number of sites.
 pub data BadReply { site: Size }
 
 BadReply is Shown {
   fn text(self) -> Text {
-    "site {@site}'s reply is garbled, or isn't its reply to this request"
+    "site {@site}'s reply is missing or garbled, or isn't its reply to this request"
   }
 }
 
@@ -53,7 +55,7 @@ pub fn audit<E>(
 
   // It only asks for bytes that the shards have, and only fails if the link does or a reply is bad.
   claim before ask(request) { wire.is_within(request, (old layout).shard_size) }
-  claim if fails { has_link_failed() }
+  claim if fails { has_link_failed((old layout).code.sites()) }
 
   var auditor = Auditor(layout, seed)
   auditor.finish(ask_all)
@@ -110,18 +112,21 @@ internal fn Auditor.batch(self) -> [Blocks] { @found.unfinished.last_items(max_r
 // Takes every site's reply to the request, in order. If one is refused, the round's traffic is
 // counted and nothing else changes, so the request can be sent again.
 pub fn Auditor.receive(edit self, replies: [List<u8>]) fails BadReply {
-  require replies.size == @layout.code.sites()
-
   spec asked = (old self).batch()
 
-  // It takes the replies just when each is its site's reply to this request.
+  // It takes the replies just when there's one for each site, which is its reply to this request.
   claim (old self).request() is some(sent)
-    and succeeds == every site, reply in replies { wire.is_reply(site, sent, asked.size, reply) }
+    and succeeds
+      == (replies.size == @layout.code.sites()
+        and every site, reply in replies { wire.is_reply(site, sent, asked.size, reply) })
 
   claim if fails BadReply { site } {
     (old self).request() is some(sent)
-      and site < replies.size
-      and not wire.is_reply(site, sent, asked.size, replies[site])
+      and if site < min(replies.size, @layout.code.sites()) {
+        not wire.is_reply(site, sent, asked.size, replies[site])
+      } else {
+        site == min(replies.size, @layout.code.sites()) and replies.size != @layout.code.sites()
+      }
   }
 
   // Each range that was asked for is judged by its own stamps. Auditor's claims then say what's in
@@ -137,7 +142,7 @@ pub fn Auditor.receive(edit self, replies: [List<u8>]) fails BadReply {
   }
 
   // Every byte is counted. A round that's accepted costs each site 13, and 32 for each range.
-  spec cost = replies.sum(reply => 9 + 16 * asked.size + reply.size)
+  spec cost = (old @layout).code.sites() * (9 + 16 * asked.size) + replies.sum(reply => reply.size)
   claim @found.bytes_exchanged == old @found.bytes_exchanged + cost
   claim @found.rounds == old @found.rounds + 1
   claim if succeeds {
@@ -150,18 +155,20 @@ pub fn Auditor.receive(edit self, replies: [List<u8>]) fails BadReply {
 
   request = @request() else panic("the audit has finished, so there's no request to reply to")
   batch = copy @batch()
+  sites = @layout.code.sites()
   @found.rounds += 1
-  bytes = replies.size * request.size + replies.sum(reply => reply.size)
+  bytes = sites * request.size + replies.sum(reply => reply.size)
   @found.bytes_exchanged += bytes
 
   var stamps_by_site = List<List<Stamp>>()
-  for site, reply in replies {
-    stamps = wire.decode_reply(site, request, batch.size, reply) else {
-      @refused_bytes = proof_only(@refused_bytes + bytes)
-      fail BadReply { site }
-    }
-
+  for site in 0..min(sites, replies.size) {
+    stamps = wire.decode_reply(site, request, batch.size, replies[site]) else break
     stamps_by_site.push(stamps)
+  }
+
+  if stamps_by_site.size < sites or replies.size > sites {
+    @refused_bytes = proof_only(@refused_bytes + bytes)
+    fail BadReply { site: stamps_by_site.size }
   }
 
   @found.unfinished.truncate(@found.unfinished.size - batch.size)
@@ -185,7 +192,7 @@ fn Auditor.finish<E>(edit self, ask_all: fn([u8]) -> List<List<u8>> fails E) fai
 
   // No replies can keep it going.
   claim terminates
-  claim if fails { has_link_failed() }
+  claim if fails { has_link_failed(@layout.code.sites()) }
   claim if succeeds {
     @found.unfinished.is_empty() and @refused_bytes == old @refused_bytes and @has_only_answers()
   }
@@ -251,8 +258,9 @@ internal spec fn Auditor.has_only_answers(self) -> Bool {
   }
 }
 
-spec fn has_link_failed() -> Bool {
-  ask failed _ or any ask(request) returned replies { not wire.are_replies(request, replies) }
+spec fn has_link_failed(sites: Int) -> Bool {
+  ask failed _
+    or any ask(request) returned replies { not wire.are_replies(sites, request, replies) }
 }
 
 // What has crossed the link, if every reply was good. A good one is 5 bytes shorter than its

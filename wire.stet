@@ -124,10 +124,10 @@ pub spec fn is_within(request: [u8], shard_size: Int) -> Bool {
   }
 }
 
-// Whether these are the sites' replies to a request, in order.
-pub spec fn are_replies(request: [u8], replies: [List<u8>]) -> Bool {
+// Whether these are the replies of this many sites to a request, in order.
+pub spec fn are_replies(sites: Int, request: [u8], replies: [List<u8>]) -> Bool {
   9 <= request.size <= 1 << 48
-    and replies.size <= 1 << 48
+    and replies.size == sites <= 1 << 48
     and every site, reply in replies { is_reply(site, request, (request.size - 9) / 16, reply) }
 }
 

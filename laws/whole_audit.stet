@@ -65,7 +65,10 @@ proof fn an_answer_is_truthful(
 // These claims are apart from audit_of's, since the prover only finds them on their own.
 fn audit_by_true_replies(cluster: Cluster, seed: u64) -> Report {
   claim every parityaudit.ask(request) returned replies { are_truthful(cluster, request, replies) }
-  claim every parityaudit.ask(request) returned replies { wire.are_replies(request, replies) }
+  claim every parityaudit.ask(request) returned replies {
+    wire.are_replies(cluster.layout.code.sites(), request, replies)
+  }
+
   claim succeeds
 
   parityaudit.audit(cluster.layout, seed, request => ask_sites(cluster, request))
@@ -73,7 +76,8 @@ fn audit_by_true_replies(cluster: Cluster, seed: u64) -> Report {
 
 fn ask_sites(cluster: Cluster, request: [u8]) -> List<List<u8>> {
   claim if succeeds {
-    are_truthful(cluster, request, result) and wire.are_replies(request, result)
+    are_truthful(cluster, request, result)
+      and wire.are_replies(cluster.layout.code.sites(), request, result)
   }
 
   claim if wire.is_within(request, cluster.layout.shard_size) { succeeds }
