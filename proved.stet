@@ -6,7 +6,7 @@ part laws/whole_audit
 import ./erasure_code { ErasureCode }
 import ./field
 import ./evidence { Judgment }
-import ./parityaudit { Auditor, Blocks, Generation, Layout, Report, Span }
+import ./parityaudit { Auditor, Blocks, Generation, Layout, Report, Signer, Span }
 import ./responder
 import ./signature { Challenge }
 import ./simulation { Cluster }
@@ -160,8 +160,15 @@ pub fn audit_over_any_link(layout: Layout, seed: u64) -> Report {
   parityaudit.audit(layout, seed, request => Outside.ask_all(request))
 }
 
-pub fn answer_from_any_disk(request: [u8], site: Size, shard_size: Size) -> List<u8> {
+// A reader can also put any other signer in place of the one that it's lent.
+pub fn answer_from_any_disk(
+  request: [u8],
+  site: Size,
+  shard_size: Size,
+  kept: Map<Span, Signer>,
+) -> List<u8> {
   responder.answer(request, site, shard_size, (span, edit signer) => {
+    if kept.get(span) is some(other) { signer = other }
     while Outside.next_chunk(span) is some(chunk) { signer.add(chunk) }
     Outside.generation_of(span)
   })
