@@ -154,4 +154,5 @@ only very likely. They take the field's multiplication as the code defines it.
 - That an audit takes few rounds, and how the simulation writes, pauses and loses writes.
 
 **Checked at run time:** each reply's CRC-32C, which ties it to its site and request, and that a site
-signed exactly as many bytes as it was asked for. `receive` panics if the audit has finished.
+signed exactly as many bytes as it was asked for, under this audit's challenge. `receive` panics if
+the audit has finished.

@@ -7,7 +7,11 @@ import ./signature { Challenge }
 import ./verdict { Stamp }
 import ./wire { Request }
 
-pub type CantAnswer = malformed_request | outside_shard(Span) | wrong_size_read(Span)
+pub type CantAnswer =
+  | malformed_request
+  | outside_shard(Span)
+  | wrong_size_read(Span)
+  | wrong_signer(Span)
 
 CantAnswer is Shown {
   fn text(self) -> Text {
@@ -15,6 +19,7 @@ CantAnswer is Shown {
       :malformed_request => "the audit request is malformed"
       :outside_shard(span) => "bytes {span.start}..{span.end} go past the end of the shard"
       :wrong_size_read(span) => "reading bytes {span.start}..{span.end} gave too few or too many"
+      :wrong_signer(span) => "bytes {span.start}..{span.end} were signed for another audit"
     }
   }
 }
@@ -49,6 +54,11 @@ pub fn answer<E>(
     any read_afresh(span, signer) returned _ { signer.signed.size != span.end - span.start }
   }
 
+  claim if fails CantAnswer.wrong_signer(_) {
+    Request.decode(request) is some(asked)
+      and any read_afresh(_, signer) returned _ { signer.challenge != asked.challenge }
+  }
+
   decoded = Request.decode(request) else fail CantAnswer.malformed_request
   var signer = Signer(decoded.challenge), stamps = List<Stamp>()
   for index, span in decoded.spans {
@@ -60,7 +70,8 @@ pub fn answer<E>(
     if span.end > shard_size { fail CantAnswer.outside_shard(span) }
     generation = read_afresh(span, edit signer, read_span)
 
-    // The signature of a short read would get a healthy shard blamed.
+    // Another challenge's signature would get a healthy shard blamed, and so would a short read's.
+    if signer.challenge != decoded.challenge { fail CantAnswer.wrong_signer(span) }
     if signer.bytes_signed != span.end - span.start { fail CantAnswer.wrong_size_read(span) }
     stamps.push(Stamp { generation, signature: signer.signature })
   }

@@ -38,19 +38,19 @@ test "a read of the wrong size isn't signed" {
 
 // Its signature is under the earlier challenge, and so would look like damage.
 test "a signer that was kept from an earlier audit isn't used" {
-  spans: List<Span> = [Span { start: 0, end: 28 }]
+  whole = Span { start: 0, end: 28 }
   var kept: Signer? = none
-  _ = answer(request_for(spans), 0, shard.size, (span, edit signer) => {
+  _ = answer(request_for([whole]), 0, shard.size, (span, edit signer) => {
     generation = read_shard(span, edit signer)
     kept = signer
     generation
   })
 
-  later = Request { challenge: Challenge { low_terms: 7 }, spans }.encode()
+  later = Request { challenge: Challenge { low_terms: 7 }, spans: [whole] }.encode()
   expect answer(later, 0, shard.size, (_, edit signer) => {
     signer = kept else panic("no signer was kept")
     28
-  }) fails _
+  }) fails CantAnswer.wrong_signer(whole)
 }
 
 data DiskError {}
