@@ -55,6 +55,17 @@ test "a lost write is reported until its block is written again" {
   expect findings_in(cluster).is_clean()
 }
 
+// The audit's block 2 is the sites' blocks 4 and 5.
+test "the only site that has a write isn't blamed when the audit's blocks are wider" {
+  var cluster = cluster_with(2)
+  write_losing_it(edit cluster, 5, [1, 2, 3])
+  cluster.write(4)
+  expect findings_of(
+    Layout { ..cluster.layout, block_size: 32 },
+    request => cluster.ask_all(request),
+  ) == Report { mixed_generations: [2] }
+}
+
 // The simulation only writes whole blocks and changes every site's bytes, so these are by hand.
 // Each site has a shard of two bytes, and a generation for each block. The parities are RAID 6's.
 fn findings_by_hand(shards: [[u8; 2]], generations: [List<Generation>]) -> Report {
