@@ -55,3 +55,24 @@ test "a site that lost a write looks up to date on a span that has a later one" 
   expect not cluster.agrees()
   expect cluster.generation_at(3, 0, 35) == 2 and cluster.generation_at(3, 10, 20) == 0
 }
+
+type Block = Int where 0 <= it < 4
+type Offset = Int where 0 <= it < 35
+
+test "two sites give a span one generation just when they have the same writes all through it" (
+  writes: List<(Block, Bool)>,
+  ends: (Offset, Offset),
+) {
+  var cluster = small_cluster(), is_stale = [false; 4]
+  for (block, is_lost) in writes {
+    cluster.pause(3)
+    cluster.write(block)
+    if is_lost { cluster.lose_writes(3) }
+    cluster.resume(3)
+    is_stale[block] = is_lost
+  }
+
+  (first, last) = (min(ends.0, ends.1), max(ends.0, ends.1))
+  expect (cluster.generation_at(0, first, last + 1) != cluster.generation_at(3, first, last + 1))
+    == is_stale[first / 10..last / 10 + 1].has(true)
+}

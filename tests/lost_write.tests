@@ -66,6 +66,41 @@ test "the only site that has a write isn't blamed when the audit's blocks are wi
   ) == Report { mixed_generations: [2] }
 }
 
+type Block = Int where 0 <= it < 8
+type Offset = Int where 0 <= it < 128
+type AuditBlockSize = Int where 1 <= it <= 128
+
+// Each is a block, and for each site whether it loses that write.
+type Writes = List<(Block, [Bool; 4])> where it.size <= 12
+
+test "at any block size, just the blocks where the sites' writes differ aren't compared" (
+  writes: Writes,
+  block_size: AuditBlockSize,
+  damaged_at: Offset,
+) {
+  var cluster = cluster_with(2), last_writes = [[u64(0); 4]; 8]
+  for (block, is_lost) in writes {
+    losers = List.filled_by(4, site => Size(site)).filter(site => is_lost[site])
+    write_losing_it(edit cluster, block, losers)
+    for site in 0..4 {
+      if not is_lost[site] { last_writes[block][site] = cluster.generation }
+    }
+  }
+
+  var mixed = List<Size>()
+  for offset in 0..128 {
+    at_sites = last_writes[offset / 16]
+    if at_sites.any(write => write != at_sites[0]) { mixed.push_unique(offset / block_size) }
+  }
+
+  cluster.damage(1, damaged_at)
+  damaged = damaged_at / block_size
+  found = findings_of(Layout { ..cluster.layout, block_size }, request => cluster.ask_all(request))
+  expect found.mixed_generations == mixed and found.inconsistent.is_empty()
+  expect found.repairs.map(repair => (repair.block, repair.site))
+    == if mixed.has(damaged) { [] } else { [(damaged, 1)] }
+}
+
 // The simulation only writes whole blocks and changes every site's bytes, so these are by hand.
 // Each site has a shard of two bytes, and a generation for each block. The parities are RAID 6's.
 fn findings_by_hand(shards: [[u8; 2]], generations: [List<Generation>]) -> Report {
