@@ -4,13 +4,13 @@
 - **How small is "tiny"?** It gives no number. Here the traffic grows with the number of blocks that
   are reported and with the logarithm of the shard's size. There's no cap, since one would leave
   some disagreements wider than a block.
-- **What is a write generation?** Here it's a write's number in a log that every site applies in
-  order. A range's generation is that of the last write that touched it.
-- **What if a site loses a write, and applies later ones?** A wide range can then have one generation
-  at every site while a block in it doesn't, so its signatures are compared. That only ever halves
-  the range, or clears it if the shards agree. But if a later write covers just part of the same
-  block, the loss can't be seen in its generation, and a site may be blamed. README.md tells sites to
-  hold such a write back, since the auditor can't check that.
+- **What is a write generation?** Here writes are numbered in a log that every site follows. A
+  range's generation is the number of the write that its bytes come from, or if they come from
+  several, a 64-bit hash of which is where. So for such a range, rule 2 fails with a chance of about
+  1 in 2^64. Sending every write's number would make it certain, but wouldn't be tiny.
+- **What if a site loses a write, and applies a later one to part of the same sector?** Its record
+  then hides the loss, and a healthy site may be blamed. README.md tells sites to keep sectors small
+  enough, or to hold such a write back, since the auditor can't check that.
 - **Can the equations single out an innocent site?** Yes, if at least as many sites as there are
   parity shards are damaged in one block, in a way that mimics damage at another site. Comparing
   the full shards would be fooled too. The audit follows the equations.

@@ -50,32 +50,30 @@ first, and describe existing shards by `ErasureCode.from_rows`, which takes any 
 GF(256) with the polynomial 0x11d. Each site replies like this:
 
 ```stet
-import hospital/parityaudit { Generation }
 import hospital/parityaudit/responder
 
-fn reply_to(request: [u8], site: Size, shard: [u8], generations: [Generation]) -> List<u8> {
+// last_writes has the number of the last write to each sector of 4096 bytes.
+fn reply_to(request: [u8], site: Size, shard: [u8], last_writes: [u64]) -> List<u8> {
   responder.answer(request, site, shard.size, (span, edit signer) => {
     signer.add(shard[span.start..span.end])  // Or in chunks, as they come off a disk.
-    generations[span.start / 4096..span.end.ceil_div(4096)].max() else panic("an empty span")
+    responder.generation_of(span, last_writes, sector_size: 4096)
   })
 }
 ```
 
-A range's generation is the number of the last write that touched it. Every site has to learn of
-every write, in order, even one that leaves its own bytes alone. It has to read a span's bytes and
+A range's generation says which writes its bytes come from. It's the write's number if there's just
+one, and otherwise a 64-bit hash. Every site has to work it out with `generation_of`, and has to learn
+of every write, in order, even one that leaves its own bytes alone. It has to read a span's bytes and
 its generation at the same instant.
 
-**If a site loses a write** but has later ones, it looks up to date on any range that has a later
-write. Its stale bytes make that range disagree, so it's halved down to the block, where the
-generations differ. You get that block in `mixed_generations`, with no site blamed and nothing called
-inconsistent. It's there in every audit until the block is written again, so a block that stays in
-that list needs its write sent again. The report doesn't say which site lacks it. If the lost write
-wouldn't have changed the site's bytes, the shards do agree, and the block may not be listed at all.
-To try it on a `Cluster`, `pause` a site, `write` a block, and then call `lose_writes` and `resume`.
+**Make a sector the least that a write can cover.** It needn't be the audit's `block_size`. If a write
+can cover just part of a sector, a site mustn't apply it unless it has that sector's previous write.
+Otherwise its stale bytes can't be told from damage, and a healthy site can be blamed.
 
-That relies on a block's generation standing for all of its bytes. So if your writes can cover just
-part of a block, a site mustn't apply one unless it has that block's previous write. Otherwise its
-stale bytes have the newest generation, and can't be told from damage.
+**If a site loses a write,** you get the block in `mixed_generations`, with no site blamed and nothing
+called inconsistent. It's there in every audit until those bytes are written again, so a block that
+stays in that list needs its write sent again. The report doesn't say which site lacks it. To try it
+on a `Cluster`, `pause` a site, `write` a block, and then call `lose_writes` and `resume`.
 
 `audit` fails if your link does, or if a reply is missing, garbled, late or from the wrong site.
 `BadReply` names the first such site, or gives the number of sites if there's a reply too many. To
@@ -129,7 +127,7 @@ sites reply (parityaudit.stet):
   that it returned. That those are the right bytes and generation is up to your reader.
 
 **Proved from the bytes to the report,** for simulated sites that hold any bytes at any generations,
-while no write lands (`audit_of` in proved.stet):
+while no write lands, if the audit's blocks are the sites' sectors (`audit_of` in proved.stet):
 - Shards that agree, at sites that are all up to date, are clean.
 - A block is only listed for repair, or as inconsistent, if every site has it at one generation and
   its bytes really disagree. So a late or lost write gets no site blamed.
@@ -140,12 +138,14 @@ while no write lands (`audit_of` in proved.stet):
 - The shards that `parity_of` writes are ones that agree.
 
 **Where the proofs stop.** They're about calls that return, so they don't rule out a panic. They
-don't say that damage changes a signature, or that a garbled reply fails its seal, since each is
-only very likely. They take the field's multiplication as the code defines it.
+don't say that damage changes a signature, that a lost write changes a wider range's generation, or
+that a garbled reply fails its seal, since each is only very likely. They take the field's
+multiplication as the code defines it.
 
 **Only tested:**
 - That damage is found, and that a lost write's block does get listed. Whole audits are compared
   with a model that hauls every byte.
+- That a lost write gets nobody blamed when the audit's blocks aren't the sites' sectors.
 - That writes which land during an audit raise no alarm.
 - That the test for an irreducible challenge is right, that drawing one ends, and that different
   seeds draw different ones.

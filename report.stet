@@ -4,7 +4,7 @@ import ./layout { Blocks }
 import ./verdict { Generation, Verdict }
 
 // The equations single out this site's copy of the block. That only holds while the block is still
-// at this generation.
+// at this generation, which is what responder.generation_of gives for the block's span.
 pub data Repair { block: Size, site: Size, generation: Generation }
 
 // A block that's in none of the four lists was found to agree.

@@ -2,7 +2,8 @@
 
 pub module
 
-import ./parityaudit { Generation, Signer, Span }
+import splitmix
+import ./parityaudit { BlockSize, Generation, Signer, Span }
 import ./signature { Challenge }
 import ./verdict { Stamp }
 import ./wire { Request }
@@ -26,9 +27,8 @@ CantAnswer is Shown {
 
 // Returns a site's reply to an auditor's request.
 //
-// For each span, read_span adds those bytes of the shard to the signer, and returns the generation
-// of the last write that touched any of them. No write may land on the span while it does so.
-// Sites that give one generation for a block must have applied the same writes to its bytes.
+// For each span, read_span adds those bytes of the shard to the signer, and returns their
+// generation, which generation_of works out. No write may land on the span while it does so.
 pub fn answer<E>(
   request: [u8],
   site: Size,
@@ -77,6 +77,34 @@ pub fn answer<E>(
   }
 
   wire.encode_reply(site, request, stamps)
+}
+
+// Returns a span's generation, given the number of the last write to each of the shard's sectors. A
+// sector is the least that one of your writes can cover, and needn't be the audit's block.
+//
+// If one write covers the span, this is its number. Otherwise it's a hash of which write each byte
+// has. The newest write's number wouldn't do, since it would hide an earlier one that a site lost.
+pub fn generation_of(span: Span, last_writes: [u64], sector_size: BlockSize) -> Generation {
+  require span.end.ceil_div(sector_size) <= last_writes.size
+
+  first = span.start / sector_size
+  hash_writes(last_writes[first..span.end.ceil_div(sector_size)], first, sector_size)
+}
+
+// It takes in each offset where the write changes, so sites needn't have the same size of sector.
+fn hash_writes(writes: [u64], first_sector: Size, sector_size: BlockSize) -> Generation {
+  require not writes.is_empty()
+
+  claim if writes.all(write => write == writes[0]) { result == writes[0] }
+
+  var hash = writes[0]
+  for at in 1..writes.size {
+    if writes[at] == writes[at - 1] { continue }
+    offset = u64((first_sector + at) * sector_size)
+    hash = splitmix.mix(splitmix.mix(hash) ^ offset) ^ writes[at]
+  }
+
+  hash
 }
 
 fn read_afresh<E>(

@@ -61,3 +61,32 @@ test "the reader's own failure reaches the caller" {
   request = request_for([Span { start: 0, end: 10 }])
   expect answer(request, 0, shard.size, read_broken_disk) fails DiskError {}
 }
+
+// Sites that run different versions have to agree. A separate program gave this.
+test "a known generation" {
+  expect generation_of(Span { start: 100, end: 2000 }, [5, 5, 0, 9, 7], 512)
+    == 0xd020_3e06_c82c_cdfe
+}
+
+// There are few write numbers, so that neighbors often have the same one.
+type WriteNumber = u64 where it <= 2
+type Offset = Int where 0 <= it < 12
+
+test "generations match just when each byte has the same write, whatever the sectors" (
+  in_threes: [WriteNumber; 4],
+  changed: Offset,
+  write: WriteNumber,
+  ends: (Offset, Offset),
+) {
+  span = Span { start: min(ends.0, ends.1), end: max(ends.0, ends.1) + 1 }
+  var by_byte = List.filled_by(12, offset => u64(in_threes[offset / 3]))
+  is_same = by_byte[changed] == write or not (span.start <= changed < span.end)
+  by_byte[changed] = write
+  coarse = generation_of(span, in_threes.map(number => u64(number)), 3)
+  expect (coarse == generation_of(span, by_byte, 1)) == is_same
+}
+
+test "a write that only reached some of its sectors has another generation" {
+  span = Span { start: 0, end: 3 }
+  expect generation_of(span, [1, 1, 0], 1) != generation_of(span, [1, 0, 0], 1)
+}

@@ -91,18 +91,16 @@ fn Site.catch_up(edit self, layout: Layout) {
 // Returns one site's reply to an auditor's request.
 pub fn Cluster.ask(self, site: Size, request: [u8]) -> List<u8> fails responder.CantAnswer {
   claim every responder.read_afresh(span, signer) returned generation {
-    @is_newest_write(site, span, generation)
+    @is_true_generation(site, span, generation)
       and signer.signed == @shards()[site][span.start..span.end]
   }
 
   claim succeeds == @can_answer(request)
   claim if succeeds { @is_honest_reply(site, request, result) }
 
-  block_size = @layout.block_size
   responder.answer(request, site, @layout.shard_size, (span, edit signer) => {
     signer.add(@sites[site].shard[span.start..span.end])
-    touched = @sites[site].block_generations[span.start / block_size..span.end.ceil_div(block_size)]
-    touched.max() else panic("a span is never empty")
+    responder.generation_of(span, @sites[site].block_generations, @layout.block_size)
   })
 }
 
@@ -161,20 +159,18 @@ internal spec fn Cluster.is_honest_stamp(
   span: Span,
   stamp: Stamp,
 ) -> Bool {
-  @is_newest_write(site, span, stamp.generation)
+  @is_true_generation(site, span, stamp.generation)
     and stamp.signature == challenge.signature_of(@shards()[site][span.start..span.end])
 }
 
-internal spec fn Cluster.is_newest_write(
+internal spec fn Cluster.is_true_generation(
   self,
   site: Size,
   span: Span,
   generation: Generation,
 ) -> Bool {
-  first = span.start / @layout.block_size
-  end = span.end.ceil_div(@layout.block_size)
   site < @layout.code.sites()
     and span.end <= @layout.shard_size
-    and (any block in first..end { @generation_of(site, block) == generation })
-    and every block in first..end { @generation_of(site, block) <= generation }
+    and generation
+      == responder.generation_of(span, @sites[site].block_generations, @layout.block_size)
 }

@@ -26,13 +26,13 @@ test "the shards agree until one is damaged, and again once the block is rewritt
   expect cluster.agrees()
 }
 
-test "a span's generation is that of the last write that touched it" {
+test "a span within one block has the generation of that block's last write" {
   var cluster = small_cluster()
   cluster.write(2)
   cluster.write(0)
   expect cluster.generation_at(1, 10, 20) == 0
-  expect cluster.generation_at(1, 10, 21) == 1
-  expect cluster.generation_at(1, 9, 35) == 2
+  expect cluster.generation_at(1, 20, 21) == 1
+  expect cluster.generation_at(1, 0, 10) == 2
 }
 
 test "a paused site gets its writes when it resumes" {
@@ -42,10 +42,11 @@ test "a paused site gets its writes when it resumes" {
   cluster.write(1)
   expect not cluster.agrees() and cluster.generation_at(3, 0, 35) == 0
   cluster.resume(3)
-  expect cluster.agrees() and cluster.generation_at(3, 0, 35) == 2
+  expect cluster.agrees() and cluster.generation_at(3, 10, 20) == 2
+  expect cluster.generation_at(3, 0, 35) == cluster.generation_at(0, 0, 35)
 }
 
-test "a site that lost a write looks up to date on a span that has a later one" {
+test "a later write doesn't hide one that a site lost" {
   var cluster = small_cluster()
   cluster.pause(3)
   cluster.write(1)
@@ -53,7 +54,8 @@ test "a site that lost a write looks up to date on a span that has a later one" 
   cluster.write(2)
   cluster.resume(3)
   expect not cluster.agrees()
-  expect cluster.generation_at(3, 0, 35) == 2 and cluster.generation_at(3, 10, 20) == 0
+  expect cluster.generation_at(3, 20, 30) == 2 and cluster.generation_at(3, 10, 20) == 0
+  expect cluster.generation_at(3, 0, 35) != cluster.generation_at(0, 0, 35)
 }
 
 type Block = Int where 0 <= it < 4

@@ -4,7 +4,7 @@ import ./erasure_code { ErasureCode }
 import ./field
 import ./signature { Signature }
 
-// The number of the last write that touched a range.
+// Stands for the writes that a range's bytes come from. See responder.generation_of.
 pub type Generation = u64
 
 // One site's answer for one range.

@@ -148,19 +148,20 @@ proof fn agreeing_blocks_satisfy_the_equations(
   )
 }
 
-proof fn generations_are_the_newest(judgment: Judgment, cluster: Cluster, challenge: Challenge) {
+proof fn generations_follow_the_blocks(judgment: Judgment, cluster: Cluster, challenge: Challenge) {
   require is_truthful(judgment, cluster, challenge)
 
   spec blocks = judgment.blocks
   claim judgment.stamps.size == cluster.layout.code.sites()
     and blocks.end <= cluster.layout.block_count()
-  claim every site, stamp in judgment.stamps {
-    (any block in blocks.first..blocks.end {
-      cluster.generation_of(site, block) == stamp.generation
-    })
-      and every block in blocks.first..blocks.end {
-        cluster.generation_of(site, block) <= stamp.generation
-      }
+  claim if judgment.is_on(blocks.first) {
+    every site, stamp in judgment.stamps {
+      stamp.generation == cluster.generation_of(site, blocks.first)
+    }
+  }
+
+  claim if every block in blocks.first..blocks.end { is_at_one_generation(cluster, block) } {
+    verdict.is_one_generation(judgment.stamps)
   }
 }
 
@@ -184,8 +185,7 @@ proof fn a_verdict_on_a_block_is_true(judgment: Judgment, cluster: Cluster, chal
 
   block = judgment.blocks.first
   if judgment.is_on(block) {
-    // On a single block, no later write elsewhere can hide one that a site has lost.
-    generations_are_the_newest(judgment, cluster, challenge)
+    generations_follow_the_blocks(judgment, cluster, challenge)
     if block_agrees(cluster, block) {
       agreeing_blocks_satisfy_the_equations(judgment, cluster, challenge)
     }
@@ -301,7 +301,7 @@ proof fn sound_blocks_are_consistent(judgment: Judgment, cluster: Cluster, chall
   require verdict.is_due(cluster.layout.code, judgment.stamps, judgment.verdict)
   claim judgment.verdict is :consistent or traffic.has_any(judgment.blocks, unsound_blocks(cluster))
 
-  generations_are_the_newest(judgment, cluster, challenge)
+  generations_follow_the_blocks(judgment, cluster, challenge)
   if every block in judgment.blocks.first..judgment.blocks.end { is_sound(cluster, block) } {
     agreeing_blocks_satisfy_the_equations(judgment, cluster, challenge)
     prove verdict.is_one_generation(judgment.stamps)

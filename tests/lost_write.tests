@@ -1,6 +1,6 @@
-// Sites that lost a write but have the later ones, and so look up to date on most ranges.
+// Sites that lost a write but have the later ones.
 
-import parityaudit { ErasureCode, Generation, Layout, Repair, Report }
+import parityaudit { BlockSize, ErasureCode, Layout, Repair, Report }
 import parityaudit/responder
 import parityaudit/simulation { Cluster }
 
@@ -102,33 +102,52 @@ test "at any block size, just the blocks where the sites' writes differ aren't c
 }
 
 // The simulation only writes whole blocks and changes every site's bytes, so these are by hand.
-// Each site has a shard of two bytes, and a generation for each block. The parities are RAID 6's.
-fn findings_by_hand(shards: [[u8; 2]], generations: [List<Generation>]) -> Report {
-  block_size = 2 / generations[0].size
+// Each site has a shard of two bytes, and a last write for each sector. The parities are RAID 6's.
+fn findings_by_hand(
+  shards: [[u8; 2]],
+  last_writes: [List<u64>],
+  block_size: BlockSize = 2,
+) -> Report {
   layout = Layout { code: ErasureCode.from_rows([[1, 1], [1, 2]]), shard_size: 2, block_size }
   findings_of(layout, request => {
     List.filled_by(4, site => responder.answer(request, site, 2, (span, edit signer) => {
       signer.add(shards[site][span.start..span.end])
-      touched = generations[site][span.start / block_size..span.end / block_size]
-      touched.max() else panic("an empty span")
+      responder.generation_of(span, last_writes[site], 2 / last_writes[site].size)
     }))
   })
 }
 
 // Writes 1 and 2 set the first and second bytes of data site 0, and so those of both parities.
-test "a lost write that wouldn't have changed the site's bytes can go unreported" {
-  expect findings_by_hand([[7, 9], [0, 0], [7, 9], [7, 9]], [[1, 2], [0, 2], [1, 2], [1, 2]])
-    .is_clean()
+test "a lost write that wouldn't have changed the site's bytes is reported" {
+  expect findings_by_hand(
+    [[7, 9], [0, 0], [7, 9], [7, 9]],
+    [[1, 2], [0, 2], [1, 2], [1, 2]],
+    block_size: 1,
+  ) == Report { mixed_generations: [0] }
 }
 
-// The same writes now go to halves of one block, and site 0 loses the first.
-test "a site that holds back a write to part of a stale block isn't blamed" {
+test "a write that's lost at every site whose bytes it changes isn't called clean" {
+  expect findings_by_hand(
+    [[0, 9], [0, 0], [0, 9], [0, 9]],
+    [[0, 2], [1, 2], [0, 2], [0, 2]],
+    block_size: 1,
+  ) == Report { mixed_generations: [0] }
+}
+
+// The same writes now go to halves of one block.
+test "a write to part of a block that both parities lost gets nobody blamed" {
+  expect findings_by_hand([[7, 9], [0, 0], [0, 9], [0, 9]], [[1, 2], [1, 2], [0, 2], [0, 2]])
+    == Report { mixed_generations: [0] }
+}
+
+// The same writes now go to halves of one sector, and site 0 loses the first.
+test "a site that holds back a write to part of a stale sector isn't blamed" {
   expect findings_by_hand([[0, 0], [0, 0], [7, 9], [7, 9]], [[0], [2], [2], [2]])
     == Report { mixed_generations: [0] }
 }
 
 // This is why README.md tells a site to hold it back. No reply could tell this from damage.
-test "a site that applies a write to part of a stale block looks damaged" {
+test "a site that applies a write to part of a stale sector looks damaged" {
   expect findings_by_hand([[0, 9], [0, 0], [7, 9], [7, 9]], [[2], [2], [2], [2]])
     == Report { repairs: [Repair { block: 0, site: 0, generation: 2 }] }
 }
