@@ -1,9 +1,20 @@
 # Notes
 
 ## Open questions about the spec
+- **Should a disagreement that goes away be reported?** Each round reads the bytes afresh, and the
+  last read counts. So a disk that misreads now and then is usually called clean, even by an audit
+  that saw it. Listing such ranges would catch it, but would also raise an alarm about shards that
+  agree, such as ones that were repaired during the audit.
+- **Should a shard of another size be a finding?** A longer one is audited up to `shard_size` and can
+  be called clean. A site with a shorter one refuses the request, so there's no report. Telling the
+  auditor each shard's size would change the messages.
+- **May anyone who can reach a site read its shard?** The signature of up to eight bytes is those
+  bytes, and a site answers any request, however many spans it has. README.md leaves it to the link
+  to keep strangers out. A least span size wouldn't do, since two overlapping spans give as much away.
 - **How small is "tiny"?** It gives no number. Here the traffic grows with the number of blocks that
   are reported and with the logarithm of the shard's size. There's no cap, since one would leave
-  some disagreements wider than a block.
+  some disagreements wider than a block. If every block is reported, that's 64 bytes a block for each
+  site: 1/64 of the shard with blocks of 4 KiB, and more than the shard with blocks of 64 bytes or less.
 - **What is a write generation?** Here writes are numbered in a log that every site follows. A
   range's generation is the number of the write that its bytes come from, or if they come from
   several, a 64-bit hash of which is where. So for such a range, rule 2 fails with a chance of about
@@ -20,7 +31,8 @@
 2. Signatures from different write generations are never compared.
 3. A site is blamed only when the equations single it out. Any other disagreement is reported with
    no culprit.
-4. Every disagreement that the signatures show is narrowed to a block and reported.
+4. Every disagreement that the signatures show is narrowed to a block and reported, unless it's gone
+   when its range is read again.
 5. What wasn't checked is never passed off as clean.
 6. The bytes exchanged stay tiny, and the report counts them truthfully.
 7. A block whose generation differs between sites, as it does after a late or lost write, never gets
@@ -31,7 +43,6 @@
 - At most one site is named for a block, even if there are enough parities to locate two.
 - A block that's at mixed generations isn't compared among the sites that are up to date, and isn't
   asked for again in the same audit.
-- Only a shard's first `shard_size` bytes are audited. A site whose shard is shorter refuses the request.
 - A code in which some data site is in no parity is refused.
 - A round asks for at most 1,024 ranges.
 - A round whose replies are refused still counts in the bytes and the rounds.

@@ -41,6 +41,9 @@ Ask `is_clean()`, since an empty repair list doesn't mean that all is well.
 | `unfinished` | Ranges that are left, if you stopped early |
 | `bytes_exchanged`, `rounds` | The requests and replies of all sites, without your transport's framing |
 
+A report covers each shard's first `shard_size` bytes, as they were last read. Bytes after those aren't
+checked, and a fault that's gone when its range is read again isn't listed.
+
 One parity site can find a bad block but can't name a culprit. Two or more can. With m parities in a
 Cauchy code, fewer than m damaged sites in one block aren't mistaken for another site, but m can be.
 
@@ -79,6 +82,9 @@ on a `Cluster`, `pause` a site, `write` a block, and then call `lose_writes` and
 `BadReply` names the first such site, or gives the number of sites if there's a reply too many. To
 retry a round or to cap the traffic, use an `Auditor`: send `request()` to every site, pass the
 replies to `receive` in order of site, and call `report()` whenever you like.
+
+**Only let the auditor reach a site, over a private link.** Signatures hide nothing: whoever can send
+requests can read the shard, eight bytes at a time, or keep its disk busy.
 
 ## What it costs
 A site exchanges 13 bytes a round and 32 bytes a range. These are for six shards of 256 MiB in

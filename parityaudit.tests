@@ -114,6 +114,26 @@ test "damage that hides from one seed is found with another" {
     == [Repair { block: 20, site: 3, generation: 0 }]
 }
 
+// NOTES.md asks the owner about this one and the next.
+test "a disagreement that's gone when its range is read again isn't reported" {
+  healthy = cluster_with(2)
+  var misread = copy healthy, bad_rounds = each(1..=6)
+  misread.damage(3, 700)
+  found = audit(healthy.layout, 1, request => {
+    bad_rounds -= 1
+    if bad_rounds >= 0 { misread.ask_all(request) } else { healthy.ask_all(request) }
+  })
+
+  expect found.is_clean() and found.rounds > 1
+}
+
+test "bytes past the layout's shard size aren't audited" {
+  var cluster = cluster_with(2)
+  cluster.damage(3, 1024)
+  layout = Layout { ..cluster.layout, shard_size: 1024 }
+  expect audit(layout, 1, request => cluster.ask_all(request)).is_clean()
+}
+
 test "empty shards are clean, with nothing sent" {
   expect audit_of(Cluster(Layout { code: ErasureCode.cauchy(2, 2), shard_size: 0 }, 1)) == Report {}
 }
