@@ -173,6 +173,7 @@ pub fn Auditor.receive(edit self, replies: [List<u8>]) fails BadReply {
 
   @found.unfinished.truncate(@found.unfinished.size - batch.size)
   for index, blocks in batch {
+    // Auditor's claims hold all through the round, counting the ranges that are still waiting.
     invariant is_in_step(@found, @judgments, batch[index..], @layout)
     invariant evidence.add_round(old @judgments, @judgments, batch[..index], replies)
 

@@ -117,6 +117,7 @@ simd fn divide_in_lanes(
   var rows = [[u8(0); lanes]; 8]
   for at, byte in start.be_bytes() { rows[0][lanes - 8 + at] = byte }
 
+  // The rows are zeros and then start's eight bytes, so their signature is start.
   proof rows_start_right(challenge, rows, start)
 
   var at: Size = 0

@@ -304,7 +304,6 @@ proof fn sound_blocks_are_consistent(judgment: Judgment, cluster: Cluster, chall
   generations_follow_the_blocks(judgment, cluster, challenge)
   if every block in judgment.blocks.first..judgment.blocks.end { is_sound(cluster, block) } {
     agreeing_blocks_satisfy_the_equations(judgment, cluster, challenge)
-    prove verdict.is_one_generation(judgment.stamps)
   }
 }
 
