@@ -224,6 +224,23 @@ test "an audit fails with the site that its link left out" {
   }) fails BadReply { site }
 }
 
+test "replies that arrive after the last round are refused, and the report stays as it was" {
+  cluster = cluster_with(2)
+  var auditor = Auditor(cluster.layout, 1)
+  replies = cluster.ask_all(auditor.request() else panic("no first round"))
+  auditor.receive(replies)
+
+  expect auditor.receive(replies) fails BadReply { site: 0 }
+  expect auditor.receive([]) fails BadReply { site: 0 }
+  expect auditor.report().is_clean()
+  expect auditor.report() == Report { bytes_exchanged: 270, rounds: 1 }
+
+  var of_no_bytes = Auditor(Layout { ..cluster.layout, shard_size: 0 }, 1)
+  expect of_no_bytes.receive(replies) fails BadReply { site: 0 }
+  expect of_no_bytes.receive([]) fails BadReply { site: 0 }
+  expect of_no_bytes.report() == Report { bytes_exchanged: 0, rounds: 0 }
+}
+
 type Mishap = lose(u8) | repeat(u8) | swap(u8, u8) | stray(List<u8>)
 type Mishaps = List<Mishap> where it.size <= 8
 
