@@ -114,6 +114,10 @@ internal fn Auditor.batch(self) -> [Blocks] { @found.unfinished.last_items(max_r
 pub fn Auditor.receive(edit self, replies: [List<u8>]) fails BadReply {
   spec asked = (old self).batch()
 
+  // No list of replies stops the caller's program, whenever it comes. It would take 2^63 bytes of
+  // traffic to overflow the counts.
+  claim never panics except [Report.count_round, prelude.Slice.sum]
+
   // It takes the replies just when there's one for each site, which is its reply to this request.
   claim (old self).request() is some(sent)
     and succeeds
@@ -156,9 +160,7 @@ pub fn Auditor.receive(edit self, replies: [List<u8>]) fails BadReply {
   request = @request() else panic("the audit has finished, so there's no request to reply to")
   batch = copy @batch()
   sites = @layout.code.sites()
-  @found.rounds += 1
-  bytes = sites * request.size + replies.sum(reply => reply.size)
-  @found.bytes_exchanged += bytes
+  @found.count_round(sites, request, replies)
 
   var stamps_by_site = List<List<Stamp>>()
   for site in 0..min(sites, replies.size) {
@@ -167,7 +169,7 @@ pub fn Auditor.receive(edit self, replies: [List<u8>]) fails BadReply {
   }
 
   if stamps_by_site.size < sites or replies.size > sites {
-    @refused_bytes = proof_only(@refused_bytes + bytes)
+    @refused_bytes = proof_only(@refused_bytes + cost)
     fail BadReply { site: stamps_by_site.size }
   }
 

@@ -279,6 +279,36 @@ test "any list of replies is accepted, or refused at its first wrong place" (mis
   }
 }
 
+type Round = Int where 0 <= it < 7
+
+// Each is the round whose replies a link delivers again, and what befalls them on the way.
+type Repeats = List<(Round, Mishaps)> where it.size <= 4
+
+test "repeats after any round are refused, and change no finding" (repeats: Repeats) {
+  var cluster = cluster_with(2), delivered = List<List<List<u8>>>()
+  cluster.damage(3, 700)
+  var auditor = Auditor(cluster.layout, 1)
+  while auditor.request() is some(request) {
+    replies = cluster.ask_all(request)
+    auditor.receive(replies)
+    delivered.push(replies)
+
+    for (round, mishaps) in repeats {
+      var repeated = copy delivered[round % delivered.size], expected = auditor.report()
+      for mishap in mishaps { mishap.befall(edit repeated) }
+      if auditor.request() is some(pending) {
+        expected.bytes_exchanged += 6 * pending.size + repeated.sum(reply => reply.size)
+        expected.rounds += 1
+      }
+
+      expect auditor.receive(repeated) fails BadReply { site: 0 }
+      expect auditor.report() == expected
+    }
+  }
+
+  expect auditor.report().repairs == [Repair { block: 21, site: 3, generation: 0 }]
+}
+
 // The stamps are made up for each request, so a range's halves needn't bear out its own verdict.
 test "an audit ends, and lists no block twice, whatever the sites reply" (size: u8, seed: u64) {
   layout = Layout { code: ErasureCode.cauchy(2, 2), shard_size: size, block_size: 1 }

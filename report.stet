@@ -33,6 +33,12 @@ pub fn Report.is_clean(self) -> Bool {
     and @unfinished.is_empty()
 }
 
+// Counts a request that went to each of the sites, and whatever came back.
+internal fn Report.count_round(edit self, sites: Int, request: [u8], replies: [List<u8>]) {
+  @rounds += 1
+  @bytes_exchanged += sites * request.size + replies.sum(reply => reply.size)
+}
+
 // Records the verdict on some blocks. A verdict on several is never a finding, since different
 // sites may be at fault in different blocks, so their halves are left to be checked.
 internal fn Report.record(edit self, blocks: Blocks, verdict: Verdict, generation: Generation) {
