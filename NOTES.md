@@ -37,6 +37,7 @@
 6. The bytes exchanged stay tiny, and the report counts them truthfully.
 7. A block whose generation differs between sites, as it does after a late or lost write, never gets
    a site blamed and is never called inconsistent.
+8. No list of replies, at any moment, stops the caller's program.
 
 ## Other rules
 - Every site has to answer. There's no audit of the remaining sites while one is down.
@@ -45,4 +46,5 @@
   asked for again in the same audit.
 - A code in which some data site is in no parity is refused.
 - A round asks for at most 1,024 ranges.
-- A round whose replies are refused still counts in the bytes and the rounds.
+- A round whose replies are refused still counts in the bytes and the rounds. Replies that come after
+  the audit has finished aren't a round.

@@ -81,7 +81,8 @@ on a `Cluster`, `pause` a site, `write` a block, and then call `lose_writes` and
 `audit` fails if your link does, or if a reply is missing, garbled, late or from the wrong site.
 `BadReply` names the first such site, or gives the number of sites if there's a reply too many. To
 retry a round or to cap the traffic, use an `Auditor`: send `request()` to every site, pass the
-replies to `receive` in order of site, and call `report()` whenever you like.
+replies to `receive` in order of site, and call `report()` whenever you like. Once the audit has
+finished, `receive` refuses any replies with a `BadReply` for site 0, and doesn't count them.
 
 **Only let the auditor reach a site, over a private link.** Signatures hide nothing: whoever can send
 requests can read the shard, eight bytes at a time, or keep its disk busy.
@@ -121,9 +122,11 @@ sites reply (parityaudit.stet):
 - Every request has the challenge that your seed draws.
 - A round is accepted just when there's one reply for each site, with the right size and seal. A
   refused one changes nothing but the counts of traffic, and `BadReply` gives a place in the list
-  where a reply was bad, missing or extra.
-- `bytes_exchanged` is the size of all the requests and replies. An accepted round costs a site 13
-  bytes, and 32 for each range.
+  where a reply was bad, missing or extra. After the last round, any replies are refused, naming
+  site 0, and nothing changes at all.
+- `receive` never panics, unless the counts of traffic overflow, which takes 2^63 bytes.
+- `bytes_exchanged` is the size of all the rounds' requests and replies. An accepted round costs a
+  site 13 bytes, and 32 for each range.
 - The rounds of `audit` come to an end if your link's calls do, and it leaves nothing `unfinished`.
 
 **Proved of a site** (responder.stet and signer.stet):
@@ -143,10 +146,10 @@ while no write lands, if the audit's blocks are the sites' sectors (`audit_of` i
   mixed generations.
 - The shards that `parity_of` writes are ones that agree.
 
-**Where the proofs stop.** They're about calls that return, so they don't rule out a panic. They
-don't say that damage changes a signature, that a lost write changes a wider range's generation, or
-that a garbled reply fails its seal, since each is only very likely. They take the field's
-multiplication as the code defines it.
+**Where the proofs stop.** They're about calls that return, so they only rule out a panic where they
+say so. They don't say that damage changes a signature, that a lost write changes a wider range's
+generation, or that a garbled reply fails its seal, since each is only very likely. They take the
+field's multiplication as the code defines it.
 
 **Only tested:**
 - That damage is found, and that a lost write's block does get listed. Whole audits are compared
@@ -160,5 +163,4 @@ multiplication as the code defines it.
 - That an audit takes few rounds, and how the simulation writes, pauses and loses writes.
 
 **Checked at run time:** each reply's CRC-32C, which ties it to its site and request, and that a site
-signed exactly as many bytes as it was asked for, under this audit's challenge. `receive` panics if
-the audit has finished.
+signed exactly as many bytes as it was asked for, under this audit's challenge.

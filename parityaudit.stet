@@ -32,7 +32,7 @@ pub type Repair = report.Repair
 const max_ranges_per_round = 1024
 
 // The first site whose reply is wrong or missing. If they're all good and there's another after
-// them, it's the number of sites.
+// them, it's the number of sites. Once the audit has finished, it's 0.
 pub data BadReply { site: Size }
 
 BadReply is Shown {
@@ -98,11 +98,16 @@ pub fn Auditor.new(take layout: Layout, seed: u64) -> Auditor {
 // Returns what to send to every site, or none if the audit has finished. It stays the same until
 // its replies have been accepted.
 pub fn Auditor.request(self) -> List<u8>? {
+  claim never panics
   claim (result is none) == @found.unfinished.is_empty()
   claim if result is some(request) { @is_asked_by(request) and request.size <= 9 + 16 * 1024 }
   claim if result is some(request) { wire.is_within(request, @layout.shard_size) }
 
   if @found.unfinished.is_empty() { return none }
+  prove every blocks in @found.unfinished { blocks.end <= @layout.block_count() } by {
+    prove evidence.times_accounted_for(blocks.end - 1, @found, @judgments) >= 1
+  }
+
   Request { challenge: @challenge, spans: @batch().map(blocks => @layout.span_of(blocks)) }.encode()
 }
 
@@ -110,21 +115,27 @@ pub fn Auditor.request(self) -> List<u8>? {
 internal fn Auditor.batch(self) -> [Blocks] { @found.unfinished.last_items(max_ranges_per_round) }
 
 // Takes every site's reply to the request, in order. If one is refused, the round's traffic is
-// counted and nothing else changes, so the request can be sent again.
+// counted and nothing else changes, so the request can be sent again. Once the audit has finished,
+// any replies are refused, and aren't counted, since no request was out.
 pub fn Auditor.receive(edit self, replies: [List<u8>]) fails BadReply {
   spec asked = (old self).batch()
+  spec had_finished = (old @found).unfinished.is_empty()
 
   // No list of replies stops the caller's program, whenever it comes. It would take 2^63 bytes of
   // traffic to overflow the counts.
   claim never panics except [Report.count_round, prelude.Slice.sum]
 
-  // It takes the replies just when there's one for each site, which is its reply to this request.
-  claim (old self).request() is some(sent)
-    and succeeds
-      == (replies.size == @layout.code.sites()
-        and every site, reply in replies { wire.is_reply(site, sent, asked.size, reply) })
+  claim if had_finished { fails BadReply { site: 0 } and identical(self, old self) }
 
-  claim if fails BadReply { site } {
+  // It takes the replies just when there's one for each site, which is its reply to this request.
+  claim if not had_finished {
+    (old self).request() is some(sent)
+      and succeeds
+        == (replies.size == @layout.code.sites()
+          and every site, reply in replies { wire.is_reply(site, sent, asked.size, reply) })
+  }
+
+  claim if not had_finished and fails BadReply { site } {
     (old self).request() is some(sent)
       and if site < min(replies.size, @layout.code.sites()) {
         not wire.is_reply(site, sent, asked.size, replies[site])
@@ -145,19 +156,21 @@ pub fn Auditor.receive(edit self, replies: [List<u8>]) fails BadReply {
       and @judgments == old @judgments
   }
 
-  // Every byte is counted. A round that's accepted costs each site 13, and 32 for each range.
+  // A round's bytes are all counted. One that's accepted costs each site 13, and 32 for each range.
   spec cost = (old @layout).code.sites() * (9 + 16 * asked.size) + replies.sum(reply => reply.size)
-  claim @found.bytes_exchanged == old @found.bytes_exchanged + cost
-  claim @found.rounds == old @found.rounds + 1
+  claim if not had_finished {
+    @found.bytes_exchanged == old @found.bytes_exchanged + cost
+      and @found.rounds == old @found.rounds + 1
+      and @refused_bytes == old @refused_bytes + if fails { cost } else { 0 }
+  }
+
   claim if succeeds {
     cost == replies.size * (13 + 32 * asked.size) and asked.size >= 1
   }
 
-  claim @refused_bytes == old @refused_bytes + if fails { cost } else { 0 }
-
   claim @layout == old @layout and @challenge == old @challenge
 
-  request = @request() else panic("the audit has finished, so there's no request to reply to")
+  request = @request() else fail BadReply { site: 0 }
   batch = copy @batch()
   sites = @layout.code.sites()
   @found.count_round(sites, request, replies)
@@ -169,7 +182,8 @@ pub fn Auditor.receive(edit self, replies: [List<u8>]) fails BadReply {
   }
 
   if stamps_by_site.size < sites or replies.size > sites {
-    @refused_bytes = proof_only(@refused_bytes + cost)
+    spec wasted = @found.bytes_exchanged - old @found.bytes_exchanged
+    @refused_bytes = proof_only(@refused_bytes + wasted)
     fail BadReply { site: stamps_by_site.size }
   }
 
