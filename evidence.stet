@@ -28,6 +28,13 @@ pub spec fn Judgment.clears(self, block: Int) -> Bool {
   @verdict is :consistent and @blocks.has(block)
 }
 
+// Whether every site gave one generation, and an equation failed.
+pub spec fn Judgment.disagreed(self, code: ErasureCode) -> Bool {
+  @stamps.size == code.sites()
+    and verdict.is_one_generation(@stamps)
+    and not verdict.equations_hold(code, @stamps)
+}
+
 // Whether its stamps are those at this position in each site's reply.
 pub spec fn Judgment.is_read_from(self, replies: [List<u8>], index: Int) -> Bool {
   opaque
@@ -89,6 +96,13 @@ pub spec fn has_findings_of(report: Report, judgments: [Judgment]) -> Bool {
         judgment.is_on(block) and judgment.verdict is :mixed_generations
       }
     }
+}
+
+// Every range that disagreed has something listed within it, or is listed itself.
+pub spec fn shows_disagreements(report: Report, judgments: [Judgment], code: ErasureCode) -> Bool {
+  every judgment in judgments {
+    if judgment.disagreed(code) { report.lists_within(judgment.blocks) }
+  }
 }
 
 // How often a block has been listed in the report, or cleared by a verdict.

@@ -13,6 +13,10 @@ pub data Blocks { first: Size, end: Size } where first < end
 
 pub fn Blocks.has(self, block: Int) -> Bool { @first <= block < @end }
 
+internal fn Blocks.contains(self, other: Blocks) -> Bool {
+  @first <= other.first and other.end <= @end
+}
+
 pub fn Blocks.count(self) -> Size { @end - @first }
 
 pub fn Layout.block_count(self) -> Size {

@@ -244,6 +244,12 @@ pub fn Auditor.report(self) -> Report {
   claim result.is_sorted() and result.has_same_entries(@found)
   claim evidence.has_findings_of(result, @judgments)
   claim evidence.accounts_for_blocks(result, @judgments, @layout.block_count())
+  claim evidence.shows_disagreements(result, @judgments, @layout.code)
+
+  // An audit that saw a disagreement is never clean.
+  claim if result.is_clean() {
+    every judgment in @judgments { not judgment.disagreed(@layout.code) }
+  }
 
   var sorted = copy @found
   sorted.sort()

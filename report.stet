@@ -84,6 +84,13 @@ pub spec fn Report.lists(self, block: Int) -> Bool {
     or any blocks in @unfinished { blocks.has(block) }
 }
 
+pub spec fn Report.lists_within(self, range: Blocks) -> Bool {
+  (any repair in @repairs { range.has(repair.block) })
+    or (any block in @inconsistent { range.has(block) })
+    or (any block in @mixed_generations { range.has(block) })
+    or any blocks in @unfinished { range.contains(blocks) }
+}
+
 // Whether this is the earlier report with one more verdict, in the list that's meant for it.
 internal spec fn Report.is_after(
   self,

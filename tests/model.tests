@@ -1,6 +1,6 @@
 // Compares audits with a model that hauls every byte, and uses none of the package's arithmetic.
 
-import parityaudit { Auditor, ErasureCode, Layout, Repair, Report }
+import parityaudit { Auditor, Blocks, ErasureCode, Layout, Repair, Report }
 import parityaudit/simulation { Cluster }
 
 // Three data sites with one, two or three parities, and a code with sites that look alike.
@@ -96,30 +96,41 @@ fn World.can_be_mended_at(self, site: Int, column: [u8]) -> Bool {
   false
 }
 
-fn World.expected_report(self) -> Report {
-  var report = Report {}
-  sites = List.filled_by(@sites(), site => site)
-  for block in 0..blocks {
+// A disagreement has the one site that could mend it, if there's just one.
+type Reading = agrees | mixed | disagrees(Size?)
+
+fn World.read(self, range: Blocks) -> Reading {
+  for block in range.first..range.end {
     if @lost.has(block) or @missed.any((_, missed_blocks) => missed_blocks.has(block)) {
-      report.mixed_generations.push(block)
-      continue
-    }
-
-    var bad_columns = List<List<u8>>()
-    for offset in block * block_size..min((block + 1) * block_size, shard_size) {
-      column = sites.map(site => @cluster.shard(site)[offset])
-      if not @is_valid(column) { bad_columns.push(column) }
-    }
-
-    if bad_columns.is_empty() { continue }
-    suspects = sites.filter(site => bad_columns.all(column => @can_be_mended_at(site, column)))
-    if suspects.size == 1 {
-      report.repairs.push(Repair { block, site: suspects[0], generation: @last_write[block] })
-    } else {
-      report.inconsistent.push(block)
+      return :mixed
     }
   }
 
+  sites = List.filled_by(@sites(), site => Size(site))
+  var bad_columns = List<List<u8>>()
+  for offset in range.first * block_size..min(range.end * block_size, shard_size) {
+    column = sites.map(site => @cluster.shard(site)[offset])
+    if not @is_valid(column) { bad_columns.push(column) }
+  }
+
+  if bad_columns.is_empty() { return :agrees }
+  suspects = sites.filter(site => bad_columns.all(column => @can_be_mended_at(site, column)))
+  :disagrees(if suspects.size == 1 { suspects[0] } else { none })
+}
+
+fn World.list_block(self, block: Size, edit report: Report) {
+  match @read(Blocks { first: block, end: block + 1 }) {
+    :agrees => {}
+    :mixed => report.mixed_generations.push(block)
+    :disagrees(some(site)) =>
+      report.repairs.push(Repair { block, site, generation: @last_write[block] })
+    :disagrees(none) => report.inconsistent.push(block)
+  }
+}
+
+fn World.expected_report(self) -> Report {
+  var report = Report {}
+  for block in 0..blocks { @list_block(block, edit report) }
   report
 }
 
@@ -141,6 +152,46 @@ test "an audit finds what hauling the shards would" (code: Code, steps: Steps, s
   // Seven blocks are halved three times, and each reported block costs two ranges each time.
   reported = found.repairs.size + found.inconsistent.size + found.mixed_generations.size
   expect rounds <= 4 and carried <= world.sites() * (13 * rounds + 32 * (1 + 2 * 3 * reported))
+}
+
+// What happens before a round, and the bytes that are misread in that round alone.
+data Round { steps: List<Step>, misreads: List<(u8, Offset, u8)> }
+  where steps.size <= 2 and misreads.size <= 2
+
+test "after every round, the report has what hauling each range would have shown" (
+  code: Code,
+  rounds: [Round; 4],
+  seed: u64,
+) {
+  var world = World(code, seed), auditor = Auditor(world.cluster.layout, seed)
+  var expected = Report { unfinished: [Blocks { first: 0, end: blocks }] }
+  var disagreed = List<Blocks>()
+  for round in rounds {
+    request = auditor.request() else break
+    for step in round.steps { world.apply(step) }
+    var seen = copy world
+    for (site, offset, mask) in round.misreads { seen.apply(:damage(site, offset, mask)) }
+    auditor.receive(seen.cluster.ask_all(request))
+
+    for range in replace(edit expected.unfinished, []) {
+      reading = seen.read(range)
+      if reading is :disagrees(_) { disagreed.push(range) }
+      if range.count() == 1 {
+        seen.list_block(range.first, edit expected)
+      } else if reading is not :agrees {
+        middle = (range.first + range.end) / 2
+        expected.unfinished.push(Blocks { first: range.first, end: middle })
+        expected.unfinished.push(Blocks { first: middle, end: range.end })
+      }
+    }
+
+    found = auditor.report()
+    expect found.repairs == expected.repairs.sorted_by(repair => repair.block)
+    expect found.inconsistent == expected.inconsistent.sorted()
+    expect found.mixed_generations == expected.mixed_generations.sorted()
+    expect found.unfinished == expected.unfinished
+    expect found.is_clean() == (expected.is_clean() and disagreed.is_empty())
+  }
 }
 
 type Traffic = List<Step> where it.size <= 40
