@@ -1,10 +1,6 @@
 # Notes
 
 ## Open questions about the spec
-- **Should a disagreement that goes away be reported?** Each round reads the bytes afresh, and the
-  last read counts. So a disk that misreads now and then is usually called clean, even by an audit
-  that saw it. Listing such ranges would catch it, but would also raise an alarm about shards that
-  agree, such as ones that were repaired during the audit.
 - **Should a shard of another size be a finding?** A longer one is audited up to `shard_size` and can
   be called clean. A site with a shorter one refuses the request, so there's no report. Telling the
   auditor each shard's size would change the messages.
@@ -27,12 +23,13 @@
   the full shards would be fooled too. The audit follows the equations.
 
 ## Rules that must always hold
-1. Shards that agree never raise an alarm.
+1. Shards that agree whenever they're read raise no alarm, whatever writes land during the audit.
 2. Signatures from different write generations are never compared.
 3. A site is blamed only when the equations single it out. Any other disagreement is reported with
    no culprit.
-4. Every disagreement that the signatures show is narrowed to a block and reported, unless it's gone
-   when its range is read again.
+4. Every range that disagreed has something listed within it, or is listed itself. So an audit that
+   saw a disagreement is never clean. A range disagreed if every site gave it the same generation
+   and an equation failed.
 5. What wasn't checked is never passed off as clean.
 6. The bytes exchanged stay tiny, and the report counts them truthfully.
 7. A block whose generation differs between sites, as it does after a late or lost write, never gets
@@ -44,6 +41,8 @@
 - At most one site is named for a block, even if there are enough parities to locate two.
 - A block that's at mixed generations isn't compared among the sites that are up to date, and isn't
   asked for again in the same audit.
+- A range that was only ever at mixed generations didn't disagree, so it's never unsteady.
+- A report that's taken early lists a range as unsteady once nothing inside it is unfinished.
 - A code in which some data site is in no parity is refused.
 - A round asks for at most 1,024 ranges.
 - A round whose replies are refused still counts in the bytes and the rounds. Replies that come after

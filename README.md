@@ -38,11 +38,22 @@ Ask `is_clean()`, since an empty repair list doesn't mean that all is well.
 | `repairs` | A block, the site that the equations single out, and the block's generation |
 | `inconsistent` | Blocks that disagree, with no culprit named |
 | `mixed_generations` | Blocks that weren't compared, since a write hadn't reached every site |
+| `unsteady` | Ranges that disagreed and have nothing else listed within them, each with the site that the equations singled out in that read, if any |
 | `unfinished` | Ranges that are left, if you stopped early |
 | `bytes_exchanged`, `rounds` | The requests and replies of all sites, without your transport's framing |
 
-A report covers each shard's first `shard_size` bytes, as they were last read. Bytes after those aren't
-checked, and a fault that's gone when its range is read again isn't listed.
+A report covers each shard's first `shard_size` bytes. What a disk holds after those is no part of
+the shard, and a site that has fewer refuses to answer.
+
+**If a range is unsteady,** every site gave it the same generation and an equation failed, but
+narrower reads then found nothing. A dying disk does that, and so does damage that's repaired or
+overwritten during the audit. The report doesn't guess which. It isn't a repair, so don't rewrite
+anything on its word. Audit again with a new seed. Unless you know of a repair or a write that
+explains it, also check the named site's disk, or every site's if none is named, and replace a disk
+that keeps turning up.
+
+A misread can go unlisted when something else is listed in the same range. So audit again once you've
+dealt with what's listed.
 
 One parity site can find a bad block but can't name a culprit. Two or more can. With m parities in a
 Cauchy code, fewer than m damaged sites in one block aren't mistaken for another site, but m can be.
@@ -117,14 +128,19 @@ sites reply (parityaudit.stet):
 - A block is in `repairs` just when its generations matched, an equation failed, and that's the one
   site whose signature could be changed to satisfy them all. If there's no such site, it's in
   `inconsistent`.
-- Each block is either listed once, or in a range whose generations matched and whose signatures
-  satisfied every equation. `is_clean()` is true just when no block is listed. The lists are in order.
+- Leaving `unsteady` aside, each block is either listed once, or in a range whose generations matched
+  and whose signatures satisfied every equation.
+- Every range that disagreed has something listed within it, or is listed itself. So an audit that
+  saw a disagreement is never clean.
+- A range is only `unsteady` if it disagreed and nothing else is listed within it. It has the site
+  that the equations singled out in that read, or none if they singled out none.
+- `is_clean()` is true just when every list is empty. The lists are in order.
 - Every request has the challenge that your seed draws.
 - A round is accepted just when there's one reply for each site, with the right size and seal. A
   refused one changes nothing but the counts of traffic, and `BadReply` gives a place in the list
   where a reply was bad, missing or extra. After the last round, any replies are refused, naming
   site 0, and nothing changes at all.
-- `receive` never panics, unless the counts of traffic overflow, which takes 2^63 bytes.
+- `receive` never panics, short of 2^63 bytes of traffic or 2^48 ranges that disagree.
 - `bytes_exchanged` is the size of all the rounds' requests and replies. An accepted round costs a
   site 13 bytes, and 32 for each range.
 - The rounds of `audit` come to an end if your link's calls do, and it leaves nothing `unfinished`.
@@ -139,7 +155,8 @@ sites reply (parityaudit.stet):
 while no write lands, if the audit's blocks are the sites' sectors (`audit_of` in proved.stet):
 - Shards that agree, at sites that are all up to date, are clean.
 - A block is only listed for repair, or as inconsistent, if every site has it at one generation and
-  its bytes really disagree. So a late or lost write gets no site blamed.
+  its bytes really disagree. So a late or lost write gets no site blamed. A range is only unsteady if
+  some of its bytes really disagree.
 - If a block could be mended at one site alone, no other site is blamed for it.
 - A block that isn't listed is in a range where the signatures of the bytes satisfy every equation.
 - A site exchanges at most 45 + 90 × d × ⌈log2 n⌉ bytes, where d of the n blocks disagree or are at
@@ -155,7 +172,9 @@ field's multiplication as the code defines it.
 - That damage is found, and that a lost write's block does get listed. Whole audits are compared
   with a model that hauls every byte.
 - That a lost write gets nobody blamed when the audit's blocks aren't the sites' sectors.
-- That writes which land during an audit raise no alarm.
+- That writes which land during an audit raise no alarm, and make no range unsteady.
+- That the report is right about the bytes when they're misread, damaged or overwritten between
+  rounds. It's compared with the model after every round.
 - That the test for an irreducible challenge is right, that drawing one ends, and that different
   seeds draw different ones.
 - That the field and the Cauchy codes are the usual ones, and how many damaged sites they tell apart.

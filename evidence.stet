@@ -5,8 +5,9 @@ part laws/evidence
 
 import ./erasure_code { ErasureCode }
 import ./layout { Blocks, Layout }
-import ./report { Repair, Report }
+import ./report { Repair, Report, Unsteady }
 import ./signature { Challenge }
+import ./unexplained { Unexplained }
 import ./verdict { Stamp, Verdict }
 import ./wire
 
@@ -77,6 +78,23 @@ pub spec fn is_answer(
   }
 }
 
+// Whether the stamps at some position in these replies are of one generation, and fail an equation.
+pub spec fn have_disagreement(replies: [List<u8>], code: ErasureCode) -> Bool {
+  opaque
+
+  any index: Size {
+    any judgment: Judgment {
+      judgment.is_read_from(replies, index) and judgment.disagreed(code)
+    }
+  }
+}
+
+pub spec fn any_disagreed(judgments: [Judgment], code: ErasureCode) -> Bool {
+  opaque
+
+  any judgment in judgments { judgment.disagreed(code) }
+}
+
 // Each verdict is the one that the spec gives for its stamps.
 pub spec fn are_fair(judgments: [Judgment], code: ErasureCode) -> Bool {
   every judgment in judgments { verdict.is_due(code, judgment.stamps, judgment.verdict) }
@@ -100,9 +118,51 @@ pub spec fn has_findings_of(report: Report, judgments: [Judgment]) -> Bool {
 
 // Every range that disagreed has something listed within it, or is listed itself.
 pub spec fn shows_disagreements(report: Report, judgments: [Judgment], code: ErasureCode) -> Bool {
+  opaque
+
   every judgment in judgments {
     if judgment.disagreed(code) { report.lists_within(judgment.blocks) }
   }
+}
+
+// Each unsteady range disagreed, has that read's site, and has nothing else listed within it.
+pub spec fn justify_the_unsteady(judgments: [Judgment], found: Report) -> Bool {
+  opaque
+
+  report.are_in_order(found.unsteady) and every entry in found.unsteady {
+    (any judgment in judgments { entry.is_from(judgment.blocks, judgment.verdict) })
+      and not found.has_finding_in(entry.blocks)
+      and every blocks in found.unfinished { not entry.blocks.contains(blocks) }
+  }
+}
+
+// The unexplained ranges disagreed and have no finding in them, and any range that disagreed has
+// one of them or a finding within it. `open` is the ranges that are still to be judged.
+pub spec fn are_tracked(
+  unexplained: Unexplained,
+  report: Report,
+  judgments: [Judgment],
+  open: [Blocks],
+) -> Bool {
+  opaque
+
+  (every range: Unsteady {
+    if unexplained.has(range) {
+      (any judgment in judgments { range.is_from(judgment.blocks, judgment.verdict) })
+        and not report.has_finding_in(range.blocks)
+    }
+  })
+    and (every judgment in judgments {
+      if judgment.verdict is :culprit(_) | :inconsistent {
+        is_followed_up(judgment.blocks, unexplained, report)
+      }
+    })
+    and every blocks in open { unexplained.nests(blocks) }
+}
+
+pub spec fn is_followed_up(blocks: Blocks, unexplained: Unexplained, report: Report) -> Bool {
+  report.has_finding_in(blocks)
+    or any range: Unsteady { unexplained.has(range) and blocks.contains(range.blocks) }
 }
 
 // How often a block has been listed in the report, or cleared by a verdict.

@@ -17,6 +17,10 @@ internal fn Blocks.contains(self, other: Blocks) -> Bool {
   @first <= other.first and other.end <= @end
 }
 
+internal spec fn Blocks.overlaps(self, other: Blocks) -> Bool {
+  @first < other.end and other.first < @end
+}
+
 pub fn Blocks.count(self) -> Size { @end - @first }
 
 pub fn Layout.block_count(self) -> Size {

@@ -14,6 +14,7 @@ import ./report
 import ./signature { Challenge }
 import ./signer
 import ./traffic
+import ./unexplained { Unexplained }
 import ./verdict { Stamp }
 import ./wire { Request }
 
@@ -27,6 +28,7 @@ pub type Generation = verdict.Generation
 pub type Signer = signer.Signer
 pub type Report = report.Report
 pub type Repair = report.Repair
+pub type Unsteady = report.Unsteady
 
 // This keeps a message to about 16 KiB. Any other ranges wait for a later round.
 const max_ranges_per_round = 1024
@@ -53,6 +55,9 @@ pub fn audit<E>(
   claim if succeeds { is_outcome(result, old layout, Challenge.from_seed(seed)) }
   claim if succeeds { result.bytes_exchanged == bytes_carried() }
 
+  // An audit that saw a disagreement, in any round, is never clean.
+  claim if succeeds and saw_disagreement((old layout).code) { not result.is_clean() }
+
   // It only asks for bytes that the shards have, and only fails if the link does or a reply is bad.
   claim before ask(request) { wire.is_within(request, (old layout).shard_size) }
   claim if fails { has_link_failed((old layout).code.sites()) }
@@ -66,7 +71,9 @@ pub fn audit<E>(
 pub type Auditor {
   pub readonly layout: Layout,
   internal readonly challenge: Challenge,
+  // The report so far, apart from its unsteady ranges, which `report` works out from `unexplained`.
   internal readonly found: Report,
+  internal readonly unexplained: Unexplained,
   // Every range that has been judged. It's only here for the claims.
   internal readonly judgments: ProofOnly<List<Judgment>> = proof_only([]),
   // The traffic of the rounds that were refused, which is also only for the claims.
@@ -76,6 +83,7 @@ pub type Auditor {
   claim evidence.are_fair(@judgments, @layout.code)
   claim evidence.has_findings_of(@found, @judgments)
   claim evidence.accounts_for_blocks(@found, @judgments, @layout.block_count())
+  claim evidence.are_tracked(@unexplained, @found, @judgments, @found.unfinished)
   claim traffic.come_from_halving(@judgments, @found.unfinished, @layout.block_count())
   claim 0
     <= @refused_bytes
@@ -92,7 +100,7 @@ pub fn Auditor.new(take layout: Layout, seed: u64) -> Auditor {
     found.unfinished.push(Blocks { first: 0, end: layout.block_count() })
   }
 
-  Auditor { layout, challenge: Challenge.from_seed(seed), found }
+  Auditor { layout, challenge: Challenge.from_seed(seed), found, unexplained: Unexplained() }
 }
 
 // Returns what to send to every site, or none if the audit has finished. It stays the same until
@@ -122,8 +130,8 @@ pub fn Auditor.receive(edit self, replies: [List<u8>]) fails BadReply {
   spec had_finished = (old @found).unfinished.is_empty()
 
   // No list of replies stops the caller's program, whenever it comes. It would take 2^63 bytes of
-  // traffic to overflow the counts.
-  claim never panics except [Report.count_round, prelude.Slice.sum]
+  // traffic to overflow the counts, or 2^48 unexplained ranges to fill their map.
+  claim never panics except [Report.count_round, prelude.Slice.sum, sorted.SortedMap.count_one_more]
 
   claim if had_finished { fails BadReply { site: 0 } and identical(self, old self) }
 
@@ -153,6 +161,7 @@ pub fn Auditor.receive(edit self, replies: [List<u8>]) fails BadReply {
   claim if fails {
     @found
         == Report { ..old @found, bytes_exchanged: @found.bytes_exchanged, rounds: @found.rounds }
+      and identical(@unexplained, old @unexplained)
       and @judgments == old @judgments
   }
 
@@ -177,6 +186,8 @@ pub fn Auditor.receive(edit self, replies: [List<u8>]) fails BadReply {
 
   var stamps_by_site = List<List<Stamp>>()
   for site in 0..min(sites, replies.size) {
+    invariant every of_site in stamps_by_site { of_site.size == batch.size }
+
     stamps = wire.decode_reply(site, request, batch.size, replies[site]) else break
     stamps_by_site.push(stamps)
   }
@@ -191,15 +202,33 @@ pub fn Auditor.receive(edit self, replies: [List<u8>]) fails BadReply {
   for index, blocks in batch {
     // Auditor's claims hold all through the round, counting the ranges that are still waiting.
     invariant is_in_step(@found, @judgments, batch[index..], @layout)
+    invariant evidence.are_tracked(
+      @unexplained,
+      @found,
+      @judgments,
+      @found.unfinished + batch[index..],
+    )
     invariant evidence.add_round(old @judgments, @judgments, batch[..index], replies)
 
     stamps = stamps_by_site.map(of_site => of_site[index])
     judged = verdict.judge(@layout.code, stamps)
     spec before = @found
+    spec earlier = @unexplained
+    proof a_waiting_range_stands_apart(before, @judgments, batch[index..], @layout)
     @found.record(blocks, judged, stamps[0].generation)
+    @unexplained.record(blocks, judged)
 
     spec judgment = Judgment { blocks, stamps, verdict: judged }
     proof recording_keeps_in_step(before, @found, @judgments, judgment, batch[index..], @layout)
+    proof evidence.recording_keeps_track(
+      before,
+      @found,
+      earlier,
+      @unexplained,
+      @judgments,
+      judgment,
+      batch[index + 1..],
+    )
     @judgments = proof_only(@judgments + [judgment])
   }
 }
@@ -218,6 +247,10 @@ fn Auditor.finish<E>(edit self, ask_all: fn([u8]) -> List<List<u8>> fails E) fai
     @found.bytes_exchanged == old @found.bytes_exchanged + bytes_carried()
   }
 
+  claim if succeeds and saw_disagreement(@layout.code) {
+    evidence.any_disagreed(@judgments, @layout.code)
+  }
+
   claim @layout == old @layout and @challenge == old @challenge
 
   while @request() is some(request) {
@@ -229,6 +262,13 @@ fn Auditor.finish<E>(edit self, ask_all: fn([u8]) -> List<List<u8>> fails E) fai
     prove every reply in replies { request.size == reply.size + 5 }
     prove @judgments.size <= 2 * @layout.block_count()
     proof a_round_adds_answers(before, self, request, replies)
+    proof evidence.a_round_judges_every_disagreement(
+      before.judgments,
+      @judgments,
+      before.batch(),
+      replies,
+      @layout.code,
+    )
   }
 }
 
@@ -245,14 +285,15 @@ pub fn Auditor.report(self) -> Report {
   claim evidence.has_findings_of(result, @judgments)
   claim evidence.accounts_for_blocks(result, @judgments, @layout.block_count())
   claim evidence.shows_disagreements(result, @judgments, @layout.code)
+  claim evidence.justify_the_unsteady(@judgments, result)
 
   // An audit that saw a disagreement is never clean.
-  claim if result.is_clean() {
-    every judgment in @judgments { not judgment.disagreed(@layout.code) }
-  }
+  claim if evidence.any_disagreed(@judgments, @layout.code) { not result.is_clean() }
 
   var sorted = copy @found
   sorted.sort()
+  sorted.unsteady = @unexplained.unsteady(@found.unfinished)
+  proof evidence.tracking_gives_the_unsteady(@unexplained, @found, sorted, @judgments, @layout.code)
   sorted
 }
 
@@ -268,6 +309,8 @@ internal spec fn is_outcome(finished: Report, audited: Layout, challenge: Challe
       and auditor.challenge == challenge
       and auditor.refused_bytes == 0
       and finished.has_same_entries(auditor.found)
+      and evidence.shows_disagreements(finished, auditor.judgments, audited.code)
+      and evidence.justify_the_unsteady(auditor.judgments, finished)
       and auditor.has_only_answers()
   }
 }
@@ -279,6 +322,10 @@ internal spec fn Auditor.has_only_answers(self) -> Bool {
       evidence.is_answer(judgment, @layout, @challenge, request, replies)
     }
   }
+}
+
+spec fn saw_disagreement(code: ErasureCode) -> Bool {
+  any ask(_) returned replies { evidence.have_disagreement(replies, code) }
 }
 
 spec fn has_link_failed(sites: Int) -> Bool {

@@ -114,17 +114,23 @@ test "damage that hides from one seed is found with another" {
     == [Repair { block: 20, site: 3, generation: 0 }]
 }
 
-// NOTES.md asks the owner about this one and the next.
-test "a disagreement that's gone when its range is read again isn't reported" {
+test "a disagreement that's gone when its range is read again is unsteady" {
   healthy = cluster_with(2)
-  var misread = copy healthy, bad_rounds = each(1..=6)
+  bad_rounds = each(1..=6)
+  var misread = copy healthy, round = 0
   misread.damage(3, 700)
   found = audit(healthy.layout, 1, request => {
-    bad_rounds -= 1
-    if bad_rounds >= 0 { misread.ask_all(request) } else { healthy.ask_all(request) }
+    round += 1
+    if round <= bad_rounds { misread.ask_all(request) } else { healthy.ask_all(request) }
   })
 
-  expect found.is_clean() and found.rounds > 1
+  width = 128 >> bad_rounds
+  first = 21 / width * width
+  expect found == Report {
+    unsteady: [Unsteady { blocks: Blocks { first, end: first + width }, site: 3 }],
+    bytes_exchanged: 6 * (45 + bad_rounds * 77),
+    rounds: bad_rounds + 1,
+  }
 }
 
 test "bytes past the layout's shard size aren't audited" {
@@ -175,6 +181,28 @@ test "each list of a report is in order of block, after every round" {
   expect found.repairs.map(repair => repair.block) == List.filled_by(500, n => 3 * n)
   expect found.inconsistent == List.filled_by(500, n => 3 * n + 1)
   expect found.mixed_generations == List.filled_by(500, n => 3 * n + 2)
+}
+
+// Site 1 misreads any span of more than a byte. There are more ranges than fit in a round.
+test "unsteady ranges are listed in order of block, as soon as they're settled" {
+  layout = Layout { code: ErasureCode.cauchy(2, 2), shard_size: 4096, block_size: 1 }
+  var auditor = Auditor(layout, 1), blocks_read = 0
+  while auditor.request() is some(request) {
+    spans = (Request.decode(request) else panic("a bad request")).spans
+    auditor.receive(List.filled_by(4, site => {
+      wire.encode_reply(site, request, spans.map(span => {
+        Stamp { generation: 0, signature: u64(site == 1 and span.end > span.start + 1) }
+      }))
+    }))
+
+    blocks_read += spans.count(span => span.end == span.start + 1)
+    expect auditor.report().unsteady == List.filled_by(blocks_read / 2, pair => {
+      first = 4096 - blocks_read + 2 * pair
+      Unsteady { blocks: Blocks { first, end: first + 2 }, site: 1 }
+    })
+  }
+
+  expect blocks_read == 4096
 }
 
 test "a bad reply blames nobody, and its round can be sent again" {

@@ -49,7 +49,8 @@ pub spec fn is_clean_if_sound(report: Report, cluster: Cluster) -> Bool {
 }
 
 // A block is only listed for repair, or as inconsistent, if every site has it at one generation
-// and its bytes really disagree. So a late or lost write gets nobody blamed.
+// and its bytes really disagree. So a late or lost write gets nobody blamed. An unsteady range
+// also has bytes that really disagree.
 pub spec fn raises_no_false_alarm(report: Report, cluster: Cluster) -> Bool {
   opaque
 
@@ -58,6 +59,7 @@ pub spec fn raises_no_false_alarm(report: Report, cluster: Cluster) -> Bool {
       and repair.generation == cluster.generation_of(0, repair.block)
   })
     and (every block in report.inconsistent { is_damaged(cluster, block) })
+    and (every entry in report.unsteady { has_disagreeing_bytes(cluster, entry.blocks) })
     and every block in report.mixed_generations {
       block < cluster.layout.block_count() and not is_at_one_generation(cluster, block)
     }
@@ -143,6 +145,11 @@ pub spec fn is_sound(cluster: Cluster, block: Int) -> Bool {
 
 pub spec fn is_damaged(cluster: Cluster, block: Int) -> Bool {
   is_at_one_generation(cluster, block) and not block_agrees(cluster, block)
+}
+
+pub spec fn has_disagreeing_bytes(cluster: Cluster, blocks: Blocks) -> Bool {
+  blocks.end <= cluster.layout.block_count()
+    and any block in blocks.first..blocks.end { not block_agrees(cluster, block) }
 }
 
 // A claim on a function that takes a closure is proved for the closures that this package passes.

@@ -7,7 +7,11 @@ import ./verdict { Generation, Verdict }
 // at this generation, which is what responder.generation_of gives for the block's span.
 pub data Repair { block: Size, site: Size, generation: Generation }
 
-// A block that's in none of the four lists was found to agree.
+// A range that disagreed in one read, and in which narrower reads then found nothing. It has the
+// site that the equations singled out in that read, if they did. It isn't a repair.
+pub data Unsteady { blocks: Blocks, site: Size? }
+
+// A block that's in none of the five lists was found to agree.
 pub data Report {
   repairs: List<Repair> = [],
   // Blocks that disagree, with no culprit named.
@@ -16,6 +20,8 @@ pub data Report {
   // once the writes have arrived. If a site has lost one, the block stays here until it's
   // rewritten.
   mixed_generations: List<Size> = [],
+  // Ranges that disagreed, and have nothing else listed within them.
+  unsteady: List<Unsteady> = [],
   // What's still to be checked or narrowed. It's empty once the audit has finished.
   unfinished: List<Blocks> = [],
   // The requests and replies, to and from all of the sites.
@@ -23,13 +29,14 @@ pub data Report {
   rounds: Int = 0,
 }
 
-// Whether every block was compared, and agreed.
+// Whether every block was compared, and no read disagreed.
 pub fn Report.is_clean(self) -> Bool {
-  claim result == every block: Size { not @lists(block) }
+  claim result == (@unsteady.is_empty() and every block: Size { not @lists(block) })
 
   @repairs.is_empty()
     and @inconsistent.is_empty()
     and @mixed_generations.is_empty()
+    and @unsteady.is_empty()
     and @unfinished.is_empty()
 }
 
@@ -77,6 +84,7 @@ internal fn Report.sort(edit self) {
   @unfinished.sort_by(blocks => blocks.first)
 }
 
+// An unsteady range doesn't count, since each of its blocks agreed when it was last read.
 pub spec fn Report.lists(self, block: Int) -> Bool {
   (any repair in @repairs { repair.block == block })
     or @inconsistent.has(block)
@@ -85,10 +93,30 @@ pub spec fn Report.lists(self, block: Int) -> Bool {
 }
 
 pub spec fn Report.lists_within(self, range: Blocks) -> Bool {
+  @has_finding_in(range)
+    or (any entry in @unsteady { range.contains(entry.blocks) })
+    or any blocks in @unfinished { range.contains(blocks) }
+}
+
+// Whether one of these blocks is to be repaired, inconsistent or at mixed generations.
+internal spec fn Report.has_finding_in(self, range: Blocks) -> Bool {
   (any repair in @repairs { range.has(repair.block) })
     or (any block in @inconsistent { range.has(block) })
-    or (any block in @mixed_generations { range.has(block) })
-    or any blocks in @unfinished { range.contains(blocks) }
+    or any block in @mixed_generations { range.has(block) }
+}
+
+// Whether the verdict is a disagreement in several blocks, and this has those blocks and its site.
+internal spec fn Unsteady.is_from(self, blocks: Blocks, verdict: Verdict) -> Bool {
+  @blocks == blocks
+    and blocks.count() > 1
+    and if @site is some(site) { verdict == :culprit(site) } else { verdict is :inconsistent }
+}
+
+// Whether each ends before the later ones begin, so that none is inside another.
+internal spec fn are_in_order(unsteady: [Unsteady]) -> Bool {
+  every at, later in unsteady {
+    every earlier in 0..at { unsteady[earlier].blocks.end <= later.blocks.first }
+  }
 }
 
 // Whether this is the earlier report with one more verdict, in the list that's meant for it.
@@ -135,6 +163,7 @@ pub spec fn Report.is_sorted(self) -> Bool {
     and every at in 1..@unfinished.size { @unfinished[at - 1].first <= @unfinished[at].first }
 }
 
+// It leaves out the unsteady ranges, which an Auditor keeps elsewhere.
 internal spec fn Report.has_same_entries(self, other: Report) -> Bool {
   is_permutation(@repairs, other.repairs)
     and is_permutation(@inconsistent, other.inconsistent)

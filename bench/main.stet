@@ -19,6 +19,7 @@ fn check(cluster: Cluster, damaged: [Int], max_bytes: Int) {
   expected = damaged.map(block => Repair { block, site: damaged_site, generation: 0 })
   if report.repairs != expected { panic("the repair list is wrong") }
   if not report.inconsistent.is_empty() { panic("a culprit wasn't named") }
+  if not report.unsteady.is_empty() { panic("lasting damage was called unsteady") }
   if report.bytes_exchanged > max_bytes { panic("too many bytes were exchanged") }
 }
 

@@ -46,6 +46,29 @@ proof fn recording_keeps_in_step(
   )
 }
 
+proof fn a_waiting_range_stands_apart(
+  found: Report,
+  judgments: [Judgment],
+  waiting: [Blocks],
+  layout: Layout,
+) {
+  require is_in_step(found, judgments, waiting, layout), waiting.size > 0
+  claim not found.has_finding_in(waiting[0])
+  claim every blocks in found.unfinished + waiting[1..] { not blocks.overlaps(waiting[0]) }
+
+  prove every block: Size {
+    if waiting[0].has(block) {
+      evidence.times_accounted_for(block, found, judgments) == 0
+        and waiting[1..].count(blocks => blocks.has(block)) == 0
+    }
+  }
+
+  prove every blocks in found.unfinished + waiting[1..] { not blocks.overlaps(waiting[0]) } by {
+    block = max(blocks.first, waiting[0].first)
+    prove if waiting[0].has(block) { evidence.times_accounted_for(block, found, judgments) == 0 }
+  }
+}
+
 proof fn a_round_adds_answers(before: Auditor, after: Auditor, request: [u8], replies: [List<u8>]) {
   require before.is_asked_by(request),
     evidence.add_round(before.judgments, after.judgments, before.batch(), replies)

@@ -97,6 +97,7 @@ test "at any block size, just the blocks where the sites' writes differ aren't c
   damaged = damaged_at / block_size
   found = findings_of(Layout { ..cluster.layout, block_size }, request => cluster.ask_all(request))
   expect found.mixed_generations == mixed and found.inconsistent.is_empty()
+  expect found.unsteady.is_empty()
   expect found.repairs.map(repair => (repair.block, repair.site))
     == if mixed.has(damaged) { [] } else { [(damaged, 1)] }
 }

@@ -1,6 +1,6 @@
 // Disagreements that are gone when their range is read again.
 
-import parityaudit { Auditor, ErasureCode, Layout, Report }
+import parityaudit { Auditor, Blocks, ErasureCode, Layout, Repair, Report, Unsteady }
 import parityaudit/simulation { Cluster }
 
 // It's in block 122.
@@ -30,8 +30,75 @@ fn after_misreads(cluster: Cluster, rounds: Int) -> Auditor {
   auditor
 }
 
+fn findings_of(report: Report) -> Report { Report { ..report, bytes_exchanged: 0, rounds: 0 } }
+
+fn findings_with_misreads(cluster: Cluster, rounds: Int) -> Report {
+  var auditor = after_misreads(cluster, rounds)
+  findings_of(finish(edit auditor, cluster))
+}
+
+fn unsteady(first: Size, last: Size, site: Size?) -> List<Unsteady> {
+  [Unsteady { blocks: Blocks { first, end: last + 1 }, site }]
+}
+
 test "an audit that saw a misread isn't clean" {
   cluster = cluster_with(2)
   var auditor = after_misreads(cluster, 3)
-  expect not finish(edit auditor, cluster).is_clean()
+  found = finish(edit auditor, cluster)
+  expect not found.is_clean()
+  expect found == Report { unsteady: unsteady(64, 127, site: 2), bytes_exchanged: 1656, rounds: 4 }
+}
+
+test "with one parity, an unsteady range has no site" {
+  expect findings_with_misreads(cluster_with(1), 3)
+    == Report { unsteady: unsteady(64, 127, site: none) }
+}
+
+test "the narrowest range that disagreed is unsteady, unless it's a single block" {
+  cluster = cluster_with(2)
+  expect findings_with_misreads(cluster, 1) == Report { unsteady: unsteady(0, 255, site: 2) }
+  expect findings_with_misreads(cluster, 8) == Report { unsteady: unsteady(122, 123, site: 2) }
+  expect findings_with_misreads(cluster, 9)
+    == Report { repairs: [Repair { block: 122, site: 2, generation: 0 }] }
+}
+
+test "lasting damage only hides a misread in a range that has both" {
+  var cluster = cluster_with(2)
+  cluster.damage(0, 200 * 4096)
+  repair = Repair { block: 200, site: 0, generation: 0 }
+  expect findings_with_misreads(cluster, 3)
+    == Report { repairs: [repair], unsteady: unsteady(64, 127, site: 2) }
+  expect findings_with_misreads(cluster, 1) == Report { repairs: [repair] }
+}
+
+test "damage that's overwritten during the audit is unsteady, once the write has arrived" {
+  var cluster = cluster_with(2)
+  cluster.damage(2, bad_byte)
+  var auditor = Auditor(cluster.layout, 1)
+  run_rounds(edit auditor, cluster, 3)
+  cluster.pause(4)
+  cluster.write(122)
+  run_rounds(edit auditor, cluster, 2)
+
+  var never_resumed = copy auditor
+  expect findings_of(finish(edit never_resumed, cluster)) == Report { mixed_generations: [122] }
+
+  cluster.resume(4)
+  expect findings_of(finish(edit auditor, cluster))
+    == Report { unsteady: unsteady(64, 127, site: 2) }
+}
+
+test "a range that was only ever at mixed generations didn't disagree" {
+  var cluster = cluster_with(2)
+  cluster.pause(4)
+  cluster.write(122)
+  var auditor = Auditor(cluster.layout, 1)
+  run_rounds(edit auditor, cluster, 3)
+  cluster.resume(4)
+  expect finish(edit auditor, cluster).is_clean()
+}
+
+test "a range that's still being narrowed isn't unsteady" {
+  expect findings_of(after_misreads(cluster_with(2), 3).report())
+    == Report { unfinished: [Blocks { first: 64, end: 96 }, Blocks { first: 96, end: 128 }] }
 }

@@ -1,6 +1,6 @@
 // Compares audits with a model that hauls every byte, and uses none of the package's arithmetic.
 
-import parityaudit { Auditor, Blocks, ErasureCode, Layout, Repair, Report }
+import parityaudit { Auditor, Blocks, ErasureCode, Layout, Repair, Report, Unsteady }
 import parityaudit/simulation { Cluster }
 
 // Three data sites with one, two or three parities, and a code with sites that look alike.
@@ -154,6 +154,24 @@ test "an audit finds what hauling the shards would" (code: Code, steps: Steps, s
   expect rounds <= 4 and carried <= world.sites() * (13 * rounds + 32 * (1 + 2 * 3 * reported))
 }
 
+// The ranges that disagreed and have nothing inside them in the report, taken narrowest first.
+fn unsteady_among(disagreed: [Unsteady], report: Report) -> List<Unsteady> {
+  single_blocks =
+    report.repairs.map(repair => repair.block) + report.inconsistent + report.mixed_generations
+  var listed = report.unfinished + single_blocks.map(first => Blocks { first, end: first + 1 })
+  var unsteady = List<Unsteady>()
+  for entry in disagreed.sorted_by(each => each.blocks.count()) {
+    if listed.any(inner => entry.blocks.has(inner.first) and entry.blocks.has(inner.end - 1)) {
+      continue
+    }
+
+    listed.push(entry.blocks)
+    unsteady.push(entry)
+  }
+
+  unsteady.sorted_by(entry => entry.blocks.first)
+}
+
 // What happens before a round, and the bytes that are misread in that round alone.
 data Round { steps: List<Step>, misreads: List<(u8, Offset, u8)> }
   where steps.size <= 2 and misreads.size <= 2
@@ -165,7 +183,7 @@ test "after every round, the report has what hauling each range would have shown
 ) {
   var world = World(code, seed), auditor = Auditor(world.cluster.layout, seed)
   var expected = Report { unfinished: [Blocks { first: 0, end: blocks }] }
-  var disagreed = List<Blocks>()
+  var disagreed = List<Unsteady>()
   for round in rounds {
     request = auditor.request() else break
     for step in round.steps { world.apply(step) }
@@ -175,7 +193,7 @@ test "after every round, the report has what hauling each range would have shown
 
     for range in replace(edit expected.unfinished, []) {
       reading = seen.read(range)
-      if reading is :disagrees(_) { disagreed.push(range) }
+      if reading is :disagrees(site) { disagreed.push(Unsteady { blocks: range, site }) }
       if range.count() == 1 {
         seen.list_block(range.first, edit expected)
       } else if reading is not :agrees {
@@ -190,6 +208,7 @@ test "after every round, the report has what hauling each range would have shown
     expect found.inconsistent == expected.inconsistent.sorted()
     expect found.mixed_generations == expected.mixed_generations.sorted()
     expect found.unfinished == expected.unfinished
+    expect found.unsteady == unsteady_among(disagreed, expected)
     expect found.is_clean() == (expected.is_clean() and disagreed.is_empty())
   }
 }
@@ -227,6 +246,6 @@ test "writes during an audit raise no alarm, and hide no damage elsewhere" (
   }
 
   found = auditor.report()
-  expect found.repairs == expected and found.inconsistent.is_empty()
+  expect found.repairs == expected and found.inconsistent.is_empty() and found.unsteady.is_empty()
   expect found.mixed_generations.all(block => world.last_write[block] != 0)
 }
