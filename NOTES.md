@@ -1,26 +1,17 @@
 # Notes
 
 ## Open questions about the spec
-- **Should a shard of another size be a finding?** A longer one is audited up to `shard_size` and can
-  be called clean. A site with a shorter one refuses the request, so there's no report. Telling the
-  auditor each shard's size would change the messages.
-- **May anyone who can reach a site read its shard?** The signature of up to eight bytes is those
-  bytes, and a site answers any request, however many spans it has. README.md leaves it to the link
-  to keep strangers out. A least span size wouldn't do, since two overlapping spans give as much away.
-- **How small is "tiny"?** It gives no number. Here the traffic grows with the number of blocks that
-  are reported and with the logarithm of the shard's size. There's no cap, since one would leave
-  some disagreements wider than a block. If every block is reported, that's 64 bytes a block for each
-  site: 1/64 of the shard with blocks of 4 KiB, and more than the shard with blocks of 64 bytes or less.
-- **What is a write generation?** Here writes are numbered in a log that every site follows. A
-  range's generation is the number of the write that its bytes come from, or if they come from
-  several, a 64-bit hash of which is where. So for such a range, rule 2 fails with a chance of about
-  1 in 2^64. Sending every write's number would make it certain, but wouldn't be tiny.
-- **What if a site loses a write, and applies a later one to part of the same sector?** Its record
-  then hides the loss, and a healthy site may be blamed. README.md tells sites to keep sectors small
-  enough, or to hold such a write back, since the auditor can't check that.
-- **Can the equations single out an innocent site?** Yes, if at least as many sites as there are
-  parity shards are damaged in one block, in a way that mimics damage at another site. Comparing
-  the full shards would be fooled too. The audit follows the equations.
+None. The owner has settled these:
+- **The shard is its first bytes, up to the layout's size.** What a disk holds after those is no part
+  of it. A site with fewer refuses the request, so there's no report.
+- **Keeping strangers out is the link's job,** as README.md warns. A site answers any request.
+- **"Tiny" is the bound on traffic that README.md gives.** There's no cap.
+- **A range's generation is the number of the write that its bytes come from,** or if they come from
+  several, a 64-bit hash of which is where. For such a range, rule 2 fails with a chance of about 1
+  in 2^64, which is accepted.
+- **A healthy site can be blamed in the two ways that README.md gives,** which are accepted. A site
+  may lose a write and apply a later one to part of the same sector. Or as many sites as there are
+  parity shards may be damaged in one block, in a way that mimics damage at another site.
 
 ## Rules that must always hold
 1. Shards that agree whenever they're read raise no alarm, whatever writes land during the audit.
