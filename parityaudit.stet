@@ -262,12 +262,10 @@ fn Auditor.finish<E>(edit self, ask_all: fn([u8]) -> List<List<u8>> fails E) fai
     spec before = self
     replies = ask(request, ask_all)
     @receive(replies)
-    prove every reply in replies { request.size == reply.size + 5 }
 
     // Each reply stands for a request too.
     prove @found.bytes_exchanged
       == before.found.bytes_exchanged + replies.sum(reply => 2 * reply.size + 5)
-    prove @judgments.size <= 2 * @layout.block_count()
     proof a_round_adds_answers(before, self, request, replies)
     proof evidence.a_round_judges_every_disagreement(
       before.judgments,

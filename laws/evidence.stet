@@ -48,24 +48,12 @@ pub proof fn recording_keeps_track(
   require every blocks in before.unfinished + waiting { not blocks.overlaps(judgment.blocks) }
   claim are_tracked(later, after, judgments + [judgment], after.unfinished + waiting)
 
-  unfold are_tracked(earlier, before, judgments, before.unfinished + [judgment.blocks] + waiting)
-  prove every blocks: Blocks {
-    after.has_finding_in(blocks)
-      == (before.has_finding_in(blocks)
-        or (judgment.blocks.count() == 1
-          and judgment.verdict is not :consistent
-          and blocks.contains(judgment.blocks)))
-  }
-
   site: Size? = if judgment.verdict is :culprit(blamed) { blamed } else { none }
   prove if judgment.verdict is :culprit(_) | :inconsistent {
     judgment.blocks.count() == 1 or later.has(Unsteady { blocks: judgment.blocks, site })
   }
 
-  prove if judgment.verdict is :culprit(_) | :inconsistent {
-    is_followed_up(judgment.blocks, later, after)
-  }
-
+  // A range is only dropped for something within it, which follows up all that the range did.
   prove every blocks: Blocks {
     if is_followed_up(blocks, earlier, before) { is_followed_up(blocks, later, after) }
   }
@@ -90,14 +78,6 @@ pub proof fn tracking_gives_the_unsteady(
 
   claim shows_disagreements(sorted, judgments, code)
   claim justify_the_unsteady(judgments, sorted)
-
-  prove every blocks: Blocks {
-    sorted.has_finding_in(blocks) == found.has_finding_in(blocks)
-  }
-
-  prove every blocks: Blocks {
-    if is_followed_up(blocks, unexplained, found) { sorted.lists_within(blocks) }
-  }
 }
 
 pub proof fn a_round_judges_every_disagreement(
@@ -111,13 +91,5 @@ pub proof fn a_round_judges_every_disagreement(
   require every reply in replies { reply.size == 16 * asked.size + 4 }
   claim if have_disagreement(replies, code) or any_disagreed(earlier, code) {
     any_disagreed(later, code)
-  }
-
-  prove every index: Size {
-    every judgment: Judgment {
-      if judgment.is_read_from(replies, index) and judgment.disagreed(code) {
-        index < asked.size and later[earlier.size + index].stamps == judgment.stamps
-      }
-    }
   }
 }

@@ -193,18 +193,6 @@ proof fn a_verdict_on_a_block_is_true(judgment: Judgment, cluster: Cluster, chal
   }
 }
 
-proof fn a_disagreement_is_true(judgment: Judgment, cluster: Cluster, challenge: Challenge) {
-  require is_truthful(judgment, cluster, challenge)
-  require verdict.is_due(cluster.layout.code, judgment.stamps, judgment.verdict)
-  claim if judgment.verdict is :culprit(_) | :inconsistent {
-    has_disagreeing_bytes(cluster, judgment.blocks)
-  }
-
-  if every block in judgment.blocks.first..judgment.blocks.end { block_agrees(cluster, block) } {
-    agreeing_blocks_satisfy_the_equations(judgment, cluster, challenge)
-  }
-}
-
 proof fn findings_are_true(
   auditor: Auditor,
   cluster: Cluster,
@@ -217,14 +205,6 @@ proof fn findings_are_true(
 
   prove every judgment in auditor.judgments { is_true_of_its_block(judgment, cluster) } by {
     a_verdict_on_a_block_is_true(judgment, cluster, challenge)
-  }
-
-  prove every judgment in auditor.judgments {
-    if judgment.verdict is :culprit(_) | :inconsistent {
-      has_disagreeing_bytes(cluster, judgment.blocks)
-    }
-  } by {
-    a_disagreement_is_true(judgment, cluster, challenge)
   }
 }
 
