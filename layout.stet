@@ -14,6 +14,8 @@ pub data Blocks { first: Size, end: Size } where first < end
 pub fn Blocks.has(self, block: Int) -> Bool { @first <= block < @end }
 
 internal fn Blocks.contains(self, other: Blocks) -> Bool {
+  claim result == every block in other.first..other.end { @has(block) }
+
   @first <= other.first and other.end <= @end
 }
 
