@@ -22,6 +22,8 @@ pub fn Unexplained.new() -> Unexplained {
   Unexplained { by_first_block: SortedMap.new() }
 }
 
+// Mixed generations in several blocks explain nothing yet, since the write may arrive before
+// they're narrowed to one.
 pub fn Unexplained.record(edit self, blocks: Blocks, verdict: Verdict) {
   proved require @nests(blocks)
   claim @is_after(old self, blocks, verdict)
