@@ -11,27 +11,41 @@ None. The owner has settled these:
   in 2^64, which is accepted.
 - **A healthy site can be blamed in the two ways that README.md gives,** which are accepted. A site
   may lose a write and apply a later one to part of the same sector. Or as many sites as there are
-  parity shards may be damaged in one block, in a way that mimics damage at another site.
+  parity shards may be damaged in one block, in a way that mimics damage at another site. Each absent
+  site uses up one of those parities.
 
 ## Rules that must always hold
-1. Shards that agree whenever they're read raise no alarm, whatever writes land during the audit.
+The *remaining equations* are all the combinations of the parity equations in which no absent site
+appears, other than 0 = 0. A present site that appears in none of them is *unchecked*.
+
+1. Present sites whose shards agree whenever they're read raise no alarm, whatever the absent ones
+   hold, and whatever writes land during the audit.
 2. Signatures from different write generations are never compared.
-3. A site is blamed only when the equations single it out. Any other disagreement is reported with
-   no culprit.
+3. A site is blamed just when it's the only present site whose signature could be changed to satisfy
+   every remaining equation. Any other disagreement is reported with no culprit.
 4. Every range that disagreed has something listed within it, or is listed itself. So an audit that
-   saw a disagreement is never clean. A range disagreed if every site gave it the same generation
-   and an equation failed.
-5. What wasn't checked is never passed off as clean.
+   saw a disagreement is never clean. A range disagreed if every present site gave it the same
+   generation and a remaining equation failed.
+5. What wasn't checked is never passed off as clean. An audit that left a site out is never clean,
+   and its report names every site that was absent or unchecked. The rest agree just when no site is
+   unchecked, and no block or range is listed.
 6. The bytes exchanged stay tiny, and the report counts them truthfully.
-7. A block whose generation differs between sites, as it does after a late or lost write, never gets
-   a site blamed and is never called inconsistent.
+7. A block whose generation differs between present sites, as it does after a late or lost write,
+   never gets a site blamed and is never called inconsistent.
 8. No list of replies, at any moment, stops the caller's program.
 
 ## Other rules
-- Every site has to answer. There's no audit of the remaining sites while one is down.
+- Every present site has to answer. Only the caller leaves a site out, and it then stays absent.
+- A drop after the audit has finished is refused for that reason, even if the site is already absent
+  or doesn't exist. A choice with a site that doesn't exist is refused for the first such site, even
+  if it would also leave no equation.
+- An audit of empty shards can start without some sites, but it has finished, so none can be dropped.
+- A list of replies that lacks an absent site's empty place is refused, like any that's too short.
+- A block that was listed at mixed generations keeps the generation of a site that's dropped later.
+- A simulated site gets the writes that wait for it once it's neither down nor paused.
 - At most one site is named for a block, even if there are enough parities to locate two.
 - A block that's at mixed generations isn't compared among the sites that are up to date, and isn't
-  asked for again in the same audit.
+  asked for again in the same audit, even if the site that's behind is then dropped.
 - A range that was only ever at mixed generations didn't disagree, so it's never unsteady.
 - A report that's taken early lists a range as unsteady once nothing inside it is unfinished.
 - A code in which some data site is in no parity is refused.
