@@ -16,6 +16,7 @@ type Site {
   shard: List<u8>,
   block_generations: List<Generation>,
   is_paused: Bool = false,
+  is_down: Bool = false,
   backlog: List<Write> = [],
 }
 
@@ -57,13 +58,13 @@ pub fn Cluster.damage(edit self, site: Size, offset: Size, mask: u8 = 1) {
   @sites[site].shard[offset] ^= mask
 }
 
-// Replaces a block with new made-up bytes at every site. A paused site gets it when it resumes.
+// Replaces a block with new made-up bytes at every site. It waits for one that's paused or down.
 pub fn Cluster.write(edit self, block: Size) {
   span = @layout.span_of_block(block)
   @generation += 1
   for site, bytes in take made_up_stripe(@layout, span.end - span.start, edit @rng) {
     @sites[site].backlog.push(Write { block, generation: @generation, bytes })
-    if not @sites[site].is_paused { @sites[site].catch_up(@layout) }
+    @sites[site].catch_up(@layout)
   }
 }
 
@@ -75,10 +76,21 @@ pub fn Cluster.resume(edit self, site: Size) {
   @sites[site].catch_up(@layout)
 }
 
-// Drops the writes that a paused site is behind on, so that it never gets them. It gets later ones.
+// While a site is down, its reply is empty, and writes wait for it.
+pub fn Cluster.take_down(edit self, site: Size) { @sites[site].is_down = true }
+
+// A site that's paused stays paused.
+pub fn Cluster.bring_back(edit self, site: Size) {
+  @sites[site].is_down = false
+  @sites[site].catch_up(@layout)
+}
+
+// Drops the writes that are waiting for a site, so that it never gets them. It gets later ones.
 pub fn Cluster.lose_writes(edit self, site: Size) { @sites[site].backlog.clear() }
 
 fn Site.catch_up(edit self, layout: Layout) {
+  if @is_paused or @is_down { return }
+
   for write in @backlog {
     span = layout.span_of_block(write.block)
     @shard[span.start..span.end].copy_from(write.bytes)
@@ -95,9 +107,10 @@ pub fn Cluster.ask(self, site: Size, request: [u8]) -> List<u8> fails responder.
       and signer.signed == @shards()[site][span.start..span.end]
   }
 
-  claim succeeds == @can_answer(request)
+  claim succeeds == (@is_down()[site] or @can_answer(request))
   claim if succeeds { @is_honest_reply(site, request, result) }
 
+  if @sites[site].is_down { return [] }
   responder.answer(request, site, @layout.shard_size, (span, edit signer) => {
     signer.add(@sites[site].shard[span.start..span.end])
     responder.generation_of(span, @sites[site].block_generations, @layout.block_size)
@@ -106,7 +119,7 @@ pub fn Cluster.ask(self, site: Size, request: [u8]) -> List<u8> fails responder.
 
 // Returns every site's reply, in order.
 pub fn Cluster.ask_all(self, request: [u8]) -> List<List<u8>> fails responder.CantAnswer {
-  claim succeeds == @can_answer(request)
+  claim succeeds == (not @is_down().has(false) or @can_answer(request))
   claim if succeeds { @are_honest_replies(request, result) }
 
   var replies = List<List<u8>>()
@@ -127,6 +140,13 @@ internal spec fn Cluster.shards(self) -> [List<u8>] {
   @sites.map(site => site.shard)
 }
 
+// For each site, whether it's down.
+internal spec fn Cluster.is_down(self) -> [Bool] {
+  claim result.size == @layout.code.sites()
+
+  @sites.map(site => site.is_down)
+}
+
 internal spec fn Cluster.generation_of(self, site: Int, block: Int) -> Generation {
   require 0 <= site < @layout.code.sites(), 0 <= block < @layout.block_count()
 
@@ -143,8 +163,11 @@ internal spec fn Cluster.are_honest_replies(self, request: [u8], replies: [List<
     and every site, reply in replies { @is_honest_reply(site, request, reply) }
 }
 
-// Whether this is the site's reply to the request, with the true stamp for each span.
+// Whether this is the site's reply to the request, with the true stamp for each span if it's up.
 internal spec fn Cluster.is_honest_reply(self, site: Size, request: [u8], reply: [u8]) -> Bool {
+  if site >= @layout.code.sites() { return false }
+  if @is_down()[site] { return reply.is_empty() }
+
   Request.decode(request) is some(asked)
     and wire.is_reply(site, request, asked.spans.size, reply)
     and every index, span in asked.spans {

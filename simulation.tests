@@ -46,6 +46,31 @@ test "a paused site gets its writes when it resumes" {
   expect cluster.generation_at(3, 0, 35) == cluster.generation_at(0, 0, 35)
 }
 
+test "a site that's down gives an empty reply, and gets its writes when it's brought back" {
+  var cluster = small_cluster()
+  request = Request { challenge: Challenge { low_terms: 1 }, spans: [Span { start: 0, end: 9 }] }
+  var expected = cluster.ask_all(request.encode())
+  expected[3] = []
+
+  cluster.take_down(3)
+  cluster.write(1)
+  expect cluster.ask_all(request.encode()) == expected and not cluster.agrees()
+  cluster.bring_back(3)
+  expect cluster.agrees() and cluster.generation_at(3, 10, 20) == 1
+}
+
+test "writes wait until a site is neither paused nor down" {
+  var cluster = small_cluster()
+  cluster.pause(3)
+  cluster.take_down(3)
+  cluster.write(1)
+  resumes_first = each(true, false)
+  if resumes_first { cluster.resume(3) } else { cluster.bring_back(3) }
+  expect not cluster.agrees()
+  if resumes_first { cluster.bring_back(3) } else { cluster.resume(3) }
+  expect cluster.agrees()
+}
+
 test "a later write doesn't hide one that a site lost" {
   var cluster = small_cluster()
   cluster.pause(3)
