@@ -1,0 +1,189 @@
+// The equations that remain when some sites are left out of an audit.
+//
+// An equation is a weight for each site, and says that the sum of each weight times its site's byte
+// is zero. The remaining equations are the combinations of the parity equations in which every
+// absent site's weight is 0.
+
+import ./erasure_code { ErasureCode }
+import ./field
+
+pub type CantLeaveOut = no_such_site(Size) | no_equation_left
+
+CantLeaveOut is Shown {
+  fn text(self) -> Text {
+    match self {
+      :no_such_site(site) => "there's no site {site}"
+      :no_equation_left => "no equation would remain to check the other sites by"
+    }
+  }
+}
+
+// There are too many remaining equations to list, so this has a few rows that stand for them all.
+pub type Equations {
+  pub readonly code: ProofOnly<ErasureCode>,
+  // For each site, whether it's absent.
+  pub readonly is_absent: List<Bool>,
+  pub readonly rows: List<List<u8>>,
+}
+  claim @is_absent.size == @code.sites() and stand_for_the_remaining(@rows, @code, @is_absent)
+  claim any_remains(@code, @is_absent)
+
+// With nobody absent, the rows are the parity equations.
+pub fn Equations.new(code: ErasureCode) -> Equations {
+  claim result.code == code and not result.is_absent.has(true)
+
+  sites = code.sites()
+  Equations {
+    code: proof_only(code),
+    is_absent: List.filled(sites, false),
+    rows: List.filled_by(code.parity_sites(), equation => {
+      List.filled_by(sites, site => code.weight(equation, site))
+    }),
+  }
+}
+
+// Returns the equations that remain once these sites are absent too.
+pub fn Equations.without(take self, sites: [Size]) -> Equations fails CantLeaveOut {
+  claim succeeds == can_leave_out(old @code, old @is_absent, sites)
+  claim if fails :no_such_site(site) { sites.has(site) and site >= (old @code).sites() }
+  claim if fails :no_equation_left {
+    every site in sites { site < (old @code).sites() }
+  }
+
+  claim if succeeds {
+    result.code == old @code and result.is_absent == marking(old @is_absent, sites)
+  }
+
+  if sites.first_where(site => site >= @is_absent.size) is some(site) { fail :no_such_site(site) }
+
+  var is_absent = take @is_absent, rows = take @rows
+  for site in sites {
+    is_absent[site] = true
+    eliminate(edit rows, site)
+  }
+
+  if rows.all(row => row.all(weight => weight == 0)) { fail :no_equation_left }
+  Equations { code: @code, is_absent, rows }
+}
+
+// One step of Gaussian elimination. It takes a row that the site is in, and adds to each row the
+// multiple of it that cancels the site's weight. That leaves the row itself as 0 = 0.
+fn eliminate(edit rows: List<List<u8>>, site: Size) {
+  at = rows.find_where(row => row[site] != 0) else return
+  pivot = copy rows[at]
+  reciprocal = field.inverse(pivot[site])
+  for edit row in rows {
+    factor = field.multiply(row[site], reciprocal)
+    field.add_scaled(edit row, pivot, factor)
+  }
+}
+
+pub fn Equations.sites(self) -> Size { @is_absent.size }
+
+pub fn Equations.absent(self) -> List<Size> {
+  claim is_ascending(result)
+  claim every site: Size { result.has(site) == (site < @sites() and @is_absent[site]) }
+
+  var absent = List<Size>()
+  for site in 0..@sites() {
+    if @is_absent[site] { absent.push(site) }
+  }
+
+  absent
+}
+
+pub fn Equations.unchecked(self) -> List<Size> {
+  claim is_ascending(result)
+  claim every site: Size { result.has(site) == is_unchecked(@code, @is_absent, site) }
+
+  var unchecked = List<Size>()
+  for site in 0..@sites() {
+    if not @is_absent[site] and @rows.all(row => row[site] == 0) { unchecked.push(site) }
+  }
+
+  unchecked
+}
+
+// The claims above are written in terms of these definitions.
+
+pub spec fn parity_equations(code: ErasureCode) -> [List<u8>] {
+  claim result.size == code.parity_sites() and every row in result { row.size == code.sites() }
+
+  range_list(0, code.parity_sites())
+    .map(equation => range_list(0, code.sites()).map(site => code.weight(equation, site)))
+}
+
+// What to multiply each of some rows by.
+pub spec data Factors { of_row: List<u8> }
+
+// A site's weight in the sum of the first few rows, each times its factor.
+pub spec fn combined_weight(rows: [List<u8>], factors: [u8], site: Int, count: Int) -> u8 {
+  require 0 <= count <= rows.size == factors.size, every row in rows { 0 <= site < row.size }
+
+  if count == 0 { return 0 }
+  last = count - 1
+  combined_weight(rows, factors, site, last) ^ field.multiply(rows[last][site], factors[last])
+}
+
+pub spec fn combine_to(rows: [List<u8>], factors: [u8], weights: [u8]) -> Bool {
+  factors.size == rows.size
+    and (every row in rows { row.size == weights.size })
+    and every site, weight in weights { weight == combined_weight(rows, factors, site, rows.size) }
+}
+
+pub spec fn is_combination(rows: [List<u8>], weights: [u8]) -> Bool {
+  opaque
+
+  any factors: Factors { combine_to(rows, factors.of_row, weights) }
+}
+
+// This lets in 0 = 0, which holds of any bytes, and which no site appears in.
+pub spec fn is_remaining(code: ErasureCode, is_absent: [Bool], weights: [u8]) -> Bool {
+  weights.size == is_absent.size == code.sites()
+    and is_combination(parity_equations(code), weights)
+    and every site, weight in weights { weight == 0 or not is_absent[site] }
+}
+
+// Whether any equation remains, other than 0 = 0.
+pub spec fn any_remains(code: ErasureCode, is_absent: [Bool]) -> Bool {
+  opaque
+
+  any weights: List<u8> {
+    is_remaining(code, is_absent, weights) and any weight in weights { weight != 0 }
+  }
+}
+
+// Whether the site is present, and appears in no remaining equation.
+pub spec fn is_unchecked(code: ErasureCode, is_absent: [Bool], site: Int) -> Bool {
+  opaque
+
+  0 <= site < is_absent.size and not is_absent[site] and every weights: List<u8> {
+    if is_remaining(code, is_absent, weights) { weights[site] == 0 }
+  }
+}
+
+// Each row is a remaining equation, and each remaining equation is a combination of the rows.
+pub spec fn stand_for_the_remaining(
+  rows: [List<u8>],
+  code: ErasureCode,
+  is_absent: [Bool],
+) -> Bool {
+  (every row in rows { is_remaining(code, is_absent, row) }) and every weights: List<u8> {
+    if is_remaining(code, is_absent, weights) { is_combination(rows, weights) }
+  }
+}
+
+// For each site, whether it was absent already or is one of these.
+pub spec fn marking(is_absent: [Bool], sites: [Size]) -> [Bool] {
+  claim result.size == is_absent.size
+
+  range_list(0, is_absent.size).map(site => is_absent[site] or sites.any(named => named == site))
+}
+
+pub spec fn can_leave_out(code: ErasureCode, is_absent: [Bool], sites: [Size]) -> Bool {
+  (every site in sites { site < code.sites() }) and any_remains(code, marking(is_absent, sites))
+}
+
+pub spec fn is_ascending(sites: [Size]) -> Bool {
+  every at in 1..sites.size { sites[at - 1] < sites[at] }
+}
