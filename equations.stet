@@ -26,7 +26,7 @@ pub type Equations {
   pub readonly rows: List<List<u8>>,
 }
   claim @is_absent.size == @code.sites() and stand_for_the_remaining(@rows, @code, @is_absent)
-  claim any_remains(@code, @is_absent)
+  claim any_remains(@code, @is_absent) and @is_absent.has(false)
 
 // With nobody absent, the rows are the parity equations.
 pub fn Equations.new(code: ErasureCode) -> Equations {
@@ -111,6 +111,15 @@ pub spec fn parity_equations(code: ErasureCode) -> [List<u8>] {
 
   range_list(0, code.parity_sites())
     .map(equation => range_list(0, code.sites()).map(site => code.weight(equation, site)))
+}
+
+// What an equation's terms for the first few sites add up to, given a word from each site.
+pub spec fn weighted_sum(weights: [u8], words: [u64], sites: Int) -> u64 {
+  require 0 <= sites <= words.size == weights.size
+
+  if sites == 0 { return 0 }
+  last = sites - 1
+  weighted_sum(weights, words, last) ^ field.scale(words[last], weights[last])
 }
 
 // What to multiply each of some rows by.

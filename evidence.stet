@@ -11,8 +11,9 @@ import ./unexplained { Unexplained }
 import ./verdict { Stamp, Verdict }
 import ./wire
 
-// The stamps that the sites gave for a range, in order of site, and what was made of them.
-pub spec data Judgment { blocks: Blocks, stamps: List<Stamp>, verdict: Verdict }
+// The stamps that the sites gave for a range, in order of site, and what was made of them. A site
+// that was absent has none.
+pub spec data Judgment { blocks: Blocks, stamps: List<Stamp?>, verdict: Verdict }
 
 pub spec fn Judgment.is_on(self, block: Int) -> Bool {
   @blocks.first == block and @blocks.end == block + 1
@@ -21,29 +22,32 @@ pub spec fn Judgment.is_on(self, block: Int) -> Bool {
 pub spec fn Judgment.calls_for(self, repair: Repair) -> Bool {
   @is_on(repair.block)
     and @verdict == :culprit(repair.site)
-    and @stamps.size > 0
-    and @stamps[0].generation == repair.generation
+    and verdict.is_first_generation(@stamps, repair.generation)
 }
 
 pub spec fn Judgment.clears(self, block: Int) -> Bool {
   @verdict is :consistent and @blocks.has(block)
 }
 
-// Whether every site gave one generation, and an equation failed.
+// Whether every present site gave one generation, and a remaining equation failed.
 pub spec fn Judgment.disagreed(self, code: ErasureCode) -> Bool {
   @stamps.size == code.sites()
     and verdict.is_one_generation(@stamps)
     and not verdict.equations_hold(code, @stamps)
 }
 
-// Whether its stamps are those at this position in each site's reply.
+// Whether its stamps are those at this position in each site's reply, or none if it's empty.
 pub spec fn Judgment.is_read_from(self, replies: [List<u8>], index: Int) -> Bool {
   opaque
 
   require index >= 0
 
   @stamps.size == replies.size and every site, reply in replies {
-    16 * index + 16 <= reply.size and @stamps[site] == wire.stamp_in(reply, index)
+    if @stamps[site] is some(stamp) {
+      16 * index + 16 <= reply.size and stamp == wire.stamp_in(reply, index)
+    } else {
+      reply.is_empty()
+    }
   }
 }
 

@@ -7,6 +7,7 @@ pub module
 
 part laws/parityaudit
 
+import ./equations { Equations }
 import ./erasure_code
 import ./evidence { Judgment }
 import ./layout
@@ -71,6 +72,7 @@ pub fn audit<E>(
 pub type Auditor {
   pub readonly layout: Layout,
   internal readonly challenge: Challenge,
+  internal readonly remaining: Equations,
   // The report so far, apart from its unsteady ranges, which `report` works out from `unexplained`.
   internal readonly found: Report,
   internal readonly unexplained: Unexplained,
@@ -80,6 +82,7 @@ pub type Auditor {
   internal readonly refused_bytes: ProofOnly<Int> = proof_only(0),
 }
   // These hold whatever replies it's given, and wherever it's stopped.
+  claim @remaining.code == @layout.code
   claim evidence.are_fair(@judgments, @layout.code)
   claim evidence.has_findings_of(@found, @judgments)
   claim evidence.accounts_for_blocks(@found, @judgments, @layout.block_count())
@@ -100,7 +103,9 @@ pub fn Auditor.new(take layout: Layout, seed: u64) -> Auditor {
     found.unfinished.push(Blocks { first: 0, end: layout.block_count() })
   }
 
-  Auditor { layout, challenge: Challenge.from_seed(seed), found, unexplained: Unexplained() }
+  remaining = Equations(layout.code)
+  challenge = Challenge.from_seed(seed)
+  Auditor { layout, challenge, remaining, found, unexplained: Unexplained() }
 }
 
 // Returns what to send to every site, or none if the audit has finished. It stays the same until
@@ -210,12 +215,12 @@ pub fn Auditor.receive(edit self, replies: [List<u8>]) fails BadReply {
     )
     invariant evidence.add_round(old @judgments, @judgments, batch[..index], replies)
 
-    stamps = stamps_by_site.map(of_site => of_site[index])
-    judged = verdict.judge(@layout.code, stamps)
+    stamps = stamps_by_site.map(of_site => of_site.get(index))
+    judged = verdict.judge(@remaining, stamps)
     spec before = @found
     spec earlier = @unexplained
     proof a_waiting_range_stands_apart(before, @judgments, batch[index..], @layout)
-    @found.record(blocks, judged, stamps[0].generation)
+    @found.record(blocks, judged, verdict.first_generation(stamps))
     @unexplained.record(blocks, judged)
 
     spec judgment = Judgment { blocks, stamps, verdict: judged }

@@ -3,6 +3,7 @@
 
 part laws/whole_audit
 
+import ./equations { Equations, is_remaining, parity_equations, weighted_sum }
 import ./erasure_code { ErasureCode }
 import ./field
 import ./evidence { Judgment }
@@ -11,7 +12,7 @@ import ./responder
 import ./signature { Challenge }
 import ./simulation { Cluster }
 import ./traffic
-import ./verdict { Stamp, judge, partial_syndrome }
+import ./verdict { Stamp, absence_in, judge, signatures_of }
 import ./wire { Request }
 
 // A whole audit, from the sites' bytes to the caller's report, of sites that hold any bytes at any
@@ -55,8 +56,7 @@ pub spec fn raises_no_false_alarm(report: Report, cluster: Cluster) -> Bool {
   opaque
 
   (every repair in report.repairs {
-    is_damaged(cluster, repair.block)
-      and repair.generation == cluster.generation_of(0, repair.block)
+    is_damaged(cluster, repair.block) and is_at(cluster, repair.block, repair.generation)
   })
     and (every block in report.inconsistent { is_damaged(cluster, block) })
     and (every entry in report.unsteady { has_disagreeing_bytes(cluster, entry.blocks) })
@@ -80,6 +80,7 @@ pub spec fn blames_no_bystander(report: Report, cluster: Cluster) -> Bool {
 
 pub spec fn is_mended_at(site: Int, block: Int, cluster: Cluster, mended: Cluster) -> Bool {
   mended.layout == cluster.layout
+    and mended.is_down() == cluster.is_down()
     and block_agrees(mended, block)
     and every other in 0..cluster.layout.code.sites() {
       every offset in 0..cluster.layout.shard_size {
@@ -114,14 +115,16 @@ pub spec fn signatures_agree(cluster: Cluster, challenge: Challenge, blocks: Blo
     )
 }
 
-// Each site's plain signature of a span. The equations don't look at the generations.
-pub spec fn signatures_in(cluster: Cluster, challenge: Challenge, span: Span) -> [Stamp] {
+// Each present site's plain signature of a span. The equations don't look at the generations.
+pub spec fn signatures_in(cluster: Cluster, challenge: Challenge, span: Span) -> [Stamp?] {
   require span.end <= cluster.layout.shard_size
-  claim result.size == cluster.layout.code.sites()
+  claim absence_in(result) == cluster.is_down()
 
-  cluster.shards().map(shard => Stamp {
-    generation: 0,
-    signature: challenge.signature_of(shard[span.start..span.end]),
+  range_list(0, cluster.layout.code.sites()).map(site => if cluster.is_down()[site] {
+    none
+  } else {
+    bytes = cluster.shards()[site][span.start..span.end]
+    some(Stamp { generation: 0, signature: challenge.signature_of(bytes) })
   })
 }
 
@@ -181,19 +184,20 @@ pub fn answer_from_any_disk(
   })
 }
 
-// Whatever the code, the challenge and the bytes, shards that agree raise no alarm.
+// Whatever the code, the challenge and the bytes, present sites raise no alarm if their shards are
+// from a set that agrees. It doesn't matter what the absent ones hold now.
 pub proof fn agreeing_shards_raise_no_alarm(
-  code: ErasureCode,
+  remaining: Equations,
   challenge: Challenge,
   shards: [List<u8>],
-  stamps: [Stamp],
+  stamps: [Stamp?],
 ) {
-  require shards.size == code.sites(), stamps.size == code.sites()
-  require shards_agree(code, shards) and are_signatures_of(challenge, shards, stamps)
+  require shards.size == remaining.code.sites(), absence_in(stamps) == remaining.is_absent
+  require shards_agree(remaining.code, shards) and are_signatures_of(challenge, shards, stamps)
 
-  claim judge(code, stamps) is :consistent | :mixed_generations
+  claim judge(remaining, stamps) is :consistent | :mixed_generations
 
-  agreeing_shards_satisfy_the_equations(code, challenge, shards, stamps)
+  agreeing_shards_satisfy_the_equations(remaining.code, challenge, shards, stamps)
 }
 
 // What the other claims call agreeing is what the encoder writes.
@@ -204,12 +208,14 @@ pub proof fn encoded_shards_agree(code: ErasureCode, data: [List<u8>]) {
 
   shards = data + code.parity_of(data)
   prove every equation in 0..code.parity_sites() {
-    every offset in 0..data[0].size { byte_sum(code, shards, equation, offset, shards.size) == 0 }
+    every offset in 0..data[0].size {
+      byte_sum(parity_equations(code)[equation], shards, offset, shards.size) == 0
+    }
   } by {
+    weights = parity_equations(code)[equation]
     parity = code.data_sum(data, equation, offset, data.size)
     prove every sites in 0..=data.size {
-      byte_sum(code, shards, equation, offset, sites)
-        == code.data_sum(data, equation, offset, sites)
+      byte_sum(weights, shards, offset, sites) == code.data_sum(data, equation, offset, sites)
     }
 
     prove every byte: u8 {
@@ -217,7 +223,7 @@ pub proof fn encoded_shards_agree(code: ErasureCode, data: [List<u8>]) {
     }
 
     prove every sites in data.size..=shards.size {
-      byte_sum(code, shards, equation, offset, sites)
+      byte_sum(weights, shards, offset, sites)
         == if sites <= data.size + equation { parity } else { 0 }
     }
   }
@@ -225,131 +231,135 @@ pub proof fn encoded_shards_agree(code: ErasureCode, data: [List<u8>]) {
 
 // If the stamps are those of shards that agree, apart from one site's, no other site is blamed.
 pub proof fn one_damaged_site_gets_no_other_blamed(
-  code: ErasureCode,
+  remaining: Equations,
   challenge: Challenge,
   shards: [List<u8>],
-  healthy: [Stamp],
-  stamps: [Stamp],
+  healthy: [Stamp?],
+  stamps: [Stamp?],
   damaged: Size,
 ) {
-  require shards.size == code.sites(), healthy.size == code.sites(), stamps.size == code.sites()
-  require shards_agree(code, shards) and are_signatures_of(challenge, shards, healthy)
-  require damaged < code.sites() and differ_only_at(damaged, healthy, stamps)
+  require shards.size == remaining.code.sites()
+  require absence_in(healthy) == remaining.is_absent, absence_in(stamps) == remaining.is_absent
+  require shards_agree(remaining.code, shards) and are_signatures_of(challenge, shards, healthy)
+  require damaged < shards.size and differ_only_at(damaged, healthy, stamps)
 
-  claim if judge(code, stamps) is :culprit(blamed) { blamed == damaged }
+  claim if judge(remaining, stamps) is :culprit(blamed) { blamed == damaged }
 
-  agreeing_shards_satisfy_the_equations(code, challenge, shards, healthy)
-  a_lone_change_makes_a_suspect(code, healthy, stamps, damaged)
+  agreeing_shards_satisfy_the_equations(remaining.code, challenge, shards, healthy)
+  a_lone_change_makes_a_suspect(remaining.code, healthy, stamps, damaged)
 }
 
-pub spec fn is_at_one_generation(cluster: Cluster, block: Int) -> Bool {
+pub spec fn is_at(cluster: Cluster, block: Int, generation: Generation) -> Bool {
   0 <= block < cluster.layout.block_count() and every site in 0..cluster.layout.code.sites() {
-    cluster.generation_of(site, block) == cluster.generation_of(0, block)
+    cluster.is_down()[site] or cluster.generation_of(site, block) == generation
   }
 }
 
-// The sites' bytes satisfy every equation at every offset of the block.
+pub spec fn is_at_one_generation(cluster: Cluster, block: Int) -> Bool {
+  any generation: Generation { is_at(cluster, block, generation) }
+}
+
+// The present sites' bytes satisfy every remaining equation at every offset of the block.
 pub spec fn block_agrees(cluster: Cluster, block: Int) -> Bool {
   code = cluster.layout.code
   every offset in 0..cluster.layout.shard_size {
     if offset / cluster.layout.block_size == block {
-      every equation in 0..code.parity_sites() {
-        byte_sum(code, cluster.shards(), equation, offset, code.sites()) == 0
+      every weights: List<u8> {
+        if is_remaining(code, cluster.is_down(), weights) {
+          byte_sum(weights, cluster.shards(), offset, code.sites()) == 0
+        }
       }
     }
   }
 }
 
-// The shards have one size, and their bytes satisfy every equation at every offset.
+// The shards have one size, and their bytes satisfy every parity equation at every offset.
 pub spec fn shards_agree(code: ErasureCode, shards: [List<u8>]) -> Bool {
   require shards.size == code.sites()
 
+  every weights in parity_equations(code) { obey(shards, weights) }
+}
+
+pub spec fn obey(shards: [List<u8>], weights: [u8]) -> Bool {
+  require shards.size == weights.size >= 1
+
   (every shard in shards { shard.size == shards[0].size })
-    and every equation in 0..code.parity_sites() {
-      every offset in 0..shards[0].size {
-        byte_sum(code, shards, equation, offset, shards.size) == 0
-      }
-    }
+    and every offset in 0..shards[0].size { byte_sum(weights, shards, offset, shards.size) == 0 }
 }
 
 // What an equation's terms for the first few sites add up to, at one offset.
-pub spec fn byte_sum(
-  code: ErasureCode,
-  shards: [List<u8>],
-  equation: Int,
-  offset: Int,
-  sites: Int,
-) -> u8 {
-  require 0 <= equation < code.parity_sites(), 0 <= sites <= shards.size == code.sites()
+pub spec fn byte_sum(weights: [u8], shards: [List<u8>], offset: Int, sites: Int) -> u8 {
+  require 0 <= sites <= shards.size == weights.size
   require every shard in shards { 0 <= offset < shard.size }
 
   if sites == 0 { return 0 }
   last = sites - 1
-  term = field.multiply(shards[last][offset], code.weight(equation, last))
-  byte_sum(code, shards, equation, offset, last) ^ term
+  byte_sum(weights, shards, offset, last) ^ field.multiply(shards[last][offset], weights[last])
 }
 
-pub spec fn are_signatures_of(challenge: Challenge, shards: [List<u8>], stamps: [Stamp]) -> Bool {
+pub spec fn are_signatures_of(challenge: Challenge, shards: [List<u8>], stamps: [Stamp?]) -> Bool {
   require shards.size == stamps.size
 
   every site, shard in shards {
-    stamps[site].signature == challenge.signature_of_first(shard.size, shard)
+    if stamps[site] is some(stamp) {
+      stamp.signature == challenge.signature_of_first(shard.size, shard)
+    }
   }
 }
 
-pub spec fn differ_only_at(site: Int, before: [Stamp], after: [Stamp]) -> Bool {
+pub spec fn differ_only_at(site: Int, before: [Stamp?], after: [Stamp?]) -> Bool {
   require before.size == after.size
 
-  every other, stamp in after { other == site or stamp.signature == before[other].signature }
+  every other in 0..after.size {
+    other == site or signatures_of(after)[other] == signatures_of(before)[other]
+  }
 }
 
 // The rest are steps of those two proofs.
 
 // As byte_sum, for the signatures of each shard's first `count` bytes.
 spec fn signature_sum(
-  code: ErasureCode,
+  weights: [u8],
   challenge: Challenge,
   shards: [List<u8>],
-  equation: Int,
   count: Int,
   sites: Int,
 ) -> u64 {
-  require 0 <= equation < code.parity_sites(), 0 <= sites <= shards.size == code.sites()
+  require 0 <= sites <= shards.size == weights.size
   require every shard in shards { 0 <= count <= shard.size }
 
   if sites == 0 { return 0 }
   last = sites - 1
-  term = field.scale(challenge.signature_of_first(count, shards[last]), code.weight(equation, last))
-  signature_sum(code, challenge, shards, equation, count, last) ^ term
+  term = field.scale(challenge.signature_of_first(count, shards[last]), weights[last])
+  signature_sum(weights, challenge, shards, count, last) ^ term
 }
 
 // The sum of the signatures is the signature of the sums.
 proof fn signature_sum_steps(
-  code: ErasureCode,
+  weights: [u8],
   challenge: Challenge,
   shards: [List<u8>],
-  equation: Int,
   count: Int,
   sites: Int,
 ) {
-  require 0 <= equation < code.parity_sites(), 0 <= sites <= shards.size == code.sites()
+  require 0 <= sites <= shards.size == weights.size
   require every shard in shards { 0 <= count <= shard.size }
   decreases sites
 
-  claim signature_sum(code, challenge, shards, equation, count, sites)
+  claim signature_sum(weights, challenge, shards, count, sites)
     == if count == 0 {
       0
     } else {
       challenge.append(
-        signature_sum(code, challenge, shards, equation, count - 1, sites),
-        byte_sum(code, shards, equation, count - 1, sites),
+        signature_sum(weights, challenge, shards, count - 1, sites),
+        byte_sum(weights, shards, count - 1, sites),
       )
     }
 
   if sites > 0 {
     last = sites - 1
-    weight = code.weight(equation, last)
-    signature_sum_steps(code, challenge, shards, equation, count, last)
+    weight = weights[last]
+    signature_sum_steps(weights, challenge, shards, count, last)
     field.zero_absorbs(0, weight)
     if count > 0 {
       earlier = challenge.signature_of_first(count - 1, shards[last])
@@ -357,9 +367,9 @@ proof fn signature_sum_steps(
       signature.append_scales(challenge, earlier, byte, weight)
       signature.append_adds(
         challenge,
-        signature_sum(code, challenge, shards, equation, count - 1, last),
+        signature_sum(weights, challenge, shards, count - 1, last),
         field.scale(earlier, weight),
-        byte_sum(code, shards, equation, count - 1, last),
+        byte_sum(weights, shards, count - 1, last),
         field.multiply(byte, weight),
       )
     }
@@ -367,101 +377,84 @@ proof fn signature_sum_steps(
 }
 
 proof fn signature_sum_is_zero(
-  code: ErasureCode,
+  weights: [u8],
   challenge: Challenge,
   shards: [List<u8>],
-  equation: Int,
   count: Int,
 ) {
-  require shards.size == code.sites() and shards_agree(code, shards)
-  require 0 <= equation < code.parity_sites(), 0 <= count <= shards[0].size
+  require shards.size == weights.size >= 1 and obey(shards, weights), 0 <= count <= shards[0].size
   decreases count
 
-  claim signature_sum(code, challenge, shards, equation, count, shards.size) == 0
+  claim signature_sum(weights, challenge, shards, count, shards.size) == 0
 
-  signature_sum_steps(code, challenge, shards, equation, count, shards.size)
+  signature_sum_steps(weights, challenge, shards, count, shards.size)
   field.zero_absorbs(challenge.low_terms, 0)
-  if count > 0 {
-    signature_sum_is_zero(code, challenge, shards, equation, count - 1)
-  }
+  if count > 0 { signature_sum_is_zero(weights, challenge, shards, count - 1) }
 }
 
 proof fn agreeing_shards_satisfy_the_equations(
   code: ErasureCode,
   challenge: Challenge,
   shards: [List<u8>],
-  stamps: [Stamp],
+  stamps: [Stamp?],
 ) {
   require shards.size == code.sites(), stamps.size == code.sites()
   require shards_agree(code, shards) and are_signatures_of(challenge, shards, stamps)
 
   claim verdict.equations_hold(code, stamps)
-
-  size = shards[0].size
-  prove every equation in 0..code.parity_sites() {
-    partial_syndrome(code, stamps, equation, stamps.size) == 0
-  } by {
-    prove every sites in 0..=stamps.size {
-      partial_syndrome(code, stamps, equation, sites)
-        == signature_sum(code, challenge, shards, equation, size, sites)
-    }
-
-    signature_sum_is_zero(code, challenge, shards, equation, size)
-  }
 }
 
 proof fn a_lone_change_makes_a_suspect(
   code: ErasureCode,
-  healthy: [Stamp],
-  stamps: [Stamp],
+  healthy: [Stamp?],
+  stamps: [Stamp?],
   damaged: Int,
 ) {
-  require healthy.size == code.sites(),
-    stamps.size == code.sites(),
-    verdict.equations_hold(code, healthy)
+  require stamps.size == code.sites(), absence_in(healthy) == absence_in(stamps)
+  require verdict.equations_hold(code, healthy)
   require 0 <= damaged < code.sites() and differ_only_at(damaged, healthy, stamps)
-  claim verdict.is_suspect(code, damaged, verdict.all_syndromes(code, stamps))
+  claim verdict.equations_hold(code, stamps) or verdict.is_suspect(code, damaged, stamps)
 
-  change = stamps[damaged].signature ^ healthy[damaged].signature
-  prove every equation in 0..code.parity_sites() {
-    partial_syndrome(code, stamps, equation, stamps.size)
-      == field.scale(change, code.weight(equation, damaged))
+  (before, after) = (signatures_of(healthy), signatures_of(stamps))
+  change = after[damaged] ^ before[damaged]
+  prove every weights: List<u8> {
+    if is_remaining(code, absence_in(stamps), weights) {
+      weighted_sum(weights, after, after.size) == field.scale(change, weights[damaged])
+    }
   } by {
-    prove verdict.all_syndromes(code, healthy)[equation] == 0
-    one_change_shifts_a_syndrome(code, healthy, stamps, damaged, equation, stamps.size)
+    one_change_shifts_a_sum(weights, before, after, damaged, after.size)
   }
 }
 
-proof fn one_change_shifts_a_syndrome(
-  code: ErasureCode,
-  before: [Stamp],
-  after: [Stamp],
+proof fn one_change_shifts_a_sum(
+  weights: [u8],
+  before: [u64],
+  after: [u64],
   site: Int,
-  equation: Int,
   sites: Int,
 ) {
-  require before.size == code.sites(), after.size == code.sites()
-  require 0 <= site < code.sites() and differ_only_at(site, before, after)
-  require 0 <= equation < code.parity_sites(), 0 <= sites <= code.sites()
+  require before.size == weights.size, after.size == weights.size
+  require 0 <= site < weights.size, 0 <= sites <= weights.size
+  require every other, word in after { other == site or word == before[other] }
   decreases sites
 
-  spec change = after[site].signature ^ before[site].signature
-  claim partial_syndrome(code, after, equation, sites)
-    == partial_syndrome(code, before, equation, sites)
-      ^ if site < sites { field.scale(change, code.weight(equation, site)) } else { 0 }
+  spec change = after[site] ^ before[site]
+  claim weighted_sum(weights, after, sites)
+    == weighted_sum(weights, before, sites)
+      ^ if site < sites { field.scale(change, weights[site]) } else { 0 }
 
   if sites > 0 {
     last = sites - 1
-    weight = code.weight(equation, last)
-    one_change_shifts_a_syndrome(code, before, after, site, equation, last)
-    field.scale_distributes(after[last].signature, before[last].signature, weight)
+    weight = weights[last]
+    one_change_shifts_a_sum(weights, before, after, site, last)
+    field.scale_distributes(after[last], before[last], weight)
     sums_regroup(
-      partial_syndrome(code, before, equation, last),
-      field.scale(before[last].signature, weight),
+      weighted_sum(weights, before, last),
+      field.scale(before[last], weight),
       if last == site {
-        field.scale(after[last].signature, weight)
+        field.scale(after[last], weight)
       } else {
-        field.scale(change, code.weight(equation, site))
+        field.scale(change, weights[site])
       },
     )
   }

@@ -1,5 +1,6 @@
 // Decides what the sites' signatures of one range say about it.
 
+import ./equations { Equations, is_remaining, weighted_sum }
 import ./erasure_code { ErasureCode }
 import ./field
 import ./signature { Signature }
@@ -12,42 +13,59 @@ pub data Stamp { generation: Generation, signature: Signature }
 
 pub type Verdict = consistent | mixed_generations | culprit(Size) | inconsistent
 
-// Takes one stamp from each site, in order.
-pub fn judge(code: ErasureCode, stamps: [Stamp]) -> Verdict {
-  require stamps.size == code.sites()
+// Takes one stamp from each site, in order. An absent site's is none.
+pub fn judge(remaining: Equations, stamps: [Stamp?]) -> Verdict {
+  require stamps.size == remaining.sites()
+  proved require absence_in(stamps) == remaining.is_absent
 
+  spec code = remaining.code
   claim is_due(code, stamps, result)
   claim (result is :mixed_generations) == not is_one_generation(stamps)
   claim (result is :consistent) == (is_one_generation(stamps) and equations_hold(code, stamps))
-  claim if result is :culprit(site) { is_singled_out(code, site, all_syndromes(code, stamps)) }
+  claim if result is :culprit(site) { is_singled_out(code, site, stamps) }
   claim if result is :inconsistent {
-    every site in 0..code.sites() { not is_singled_out(code, site, all_syndromes(code, stamps)) }
+    every site in 0..code.sites() { not is_singled_out(code, site, stamps) }
   }
 
-  if stamps.any(stamp => stamp.generation != stamps[0].generation) { return :mixed_generations }
+  first = first_generation(stamps)
+  if stamps.any(given => given is some(stamp) and stamp.generation != first) {
+    return :mixed_generations
+  }
 
-  syndromes = syndromes_of(code, stamps)
+  syndromes = syndromes_of(remaining.rows, stamps)
   if syndromes.all(sum => sum == 0) { return :consistent }
-  if only_suspect(code, syndromes) is some(site) { :culprit(site) } else { :inconsistent }
+  if only_suspect(remaining, syndromes) is some(site) { :culprit(site) } else { :inconsistent }
 }
 
-fn only_suspect(code: ErasureCode, syndromes: [Signature]) -> Size? {
-  require syndromes.size == code.parity_sites()
+// The generation that the first present site gave.
+pub fn first_generation(stamps: [Stamp?]) -> Generation {
+  proved require absence_in(stamps).has(false)
+  claim is_first_generation(stamps, result)
+
+  for given in stamps {
+    if given is some(stamp) { return stamp.generation }
+  }
+
+  panic("no site is present")
+}
+
+fn only_suspect(remaining: Equations, syndromes: [Signature]) -> Size? {
+  require syndromes.size == remaining.rows.size
 
   claim if result is some(site) {
-    is_singled_out(code, site, syndromes)
+    fits_alone(remaining, site, syndromes)
   } else {
-    every site in 0..code.sites() { not is_singled_out(code, site, syndromes) }
+    every site in 0..remaining.sites() { not fits_alone(remaining, site, syndromes) }
   }
 
   var suspect: Size? = none
-  for site in 0..code.sites() {
-    invariant if suspect is some(found) { found < site and is_suspect(code, found, syndromes) }
+  for site in 0..remaining.sites() {
+    invariant if suspect is some(found) { found < site and fits(remaining, found, syndromes) }
     invariant every other in 0..site {
-      if is_suspect(code, other, syndromes) { suspect == other }
+      if fits(remaining, other, syndromes) { suspect == other }
     }
 
-    if not could_be_at_fault(code, site, syndromes) { continue }
+    if not could_be_at_fault(remaining, site, syndromes) { continue }
     if suspect is not none { return none }
     suspect = site
   }
@@ -56,21 +74,21 @@ fn only_suspect(code: ErasureCode, syndromes: [Signature]) -> Size? {
 }
 
 // A syndrome is what an equation adds up to, which is zero if it holds.
-fn syndromes_of(code: ErasureCode, stamps: [Stamp]) -> List<Signature> {
-  require stamps.size == code.sites()
+fn syndromes_of(rows: [List<u8>], stamps: [Stamp?]) -> List<Signature> {
+  proved require every row in rows { row.size == stamps.size }
 
   // This is the only place where different sites' signatures meet.
   proved require is_one_generation(stamps)
 
-  claim result == all_syndromes(code, stamps)
+  claim are_syndromes(result, rows, stamps)
 
   var syndromes = List<Signature>()
-  for equation in 0..code.parity_sites() {
+  for row in rows {
     var sum: Signature = 0
-    for site, stamp in stamps {
-      invariant sum == partial_syndrome(code, stamps, equation, site)
+    for site, given in stamps {
+      invariant sum == weighted_sum(row, signatures_of(stamps), site)
 
-      sum ^= field.scale(stamp.signature, code.weight(equation, site))
+      if given is some(stamp) { sum ^= field.scale(stamp.signature, row[site]) }
     }
 
     syndromes.push(sum)
@@ -79,32 +97,33 @@ fn syndromes_of(code: ErasureCode, stamps: [Stamp]) -> List<Signature> {
   syndromes
 }
 
-// Whether a change to this site's signature alone would give these syndromes.
-fn could_be_at_fault(code: ErasureCode, site: Size, syndromes: [Signature]) -> Bool {
-  require site < code.sites(), syndromes.size == code.parity_sites()
+// Whether the site is present, and a change to its signature alone would give these syndromes.
+fn could_be_at_fault(remaining: Equations, site: Size, syndromes: [Signature]) -> Bool {
+  require site < remaining.sites(), syndromes.size == remaining.rows.size
 
-  claim result == is_suspect(code, site, syndromes)
+  claim result == fits(remaining, site, syndromes)
 
-  change = implied_change(code, site, syndromes)
+  if remaining.is_absent[site] { return false }
+  change = implied_change(remaining, site, syndromes)
   for equation, sum in syndromes {
-    if sum != field.scale(change, code.weight(equation, site)) { return false }
+    if sum != field.scale(change, remaining.rows[equation][site]) { return false }
   }
 
   true
 }
 
 // The first equation that the site is in says what its change would have to be.
-fn implied_change(code: ErasureCode, site: Size, syndromes: [Signature]) -> Signature {
-  require site < code.sites(), syndromes.size == code.parity_sites()
+fn implied_change(remaining: Equations, site: Size, syndromes: [Signature]) -> Signature {
+  require site < remaining.sites(), syndromes.size == remaining.rows.size
 
   claim every change: Signature {
-    if explains(code, site, change, syndromes) { explains(code, site, result, syndromes) }
+    if gives(remaining, site, change, syndromes) { gives(remaining, site, result, syndromes) }
   }
 
   for equation, sum in syndromes {
-    invariant every earlier in 0..equation { code.weight(earlier, site) == 0 }
+    invariant every earlier in 0..equation { remaining.rows[earlier][site] == 0 }
 
-    weight = code.weight(equation, site)
+    weight = remaining.rows[equation][site]
     if weight != 0 {
       prove every change: Signature {
         field.unscale(field.scale(change, weight), weight) == change
@@ -120,76 +139,117 @@ fn implied_change(code: ErasureCode, site: Size, syndromes: [Signature]) -> Sign
   0
 }
 
-// The claims above are written in terms of these definitions.
+// judge's claims are written in terms of these definitions. They speak of every remaining equation,
+// and not of the rows that the code works with.
 
 // Whether this is the verdict that the spec gives for these stamps.
-pub spec fn is_due(code: ErasureCode, stamps: [Stamp], verdict: Verdict) -> Bool {
+pub spec fn is_due(code: ErasureCode, stamps: [Stamp?], verdict: Verdict) -> Bool {
   opaque
 
   if stamps.size != code.sites() { return false }
   if not is_one_generation(stamps) { return verdict is :mixed_generations }
   if equations_hold(code, stamps) { return verdict is :consistent }
-  syndromes = all_syndromes(code, stamps)
-  if verdict is :culprit(site) { return is_singled_out(code, site, syndromes) }
+  if verdict is :culprit(site) { return is_singled_out(code, site, stamps) }
   verdict is :inconsistent
-    and every site in 0..code.sites() { not is_singled_out(code, site, syndromes) }
+    and every site in 0..code.sites() { not is_singled_out(code, site, stamps) }
 }
 
-pub spec fn is_one_generation(stamps: [Stamp]) -> Bool {
-  every stamp in stamps { stamp.generation == stamps[0].generation }
+// For each site, whether it's absent.
+pub spec fn absence_in(stamps: [Stamp?]) -> [Bool] {
+  claim result.size == stamps.size
+
+  stamps.map(given => given is none)
 }
 
-// What an equation's terms for the first few sites add up to.
-pub spec fn partial_syndrome(code: ErasureCode, stamps: [Stamp], equation: Int, sites: Int) -> u64 {
-  require 0 <= equation < code.parity_sites(), 0 <= sites <= stamps.size == code.sites()
+// An absent site's 0 makes no difference, since it's in no remaining equation.
+pub spec fn signatures_of(stamps: [Stamp?]) -> [Signature] {
+  claim result.size == stamps.size
 
-  if sites == 0 { return 0 }
-  last = sites - 1
-  term = field.scale(stamps[last].signature, code.weight(equation, last))
-  partial_syndrome(code, stamps, equation, last) ^ term
+  stamps.map(given => if given is some(stamp) { stamp.signature } else { 0 })
 }
 
-pub spec fn all_syndromes(code: ErasureCode, stamps: [Stamp]) -> [Signature] {
+pub spec fn is_one_generation(stamps: [Stamp?]) -> Bool {
+  every one in stamps {
+    every other in stamps {
+      if one is some(a) and other is some(b) { a.generation == b.generation }
+    }
+  }
+}
+
+pub spec fn is_first_generation(stamps: [Stamp?], generation: Generation) -> Bool {
+  stamps.find_where(given => given is not none) is some(site)
+    and stamps[site] is some(stamp)
+    and stamp.generation == generation
+}
+
+pub spec fn equations_hold(code: ErasureCode, stamps: [Stamp?]) -> Bool {
   opaque
 
-  require stamps.size == code.sites()
-
-  claim result.size == code.parity_sites()
-
-  range_list(0, code.parity_sites())
-    .map(equation => partial_syndrome(code, stamps, equation, stamps.size))
+  every weights: List<u8> {
+    if is_remaining(code, absence_in(stamps), weights) {
+      weighted_sum(weights, signatures_of(stamps), stamps.size) == 0
+    }
+  }
 }
 
-pub spec fn equations_hold(code: ErasureCode, stamps: [Stamp]) -> Bool {
-  require stamps.size == code.sites()
-
-  every sum in all_syndromes(code, stamps) { sum == 0 }
-}
-
-// Whether undoing this change to one site's signature would make every equation hold.
-pub spec fn explains(
-  code: ErasureCode,
-  site: Int,
-  change: Signature,
-  syndromes: [Signature],
-) -> Bool {
-  require 0 <= site < code.sites(), syndromes.size == code.parity_sites()
-
-  every equation, sum in syndromes { sum == field.scale(change, code.weight(equation, site)) }
-}
-
-pub spec fn is_suspect(code: ErasureCode, site: Int, syndromes: [Signature]) -> Bool {
+// Whether undoing this change to one site's signature would make every remaining equation hold.
+pub spec fn explains(code: ErasureCode, site: Int, change: Signature, stamps: [Stamp?]) -> Bool {
   opaque
 
-  require 0 <= site < code.sites(), syndromes.size == code.parity_sites()
+  require 0 <= site < stamps.size
 
-  any change: Signature { explains(code, site, change, syndromes) }
+  every weights: List<u8> {
+    if is_remaining(code, absence_in(stamps), weights) {
+      weighted_sum(weights, signatures_of(stamps), stamps.size)
+        == field.scale(change, weights[site])
+    }
+  }
 }
 
-pub spec fn is_singled_out(code: ErasureCode, site: Int, syndromes: [Signature]) -> Bool {
-  require syndromes.size == code.parity_sites()
+pub spec fn is_suspect(code: ErasureCode, site: Int, stamps: [Stamp?]) -> Bool {
+  opaque
 
-  0 <= site < code.sites()
-    and is_suspect(code, site, syndromes)
-    and every other in 0..code.sites() { other == site or not is_suspect(code, other, syndromes) }
+  require 0 <= site < stamps.size
+
+  stamps[site] is not none and any change: Signature { explains(code, site, change, stamps) }
+}
+
+pub spec fn is_singled_out(code: ErasureCode, site: Int, stamps: [Stamp?]) -> Bool {
+  0 <= site < stamps.size
+    and is_suspect(code, site, stamps)
+    and every other in 0..stamps.size { other == site or not is_suspect(code, other, stamps) }
+}
+
+// Its helpers' claims say the same of the rows alone.
+
+spec fn are_syndromes(syndromes: [Signature], rows: [List<u8>], stamps: [Stamp?]) -> Bool {
+  syndromes.size == rows.size and every equation, row in rows {
+    row.size == stamps.size
+      and syndromes[equation] == weighted_sum(row, signatures_of(stamps), stamps.size)
+  }
+}
+
+spec fn gives(remaining: Equations, site: Int, change: Signature, syndromes: [Signature]) -> Bool {
+  require 0 <= site < remaining.sites(), syndromes.size == remaining.rows.size
+
+  every equation, sum in syndromes { sum == field.scale(change, remaining.rows[equation][site]) }
+}
+
+spec fn fits(remaining: Equations, site: Int, syndromes: [Signature]) -> Bool {
+  opaque
+
+  require 0 <= site < remaining.sites(), syndromes.size == remaining.rows.size
+
+  not remaining.is_absent[site]
+    and any change: Signature { gives(remaining, site, change, syndromes) }
+}
+
+spec fn fits_alone(remaining: Equations, site: Int, syndromes: [Signature]) -> Bool {
+  require syndromes.size == remaining.rows.size
+
+  0 <= site < remaining.sites()
+    and fits(remaining, site, syndromes)
+    and every other in 0..remaining.sites() {
+      other == site or not fits(remaining, other, syndromes)
+    }
 }

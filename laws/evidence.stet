@@ -3,8 +3,10 @@
 part of evidence
 
 pub spec fn records(before: Report, after: Report, judgment: Judgment) -> Bool {
-  judgment.stamps.size > 0
-    and after.is_after(before, judgment.blocks, judgment.verdict, judgment.stamps[0].generation)
+  any generation: verdict.Generation {
+    verdict.is_first_generation(judgment.stamps, generation)
+      and after.is_after(before, judgment.blocks, judgment.verdict, generation)
+  }
 }
 
 pub proof fn recording_keeps_the_findings(

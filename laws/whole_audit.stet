@@ -7,9 +7,11 @@ spec fn is_truthful(judgment: Judgment, cluster: Cluster, challenge: Challenge) 
   opaque
 
   judgment.blocks.end <= cluster.layout.block_count()
-    and judgment.stamps.size == cluster.layout.code.sites()
-    and every site, stamp in judgment.stamps {
-      cluster.is_honest_stamp(site, challenge, cluster.layout.span_of(judgment.blocks), stamp)
+    and absence_in(judgment.stamps) == cluster.is_down()
+    and every site, given in judgment.stamps {
+      if given is some(stamp) {
+        cluster.is_honest_stamp(site, challenge, cluster.layout.span_of(judgment.blocks), stamp)
+      }
     }
 }
 
@@ -98,36 +100,33 @@ spec fn pieces(cluster: Cluster, span: Span) -> [List<u8>] {
 proof fn pieces_keep_their_sums(
   cluster: Cluster,
   span: Span,
-  equation: Int,
+  weights: [u8],
   offset: Int,
   sites: Int,
 ) {
   require span.end <= cluster.layout.shard_size, 0 <= offset < span.end - span.start
-  require 0 <= equation < cluster.layout.code.parity_sites(),
-    0 <= sites <= cluster.layout.code.sites()
+  require 0 <= sites <= weights.size == cluster.layout.code.sites()
   decreases sites
-  claim byte_sum(cluster.layout.code, pieces(cluster, span), equation, offset, sites)
-    == byte_sum(cluster.layout.code, cluster.shards(), equation, span.start + offset, sites)
+  claim byte_sum(weights, pieces(cluster, span), offset, sites)
+    == byte_sum(weights, cluster.shards(), span.start + offset, sites)
 
   if sites > 0 {
-    pieces_keep_their_sums(cluster, span, equation, offset, sites - 1)
+    pieces_keep_their_sums(cluster, span, weights, offset, sites - 1)
   }
 }
 
-proof fn agreeing_blocks_make_agreeing_pieces(cluster: Cluster, blocks: Blocks) {
+proof fn agreeing_blocks_make_obedient_pieces(cluster: Cluster, blocks: Blocks, weights: List<u8>) {
   require blocks.end <= cluster.layout.block_count()
   require every block in blocks.first..blocks.end { block_agrees(cluster, block) }
-  claim shards_agree(cluster.layout.code, pieces(cluster, cluster.layout.span_of(blocks)))
+  require is_remaining(cluster.layout.code, cluster.is_down(), weights)
+  claim obey(pieces(cluster, cluster.layout.span_of(blocks)), weights)
 
-  code = cluster.layout.code
   span = cluster.layout.span_of(blocks)
-  prove every equation in 0..code.parity_sites() {
-    every offset in 0..span.end - span.start {
-      byte_sum(code, pieces(cluster, span), equation, offset, code.sites()) == 0
-    }
+  prove every offset in 0..span.end - span.start {
+    byte_sum(weights, pieces(cluster, span), offset, weights.size) == 0
   } by {
     prove block_agrees(cluster, (span.start + offset) / cluster.layout.block_size)
-    pieces_keep_their_sums(cluster, span, equation, offset, code.sites())
+    pieces_keep_their_sums(cluster, span, weights, offset, weights.size)
   }
 }
 
@@ -139,14 +138,6 @@ proof fn agreeing_blocks_satisfy_the_equations(
   require is_truthful(judgment, cluster, challenge)
   require every block in judgment.blocks.first..judgment.blocks.end { block_agrees(cluster, block) }
   claim verdict.equations_hold(cluster.layout.code, judgment.stamps)
-
-  agreeing_blocks_make_agreeing_pieces(cluster, judgment.blocks)
-  agreeing_shards_satisfy_the_equations(
-    cluster.layout.code,
-    challenge,
-    pieces(cluster, cluster.layout.span_of(judgment.blocks)),
-    judgment.stamps,
-  )
 }
 
 proof fn generations_follow_the_blocks(judgment: Judgment, cluster: Cluster, challenge: Challenge) {
@@ -156,8 +147,10 @@ proof fn generations_follow_the_blocks(judgment: Judgment, cluster: Cluster, cha
   claim judgment.stamps.size == cluster.layout.code.sites()
     and blocks.end <= cluster.layout.block_count()
   claim if judgment.is_on(blocks.first) {
-    every site, stamp in judgment.stamps {
-      stamp.generation == cluster.generation_of(site, blocks.first)
+    every site, given in judgment.stamps {
+      if given is some(stamp) {
+        stamp.generation == cluster.generation_of(site, blocks.first)
+      }
     }
   }
 
@@ -173,9 +166,11 @@ spec fn is_true_of_its_block(judgment: Judgment, cluster: Cluster) -> Bool {
     :consistent => true
     :mixed_generations =>
       block < cluster.layout.block_count() and not is_at_one_generation(cluster, block)
-    :culprit(_) | :inconsistent => is_damaged(cluster, block)
-      and judgment.stamps.size > 0
-      and judgment.stamps[0].generation == cluster.generation_of(0, block)
+    :culprit(_) | :inconsistent => is_damaged(cluster, block) and every generation: Generation {
+      if verdict.is_first_generation(judgment.stamps, generation) {
+        is_at(cluster, block, generation)
+      }
+    }
   }
 }
 
@@ -225,8 +220,6 @@ proof fn a_verdict_blames_no_bystander(
   code = cluster.layout.code
   span = cluster.layout.span_of(judgment.blocks)
   healthy = signatures_in(mended, challenge, span)
-  agreeing_blocks_make_agreeing_pieces(mended, judgment.blocks)
-  agreeing_shards_satisfy_the_equations(code, challenge, pieces(mended, span), healthy)
 
   prove every other in 0..code.sites() {
     if other != site {
@@ -267,12 +260,7 @@ proof fn a_clearing_verdict_is_true(judgment: Judgment, cluster: Cluster, challe
 
   code = cluster.layout.code
   stamps = signatures_in(cluster, challenge, cluster.layout.span_of(judgment.blocks))
-  prove every site, stamp in stamps { stamp.signature == judgment.stamps[site].signature }
-  prove every equation in 0..code.parity_sites() {
-    partial_syndrome(code, stamps, equation, stamps.size) == 0
-  } by {
-    prove verdict.all_syndromes(code, judgment.stamps)[equation] == 0
-  }
+  prove signatures_of(stamps) == signatures_of(judgment.stamps)
 }
 
 proof fn unlisted_blocks_were_cleared(
