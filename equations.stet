@@ -44,7 +44,7 @@ pub fn Equations.new(code: ErasureCode) -> Equations {
 
 // Returns the equations that remain once these sites are absent too.
 pub fn Equations.without(take self, sites: [Size]) -> Equations fails CantLeaveOut {
-  claim succeeds == can_leave_out(old @code, old @is_absent, sites)
+  claim succeeds == can_leave_out(sites, old @code, marking(old @is_absent, sites))
   claim if fails :no_such_site(site) { sites.has(site) and site >= (old @code).sites() }
   claim if fails :no_equation_left {
     every site in sites { site < (old @code).sites() }
@@ -80,9 +80,10 @@ fn eliminate(edit rows: List<List<u8>>, site: Size) {
 
 pub fn Equations.sites(self) -> Size { @is_absent.size }
 
+pub fn Equations.present_sites(self) -> Size { @is_absent.count(is_absent => not is_absent) }
+
 pub fn Equations.absent(self) -> List<Size> {
-  claim is_ascending(result)
-  claim every site: Size { result.has(site) == (site < @sites() and @is_absent[site]) }
+  claim are_the_absent(result, @is_absent)
 
   var absent = List<Size>()
   for site in 0..@sites() {
@@ -93,8 +94,7 @@ pub fn Equations.absent(self) -> List<Size> {
 }
 
 pub fn Equations.unchecked(self) -> List<Size> {
-  claim is_ascending(result)
-  claim every site: Size { result.has(site) == is_unchecked(@code, @is_absent, site) }
+  claim are_the_unchecked(result, @code, @is_absent)
 
   var unchecked = List<Size>()
   for site in 0..@sites() {
@@ -189,10 +189,27 @@ pub spec fn marking(is_absent: [Bool], sites: [Size]) -> [Bool] {
   range_list(0, is_absent.size).map(site => is_absent[site] or sites.any(named => named == site))
 }
 
-pub spec fn can_leave_out(code: ErasureCode, is_absent: [Bool], sites: [Size]) -> Bool {
-  (every site in sites { site < code.sites() }) and any_remains(code, marking(is_absent, sites))
+// Whether the sites exist, and an equation remains with these absent.
+pub spec fn can_leave_out(sites: [Size], code: ErasureCode, is_absent: [Bool]) -> Bool {
+  (every site in sites { site < code.sites() }) and any_remains(code, is_absent)
 }
 
-pub spec fn is_ascending(sites: [Size]) -> Bool {
+// For each of the code's sites, whether it's one of these.
+pub spec fn absence_of(sites: [Size], code: ErasureCode) -> [Bool] {
+  marking(range_list(0, code.sites()).map(_ => false), sites)
+}
+
+pub spec fn are_the_absent(sites: [Size], is_absent: [Bool]) -> Bool {
+  is_ascending(sites) and every site: Size {
+    sites.has(site) == (site < is_absent.size and is_absent[site])
+  }
+}
+
+pub spec fn are_the_unchecked(sites: [Size], code: ErasureCode, is_absent: [Bool]) -> Bool {
+  is_ascending(sites)
+    and every site: Size { sites.has(site) == is_unchecked(code, is_absent, site) }
+}
+
+spec fn is_ascending(sites: [Size]) -> Bool {
   every at in 1..sites.size { sites[at - 1] < sites[at] }
 }

@@ -104,6 +104,17 @@ pub spec fn are_fair(judgments: [Judgment], code: ErasureCode) -> Bool {
   every judgment in judgments { verdict.is_due(code, judgment.stamps, judgment.verdict) }
 }
 
+// A site that had no part in some judgment is still absent.
+pub spec fn lack_only_the_absent(judgments: [Judgment], is_absent: [Bool]) -> Bool {
+  opaque
+
+  every judgment in judgments {
+    every site, stamp in judgment.stamps {
+      if stamp is none { site < is_absent.size and is_absent[site] }
+    }
+  }
+}
+
 // The report's findings are exactly the verdicts on single blocks, each in the list for its kind.
 pub spec fn has_findings_of(report: Report, judgments: [Judgment]) -> Bool {
   (every repair: Repair {

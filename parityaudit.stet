@@ -21,6 +21,7 @@ import ./wire { Request }
 
 pub type ErasureCode = erasure_code.ErasureCode
 pub type BadCode = erasure_code.BadCode
+pub type CantLeaveOut = equations.CantLeaveOut
 pub type Layout = layout.Layout
 pub type BlockSize = layout.BlockSize
 pub type Blocks = layout.Blocks
@@ -34,8 +35,9 @@ pub type Unsteady = report.Unsteady
 // This keeps a message to about 16 KiB. Any other ranges wait for a later round.
 const max_ranges_per_round = 1024
 
-// The first site whose reply is wrong or missing. If they're all good and there's another after
-// them, it's the number of sites. Once the audit has finished, it's 0.
+// The first site whose reply is wrong or missing, as an absent site's is unless it's empty. If
+// they're all good and there's another after them, it's the number of sites. Once the audit has
+// finished, it's 0.
 pub data BadReply { site: Size }
 
 BadReply is Shown {
@@ -44,26 +46,45 @@ BadReply is Shown {
   }
 }
 
-// Runs a whole audit. ask_all sends a request to every site, and returns their replies in order.
-// Use a new random seed each time, so that no damage can hide from one audit after another.
+// Runs a whole audit. ask_all sends a request to every present site, and returns their replies in
+// order, with an empty one for each absent site. Use a new random seed each time, so that no damage
+// can hide from one audit after another.
 pub fn audit<E>(
   take layout: Layout,
   seed: u64,
   ask_all: fn([u8]) -> List<List<u8>> fails E,
-) -> Report fails E | BadReply {
-  // It returns the report of a finished Auditor with this layout and seed, which judged each range
-  // by what ask_all returned for it. So Auditor's claims hold of that report.
-  claim if succeeds { is_outcome(result, old layout, Challenge.from_seed(seed)) }
+  absent: [Size] = [],
+) -> Report fails E | BadReply | CantLeaveOut {
+  spec is_absent = equations.absence_of(absent, (old layout).code)
+
+  // It returns the report of a finished Auditor with this layout, seed and absent sites, which
+  // judged each range by what ask_all returned for it. So Auditor's claims hold of that report.
+  claim if succeeds {
+    is_outcome(result, old layout, Challenge.from_seed(seed), is_absent)
+  }
+
   claim if succeeds { result.bytes_exchanged == bytes_carried() }
 
-  // An audit that saw a disagreement, in any round, is never clean.
-  claim if succeeds and saw_disagreement((old layout).code) { not result.is_clean() }
+  // An audit that saw a disagreement, in any round, is never clean, and the rest don't agree.
+  claim if succeeds and saw_disagreement((old layout).code) {
+    not result.is_clean() and not result.rest_agree()
+  }
 
-  // It only asks for bytes that the shards have, and only fails if the link does or a reply is bad.
-  claim before ask(request) { wire.is_within(request, (old layout).shard_size) }
-  claim if fails { has_link_failed((old layout).code.sites()) }
+  // An audit that left a site out is never clean, and names that site.
+  claim if succeeds {
+    every site in absent { result.absent.has(site) and not result.is_clean() }
+  }
 
-  var auditor = Auditor(layout, seed)
+  // It only asks for bytes that the shards have. It fails if these sites can't be left out, and
+  // otherwise only if the link does or a reply is bad.
+  spec can_start = equations.can_leave_out(absent, (old layout).code, is_absent)
+  claim before ask(request) {
+    can_start and wire.is_within(request, (old layout).shard_size)
+  }
+
+  claim if can_start { succeeds or has_link_failed(is_absent) } else { fails CantLeaveOut }
+
+  var auditor = Auditor(layout, seed, absent)
   auditor.finish(ask_all)
   auditor.report()
 }
@@ -73,7 +94,7 @@ pub type Auditor {
   pub readonly layout: Layout,
   internal readonly challenge: Challenge,
   internal readonly remaining: Equations,
-  // The report so far, apart from its unsteady ranges, which `report` works out from `unexplained`.
+  // The report so far, apart from what `report` works out from `remaining` and `unexplained`.
   internal readonly found: Report,
   internal readonly unexplained: Unexplained,
   // Every range that has been judged. It's only here for the claims.
@@ -84,6 +105,7 @@ pub type Auditor {
   // These hold whatever replies it's given, and wherever it's stopped.
   claim @remaining.code == @layout.code
   claim evidence.are_fair(@judgments, @layout.code)
+  claim evidence.lack_only_the_absent(@judgments, @remaining.is_absent)
   claim evidence.has_findings_of(@found, @judgments)
   claim evidence.accounts_for_blocks(@found, @judgments, @layout.block_count())
   claim evidence.are_tracked(@unexplained, @found, @judgments, @found.unfinished)
@@ -93,23 +115,32 @@ pub type Auditor {
     <= @found.bytes_exchanged
     <= @refused_bytes + 45 * @layout.code.sites() * @judgments.size
 
-pub fn Auditor.new(take layout: Layout, seed: u64) -> Auditor {
-  claim result.challenge == Challenge.from_seed(seed)
-  claim result.layout == old layout and result.judgments.is_empty()
-  claim result.found.bytes_exchanged == 0 and result.found.rounds == 0
+pub fn Auditor.new(take layout: Layout, seed: u64, absent: [Size] = []) -> Auditor
+    fails CantLeaveOut {
+  spec is_absent = equations.absence_of(absent, (old layout).code)
+  claim succeeds == equations.can_leave_out(absent, (old layout).code, is_absent)
+  claim if absent.is_empty() { succeeds }
+  claim if succeeds {
+    result.challenge == Challenge.from_seed(seed)
+      and result.layout == old layout
+      and result.remaining.is_absent == is_absent
+      and result.judgments.is_empty()
+      and result.found.bytes_exchanged == 0
+      and result.found.rounds == 0
+  }
 
+  remaining = Equations(layout.code).without(absent)
   var found = Report {}
   if layout.block_count() > 0 {
     found.unfinished.push(Blocks { first: 0, end: layout.block_count() })
   }
 
-  remaining = Equations(layout.code)
   challenge = Challenge.from_seed(seed)
   Auditor { layout, challenge, remaining, found, unexplained: Unexplained() }
 }
 
-// Returns what to send to every site, or none if the audit has finished. It stays the same until
-// its replies have been accepted.
+// Returns what to send to every present site, or none if the audit has finished. It stays the same
+// until its replies have been accepted.
 pub fn Auditor.request(self) -> List<u8>? {
   claim never panics
   claim (result is none) == @found.unfinished.is_empty()
@@ -127,12 +158,14 @@ pub fn Auditor.request(self) -> List<u8>? {
 // The newest ranges go first, which keeps the list of them short however much is damaged.
 internal fn Auditor.batch(self) -> [Blocks] { @found.unfinished.last_items(max_ranges_per_round) }
 
-// Takes every site's reply to the request, in order. If one is refused, the round's traffic is
-// counted and nothing else changes, so the request can be sent again. Once the audit has finished,
-// any replies are refused, and aren't counted, since no request was out.
+// Takes every site's reply to the request, in order, with an empty one for each absent site. If one
+// is refused, the round's traffic is counted and nothing else changes, so the request can be sent
+// again. Once the audit has finished, any replies are refused, and aren't counted, since no request
+// was out.
 pub fn Auditor.receive(edit self, replies: [List<u8>]) fails BadReply {
   spec asked = (old self).batch()
   spec had_finished = (old @found).unfinished.is_empty()
+  spec is_absent = (old @remaining).is_absent
 
   // No list of replies stops the caller's program, whenever it comes. It would take 2^63 bytes of
   // traffic to overflow the counts, or 2^48 unexplained ranges to fill their map.
@@ -140,18 +173,20 @@ pub fn Auditor.receive(edit self, replies: [List<u8>]) fails BadReply {
 
   claim if had_finished { fails BadReply { site: 0 } and identical(self, old self) }
 
-  // It takes the replies just when there's one for each site, which is its reply to this request.
+  // It takes the replies just when there's one for each site, which is its reply to this request,
+  // or is empty if it's absent.
   claim if not had_finished {
     (old self).request() is some(sent)
       and succeeds
-        == (replies.size == @layout.code.sites()
-          and every site, reply in replies { wire.is_reply(site, sent, asked.size, reply) })
+        == (replies.size == @layout.code.sites() and every site, reply in replies {
+          wire.belongs_at(site, is_absent[site], sent, asked.size, reply)
+        })
   }
 
   claim if not had_finished and fails BadReply { site } {
     (old self).request() is some(sent)
       and if site < min(replies.size, @layout.code.sites()) {
-        not wire.is_reply(site, sent, asked.size, replies[site])
+        not wire.belongs_at(site, is_absent[site], sent, asked.size, replies[site])
       } else {
         site == min(replies.size, @layout.code.sites()) and replies.size != @layout.code.sites()
       }
@@ -170,31 +205,39 @@ pub fn Auditor.receive(edit self, replies: [List<u8>]) fails BadReply {
       and @judgments == old @judgments
   }
 
-  // A round's bytes are all counted. One that's accepted costs each site 13, and 32 for each range.
-  spec cost = (old @layout).code.sites() * (9 + 16 * asked.size) + replies.sum(reply => reply.size)
+  // A round's bytes are all counted. One that's accepted costs each present site 13, and 32 for
+  // each range.
+  spec present = is_absent.count(absent => not absent)
+  spec cost = present * (9 + 16 * asked.size) + replies.sum(reply => reply.size)
   claim if not had_finished {
     @found.bytes_exchanged == old @found.bytes_exchanged + cost
       and @found.rounds == old @found.rounds + 1
       and @refused_bytes == old @refused_bytes + if fails { cost } else { 0 }
   }
 
-  claim if succeeds {
-    cost == replies.size * (13 + 32 * asked.size) and asked.size >= 1
-  }
+  claim if succeeds { cost == present * (13 + 32 * asked.size) and asked.size >= 1 }
 
   claim @layout == old @layout and @challenge == old @challenge
+  claim identical(@remaining, old @remaining)
 
   request = @request() else fail BadReply { site: 0 }
   batch = copy @batch()
   sites = @layout.code.sites()
-  @found.count_round(sites, request, replies)
+  @found.count_round(@remaining.present_sites(), request, replies)
 
   var stamps_by_site = List<List<Stamp>>()
   for site in 0..min(sites, replies.size) {
-    invariant every of_site in stamps_by_site { of_site.size == batch.size }
+    invariant every earlier, of_site in stamps_by_site {
+      of_site.size == if is_absent[earlier] { 0 } else { batch.size }
+    }
 
-    stamps = wire.decode_reply(site, request, batch.size, replies[site]) else break
-    stamps_by_site.push(stamps)
+    if @remaining.is_absent[site] {
+      if not replies[site].is_empty() { break }
+      stamps_by_site.push([])
+    } else {
+      stamps = wire.decode_reply(site, request, batch.size, replies[site]) else break
+      stamps_by_site.push(stamps)
+    }
   }
 
   if stamps_by_site.size < sites or replies.size > sites {
@@ -243,7 +286,7 @@ fn Auditor.finish<E>(edit self, ask_all: fn([u8]) -> List<List<u8>> fails E) fai
 
   // No replies can keep it going.
   claim terminates
-  claim if fails { has_link_failed(@layout.code.sites()) }
+  claim if fails { has_link_failed(@remaining.is_absent) }
   claim if succeeds {
     @found.unfinished.is_empty() and @refused_bytes == old @refused_bytes and @has_only_answers()
   }
@@ -257,6 +300,7 @@ fn Auditor.finish<E>(edit self, ask_all: fn([u8]) -> List<List<u8>> fails E) fai
   }
 
   claim @layout == old @layout and @challenge == old @challenge
+  claim identical(@remaining, old @remaining)
 
   while @request() is some(request) {
     decreases 2 * @layout.block_count() - @judgments.size
@@ -268,9 +312,9 @@ fn Auditor.finish<E>(edit self, ask_all: fn([u8]) -> List<List<u8>> fails E) fai
     replies = ask(request, ask_all)
     @receive(replies)
 
-    // Each reply stands for a request too.
+    // Each present site's reply stands for a request too.
     prove @found.bytes_exchanged
-      == before.found.bytes_exchanged + replies.sum(reply => 2 * reply.size + 5)
+      == before.found.bytes_exchanged + replies.sum(reply => with_its_request(reply))
     proof a_round_adds_answers(before, self, request, replies)
     proof evidence.a_round_judges_every_disagreement(
       before.judgments,
@@ -289,20 +333,39 @@ fn ask<E>(request: [u8], ask_all: fn([u8]) -> List<List<u8>> fails E) -> List<Li
 
 pub fn Auditor.bytes_exchanged(self) -> Int { @found.bytes_exchanged }
 
-// Returns what's been found so far, with each list in order of block.
+// Whether the site has been left out, so that it's to be sent nothing.
+pub fn Auditor.is_absent(self, site: Size) -> Bool {
+  require site < @layout.code.sites()
+
+  @remaining.is_absent[site]
+}
+
+// Returns what's been found so far, with each list in order of block or site.
 pub fn Auditor.report(self) -> Report {
   claim result.is_sorted() and result.has_same_entries(@found)
   claim evidence.has_findings_of(result, @judgments)
   claim evidence.accounts_for_blocks(result, @judgments, @layout.block_count())
   claim evidence.shows_disagreements(result, @judgments, @layout.code)
   claim evidence.justify_the_unsteady(@judgments, result)
+  claim names_the_sites(result, @layout.code, @remaining.is_absent)
 
-  // An audit that saw a disagreement is never clean.
-  claim if evidence.any_disagreed(@judgments, @layout.code) { not result.is_clean() }
+  // An audit that saw a disagreement is never clean, and the rest don't agree.
+  claim if evidence.any_disagreed(@judgments, @layout.code) {
+    not result.is_clean() and not result.rest_agree()
+  }
+
+  // An audit that judged any range without a site is never clean, and names that site.
+  claim every judgment in @judgments {
+    every site, stamp in judgment.stamps {
+      if stamp is none { result.absent.has(site) and not result.is_clean() }
+    }
+  }
 
   var sorted = copy @found
   sorted.sort()
   sorted.unsteady = @unexplained.unsteady(@found.unfinished)
+  sorted.absent = @remaining.absent()
+  sorted.unchecked = @remaining.unchecked()
   proof evidence.tracking_gives_the_unsteady(@unexplained, @found, sorted, @judgments, @layout.code)
   sorted
 }
@@ -313,16 +376,30 @@ internal spec fn Auditor.is_asked_by(self, request: [u8]) -> Bool {
     and wire.is_request(request, @challenge, @batch().map(blocks => @layout.span_of(blocks)))
 }
 
-internal spec fn is_outcome(finished: Report, audited: Layout, challenge: Challenge) -> Bool {
-  finished.unfinished.is_empty() and finished.is_sorted() and any auditor: Auditor {
-    auditor.layout == audited
-      and auditor.challenge == challenge
-      and auditor.refused_bytes == 0
-      and finished.has_same_entries(auditor.found)
-      and evidence.shows_disagreements(finished, auditor.judgments, audited.code)
-      and evidence.justify_the_unsteady(auditor.judgments, finished)
-      and auditor.has_only_answers()
-  }
+internal spec fn names_the_sites(taken: Report, code: ErasureCode, is_absent: [Bool]) -> Bool {
+  equations.are_the_absent(taken.absent, is_absent)
+    and equations.are_the_unchecked(taken.unchecked, code, is_absent)
+}
+
+internal spec fn is_outcome(
+  finished: Report,
+  audited: Layout,
+  challenge: Challenge,
+  is_absent: [Bool],
+) -> Bool {
+  finished.unfinished.is_empty()
+    and finished.is_sorted()
+    and names_the_sites(finished, audited.code, is_absent)
+    and any auditor: Auditor {
+      auditor.layout == audited
+        and auditor.challenge == challenge
+        and auditor.remaining.is_absent == is_absent
+        and auditor.refused_bytes == 0
+        and finished.has_same_entries(auditor.found)
+        and evidence.shows_disagreements(finished, auditor.judgments, audited.code)
+        and evidence.justify_the_unsteady(auditor.judgments, finished)
+        and auditor.has_only_answers()
+    }
 }
 
 // Whether each of its judgments is by the replies to a request that was sent.
@@ -338,17 +415,21 @@ spec fn saw_disagreement(code: ErasureCode) -> Bool {
   any ask(_) returned replies { evidence.have_disagreement(replies, code) }
 }
 
-spec fn has_link_failed(sites: Int) -> Bool {
+spec fn has_link_failed(is_absent: [Bool]) -> Bool {
   ask failed _
-    or any ask(request) returned replies { not wire.are_replies(sites, request, replies) }
+    or any ask(request) returned replies { not wire.are_replies(is_absent, request, replies) }
 }
 
-// What has crossed the link, if every reply was good. A good one is 5 bytes shorter than its
-// request.
+// What has crossed the link, if every reply was good.
 spec fn bytes_carried() -> Int {
   ask.calls.sum(call => if call.result is some(replies) {
-    replies.sum(reply => 2 * reply.size + 5)
+    replies.sum(reply => with_its_request(reply))
   } else {
     0
   })
+}
+
+// A good reply is 5 bytes shorter than its request, and an absent site is sent nothing.
+spec fn with_its_request(reply: [u8]) -> Int {
+  if reply.is_empty() { 0 } else { 2 * reply.size + 5 }
 }

@@ -16,18 +16,24 @@ import ./verdict { Stamp, absence_in, judge, signatures_of }
 import ./wire { Request }
 
 // A whole audit, from the sites' bytes to the caller's report, of sites that hold any bytes at any
-// generations. No write lands while it runs.
-pub fn audit_of(cluster: Cluster, seed: u64) -> Report {
+// generations. It leaves out the sites that are down, and no write lands while it runs.
+pub fn audit_of(cluster: Cluster, seed: u64, absent: [Size]) -> Report {
+  proved require equations.absence_of(absent, cluster.layout.code) == cluster.is_down()
+  proved require equations.can_leave_out(absent, cluster.layout.code, cluster.is_down())
+
   // Sites that answer truthfully are never refused.
   claim succeeds and result.unfinished.is_empty()
-  claim succeeds and is_clean_if_sound(result, cluster)
+  claim succeeds and lists_nothing_if_sound(result, cluster)
   claim succeeds and raises_no_false_alarm(result, cluster)
   claim succeeds and blames_no_bystander(result, cluster)
   claim succeeds and clears_only_by_signatures(result, cluster, Challenge.from_seed(seed))
   claim succeeds and exchanges_little(result, cluster)
 
+  // So with nobody absent, sound shards are clean.
+  claim succeeds and if absent.is_empty() { result.is_clean() == result.lists_nothing() }
+
   challenge = Challenge.from_seed(seed)
-  report = audit_by_true_replies(cluster, seed)
+  report = audit_by_true_replies(cluster, seed, absent)
 
   // Every reply was true, so every judgment that was read from one is.
   prove every auditor: Auditor {
@@ -42,16 +48,17 @@ pub fn audit_of(cluster: Cluster, seed: u64) -> Report {
   report
 }
 
-// Shards that agree, at sites that are all up to date, are clean.
-pub spec fn is_clean_if_sound(report: Report, cluster: Cluster) -> Bool {
+// If the present sites agree, and are all up to date, no block or range is listed.
+pub spec fn lists_nothing_if_sound(report: Report, cluster: Cluster) -> Bool {
   opaque
 
-  report.is_clean() or any block in 0..cluster.layout.block_count() { not is_sound(cluster, block) }
+  report.lists_nothing()
+    or any block in 0..cluster.layout.block_count() { not is_sound(cluster, block) }
 }
 
-// A block is only listed for repair, or as inconsistent, if every site has it at one generation
-// and its bytes really disagree. So a late or lost write gets nobody blamed. An unsteady range
-// also has bytes that really disagree.
+// A block is only listed for repair, or as inconsistent, if every present site has it at one
+// generation and its bytes really disagree. So a late or lost write gets nobody blamed. An unsteady
+// range also has bytes that really disagree.
 pub spec fn raises_no_false_alarm(report: Report, cluster: Cluster) -> Bool {
   opaque
 
@@ -92,7 +99,7 @@ pub spec fn is_mended_at(site: Int, block: Int, cluster: Cluster, mended: Cluste
 }
 
 // A block that isn't listed is in a range where the signatures of the sites' bytes satisfy every
-// equation.
+// remaining equation.
 pub spec fn clears_only_by_signatures(
   report: Report,
   cluster: Cluster,
@@ -166,8 +173,8 @@ pub port Outside {
 
 pub data Down {}
 
-pub fn audit_over_any_link(layout: Layout, seed: u64) -> Report {
-  parityaudit.audit(layout, seed, request => Outside.ask_all(request))
+pub fn audit_over_any_link(layout: Layout, seed: u64, absent: [Size]) -> Report {
+  parityaudit.audit(layout, seed, request => Outside.ask_all(request), absent)
 }
 
 // A reader can also put any other signer in place of the one that it's lent.

@@ -11,7 +11,8 @@ pub data Repair { block: Size, site: Size, generation: Generation }
 // site that the equations singled out in that read, if they did. It isn't a repair.
 pub data Unsteady { blocks: Blocks, site: Size? }
 
-// A block that's in none of the five lists was found to agree.
+// A block that's in none of the first five lists was found to agree, at the sites that are neither
+// absent nor unchecked.
 pub data Report {
   repairs: List<Repair> = [],
   // Blocks that disagree, with no culprit named.
@@ -24,23 +25,36 @@ pub data Report {
   unsteady: List<Unsteady> = [],
   // What's still to be checked or narrowed. It's empty once the audit has finished.
   unfinished: List<Blocks> = [],
+  // The sites that were left out, from the start or partway through.
+  absent: List<Size> = [],
+  // Present sites that are in no remaining equation, so that nothing could show their damage.
+  unchecked: List<Size> = [],
   // The requests and replies, to and from all of the sites.
   bytes_exchanged: Int = 0,
   rounds: Int = 0,
 }
 
-// Whether every block was compared, and no read disagreed.
+// Whether every block was compared at every site, and no read disagreed.
 pub fn Report.is_clean(self) -> Bool {
-  claim result == (@unsteady.is_empty() and every block: Size { not @lists(block) })
+  claim result == (@absent.is_empty() and @unchecked.is_empty() and @lists_nothing())
 
-  @repairs.is_empty()
+  @absent.is_empty() and @rest_agree()
+}
+
+// Whether every block was compared at every present site, and no read disagreed. Ask this before
+// you rebuild an absent site's shard from the others.
+pub fn Report.rest_agree(self) -> Bool {
+  claim result == (@unchecked.is_empty() and @lists_nothing())
+
+  @unchecked.is_empty()
+    and @repairs.is_empty()
     and @inconsistent.is_empty()
     and @mixed_generations.is_empty()
     and @unsteady.is_empty()
     and @unfinished.is_empty()
 }
 
-// Counts a request that went to each of the sites, and whatever came back.
+// Counts a request that went to each of this many sites, and whatever came back.
 internal fn Report.count_round(edit self, sites: Int, request: [u8], replies: [List<u8>]) {
   @rounds += 1
   @bytes_exchanged += sites * request.size + replies.sum(reply => reply.size)
@@ -90,6 +104,10 @@ pub spec fn Report.lists(self, block: Int) -> Bool {
     or @inconsistent.has(block)
     or @mixed_generations.has(block)
     or any blocks in @unfinished { blocks.has(block) }
+}
+
+pub spec fn Report.lists_nothing(self) -> Bool {
+  @unsteady.is_empty() and every block: Size { not @lists(block) }
 }
 
 pub spec fn Report.lists_within(self, range: Blocks) -> Bool {
@@ -163,7 +181,7 @@ pub spec fn Report.is_sorted(self) -> Bool {
     and every at in 1..@unfinished.size { @unfinished[at - 1].first <= @unfinished[at].first }
 }
 
-// It leaves out the unsteady ranges, which an Auditor keeps elsewhere.
+// It leaves out the unsteady ranges and the lists of sites, which an Auditor keeps elsewhere.
 internal spec fn Report.has_same_entries(self, other: Report) -> Bool {
   is_permutation(@repairs, other.repairs)
     and is_permutation(@inconsistent, other.inconsistent)

@@ -16,12 +16,22 @@ test "sorting puts each list in order of block, and changes nothing else" {
   expect report == listing([0, 1, 2, 3])
 }
 
-test "an entry in any one list means that a report isn't clean" {
+test "an entry in any one list means that a report isn't clean, and the rest don't agree" {
   all = listing([0])
-  expect Report { bytes_exchanged: 270, rounds: 1 }.is_clean()
-  expect not Report { repairs: all.repairs }.is_clean()
-  expect not Report { inconsistent: all.inconsistent }.is_clean()
-  expect not Report { mixed_generations: all.mixed_generations }.is_clean()
-  expect not Report { unsteady: all.unsteady }.is_clean()
-  expect not Report { unfinished: all.unfinished }.is_clean()
+  report = each(
+    Report { repairs: all.repairs },
+    Report { inconsistent: all.inconsistent },
+    Report { mixed_generations: all.mixed_generations },
+    Report { unsteady: all.unsteady },
+    Report { unfinished: all.unfinished },
+    Report { unchecked: [1] },
+  )
+
+  expect not report.is_clean() and not report.rest_agree()
+}
+
+test "with nothing listed the rest agree, but a report is only clean if nobody is absent" {
+  report = Report { bytes_exchanged: 270, rounds: 1 }
+  expect report.is_clean() and report.rest_agree()
+  expect not Report { absent: [1] }.is_clean() and Report { absent: [1] }.rest_agree()
 }

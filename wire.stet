@@ -124,11 +124,24 @@ pub spec fn is_within(request: [u8], shard_size: Int) -> Bool {
   }
 }
 
-// Whether these are the replies of this many sites to a request, in order.
-pub spec fn are_replies(sites: Int, request: [u8], replies: [List<u8>]) -> Bool {
+// Whether these are the sites' replies to a request, in order, given which sites are absent.
+pub spec fn are_replies(is_absent: [Bool], request: [u8], replies: [List<u8>]) -> Bool {
   9 <= request.size <= 1 << 48
-    and replies.size == sites <= 1 << 48
-    and every site, reply in replies { is_reply(site, request, (request.size - 9) / 16, reply) }
+    and replies.size == is_absent.size <= 1 << 48
+    and every site, reply in replies {
+      belongs_at(site, is_absent[site], request, (request.size - 9) / 16, reply)
+    }
+}
+
+// Whether this belongs in the site's place in a list of replies. An absent site's place is empty.
+pub spec fn belongs_at(
+  site: Size,
+  is_absent: Bool,
+  request: [u8],
+  count: Size,
+  reply: [u8],
+) -> Bool {
+  if is_absent { reply.is_empty() } else { is_reply(site, request, count, reply) }
 }
 
 // Whether this has `count` stamps, and is sealed for this site and request.

@@ -66,21 +66,25 @@ proof fn an_answer_is_truthful(
 }
 
 // These claims are apart from audit_of's, since the prover only finds them on their own.
-fn audit_by_true_replies(cluster: Cluster, seed: u64) -> Report {
+fn audit_by_true_replies(cluster: Cluster, seed: u64, absent: [Size]) -> Report {
+  proved require equations.absence_of(absent, cluster.layout.code) == cluster.is_down()
+  proved require equations.can_leave_out(absent, cluster.layout.code, cluster.is_down())
+
   claim every parityaudit.ask(request) returned replies { are_truthful(cluster, request, replies) }
   claim every parityaudit.ask(request) returned replies {
-    wire.are_replies(cluster.layout.code.sites(), request, replies)
+    wire.are_replies(cluster.is_down(), request, replies)
   }
 
   claim succeeds
 
-  parityaudit.audit(cluster.layout, seed, request => ask_sites(cluster, request))
+  parityaudit.audit(cluster.layout, seed, request => ask_sites(cluster, request), absent)
 }
 
 fn ask_sites(cluster: Cluster, request: [u8]) -> List<List<u8>> {
+  proved require cluster.is_down().has(false)
+
   claim if succeeds {
-    are_truthful(cluster, request, result)
-      and wire.are_replies(cluster.layout.code.sites(), request, result)
+    are_truthful(cluster, request, result) and wire.are_replies(cluster.is_down(), request, result)
   }
 
   claim if wire.is_within(request, cluster.layout.shard_size) { succeeds }
@@ -196,7 +200,7 @@ proof fn findings_are_true(
 ) {
   require has_audited(auditor, cluster, challenge, report)
   claim raises_no_false_alarm(report, cluster)
-  claim is_clean_if_sound(report, cluster)
+  claim lists_nothing_if_sound(report, cluster)
 
   prove every judgment in auditor.judgments { is_true_of_its_block(judgment, cluster) } by {
     a_verdict_on_a_block_is_true(judgment, cluster, challenge)
@@ -321,7 +325,7 @@ proof fn only_unsound_blocks_cost_bytes(
 }
 
 spec fn keeps_the_rules(report: Report, cluster: Cluster, challenge: Challenge) -> Bool {
-  is_clean_if_sound(report, cluster)
+  lists_nothing_if_sound(report, cluster)
     and raises_no_false_alarm(report, cluster)
     and blames_no_bystander(report, cluster)
     and clears_only_by_signatures(report, cluster, challenge)

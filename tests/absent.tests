@@ -1,0 +1,121 @@
+// Audits that leave some sites out.
+
+import parityaudit { Auditor, BadReply, ErasureCode, Layout, Repair, Report }
+import parityaudit/simulation { Cluster }
+
+// It's in block 122.
+const bad_byte = 500_000
+
+// Shards of 256 blocks of 4096 bytes, with the bad byte damaged at some sites.
+fn cluster_of(code: ErasureCode, damaged: [Size]) -> Cluster {
+  var cluster = Cluster(Layout { code, shard_size: 1 << 20 }, 1)
+  for site in damaged { cluster.damage(site, bad_byte) }
+  cluster
+}
+
+fn cluster_with(parity_sites: Size, damaged: [Size] = []) -> Cluster {
+  cluster_of(ErasureCode.cauchy(4, parity_sites), damaged)
+}
+
+fn audit_without(cluster: Cluster, absent: [Size]) -> Report {
+  parityaudit.audit(cluster.layout, 1, request => ask_present(cluster, absent, request), absent)
+}
+
+fn ask_present(cluster: Cluster, absent: [Size], request: [u8]) -> List<List<u8>> {
+  List.filled_by(cluster.layout.code.sites(), site => {
+    if absent.has(site) { [] } else { cluster.ask(site, request) }
+  })
+}
+
+fn repair_at(site: Size, generation: u64 = 0) -> List<Repair> {
+  [Repair { block: 122, site, generation }]
+}
+
+test "the rest agree whatever an absent site holds, but the report isn't clean" {
+  damaged: List<Size> = each([], [1])
+  found = audit_without(cluster_with(2, damaged), [1])
+  expect found == Report { absent: [1], bytes_exchanged: 225, rounds: 1 }
+  expect found.rest_agree() and not found.is_clean()
+}
+
+test "with one of two parities used up, damage is found but nobody is named" {
+  found = audit_without(cluster_with(2, damaged: [2]), [1])
+  expect found == Report { absent: [1], inconsistent: [122], bytes_exchanged: 3305, rounds: 9 }
+  expect not found.rest_agree() and not found.is_clean()
+}
+
+test "with three parities, a culprit is named with one site absent, but not with two" {
+  cluster = cluster_with(3, damaged: [2])
+  expect audit_without(cluster, [1])
+    == Report { absent: [1], repairs: repair_at(2), bytes_exchanged: 3966, rounds: 9 }
+  expect audit_without(cluster, [5, 1, 5])
+    == Report { absent: [1, 5], inconsistent: [122], bytes_exchanged: 3305, rounds: 9 }
+}
+
+test "an audit doesn't start without a site that doesn't exist, or with no equation" {
+  layout = Layout { code: ErasureCode.cauchy(4, 2), shard_size: each(0, 1 << 20) }
+  expect Auditor(layout, 1, absent: [0, 5]) fails :no_equation_left
+  expect Auditor(layout, 1, absent: [6]) fails :no_such_site(6)
+  expect parityaudit.audit(layout, 1, _ => panic("asked"), absent: [0, 5]) fails :no_equation_left
+  expect parityaudit.audit(layout, 1, _ => panic("asked"), absent: [6]) fails :no_such_site(6)
+}
+
+test "empty shards aren't clean with a site absent" {
+  cluster = Cluster(Layout { code: ErasureCode.cauchy(4, 2), shard_size: 0 }, 1)
+  expect audit_without(cluster, [1]) == Report { absent: [1] }
+}
+
+test "the rest don't agree while a site is unchecked, and the others are still audited" {
+  pairs = ErasureCode.from_rows([[1, 1, 0, 0], [0, 0, 1, 1]])
+  hidden = audit_without(cluster_of(pairs, damaged: [1]), [0])
+  expect hidden == Report { absent: [0], unchecked: [1, 4], bytes_exchanged: 225, rounds: 1 }
+  expect not hidden.rest_agree() and not hidden.is_clean()
+
+  expect audit_without(cluster_of(pairs, damaged: [2]), [0])
+    == Report { ..hidden, inconsistent: [122], bytes_exchanged: 3305, rounds: 9 }
+}
+
+test "a third row checks those sites, though it can't tell them apart" {
+  code = ErasureCode.from_rows([[1, 1, 0, 0], [0, 0, 1, 1], [1, 2, 4, 8]])
+  expect audit_without(cluster_of(code, damaged: [2]), [0])
+    == Report { absent: [0], repairs: repair_at(2), bytes_exchanged: 3966, rounds: 9 }
+  expect audit_without(cluster_of(code, damaged: [1]), [0])
+    == Report { absent: [0], inconsistent: [122], bytes_exchanged: 3966, rounds: 9 }
+}
+
+test "with a site that's behind left out, its blocks are compared among the others" {
+  behind = each(4, 0)
+  var cluster = cluster_with(3)
+  cluster.pause(behind)
+  cluster.write(122)
+  cluster.damage(2, bad_byte)
+  expect audit_without(cluster, [behind]) == Report {
+    absent: [behind],
+    repairs: repair_at(2, generation: 1),
+    bytes_exchanged: 3966,
+    rounds: 9,
+  }
+}
+
+test "a reply in an absent site's place is refused, and counted" {
+  cluster = cluster_with(2)
+  var auditor = Auditor(cluster.layout, 1, absent: [1])
+  var replies = cluster.ask_all(auditor.request() else panic("no first round"))
+  expect auditor.receive(replies) fails BadReply { site: 1 }
+  expect auditor.report().bytes_exchanged == 245 and auditor.report().rounds == 1
+  expect not auditor.report().rest_agree()
+
+  replies[1] = []
+  auditor.receive(replies)
+  expect auditor.report() == Report { absent: [1], bytes_exchanged: 470, rounds: 2 }
+  expect auditor.report().rest_agree()
+}
+
+test "an absent site's place has to be there, and a present site's can't be empty" {
+  var cluster = cluster_with(2), auditor = Auditor(cluster.layout, 1, absent: [5])
+  cluster.take_down(5)
+  var replies = cluster.ask_all(auditor.request() else panic("no first round"))
+  expect auditor.receive(replies[..5]) fails BadReply { site: 5 }
+  replies[3] = []
+  expect auditor.receive(replies) fails BadReply { site: 3 }
+}
