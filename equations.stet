@@ -7,13 +7,14 @@
 import ./erasure_code { ErasureCode }
 import ./field
 
-pub type CantLeaveOut = no_such_site(Size) | no_equation_left
+pub type CantLeaveOut = no_such_site(Size) | no_equation_left | audit_finished
 
 CantLeaveOut is Shown {
   fn text(self) -> Text {
     match self {
       :no_such_site(site) => "there's no site {site}"
       :no_equation_left => "no equation would remain to check the other sites by"
+      :audit_finished => "the audit has finished"
     }
   }
 }
@@ -46,6 +47,7 @@ pub fn Equations.new(code: ErasureCode) -> Equations {
 pub fn Equations.without(take self, sites: [Size]) -> Equations fails CantLeaveOut {
   claim succeeds == can_leave_out(sites, old @code, marking(old @is_absent, sites))
   claim if fails :no_such_site(site) { sites.has(site) and site >= (old @code).sites() }
+  claim never (fails :audit_finished)
   claim if fails :no_equation_left {
     every site in sites { site < (old @code).sites() }
   }

@@ -89,7 +89,8 @@ pub fn audit<E>(
   auditor.report()
 }
 
-// An audit that's run a round at a time, for a caller that wants to retry a round or stop early.
+// An audit that's run a round at a time, for a caller that wants to retry a round, drop a site or
+// stop early.
 pub type Auditor {
   pub readonly layout: Layout,
   internal readonly challenge: Challenge,
@@ -279,6 +280,21 @@ pub fn Auditor.receive(edit self, replies: [List<u8>]) fails BadReply {
     )
     @judgments = proof_only(@judgments + [judgment])
   }
+}
+
+// Leaves a site out of the rest of the audit. What was found stays, and so does the request.
+pub fn Auditor.drop_site(edit self, site: Size) fails CantLeaveOut {
+  spec had_finished = (old @found).unfinished.is_empty()
+  spec is_absent = equations.marking((old @remaining).is_absent, [site])
+
+  claim succeeds == (not had_finished and equations.can_leave_out([site], @layout.code, is_absent))
+  claim (fails :audit_finished) == had_finished
+  claim (fails :no_such_site(_)) == (not had_finished and site >= @layout.code.sites())
+  claim if fails { identical(self, old self) } else { @remaining.is_absent == is_absent }
+  claim identical(self, Auditor { ..old self, remaining: @remaining })
+
+  if @found.unfinished.is_empty() { fail :audit_finished }
+  @remaining = @remaining.without([site])
 }
 
 fn Auditor.finish<E>(edit self, ask_all: fn([u8]) -> List<List<u8>> fails E) fails E | BadReply {

@@ -1,6 +1,6 @@
 // Audits that leave some sites out.
 
-import parityaudit { Auditor, BadReply, ErasureCode, Layout, Repair, Report }
+import parityaudit { Auditor, BadReply, Blocks, ErasureCode, Layout, Repair, Report, Unsteady }
 import parityaudit/simulation { Cluster }
 
 // It's in block 122.
@@ -25,6 +25,18 @@ fn ask_present(cluster: Cluster, absent: [Size], request: [u8]) -> List<List<u8>
   List.filled_by(cluster.layout.code.sites(), site => {
     if absent.has(site) { [] } else { cluster.ask(site, request) }
   })
+}
+
+fn run_rounds(edit auditor: Auditor, cluster: Cluster, rounds: Int) {
+  for _ in 0..rounds {
+    request = auditor.request() else panic("too few rounds")
+    auditor.receive(ask_present(cluster, auditor.report().absent, request))
+  }
+}
+
+fn finish(edit auditor: Auditor, cluster: Cluster) -> Report {
+  while auditor.request() is not none { run_rounds(edit auditor, cluster, 1) }
+  auditor.report()
 }
 
 fn repair_at(site: Size, generation: u64 = 0) -> List<Repair> {
@@ -118,4 +130,83 @@ test "an absent site's place has to be there, and a present site's can't be empt
   expect auditor.receive(replies[..5]) fails BadReply { site: 5 }
   replies[3] = []
   expect auditor.receive(replies) fails BadReply { site: 3 }
+}
+
+test "a drop that's refused changes nothing, and nor does dropping an absent site" {
+  cluster = cluster_with(2, damaged: [2])
+  var auditor = Auditor(cluster.layout, 1, absent: [1])
+  run_rounds(edit auditor, cluster, 3)
+  expect auditor.drop_site(0) fails :no_equation_left
+  expect auditor.drop_site(6) fails :no_such_site(6)
+  auditor.drop_site(1)
+  expect finish(edit auditor, cluster)
+    == Report { absent: [1], inconsistent: [122], bytes_exchanged: 3305, rounds: 9 }
+}
+
+test "no site can be dropped after the last round" {
+  cluster = cluster_with(2)
+  var auditor = Auditor(cluster.layout, 1)
+  run_rounds(edit auditor, cluster, 1)
+  expect auditor.drop_site(each(1, 6)) fails :audit_finished
+  expect auditor.report() == Report { bytes_exchanged: 270, rounds: 1 }
+  expect auditor.report().is_clean() and auditor.report().rest_agree()
+}
+
+// Site 2 is damaged, and a site goes down after round 3.
+fn report_after_losing(site: Size) -> Report {
+  var cluster = cluster_with(2, damaged: [2]), auditor = Auditor(cluster.layout, 1)
+  run_rounds(edit auditor, cluster, 3)
+  cluster.take_down(site)
+  request = auditor.request() else panic("no fourth round")
+  expect auditor.receive(cluster.ask_all(request)) fails BadReply { site }
+
+  auditor.drop_site(site)
+  expect auditor.is_absent(site) and auditor.request() == request
+  finish(edit auditor, cluster)
+}
+
+test "an audit goes on with the same request once a site that went down is dropped" {
+  expect report_after_losing(5)
+    == Report { absent: [5], inconsistent: [122], bytes_exchanged: 3930, rounds: 10 }
+}
+
+test "a disagreement isn't forgotten when its culprit is dropped" {
+  found = report_after_losing(2)
+  unsteady = Unsteady { blocks: Blocks { first: 64, end: 128 }, site: 2 }
+  expect found == Report { absent: [2], unsteady: [unsteady], bytes_exchanged: 2005, rounds: 5 }
+  expect not found.rest_agree()
+}
+
+test "a repair stays when its site is dropped" {
+  var cluster = Cluster(Layout { code: ErasureCode.cauchy(4, 2), shard_size: 3 * 4096 }, 1)
+  cluster.damage(2, 0)
+  cluster.damage(2, 2 * 4096)
+  var auditor = Auditor(cluster.layout, 1)
+  run_rounds(edit auditor, cluster, 2)
+  auditor.drop_site(2)
+  expect finish(edit auditor, cluster) == Report {
+    absent: [2],
+    repairs: [Repair { block: 0, site: 2, generation: 0 }],
+    unsteady: [Unsteady { blocks: Blocks { first: 1, end: 3 }, site: 2 }],
+    bytes_exchanged: 1117,
+    rounds: 3,
+  }
+}
+
+test "a site that's dropped while its reply is on the way isn't counted as asked" {
+  cluster = cluster_with(2)
+  var auditor = Auditor(cluster.layout, 1)
+  replies = cluster.ask_all(auditor.request() else panic("no first round"))
+  auditor.drop_site(1)
+  expect auditor.receive(replies) fails BadReply { site: 1 }
+  expect auditor.bytes_exchanged() == 245
+}
+
+test "a report has the absent and unchecked sites as they stand when it's taken" {
+  code = ErasureCode.from_rows([[1, 1, 0, 0], [0, 0, 1, 1]])
+  var auditor = Auditor(Layout { code, shard_size: 1 }, 1)
+  auditor.drop_site(4)
+  expect auditor.report().absent == [4] and auditor.report().unchecked == [0, 1]
+  auditor.drop_site(0)
+  expect auditor.report().absent == [0, 4] and auditor.report().unchecked == [1]
 }
