@@ -5,7 +5,7 @@ part laws/evidence
 
 import ./erasure_code { ErasureCode }
 import ./layout { Blocks, Layout }
-import ./report { Repair, Report, Unsteady }
+import ./report { MixedBlock, Repair, Report, Unsteady }
 import ./signature { Challenge }
 import ./unexplained { Unexplained }
 import ./verdict { Stamp, Verdict }
@@ -22,7 +22,11 @@ pub spec fn Judgment.is_on(self, block: Int) -> Bool {
 pub spec fn Judgment.calls_for(self, repair: Repair) -> Bool {
   @is_on(repair.block)
     and @verdict == :culprit(repair.site)
-    and verdict.is_first_generation(@stamps, repair.generation)
+    and repair.generation == verdict.generation_in(@stamps)
+}
+
+pub spec fn Judgment.shows(self, mixed: MixedBlock) -> Bool {
+  @is_on(mixed.block) and @verdict is :mixed_generations and mixed.is_from(@blocks.first, @stamps)
 }
 
 pub spec fn Judgment.clears(self, block: Int) -> Bool {
@@ -124,10 +128,8 @@ pub spec fn has_findings_of(report: Report, judgments: [Judgment]) -> Bool {
       report.inconsistent.has(block)
         == any judgment in judgments { judgment.is_on(block) and judgment.verdict is :inconsistent }
     })
-    and every block: Size {
-      report.mixed_generations.has(block) == any judgment in judgments {
-        judgment.is_on(block) and judgment.verdict is :mixed_generations
-      }
+    and every mixed: MixedBlock {
+      report.mixed_generations.has(mixed) == any judgment in judgments { judgment.shows(mixed) }
     }
 }
 
@@ -184,7 +186,7 @@ pub spec fn is_followed_up(blocks: Blocks, unexplained: Unexplained, report: Rep
 pub spec fn times_accounted_for(block: Int, report: Report, judgments: [Judgment]) -> Int {
   report.repairs.count(repair => repair.block == block)
     + report.inconsistent.count(each => each == block)
-    + report.mixed_generations.count(each => each == block)
+    + report.mixed_generations.count(mixed => mixed.block == block)
     + report.unfinished.count(blocks => blocks.has(block))
     + judgments.count(judgment => judgment.clears(block))
 }

@@ -30,6 +30,7 @@ pub type Generation = verdict.Generation
 pub type Signer = signer.Signer
 pub type Report = report.Report
 pub type Repair = report.Repair
+pub type MixedBlock = report.MixedBlock
 pub type Unsteady = report.Unsteady
 
 // This keeps a message to about 16 KiB. Any other ranges wait for a later round.
@@ -264,7 +265,7 @@ pub fn Auditor.receive(edit self, replies: [List<u8>]) fails BadReply {
     spec before = @found
     spec earlier = @unexplained
     proof a_waiting_range_stands_apart(before, @judgments, batch[index..], @layout)
-    @found.record(blocks, judged, verdict.first_generation(stamps))
+    @found.record(blocks, judged, stamps)
     @unexplained.record(blocks, judged)
 
     spec judgment = Judgment { blocks, stamps, verdict: judged }

@@ -61,7 +61,8 @@ test "a site that's behind raises no alarm, and hides no damage in other blocks"
   cluster.pause(4)
   cluster.write(20)
   behind = audit_of(cluster)
-  expect behind.mixed_generations == [20] and not behind.is_clean()
+  expect behind.mixed_generations == [MixedBlock { block: 20, generations: [1, 1, 1, 1, 0, 1] }]
+  expect not behind.is_clean()
   expect behind.repairs.is_empty() and behind.inconsistent.is_empty()
 
   cluster.damage(1, 21 * 32)
@@ -82,8 +83,10 @@ fn audit_at(generation: Generation, odd_generation: Generation) -> Report {
 }
 
 test "generations that differ in any one bit aren't compared" {
-  found = audit_at(5, 5 ^ (u64(1) << each(0..64)))
-  expect found == Report { mixed_generations: [0], bytes_exchanged: 4 * 45, rounds: 1 }
+  odd = 5 ^ (u64(1) << each(0..64))
+  mixed = MixedBlock { block: 0, generations: [5, odd, 5, 5] }
+  expect audit_at(5, odd)
+    == Report { mixed_generations: [mixed], bytes_exchanged: 4 * 45, rounds: 1 }
 }
 
 test "a repair has all the bits of its generation" {
@@ -173,14 +176,17 @@ test "each list of a report is in order of block, after every round" {
     auditor.receive(cluster.ask_all(request))
     so_far = auditor.report()
     expect so_far.repairs.map(repair => repair.block).is_sorted()
-    expect so_far.inconsistent.is_sorted() and so_far.mixed_generations.is_sorted()
+    expect so_far.inconsistent.is_sorted()
+    expect so_far.mixed_generations.map(mixed => mixed.block).is_sorted()
     expect so_far.unfinished.map(blocks => blocks.first).is_sorted()
   }
 
   found = auditor.report()
   expect found.repairs.map(repair => repair.block) == List.filled_by(500, n => 3 * n)
   expect found.inconsistent == List.filled_by(500, n => 3 * n + 1)
-  expect found.mixed_generations == List.filled_by(500, n => 3 * n + 2)
+  expect found.mixed_generations == List.filled_by(500, n => {
+    MixedBlock { block: 3 * n + 2, generations: [u64(n + 1), u64(n + 1), u64(n + 1), 0] }
+  })
 }
 
 // Site 1 misreads any span of more than a byte. There are more ranges than fit in a round.
@@ -352,7 +358,9 @@ test "an audit ends, and lists no block twice, whatever the sites reply" (size: 
     })
   })
 
-  listed = found.repairs.map(repair => repair.block) + found.inconsistent + found.mixed_generations
+  listed = found.repairs.map(repair => repair.block)
+    + found.inconsistent
+    + found.mixed_generations.map(mixed => mixed.block)
   expect Set.of(listed).size == listed.size and listed.all(block => block < size)
   expect found.unfinished.is_empty()
   expect found.bytes_exchanged == 4 * (13 * found.rounds + 32 * ranges)

@@ -58,7 +58,8 @@ pub spec fn lists_nothing_if_sound(report: Report, cluster: Cluster) -> Bool {
 
 // A block is only listed for repair, or as inconsistent, if every present site has it at one
 // generation and its bytes really disagree. So a late or lost write gets nobody blamed. An unsteady
-// range also has bytes that really disagree.
+// range also has bytes that really disagree, and a block at mixed generations has the sites' true
+// ones.
 pub spec fn raises_no_false_alarm(report: Report, cluster: Cluster) -> Bool {
   opaque
 
@@ -67,8 +68,8 @@ pub spec fn raises_no_false_alarm(report: Report, cluster: Cluster) -> Bool {
   })
     and (every block in report.inconsistent { is_damaged(cluster, block) })
     and (every entry in report.unsteady { has_disagreeing_bytes(cluster, entry.blocks) })
-    and every block in report.mixed_generations {
-      block < cluster.layout.block_count() and not is_at_one_generation(cluster, block)
+    and every mixed in report.mixed_generations {
+      is_mixed(cluster, mixed.block, mixed.generations)
     }
 }
 
@@ -155,6 +156,20 @@ pub spec fn is_sound(cluster: Cluster, block: Int) -> Bool {
 
 pub spec fn is_damaged(cluster: Cluster, block: Int) -> Bool {
   is_at_one_generation(cluster, block) and not block_agrees(cluster, block)
+}
+
+// The present sites have the block at these generations, which aren't all the same.
+pub spec fn is_mixed(cluster: Cluster, block: Int, generations: [Generation?]) -> Bool {
+  0 <= block < cluster.layout.block_count()
+    and not is_at_one_generation(cluster, block)
+    and generations.size == cluster.layout.code.sites()
+    and every site, given in generations {
+      if cluster.is_down()[site] {
+        given is none
+      } else {
+        given == cluster.generation_of(site, block)
+      }
+    }
 }
 
 pub spec fn has_disagreeing_bytes(cluster: Cluster, blocks: Blocks) -> Bool {

@@ -1,11 +1,15 @@
 // What an audit has found.
 
 import ./layout { Blocks }
-import ./verdict { Generation, Verdict }
+import ./verdict { Generation, Stamp, Verdict, absence_in, first_generation, generation_in }
 
 // The equations single out this site's copy of the block. That only holds while the block is still
 // at this generation, which is what responder.generation_of gives for the block's span.
 pub data Repair { block: Size, site: Size, generation: Generation }
+
+// A block that wasn't compared, with the generation that each site gave for it, in order of site.
+// A site that was absent has none. It blames nobody.
+pub data MixedBlock { block: Size, generations: List<Generation?> }
 
 // A range that disagreed in one read, and in which narrower reads then found nothing. It has the
 // site that the equations singled out in that read, if they did. It isn't a repair.
@@ -20,7 +24,7 @@ pub data Report {
   // Blocks that weren't compared, since the sites were at different generations. Audit them again
   // once the writes have arrived. If a site has lost one, the block stays here until it's
   // rewritten.
-  mixed_generations: List<Size> = [],
+  mixed_generations: List<MixedBlock> = [],
   // Ranges that disagreed, and have nothing else listed within them.
   unsteady: List<Unsteady> = [],
   // What's still to be checked or narrowed. It's empty once the audit has finished.
@@ -62,8 +66,9 @@ internal fn Report.count_round(edit self, sites: Int, request: [u8], replies: [L
 
 // Records the verdict on some blocks. A verdict on several is never a finding, since different
 // sites may be at fault in different blocks, so their halves are left to be checked.
-internal fn Report.record(edit self, blocks: Blocks, verdict: Verdict, generation: Generation) {
-  claim @is_after(old self, blocks, verdict, generation)
+internal fn Report.record(edit self, blocks: Blocks, verdict: Verdict, stamps: [Stamp?]) {
+  proved require absence_in(stamps).has(false)
+  claim @is_after(old self, blocks, verdict, stamps)
 
   // Halving drops no block, and nothing that was found earlier is forgotten.
   claim every block: Size {
@@ -83,9 +88,12 @@ internal fn Report.record(edit self, blocks: Blocks, verdict: Verdict, generatio
       @unfinished.push(Blocks { first: blocks.first, end: middle })
       @unfinished.push(Blocks { first: middle, end: blocks.end })
     }
-    :culprit(site) => @repairs.push(Repair { block, site, generation })
+    :culprit(site) => @repairs.push(Repair { block, site, generation: first_generation(stamps) })
     :inconsistent => @inconsistent.push(block)
-    :mixed_generations => @mixed_generations.push(block)
+    :mixed_generations => {
+      generations = stamps.map(stamp => stamp?.generation)
+      @mixed_generations.push(MixedBlock { block, generations })
+    }
   }
 }
 
@@ -94,7 +102,7 @@ internal fn Report.sort(edit self) {
 
   @repairs.sort_by(repair => repair.block)
   @inconsistent.sort()
-  @mixed_generations.sort()
+  @mixed_generations.sort_by(mixed => mixed.block)
   @unfinished.sort_by(blocks => blocks.first)
 }
 
@@ -102,7 +110,7 @@ internal fn Report.sort(edit self) {
 pub spec fn Report.lists(self, block: Int) -> Bool {
   (any repair in @repairs { repair.block == block })
     or @inconsistent.has(block)
-    or @mixed_generations.has(block)
+    or (any mixed in @mixed_generations { mixed.block == block })
     or any blocks in @unfinished { blocks.has(block) }
 }
 
@@ -120,7 +128,7 @@ pub spec fn Report.lists_within(self, range: Blocks) -> Bool {
 internal spec fn Report.has_finding_in(self, range: Blocks) -> Bool {
   (any repair in @repairs { range.has(repair.block) })
     or (any block in @inconsistent { range.has(block) })
-    or any block in @mixed_generations { range.has(block) }
+    or any mixed in @mixed_generations { range.has(mixed.block) }
 }
 
 // Whether the verdict is a disagreement in several blocks, and this has those blocks and its site.
@@ -128,6 +136,11 @@ internal spec fn Unsteady.is_from(self, blocks: Blocks, verdict: Verdict) -> Boo
   @blocks == blocks
     and blocks.count() > 1
     and if @site is some(site) { verdict == :culprit(site) } else { verdict is :inconsistent }
+}
+
+// Whether this has the block, and the generation of each of these stamps.
+internal spec fn MixedBlock.is_from(self, block: Int, stamps: [Stamp?]) -> Bool {
+  @block == block and @generations == stamps.map(stamp => stamp?.generation)
 }
 
 // Whether each ends before the later ones begin, so that none is inside another.
@@ -143,22 +156,26 @@ internal spec fn Report.is_after(
   earlier: Report,
   blocks: Blocks,
   verdict: Verdict,
-  generation: Generation,
+  stamps: [Stamp?],
 ) -> Bool {
   block = blocks.first
   is_one = blocks.end == block + 1
   @repairs
       == earlier.repairs
         + (if is_one and verdict is :culprit(site) {
-          [Repair { block, site, generation }]
+          [Repair { block, site, generation: generation_in(stamps) }]
         } else {
           []
         })
     and @inconsistent
       == earlier.inconsistent + (if is_one and verdict is :inconsistent { [block] } else { [] })
-    and @mixed_generations
-      == earlier.mixed_generations
-        + (if is_one and verdict is :mixed_generations { [block] } else { [] })
+    and (if is_one and verdict is :mixed_generations {
+      @mixed_generations.last() is some(mixed)
+        and mixed.is_from(block, stamps)
+        and @mixed_generations == earlier.mixed_generations + [mixed]
+    } else {
+      @mixed_generations == earlier.mixed_generations
+    })
     and @unfinished
       == earlier.unfinished + (if is_one or verdict is :consistent { [] } else { halves(blocks) })
     and @bytes_exchanged == earlier.bytes_exchanged
@@ -176,7 +193,7 @@ pub spec fn Report.is_sorted(self) -> Bool {
   (every at in 1..@repairs.size { @repairs[at - 1].block <= @repairs[at].block })
     and (every at in 1..@inconsistent.size { @inconsistent[at - 1] <= @inconsistent[at] })
     and (every at in 1..@mixed_generations.size {
-      @mixed_generations[at - 1] <= @mixed_generations[at]
+      @mixed_generations[at - 1].block <= @mixed_generations[at].block
     })
     and every at in 1..@unfinished.size { @unfinished[at - 1].first <= @unfinished[at].first }
 }

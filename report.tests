@@ -2,7 +2,10 @@ fn listing(blocks: [Size]) -> Report {
   Report {
     repairs: blocks.map(block => Repair { block, site: 9 - block, generation: u64(block % 2) }),
     inconsistent: blocks.map(block => 10 + block),
-    mixed_generations: blocks.map(block => 20 + block),
+    mixed_generations: blocks.map(block => MixedBlock {
+      block: 20 + block,
+      generations: [u64(9 - block), none],
+    }),
     unsteady: [Unsteady { blocks: Blocks { first: 40, end: 42 }, site: none }],
     unfinished: blocks.map(block => Blocks { first: 30 + block, end: 31 + block }),
     bytes_exchanged: 270,

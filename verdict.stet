@@ -40,7 +40,7 @@ pub fn judge(remaining: Equations, stamps: [Stamp?]) -> Verdict {
 // The generation that the first present site gave.
 pub fn first_generation(stamps: [Stamp?]) -> Generation {
   proved require absence_in(stamps).has(false)
-  claim is_first_generation(stamps, result)
+  claim result == generation_in(stamps)
 
   for given in stamps {
     if given is some(stamp) { return stamp.generation }
@@ -176,10 +176,10 @@ pub spec fn is_one_generation(stamps: [Stamp?]) -> Bool {
   }
 }
 
-pub spec fn is_first_generation(stamps: [Stamp?], generation: Generation) -> Bool {
-  stamps.find_where(given => given is not none) is some(site)
-    and stamps[site] is some(stamp)
-    and stamp.generation == generation
+// The first present site's generation. An audit always has such a site.
+pub spec fn generation_in(stamps: [Stamp?]) -> Generation {
+  site = stamps.find_where(given => given is not none) else return 0
+  if stamps[site] is some(stamp) { stamp.generation } else { 0 }
 }
 
 pub spec fn equations_hold(code: ErasureCode, stamps: [Stamp?]) -> Bool {

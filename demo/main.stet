@@ -16,8 +16,8 @@ fn print_audit(cluster: Cluster, title: Str) {
   }
 
   for block in report.inconsistent { Console.print("  block {block}: inconsistent, no culprit") }
-  for block in report.mixed_generations {
-    Console.print("  block {block}: not compared, since a write is on its way")
+  for mixed in report.mixed_generations {
+    Console.print("  block {mixed.block}: not compared, since a write is on its way")
   }
 
   rounds = report.rounds.with_noun("round", "rounds")

@@ -3,10 +3,7 @@
 part of evidence
 
 pub spec fn records(before: Report, after: Report, judgment: Judgment) -> Bool {
-  any generation: verdict.Generation {
-    verdict.is_first_generation(judgment.stamps, generation)
-      and after.is_after(before, judgment.blocks, judgment.verdict, generation)
-  }
+  after.is_after(before, judgment.blocks, judgment.verdict, judgment.stamps)
 }
 
 pub proof fn recording_keeps_the_findings(

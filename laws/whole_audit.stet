@@ -168,13 +168,9 @@ spec fn is_true_of_its_block(judgment: Judgment, cluster: Cluster) -> Bool {
   if not judgment.is_on(block) { return true }
   match judgment.verdict {
     :consistent => true
-    :mixed_generations =>
-      block < cluster.layout.block_count() and not is_at_one_generation(cluster, block)
-    :culprit(_) | :inconsistent => is_damaged(cluster, block) and every generation: Generation {
-      if verdict.is_first_generation(judgment.stamps, generation) {
-        is_at(cluster, block, generation)
-      }
-    }
+    :mixed_generations => is_mixed(cluster, block, judgment.stamps.map(stamp => stamp?.generation))
+    :culprit(_) | :inconsistent =>
+      is_damaged(cluster, block) and is_at(cluster, block, verdict.generation_in(judgment.stamps))
   }
 }
 

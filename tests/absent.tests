@@ -1,6 +1,8 @@
 // Audits that leave some sites out.
 
-import parityaudit { Auditor, BadReply, Blocks, ErasureCode, Layout, Repair, Report, Unsteady }
+import parityaudit {
+  Auditor, BadReply, Blocks, ErasureCode, Layout, MixedBlock, Repair, Report, Unsteady,
+}
 import parityaudit/simulation { Cluster }
 
 // It's in block 122.
@@ -95,12 +97,34 @@ test "a third row checks those sites, though it can't tell them apart" {
     == Report { absent: [0], inconsistent: [122], bytes_exchanged: 3966, rounds: 9 }
 }
 
-test "with a site that's behind left out, its blocks are compared among the others" {
-  behind = each(4, 0)
+// There are three parities. Block 122 is written while a site is paused, and damaged at site 2.
+fn cluster_with_one_behind(site: Size) -> Cluster {
   var cluster = cluster_with(3)
-  cluster.pause(behind)
+  cluster.pause(site)
   cluster.write(122)
   cluster.damage(2, bad_byte)
+  cluster
+}
+
+test "a block at mixed generations has the one that each present site gave" {
+  cluster = cluster_with_one_behind(4)
+  expect audit_without(cluster, []) == Report {
+    mixed_generations: [MixedBlock { block: 122, generations: [1, 1, 1, 1, 0, 1, 1] }],
+    bytes_exchanged: 4627,
+    rounds: 9,
+  }
+
+  expect audit_without(cluster, [0]) == Report {
+    absent: [0],
+    mixed_generations: [MixedBlock { block: 122, generations: [none, 1, 1, 1, 0, 1, 1] }],
+    bytes_exchanged: 3966,
+    rounds: 9,
+  }
+}
+
+test "with a site that's behind left out, its blocks are compared among the others" {
+  behind = each(4, 0)
+  cluster = cluster_with_one_behind(behind)
   expect audit_without(cluster, [behind]) == Report {
     absent: [behind],
     repairs: repair_at(2, generation: 1),
@@ -189,6 +213,22 @@ test "a repair stays when its site is dropped" {
     repairs: [Repair { block: 0, site: 2, generation: 0 }],
     unsteady: [Unsteady { blocks: Blocks { first: 1, end: 3 }, site: 2 }],
     bytes_exchanged: 1117,
+    rounds: 3,
+  }
+}
+
+test "a block stays at mixed generations when the site that's behind is dropped" {
+  var cluster = Cluster(Layout { code: ErasureCode.cauchy(2, 2), shard_size: 3 * 4096 }, 1)
+  cluster.pause(3)
+  cluster.write(0)
+  cluster.write(2)
+  var auditor = Auditor(cluster.layout, 1)
+  run_rounds(edit auditor, cluster, 2)
+  auditor.drop_site(3)
+  expect finish(edit auditor, cluster) == Report {
+    absent: [3],
+    mixed_generations: [MixedBlock { block: 0, generations: [1, 1, 1, 0] }],
+    bytes_exchanged: 4 * (45 + 77) + 3 * 77,
     rounds: 3,
   }
 }

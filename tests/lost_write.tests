@@ -1,6 +1,6 @@
 // Sites that lost a write but have the later ones.
 
-import parityaudit { BlockSize, ErasureCode, Layout, Repair, Report }
+import parityaudit { BlockSize, ErasureCode, Generation, Layout, MixedBlock, Repair, Report, Span }
 import parityaudit/responder
 import parityaudit/simulation { Cluster }
 
@@ -29,11 +29,27 @@ fn findings_in(cluster: Cluster) -> Report {
   findings_of(cluster.layout, request => cluster.ask_all(request))
 }
 
+fn mixed_at(block: Size, generations: [Generation]) -> List<MixedBlock> {
+  [MixedBlock { block, generations: generations.map(generation => some(generation)) }]
+}
+
+// The generation of two sectors, given the last write to each.
+fn generation_of_two(
+  last_writes: [u64; 2],
+  first_sector: Size,
+  sector_size: BlockSize,
+) -> Generation {
+  span = Span { start: first_sector * sector_size, end: (first_sector + 2) * sector_size }
+  responder.generation_of(span, List.filled(first_sector, u64(0)) + last_writes, sector_size)
+}
+
 test "a lost write's block is at mixed generations, wherever the later write is" {
   var cluster = cluster_with(each(1, 2))
-  write_losing_it(edit cluster, 5, each([0], [2], [0, 1], [0, 2]))
+  losers: List<Size> = each([0], [2], [0, 1], [0, 2])
+  write_losing_it(edit cluster, 5, losers)
   cluster.write(each(0, 4, 6, 7))
-  expect findings_in(cluster) == Report { mixed_generations: [5] }
+  generations = List.filled_by(cluster.layout.code.sites(), site => u64(not losers.has(site)))
+  expect findings_in(cluster) == Report { mixed_generations: mixed_at(5, generations) }
 }
 
 test "a lost write hides no damage in the next block" {
@@ -42,15 +58,17 @@ test "a lost write hides no damage in the next block" {
   cluster.write(4)
   site = each(0..4)
   cluster.damage(site, 4 * 16)
-  expect findings_in(cluster)
-    == Report { repairs: [Repair { block: 4, site, generation: 2 }], mixed_generations: [5] }
+  expect findings_in(cluster) == Report {
+    repairs: [Repair { block: 4, site, generation: 2 }],
+    mixed_generations: mixed_at(5, [0, 1, 1, 1]),
+  }
 }
 
 test "a lost write is reported until its block is written again" {
   var cluster = cluster_with(2)
   write_losing_it(edit cluster, 5, [1])
   for block in [0, 1, 2, 3, 4, 6, 7] { cluster.write(block) }
-  expect findings_in(cluster) == Report { mixed_generations: [5] }
+  expect findings_in(cluster) == Report { mixed_generations: mixed_at(5, [1, 0, 1, 1]) }
   cluster.write(5)
   expect findings_in(cluster).is_clean()
 }
@@ -60,10 +78,11 @@ test "the only site that has a write isn't blamed when the audit's blocks are wi
   var cluster = cluster_with(2)
   write_losing_it(edit cluster, 5, [1, 2, 3])
   cluster.write(4)
+  (fresh, stale) = (generation_of_two([2, 1], 4, 16), generation_of_two([2, 0], 4, 16))
   expect findings_of(
     Layout { ..cluster.layout, block_size: 32 },
     request => cluster.ask_all(request),
-  ) == Report { mixed_generations: [2] }
+  ) == Report { mixed_generations: mixed_at(2, [fresh, stale, stale, stale]) }
 }
 
 type Block = Int where 0 <= it < 8
@@ -96,7 +115,8 @@ test "at any block size, just the blocks where the sites' writes differ aren't c
   cluster.damage(1, damaged_at)
   damaged = damaged_at / block_size
   found = findings_of(Layout { ..cluster.layout, block_size }, request => cluster.ask_all(request))
-  expect found.mixed_generations == mixed and found.inconsistent.is_empty()
+  expect found.mixed_generations.map(entry => entry.block) == mixed
+    and found.inconsistent.is_empty()
   expect found.unsteady.is_empty()
   expect found.repairs.map(repair => (repair.block, repair.site))
     == if mixed.has(damaged) { [] } else { [(damaged, 1)] }
@@ -124,7 +144,7 @@ test "a lost write that wouldn't have changed the site's bytes is reported" {
     [[7, 9], [0, 0], [7, 9], [7, 9]],
     [[1, 2], [0, 2], [1, 2], [1, 2]],
     block_size: 1,
-  ) == Report { mixed_generations: [0] }
+  ) == Report { mixed_generations: mixed_at(0, [1, 0, 1, 1]) }
 }
 
 test "a write that's lost at every site whose bytes it changes isn't called clean" {
@@ -132,19 +152,20 @@ test "a write that's lost at every site whose bytes it changes isn't called clea
     [[0, 9], [0, 0], [0, 9], [0, 9]],
     [[0, 2], [1, 2], [0, 2], [0, 2]],
     block_size: 1,
-  ) == Report { mixed_generations: [0] }
+  ) == Report { mixed_generations: mixed_at(0, [0, 1, 0, 0]) }
 }
 
 // The same writes now go to halves of one block.
 test "a write to part of a block that both parities lost gets nobody blamed" {
+  (fresh, stale) = (generation_of_two([1, 2], 0, 1), generation_of_two([0, 2], 0, 1))
   expect findings_by_hand([[7, 9], [0, 0], [0, 9], [0, 9]], [[1, 2], [1, 2], [0, 2], [0, 2]])
-    == Report { mixed_generations: [0] }
+    == Report { mixed_generations: mixed_at(0, [fresh, fresh, stale, stale]) }
 }
 
 // The same writes now go to halves of one sector, and site 0 loses the first.
 test "a site that holds back a write to part of a stale sector isn't blamed" {
   expect findings_by_hand([[0, 0], [0, 0], [7, 9], [7, 9]], [[0], [2], [2], [2]])
-    == Report { mixed_generations: [0] }
+    == Report { mixed_generations: mixed_at(0, [0, 2, 2, 2]) }
 }
 
 // This is why README.md tells a site to hold it back. No reply could tell this from damage.

@@ -1,6 +1,6 @@
 // Disagreements that are gone when their range is read again.
 
-import parityaudit { Auditor, Blocks, ErasureCode, Layout, Repair, Report, Unsteady }
+import parityaudit { Auditor, Blocks, ErasureCode, Layout, MixedBlock, Repair, Report, Unsteady }
 import parityaudit/simulation { Cluster }
 
 // It's in block 122.
@@ -81,7 +81,8 @@ test "damage that's overwritten during the audit is unsteady, once the write has
   run_rounds(edit auditor, cluster, 2)
 
   var never_resumed = copy auditor
-  expect findings_of(finish(edit never_resumed, cluster)) == Report { mixed_generations: [122] }
+  mixed = MixedBlock { block: 122, generations: [1, 1, 1, 1, 0, 1] }
+  expect findings_of(finish(edit never_resumed, cluster)) == Report { mixed_generations: [mixed] }
 
   cluster.resume(4)
   expect findings_of(finish(edit auditor, cluster))

@@ -1,6 +1,6 @@
 // Compares audits with a model that hauls every byte, and uses none of the package's arithmetic.
 
-import parityaudit { Auditor, Blocks, ErasureCode, Layout, Repair, Report, Unsteady }
+import parityaudit { Auditor, Blocks, ErasureCode, Layout, MixedBlock, Repair, Report, Unsteady }
 import parityaudit/simulation { Cluster }
 
 // Three data sites with one, two or three parities, and a code with sites that look alike.
@@ -20,20 +20,23 @@ type Offset = Int where 0 <= it < shard_size
 type Step = damage(u8, Offset, u8) | write(Block) | pause(u8) | resume(u8) | lose_write(u8, Block)
 type Steps = List<Step> where it.size <= 12
 
-// The cluster, and the model's own record of which writes each site is missing.
+// The last write to each block, or 0 if there has been none.
+type Writes = [u64; blocks]
+
+// The cluster, and the model's own record of which writes each site has.
 type World {
   code: Code,
   cluster: Cluster,
-  // For each paused site, the blocks whose writes are waiting for it.
-  missed: Map<Int, Set<Int>> = Map(),
-  // The blocks whose last write some site will never get.
-  lost: Set<Int> = Set(),
-  last_write: [u64; blocks] = [0; blocks],
+  paused: Set<Int> = Set(),
+  // For each site, the writes that it has, and those that it will have once it catches up.
+  applied: List<Writes>,
+  due: List<Writes>,
 }
 
 fn World.new(code: Code, seed: u64) -> World {
   layout = Layout { code: ErasureCode.from_rows(code.rows), shard_size, block_size }
-  World { code, cluster: Cluster(layout, seed) }
+  unwritten = List.filled(layout.code.sites(), [u64(0); blocks])
+  World { code, cluster: Cluster(layout, seed), applied: unwritten, due: unwritten }
 }
 
 fn World.sites(self) -> Int { 3 + @code.rows.size }
@@ -43,20 +46,18 @@ fn World.apply(edit self, step: Step) {
     :damage(site, offset, mask) => @cluster.damage(Int(site) % @sites(), offset, mask)
     :write(block) => {
       @cluster.write(block)
-      @last_write[block] = @cluster.generation
-      _ = @lost.swap_remove(block)
-      for _, edit missed_blocks in @missed { missed_blocks.add(block) }
+      for edit writes in @due { writes[block] = @cluster.generation }
     }
     // Site 0 is never paused, so a write that one site has missed has reached another.
     :pause(pick) => {
       site = 1 + Int(pick) % (@sites() - 1)
       @cluster.pause(site)
-      _ = @missed.get_or_insert(site, Set())
+      @paused.add(site)
     }
     :resume(pick) => {
       site = 1 + Int(pick) % (@sites() - 1)
       @cluster.resume(site)
-      _ = @missed.swap_remove(site)
+      _ = @paused.swap_remove(site)
     }
     // The site loses this write, along with any that were waiting for it, and then carries on.
     :lose_write(pick, block) => {
@@ -64,9 +65,13 @@ fn World.apply(edit self, step: Step) {
       @apply(:pause(pick))
       @apply(:write(block))
       @cluster.lose_writes(site)
-      @lost.add_all(@missed[site])
+      @due[site] = @applied[site]
       @apply(:resume(pick))
     }
+  }
+
+  for site in 0..@sites() {
+    if not @paused.has(site) { @applied[site] = @due[site] }
   }
 }
 
@@ -101,9 +106,7 @@ type Reading = agrees | mixed | disagrees(Size?)
 
 fn World.read(self, range: Blocks) -> Reading {
   for block in range.first..range.end {
-    if @lost.has(block) or @missed.any((_, missed_blocks) => missed_blocks.has(block)) {
-      return :mixed
-    }
+    if @applied.any(writes => writes[block] != @applied[0][block]) { return :mixed }
   }
 
   sites = List.filled_by(@sites(), site => Size(site))
@@ -121,9 +124,12 @@ fn World.read(self, range: Blocks) -> Reading {
 fn World.list_block(self, block: Size, edit report: Report) {
   match @read(Blocks { first: block, end: block + 1 }) {
     :agrees => {}
-    :mixed => report.mixed_generations.push(block)
+    :mixed => {
+      generations = @applied.map(writes => some(writes[block]))
+      report.mixed_generations.push(MixedBlock { block, generations })
+    }
     :disagrees(some(site)) =>
-      report.repairs.push(Repair { block, site, generation: @last_write[block] })
+      report.repairs.push(Repair { block, site, generation: @applied[0][block] })
     :disagrees(none) => report.inconsistent.push(block)
   }
 }
@@ -156,8 +162,9 @@ test "an audit finds what hauling the shards would" (code: Code, steps: Steps, s
 
 // The ranges that disagreed and have nothing inside them in the report, taken narrowest first.
 fn unsteady_among(disagreed: [Unsteady], report: Report) -> List<Unsteady> {
-  single_blocks =
-    report.repairs.map(repair => repair.block) + report.inconsistent + report.mixed_generations
+  single_blocks = report.repairs.map(repair => repair.block)
+    + report.inconsistent
+    + report.mixed_generations.map(mixed => mixed.block)
   var listed = report.unfinished + single_blocks.map(first => Blocks { first, end: first + 1 })
   var unsteady = List<Unsteady>()
   for entry in disagreed.sorted_by(each => each.blocks.count()) {
@@ -206,7 +213,7 @@ test "after every round, the report has what hauling each range would have shown
     found = auditor.report()
     expect found.repairs == expected.repairs.sorted_by(repair => repair.block)
     expect found.inconsistent == expected.inconsistent.sorted()
-    expect found.mixed_generations == expected.mixed_generations.sorted()
+    expect found.mixed_generations == expected.mixed_generations.sorted_by(mixed => mixed.block)
     expect found.unfinished == expected.unfinished
     expect found.unsteady == unsteady_among(disagreed, expected)
     expect found.is_clean() == (expected.is_clean() and disagreed.is_empty())
@@ -247,5 +254,5 @@ test "writes during an audit raise no alarm, and hide no damage elsewhere" (
 
   found = auditor.report()
   expect found.repairs == expected and found.inconsistent.is_empty() and found.unsteady.is_empty()
-  expect found.mixed_generations.all(block => world.last_write[block] != 0)
+  expect found.mixed_generations.all(mixed => world.applied[0][mixed.block] != 0)
 }
