@@ -3,12 +3,15 @@
 import parityaudit { Auditor, Blocks, ErasureCode, Layout, MixedBlock, Repair, Report, Unsteady }
 import parityaudit/simulation { Cluster }
 
-// Three data sites with one, two or three parities, and a code with sites that look alike.
+// Three data sites with one, two or three parities, a code with sites that look alike, and two in
+// which an absent site can leave others unchecked.
 table Code | rows: List<List<u8>> {
   raid5    | [[1, 1, 1]]
   raid6    | [[1, 1, 1], [1, 2, 4]]
   triple   | [[1, 1, 1], [1, 2, 4], [1, 4, 16]]
   lopsided | [[1, 1, 0], [3, 3, 1]]
+  split    | [[1, 1, 0], [0, 0, 1]]
+  local    | [[1, 2, 0], [2, 4, 1], [0, 0, 7]]
 }
 
 const blocks = 7
@@ -28,6 +31,9 @@ type World {
   code: Code,
   cluster: Cluster,
   paused: Set<Int> = Set(),
+  absent: List<Size> = [],
+  // Each has a weight for each site.
+  equations: List<List<u8>>,
   // For each site, the writes that it has, and those that it will have once it catches up.
   applied: List<Writes>,
   due: List<Writes>,
@@ -36,10 +42,37 @@ type World {
 fn World.new(code: Code, seed: u64) -> World {
   layout = Layout { code: ErasureCode.from_rows(code.rows), shard_size, block_size }
   unwritten = List.filled(layout.code.sites(), [u64(0); blocks])
-  World { code, cluster: Cluster(layout, seed), applied: unwritten, due: unwritten }
+  World {
+    code,
+    cluster: Cluster(layout, seed),
+    equations: code.parity_equations(),
+    applied: unwritten,
+    due: unwritten,
+  }
 }
 
 fn World.sites(self) -> Int { 3 + @code.rows.size }
+
+fn World.present(self) -> List<Size> {
+  List.filled_by(@sites(), site => Size(site)).filter(site => not @absent.has(site))
+}
+
+fn World.unchecked(self) -> List<Size> {
+  @present().filter(site => @equations.all(weights => weights[site] == 0))
+}
+
+// Takes a site down, unless no equation would remain without it.
+fn World.leave_out(edit self, site: Size) -> Bool {
+  if @absent.has(site) { return true }
+  all = if @absent.is_empty() { @code.combinations() } else { @equations }
+  remaining = all.filter(weights => weights[site] == 0)
+  if remaining.is_empty() { return false }
+
+  @equations = remaining
+  @absent = (@absent + [site]).sorted()
+  @cluster.take_down(site)
+  true
+}
 
 fn World.apply(edit self, step: Step) {
   match step {
@@ -81,11 +114,42 @@ fn product(a: u8, b: u8) -> u8 {
   product(doubled, b / 2) ^ if b % 2 == 1 { a } else { 0 }
 }
 
+const products: List<u8> = List.filled_by(65536, at => product(u8(at / 256), u8(at % 256)))
+
+fn times(a: u8, b: u8) -> u8 { products[Int(a) * 256 + b] }
+
+fn Code.parity_equations(self) -> List<List<u8>> {
+  List.filled_by(@rows.size, index => {
+    @rows[index] + List.filled_by(@rows.size, parity => u8(parity == index))
+  })
+}
+
+// Every combination of the parity equations but 0 = 0. Multiples of one another say the same, so it
+// only has the one whose last factor is 1.
+fn Code.combinations(self) -> List<List<u8>> {
+  var all = List<List<u8>>()
+  var of_earlier: List<List<u8>> = [List.filled(3 + @rows.size, u8(0))]
+  for index, equation in @parity_equations() {
+    for sum in of_earlier { all.push(with_multiple(sum, equation, 1)) }
+    if index == @rows.size - 1 { break }
+    of_earlier = of_earlier.flat_map(sum => {
+      List.filled_by(256, factor => with_multiple(sum, equation, u8(factor)))
+    })
+  }
+
+  all
+}
+
+fn with_multiple(sum: [u8], equation: [u8], factor: u8) -> List<u8> {
+  List.filled_by(sum.size, site => sum[site] ^ times(equation[site], factor))
+}
+
 // A column has one byte from each site.
 fn World.is_valid(self, column: [u8]) -> Bool {
-  for index, row in @code.rows {
-    parity = product(column[0], row[0]) ^ product(column[1], row[1]) ^ product(column[2], row[2])
-    if parity != column[3 + index] { return false }
+  for weights in @equations {
+    var sum: u8 = 0
+    for site, byte in column { sum ^= times(byte, weights[site]) }
+    if sum != 0 { return false }
   }
 
   true
@@ -105,19 +169,19 @@ fn World.can_be_mended_at(self, site: Int, column: [u8]) -> Bool {
 type Reading = agrees | mixed | disagrees(Size?)
 
 fn World.read(self, range: Blocks) -> Reading {
+  present = @present()
   for block in range.first..range.end {
-    if @applied.any(writes => writes[block] != @applied[0][block]) { return :mixed }
+    if present.any(site => @applied[site][block] != @applied[present[0]][block]) { return :mixed }
   }
 
-  sites = List.filled_by(@sites(), site => Size(site))
   var bad_columns = List<List<u8>>()
   for offset in range.first * block_size..min(range.end * block_size, shard_size) {
-    column = sites.map(site => @cluster.shard(site)[offset])
+    column = List.filled_by(@sites(), site => @cluster.shard(site)[offset])
     if not @is_valid(column) { bad_columns.push(column) }
   }
 
   if bad_columns.is_empty() { return :agrees }
-  suspects = sites.filter(site => bad_columns.all(column => @can_be_mended_at(site, column)))
+  suspects = present.filter(site => bad_columns.all(column => @can_be_mended_at(site, column)))
   :disagrees(if suspects.size == 1 { suspects[0] } else { none })
 }
 
@@ -125,29 +189,49 @@ fn World.list_block(self, block: Size, edit report: Report) {
   match @read(Blocks { first: block, end: block + 1 }) {
     :agrees => {}
     :mixed => {
-      generations = @applied.map(writes => some(writes[block]))
+      generations = List.filled_by(@sites(), site => {
+        if @absent.has(site) { none } else { some(@applied[site][block]) }
+      })
+
       report.mixed_generations.push(MixedBlock { block, generations })
     }
     :disagrees(some(site)) =>
-      report.repairs.push(Repair { block, site, generation: @applied[0][block] })
+      report.repairs.push(Repair { block, site, generation: @applied[@present()[0]][block] })
     :disagrees(none) => report.inconsistent.push(block)
   }
 }
 
 fn World.expected_report(self) -> Report {
-  var report = Report {}
+  var report = Report { absent: @absent, unchecked: @unchecked() }
   for block in 0..blocks { @list_block(block, edit report) }
   report
 }
 
-test "an audit finds what hauling the shards would" (code: Code, steps: Steps, seed: u64) {
+type Picks = List<u8> where it.size <= 4
+
+test "an audit finds what hauling the shards would" (
+  code: Code,
+  steps: Steps,
+  picks: Picks,
+  seed: u64,
+) {
   var world = World(code, seed)
   for step in steps { world.apply(step) }
 
-  var auditor = Auditor(world.cluster.layout, seed), carried = 0, rounds = 0
+  var named = List<Size>()
+  for pick in picks.first_items(each(0, 4)) {
+    site = Int(pick) % world.sites()
+    if world.leave_out(site) {
+      named.push(site)
+    } else {
+      expect Auditor(world.cluster.layout, seed, named + [site]) fails :no_equation_left
+    }
+  }
+
+  var auditor = Auditor(world.cluster.layout, seed, named), carried = 0, rounds = 0
   while auditor.request() is some(request) {
     replies = world.cluster.ask_all(request)
-    for reply in replies { carried += request.size + reply.size }
+    for site in world.present() { carried += request.size + replies[site].size }
     rounds += 1
     auditor.receive(replies)
   }
@@ -157,7 +241,8 @@ test "an audit finds what hauling the shards would" (code: Code, steps: Steps, s
 
   // Seven blocks are halved three times, and each reported block costs two ranges each time.
   reported = found.repairs.size + found.inconsistent.size + found.mixed_generations.size
-  expect rounds <= 4 and carried <= world.sites() * (13 * rounds + 32 * (1 + 2 * 3 * reported))
+  expect rounds <= 4
+    and carried <= world.present().size * (13 * rounds + 32 * (1 + 2 * 3 * reported))
 }
 
 // The ranges that disagreed and have nothing inside them in the report, taken narrowest first.
@@ -179,8 +264,9 @@ fn unsteady_among(disagreed: [Unsteady], report: Report) -> List<Unsteady> {
   unsteady.sorted_by(entry => entry.blocks.first)
 }
 
-// What happens before a round, and the bytes that are misread in that round alone.
-data Round { steps: List<Step>, misreads: List<(u8, Offset, u8)> }
+// What happens before a round, the site that's dropped then, and the bytes that are misread in that
+// round alone.
+data Round { steps: List<Step>, dropped: u8?, misreads: List<(u8, Offset, u8)> }
   where steps.size <= 2 and misreads.size <= 2
 
 test "after every round, the report has what hauling each range would have shown" (
@@ -191,9 +277,19 @@ test "after every round, the report has what hauling each range would have shown
   var world = World(code, seed), auditor = Auditor(world.cluster.layout, seed)
   var expected = Report { unfinished: [Blocks { first: 0, end: blocks }] }
   var disagreed = List<Unsteady>()
+  has_drops = each(false, true)
   for round in rounds {
     request = auditor.request() else break
     for step in round.steps { world.apply(step) }
+    if has_drops and round.dropped is some(pick) {
+      site = Int(pick) % world.sites()
+      if world.leave_out(site) {
+        auditor.drop_site(site)
+      } else {
+        expect auditor.drop_site(site) fails :no_equation_left
+      }
+    }
+
     var seen = copy world
     for (site, offset, mask) in round.misreads { seen.apply(:damage(site, offset, mask)) }
     auditor.receive(seen.cluster.ask_all(request))
@@ -216,7 +312,11 @@ test "after every round, the report has what hauling each range would have shown
     expect found.mixed_generations == expected.mixed_generations.sorted_by(mixed => mixed.block)
     expect found.unfinished == expected.unfinished
     expect found.unsteady == unsteady_among(disagreed, expected)
-    expect found.is_clean() == (expected.is_clean() and disagreed.is_empty())
+    expect found.absent == world.absent and found.unchecked == world.unchecked()
+
+    is_quiet = expected.is_clean() and disagreed.is_empty()
+    expect found.is_clean() == (is_quiet and world.absent.is_empty())
+    expect found.rest_agree() == (is_quiet and world.unchecked().is_empty())
   }
 }
 
@@ -229,9 +329,11 @@ test "writes during an audit raise no alarm, and hide no damage elsewhere" (
   damaged_block: Block?,
   seed: u64,
 ) {
-  var world = World(:raid6, seed), expected = List<Repair>()
+  // Without its third parity site, the triple code is RAID 6.
+  var world = World(each(Code.raid6, Code.triple), seed), expected = List<Repair>()
+  if world.code is :triple { expect world.leave_out(5) }
   if damaged_block is some(block) {
-    world.apply(:damage(damaged_site, block * block_size, 1))
+    world.apply(:damage(damaged_site % 5, block * block_size, 1))
     expected.push(Repair { block, site: Int(damaged_site) % 5, generation: 0 })
   }
 
@@ -241,10 +343,10 @@ test "writes during an audit raise no alarm, and hide no damage elsewhere" (
     :pause(_) | :resume(_) => true
   })
 
-  var auditor = Auditor(world.cluster.layout, seed)
+  var auditor = Auditor(world.cluster.layout, seed, world.absent)
   while auditor.request() is some(request) {
     var replies = List<List<u8>>()
-    for site in 0..5 {
+    for site in 0..world.sites() {
       if steps.pop() is some(step) { world.apply(step) }
       replies.push(world.cluster.ask(site, request))
     }
