@@ -237,8 +237,8 @@ pub fn Auditor.receive(edit self, replies: [List<u8>]) fails BadReply {
       if not replies[site].is_empty() { break }
       stamps_by_site.push([])
     } else {
-      stamps = wire.decode_reply(site, request, batch.size, replies[site]) else break
-      stamps_by_site.push(stamps)
+      decoded = wire.decode_reply(site, request, batch.size, replies[site]) else break
+      stamps_by_site.push(decoded)
     }
   }
 
@@ -249,6 +249,7 @@ pub fn Auditor.receive(edit self, replies: [List<u8>]) fails BadReply {
   }
 
   @found.unfinished.truncate(@found.unfinished.size - batch.size)
+  var stamps = List<Stamp?>.filled(sites, none)
   for index, blocks in batch {
     // Auditor's claims hold all through the round, counting the ranges that are still waiting.
     invariant is_in_step(@found, @judgments, batch[index..], @layout)
@@ -260,7 +261,7 @@ pub fn Auditor.receive(edit self, replies: [List<u8>]) fails BadReply {
     )
     invariant evidence.add_round(old @judgments, @judgments, batch[..index], replies)
 
-    stamps = stamps_by_site.map(of_site => of_site.get(index))
+    for site, of_site in stamps_by_site { stamps[site] = of_site.get(index) }
     judged = verdict.judge(@remaining, stamps)
     spec before = @found
     spec earlier = @unexplained
@@ -295,7 +296,7 @@ pub fn Auditor.drop_site(edit self, site: Size) fails CantLeaveOut {
   claim identical(self, Auditor { ..old self, remaining: @remaining })
 
   if @found.unfinished.is_empty() { fail :audit_finished }
-  @remaining = @remaining.without([site])
+  @remaining = (copy @remaining).without([site])
 }
 
 fn Auditor.finish<E>(edit self, ask_all: fn([u8]) -> List<List<u8>> fails E) fails E | BadReply {

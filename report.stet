@@ -102,7 +102,7 @@ internal fn Report.sort(edit self) {
 
   @repairs.sort_by(repair => repair.block)
   @inconsistent.sort()
-  @mixed_generations.sort_by(mixed => mixed.block)
+  @mixed_generations.sort_by_int(mixed => mixed.block)
   @unfinished.sort_by(blocks => blocks.first)
 }
 

@@ -88,13 +88,24 @@ fn syndromes_of(rows: [List<u8>], stamps: [Stamp?]) -> List<Signature> {
     for site, given in stamps {
       invariant sum == weighted_sum(row, signatures_of(stamps), site)
 
-      if given is some(stamp) { sum ^= field.scale(stamp.signature, row[site]) }
+      if given is some(stamp) { sum ^= weigh(stamp.signature, row[site]) }
     }
 
     syndromes.push(sum)
   }
 
   syndromes
+}
+
+// A parity site's weight is usually 0 or 1, which is quicker without the multiplication.
+fn weigh(word: Signature, weight: u8) -> Signature {
+  claim result == field.scale(word, weight)
+
+  match weight {
+    0 => 0
+    1 => word
+    else => field.scale(word, weight)
+  }
 }
 
 // Whether the site is present, and a change to its signature alone would give these syndromes.
@@ -106,7 +117,7 @@ fn could_be_at_fault(remaining: Equations, site: Size, syndromes: [Signature]) -
   if remaining.is_absent[site] { return false }
   change = implied_change(remaining, site, syndromes)
   for equation, sum in syndromes {
-    if sum != field.scale(change, remaining.rows[equation][site]) { return false }
+    if sum != weigh(change, remaining.rows[equation][site]) { return false }
   }
 
   true
