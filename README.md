@@ -31,26 +31,30 @@ clean: false, bytes exchanged: 3966
 The demo tells a longer story: `stet build demo/main.stet -o tmp/demo && tmp/demo`.
 
 ## The report
-Ask `is_clean()`, since an empty repair list doesn't mean that all is well.
+Ask `is_clean()`, since an empty repair list doesn't mean that all is well. If you left a site out,
+it's never clean, so ask `rest_agree()`. That's true just when no site is unchecked, and no block or
+range is listed.
 
 | Field | What's in it |
 |-|-|
 | `repairs` | A block, the site that the equations single out, and the block's generation |
 | `inconsistent` | Blocks that disagree, with no culprit named |
-| `mixed_generations` | Blocks that weren't compared, since a write hadn't reached every site |
+| `mixed_generations` | Blocks that weren't compared, since a write hadn't reached every present site, each with the `generations` that the sites gave for it. An absent site's is none |
 | `unsteady` | Ranges that disagreed and have nothing else listed within them, each with the site that the equations singled out in that read, if any |
 | `unfinished` | Ranges that are left, if you stopped early |
-| `bytes_exchanged`, `rounds` | The requests and replies of all sites, without your transport's framing |
+| `absent` | The sites that you left out |
+| `unchecked` | Present sites that are in no remaining equation, so that nothing could show their damage |
+| `bytes_exchanged`, `rounds` | Each request once for each present site, and all the replies, without your transport's framing |
 
 A report covers each shard's first `shard_size` bytes. What a disk holds after those is no part of
 the shard, and a site that has fewer refuses to answer.
 
-**If a range is unsteady,** every site gave it the same generation and an equation failed, but
-narrower reads then found nothing. A dying disk does that, and so does damage that's repaired or
-overwritten during the audit. The report doesn't guess which. It isn't a repair, so don't rewrite
-anything on its word. Audit again with a new seed. Unless you know of a repair or a write that
-explains it, also check the named site's disk, or every site's if none is named, and replace a disk
-that keeps turning up.
+**If a range is unsteady,** every present site gave it the same generation and an equation failed,
+but narrower reads then found nothing. A dying disk does that, and so does damage that's repaired or
+overwritten during the audit, or that a drop has put out of sight. The report doesn't guess which. It
+isn't a repair, so don't rewrite anything on its word. Audit again with a new seed. Unless you know of
+a repair or a write that explains it, also check the named site's disk, or every site's if none is
+named, and replace a disk that keeps turning up.
 
 A misread can go unlisted when something else is listed in the same range. So audit again once you've
 dealt with what's listed.
@@ -86,20 +90,71 @@ Otherwise its stale bytes can't be told from damage, and a healthy site can be b
 
 **If a site loses a write,** you get the block in `mixed_generations`, with no site blamed and nothing
 called inconsistent. It's there in every audit until those bytes are written again, so a block that
-stays in that list needs its write sent again. The report doesn't say which site lacks it. To try it
-on a `Cluster`, `pause` a site, `write` a block, and then call `lose_writes` and `resume`.
+stays in that list needs its write sent again. Its `generations` show which sites differ, so that you
+know which to send it to, or to leave out. A hash doesn't say which is newer. To try it on a
+`Cluster`, `pause` a site, `write` a block, and then call `lose_writes` and `resume`.
 
 `audit` fails if your link does, or if a reply is missing, garbled, late or from the wrong site.
 `BadReply` names the first such site, or gives the number of sites if there's a reply too many. To
-retry a round or to cap the traffic, use an `Auditor`: send `request()` to every site, pass the
-replies to `receive` in order of site, and call `report()` whenever you like. Once the audit has
+retry a round or to cap the traffic, use an `Auditor`: send `request()` to every present site, pass
+the replies to `receive` in order of site, and call `report()` whenever you like. Once the audit has
 finished, `receive` refuses any replies with a `BadReply` for site 0, and doesn't count them.
 
 **Only let the auditor reach a site, over a private link.** Signatures hide nothing: whoever can send
 requests can read the shard, eight bytes at a time, or keep its disk busy.
 
+## Leaving a site out
+If a site is down or behind, name it as in `audit(layout, seed, ask_all, absent: [1])` or
+`Auditor(layout, seed, absent: [1])`, or call `auditor.drop_site(1)` at any time before the audit has
+finished. What was found stays, and so does the request. Send an absent site nothing, and leave its
+place in the list of replies empty. Anything else there is a `BadReply` from that site.
+
+The others are judged by the *remaining equations,* which are the combinations of the parity
+equations that no absent site appears in. `CantLeaveOut` refuses a site that doesn't exist, a choice
+after which no equation remains, and a drop after the audit has finished. A refusal changes nothing.
+
+This loop retries a refused round once, and drops the site if it's refused for that site again:
+
+```stet
+import hospital/parityaudit { Auditor, BadReply, Layout, Report }
+
+// ask returns a site's reply, or an empty one if the site can't be reached.
+fn audit_with_retries(layout: Layout, seed: u64, ask: fn(Size, [u8]) -> List<u8>) -> Report {
+  var auditor = Auditor(layout, seed), retried = Set<Size>()
+  while auditor.request() is some(request) {
+    replies = List.filled_by(layout.code.sites(), site => {
+      if auditor.is_absent(site) { [] } else { ask(site, request) }
+    })
+
+    auditor.receive(replies) catch BadReply { site } {
+      // If no equation would remain, stop. The report then lists what's unfinished.
+      if retried.has(site) {
+        auditor.drop_site(site) catch _ { break }
+      }
+
+      retried.add(site)
+      continue
+    }
+
+    retried.clear()
+  }
+
+  auditor.report()
+}
+```
+
+To try it on a `Cluster`, `take_down` a site. Its reply is empty and writes wait for it, until you
+call `bring_back`.
+
+**Each absent site uses up a parity, so a culprit is harder to name, and easier to mistake.** A Cauchy
+code with m parities and a absent sites is as strong as one with m - a parities. With two parities
+and one site absent, damage is found but nobody is named. With three and one absent, two sites that
+are damaged in one block can be mistaken for a third. In other codes, one absent site can leave
+others `unchecked`, though they're still asked, and their generations still count. So before you
+rebuild a shard from the others, ask `rest_agree()`.
+
 ## What it costs
-A site exchanges 13 bytes a round and 32 bytes a range. These are for six shards of 256 MiB in
+A present site exchanges 13 bytes a round and 32 bytes a range. These are for six shards of 256 MiB in
 blocks of 4 KiB (1.6 GB in all), with the sites taking turns on one core with AVX-512. To repeat
 them, run `stet build bench/main.stet -o tmp/bench && tmp/bench`.
 
@@ -109,6 +164,9 @@ them, run `stet build bench/main.stet -o tmp/bench && tmp/bench`.
 | 1 | 7,662 | 17 | 1.1 s |
 | 100 | 395,502 | 17 | 3.4 s |
 | all 65,536 at one site | 25,176,318 | 137 | 7.5 s |
+
+With the damaged site absent, that last audit takes 225 bytes and 1 round. With another site absent,
+it takes 20,980,265 bytes and 137 rounds.
 
 A site reads a range again each time it's halved. It signs at 4 to 6 GB/s, or about 3 with AVX2.
 

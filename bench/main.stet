@@ -1,6 +1,6 @@
 // Audits six shards of 256 MiB, from healthy to one that's wrong in every block, and times it.
 
-import parityaudit { ErasureCode, Layout, Repair }
+import parityaudit { ErasureCode, Layout, Repair, Report }
 import parityaudit/simulation { Cluster }
 
 const shard_size = 256 << 20
@@ -8,14 +8,16 @@ const block_size = 4096
 const blocks = shard_size / block_size
 const damaged_site = 3
 
-fn check(cluster: Cluster, damaged: [Int], max_bytes: Int) {
+fn timed_audit(cluster: Cluster, title: Str, absent: [Size] = []) -> Report {
   start = Clock.monotonic()
-  report = parityaudit.audit(cluster.layout, 1, request => cluster.ask_all(request))
+  report = parityaudit.audit(cluster.layout, 1, request => cluster.ask_all(request), absent)
   took = Clock.monotonic() - start
-  Console.print(
-    "{damaged.size} damaged: {report.bytes_exchanged} bytes, {report.rounds} rounds, {took}"
-  )
+  Console.print("{title}: {report.bytes_exchanged} bytes, {report.rounds} rounds, {took}")
+  report
+}
 
+fn check(cluster: Cluster, damaged: [Int], max_bytes: Int) {
+  report = timed_audit(cluster, "{damaged.size} damaged")
   expected = damaged.map(block => Repair { block, site: damaged_site, generation: 0 })
   if report.repairs != expected { panic("the repair list is wrong") }
   if not report.inconsistent.is_empty() { panic("a culprit wasn't named") }
@@ -36,4 +38,16 @@ fn main() {
 
   for block in 0..blocks { cluster.damage(damaged_site, block * block_size + 2) }
   check(cluster, List.filled_by(blocks, block => block), max_bytes: 6 * shard_size / 60)
+
+  cluster.take_down(damaged_site)
+  rest = timed_audit(cluster, "that site absent", absent: [damaged_site])
+  if rest != (Report { absent: [damaged_site], bytes_exchanged: 225, rounds: 1 }) {
+    panic("an absent site's damage was seen")
+  }
+
+  cluster.bring_back(damaged_site)
+  cluster.take_down(0)
+  weaker = timed_audit(cluster, "another site absent", absent: [0])
+  if weaker.inconsistent != List.filled_by(blocks, block => block) { panic("damage was missed") }
+  if weaker.bytes_exchanged > 5 * shard_size / 60 { panic("too many bytes were exchanged") }
 }
