@@ -4,6 +4,8 @@
 // is zero. The remaining equations are the combinations of the parity equations in which every
 // absent site's weight is 0.
 
+part laws/equations
+
 import ./erasure_code { ErasureCode }
 import ./field
 
@@ -26,44 +28,49 @@ pub type Equations {
   pub readonly is_absent: List<Bool>,
   pub readonly rows: List<List<u8>>,
 }
-  claim @is_absent.size == @code.sites() and stand_for_the_remaining(@rows, @code, @is_absent)
+  claim stand_for_the_remaining(@rows, @code, @is_absent)
   claim any_remains(@code, @is_absent) and @is_absent.has(false)
 
 // With nobody absent, the rows are the parity equations.
 pub fn Equations.new(code: ErasureCode) -> Equations {
   claim result.code == code and not result.is_absent.has(true)
 
-  sites = code.sites()
-  Equations {
-    code: proof_only(code),
-    is_absent: List.filled(sites, false),
-    rows: List.filled_by(code.parity_sites(), equation => {
-      List.filled_by(sites, site => code.weight(equation, site))
-    }),
-  }
+  is_absent = List.filled(code.sites(), false)
+  rows = List.filled_by(code.parity_sites(), equation => {
+    List.filled_by(code.sites(), site => code.weight(equation, site))
+  })
+
+  prove rows == parity_equations(code)
+  prove rows[0][code.data_sites] != 0
+  proof the_rows_show_if_any_remains(rows, code, is_absent)
+  Equations { code: proof_only(code), is_absent, rows }
 }
 
 // Returns the equations that remain once these sites are absent too.
-pub fn Equations.without(take self, sites: [Size]) -> Equations fails CantLeaveOut {
-  claim succeeds == can_leave_out(sites, old @code, marking(old @is_absent, sites))
-  claim if fails :no_such_site(site) { sites.has(site) and site >= (old @code).sites() }
+pub fn Equations.without(self, sites: [Size]) -> Equations fails CantLeaveOut {
+  claim succeeds == can_leave_out(sites, @code, marking(@is_absent, sites))
+  claim if fails :no_such_site(site) { sites.has(site) and site >= @code.sites() }
   claim never (fails :audit_finished)
   claim if fails :no_equation_left {
-    every site in sites { site < (old @code).sites() }
+    every site in sites { site < @code.sites() }
   }
 
   claim if succeeds {
-    result.code == old @code and result.is_absent == marking(old @is_absent, sites)
+    result.code == @code and result.is_absent == marking(@is_absent, sites)
   }
 
   if sites.first_where(site => site >= @is_absent.size) is some(site) { fail :no_such_site(site) }
 
-  var is_absent = take @is_absent, rows = take @rows
-  for site in sites {
+  var is_absent = copy @is_absent, rows = copy @rows
+  for at, site in sites {
+    invariant is_absent == marking(@is_absent, sites[..at])
+    invariant stand_for_the_remaining(rows, @code, is_absent)
+
     is_absent[site] = true
     eliminate(edit rows, site)
   }
 
+  proof the_rows_show_if_any_remains(rows, @code, is_absent)
   if rows.all(row => row.all(weight => weight == 0)) { fail :no_equation_left }
   Equations { code: @code, is_absent, rows }
 }
@@ -71,12 +78,42 @@ pub fn Equations.without(take self, sites: [Size]) -> Equations fails CantLeaveO
 // One step of Gaussian elimination. It takes a row that the site is in, and adds to each row the
 // multiple of it that cancels the site's weight. That leaves the row itself as 0 = 0.
 fn eliminate(edit rows: List<List<u8>>, site: Size) {
+  proved require every row in rows { site < row.size == rows[0].size }
+
+  claim rows.size == (old rows).size and every at, row in rows { row.size == (old rows)[at].size }
+  claim every weights: List<u8> {
+    if site < weights.size {
+      is_combination(rows, weights) == (is_combination(old rows, weights) and weights[site] == 0)
+    }
+  }
+
+  prove every weights: List<u8> {
+    if site < weights.size
+        and is_combination(rows, weights)
+        and every row in rows { row[site] == 0 } {
+      weights[site] == 0
+    }
+  } by {
+    combinations_add_no_site(rows, weights, site)
+  }
+
   at = rows.find_where(row => row[site] != 0) else return
   pivot = copy rows[at]
   reciprocal = field.inverse(pivot[site])
-  for edit row in rows {
-    factor = field.multiply(row[site], reciprocal)
-    field.add_scaled(edit row, pivot, factor)
+  multiples = rows.map(row => field.multiply(row[site], reciprocal))
+  for equation, multiple in multiples { field.add_scaled(edit rows[equation], pivot, multiple) }
+
+  prove is_step(old rows, rows, pivot, multiples)
+  prove every equation, row in rows { row[site] == 0 } by {
+    field.the_inverse_cancels(pivot[site], (old rows)[equation][site])
+  }
+
+  prove every weights: List<u8> {
+    if weights.size == pivot.size {
+      is_combination(rows, weights) == (is_combination(old rows, weights) and weights[site] == 0)
+    }
+  } by {
+    a_step_keeps_the_rest(old rows, rows, at, multiples, site, weights)
   }
 }
 
@@ -97,9 +134,22 @@ pub fn Equations.absent(self) -> List<Size> {
 
 pub fn Equations.unchecked(self) -> List<Size> {
   claim are_the_unchecked(result, @code, @is_absent)
+  claim @is_absent.has(true) or result.is_empty()
+
+  prove every site in 0..@sites() {
+    @is_absent.has(true) or not is_unchecked(@code, @is_absent, site)
+  } by {
+    every_site_is_in_a_parity_equation(self, site)
+  }
 
   var unchecked = List<Size>()
   for site in 0..@sites() {
+    invariant is_ascending(unchecked)
+    invariant every other: Size {
+      unchecked.has(other) == (other < site and is_unchecked(@code, @is_absent, other))
+    }
+
+    proof the_rows_show_a_site(@rows, @code, @is_absent, site)
     if not @is_absent[site] and @rows.all(row => row[site] == 0) { unchecked.push(site) }
   }
 
@@ -173,15 +223,18 @@ pub spec fn is_unchecked(code: ErasureCode, is_absent: [Bool], site: Int) -> Boo
   }
 }
 
-// Each row is a remaining equation, and each remaining equation is a combination of the rows.
+// Whether the combinations of these rows are exactly the remaining equations.
 pub spec fn stand_for_the_remaining(
   rows: [List<u8>],
   code: ErasureCode,
   is_absent: [Bool],
 ) -> Bool {
-  (every row in rows { is_remaining(code, is_absent, row) }) and every weights: List<u8> {
-    if is_remaining(code, is_absent, weights) { is_combination(rows, weights) }
-  }
+  is_absent.size == code.sites()
+    and rows.size == code.parity_sites()
+    and (every row in rows { row.size == is_absent.size })
+    and every weights: List<u8> {
+      is_combination(rows, weights) == is_remaining(code, is_absent, weights)
+    }
 }
 
 // For each site, whether it was absent already or is one of these.

@@ -6,6 +6,7 @@ import ./field
 // any offset is the sum over the data sites of the row's factor times their byte at that offset.
 pub type ErasureCode { pub readonly data_sites: Size, rows: List<List<u8>> }
   where data_sites >= 1 and rows.size >= 1 and every row in rows { row.size == data_sites }
+  claim @protects_every_site()
 
 pub type BadCode = no_data | no_parity | too_many_sites | uneven_rows | unprotected_site(Size)
 

@@ -227,27 +227,14 @@ pub fn Auditor.receive(edit self, replies: [List<u8>]) fails BadReply {
   sites = @layout.code.sites()
   @found.count_round(@remaining.present_sites(), request, replies)
 
-  var stamps_by_site = List<List<Stamp>>()
-  for site in 0..min(sites, replies.size) {
-    invariant every earlier, of_site in stamps_by_site {
-      of_site.size == if is_absent[earlier] { 0 } else { batch.size }
-    }
-
-    if @remaining.is_absent[site] {
-      if not replies[site].is_empty() { break }
-      stamps_by_site.push([])
-    } else {
-      decoded = wire.decode_reply(site, request, batch.size, replies[site]) else break
-      stamps_by_site.push(decoded)
-    }
-  }
-
+  stamps_by_site = wire.decode_replies(@remaining.is_absent, request, batch.size, replies)
   if stamps_by_site.size < sites or replies.size > sites {
     spec wasted = @found.bytes_exchanged - old @found.bytes_exchanged
     @refused_bytes = proof_only(@refused_bytes + wasted)
     fail BadReply { site: stamps_by_site.size }
   }
 
+  proof wire.good_replies_add_up(is_absent, batch.size, replies)
   @found.unfinished.truncate(@found.unfinished.size - batch.size)
   var stamps = List<Stamp?>.filled(sites, none)
   for index, blocks in batch {
@@ -260,8 +247,15 @@ pub fn Auditor.receive(edit self, replies: [List<u8>]) fails BadReply {
       @found.unfinished + batch[index..],
     )
     invariant evidence.add_round(old @judgments, @judgments, batch[..index], replies)
+    invariant evidence.lack_only_the_absent(@judgments, is_absent)
 
-    for site, of_site in stamps_by_site { stamps[site] = of_site.get(index) }
+    for site, of_site in stamps_by_site {
+      invariant every earlier in 0..site { stamps[earlier] == stamps_by_site[earlier].get(index) }
+
+      stamps[site] = of_site.get(index)
+    }
+
+    prove verdict.absence_in(stamps) == is_absent
     judged = verdict.judge(@remaining, stamps)
     spec before = @found
     spec earlier = @unexplained
@@ -270,6 +264,7 @@ pub fn Auditor.receive(edit self, replies: [List<u8>]) fails BadReply {
     @unexplained.record(blocks, judged)
 
     spec judgment = Judgment { blocks, stamps, verdict: judged }
+    prove judgment.is_read_from(replies, index)
     proof recording_keeps_in_step(before, @found, @judgments, judgment, batch[index..], @layout)
     proof evidence.recording_keeps_track(
       before,
@@ -296,7 +291,7 @@ pub fn Auditor.drop_site(edit self, site: Size) fails CantLeaveOut {
   claim identical(self, Auditor { ..old self, remaining: @remaining })
 
   if @found.unfinished.is_empty() { fail :audit_finished }
-  @remaining = (copy @remaining).without([site])
+  @remaining = @remaining.without([site])
 }
 
 fn Auditor.finish<E>(edit self, ask_all: fn([u8]) -> List<List<u8>> fails E) fails E | BadReply {
@@ -396,6 +391,7 @@ internal spec fn Auditor.is_asked_by(self, request: [u8]) -> Bool {
 
 internal spec fn names_the_sites(taken: Report, code: ErasureCode, is_absent: [Bool]) -> Bool {
   equations.are_the_absent(taken.absent, is_absent)
+    and (is_absent.has(true) or taken.unchecked.is_empty())
     and equations.are_the_unchecked(taken.unchecked, code, is_absent)
 }
 

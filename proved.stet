@@ -17,7 +17,9 @@ import ./wire { Request }
 
 // A whole audit, from the sites' bytes to the caller's report, of sites that hold any bytes at any
 // generations. It leaves out the sites that are down, and no write lands while it runs.
-pub fn audit_of(cluster: Cluster, seed: u64, absent: [Size]) -> Report {
+// It takes the seed's challenge too, since the prover gets lost if a claim draws it.
+pub fn audit_of(cluster: Cluster, seed: u64, absent: [Size], challenge: Challenge) -> Report {
+  proved require challenge == Challenge.from_seed(seed)
   proved require equations.absence_of(absent, cluster.layout.code) == cluster.is_down()
   proved require equations.can_leave_out(absent, cluster.layout.code, cluster.is_down())
 
@@ -26,13 +28,12 @@ pub fn audit_of(cluster: Cluster, seed: u64, absent: [Size]) -> Report {
   claim succeeds and lists_nothing_if_sound(result, cluster)
   claim succeeds and raises_no_false_alarm(result, cluster)
   claim succeeds and blames_no_bystander(result, cluster)
-  claim succeeds and clears_only_by_signatures(result, cluster, Challenge.from_seed(seed))
+  claim succeeds and clears_only_by_signatures(result, cluster, challenge)
   claim succeeds and exchanges_little(result, cluster)
 
   // So with nobody absent, sound shards are clean.
   claim succeeds and if absent.is_empty() { result.is_clean() == result.lists_nothing() }
 
-  challenge = Challenge.from_seed(seed)
   report = audit_by_true_replies(cluster, seed, absent)
 
   // Every reply was true, so every judgment that was read from one is.
@@ -43,8 +44,16 @@ pub fn audit_of(cluster: Cluster, seed: u64, absent: [Size]) -> Report {
   }
 
   // Some Auditor made this report, from true stamps alone.
-  prove is_audit_of(report, cluster, challenge)
-  proof an_audit_keeps_the_rules(report, cluster, challenge)
+  prove every auditor: Auditor {
+    if has_audited(auditor, cluster, challenge, report) {
+      keeps_the_rules(report, cluster, challenge)
+    }
+  } by {
+    an_audit_keeps_the_rules(auditor, cluster, challenge, report)
+  }
+
+  prove keeps_the_rules(report, cluster, challenge)
+  proof no_site_is_named_unless_absent(report, cluster.layout.code, absent)
   report
 }
 
@@ -222,6 +231,20 @@ pub proof fn agreeing_shards_raise_no_alarm(
   agreeing_shards_satisfy_the_equations(remaining.code, challenge, shards, stamps)
 }
 
+// A site that was unchecked at any point in an audit is in its later reports, as unchecked or
+// absent.
+pub proof fn an_unchecked_site_stays_named(
+  code: ErasureCode,
+  is_absent: [Bool],
+  dropped: [Size],
+  site: Int,
+) {
+  require equations.is_unchecked(code, is_absent, site)
+
+  spec later = equations.marking(is_absent, dropped)
+  claim later[site] or equations.is_unchecked(code, later, site)
+}
+
 // What the other claims call agreeing is what the encoder writes.
 pub proof fn encoded_shards_agree(code: ErasureCode, data: [List<u8>]) {
   require data.size == code.data_sites and every shard in data { shard.size == data[0].size }
@@ -240,13 +263,32 @@ pub proof fn encoded_shards_agree(code: ErasureCode, data: [List<u8>]) {
       byte_sum(weights, shards, offset, sites) == code.data_sum(data, equation, offset, sites)
     }
 
-    prove every byte: u8 {
-      field.multiply(byte, 0) == 0 and field.multiply(byte, 1) == byte
-    }
+    parity_sites_add_their_own(code, shards, equation, offset, shards.size)
+  }
+}
 
-    prove every sites in data.size..=shards.size {
-      byte_sum(weights, shards, offset, sites)
-        == if sites <= data.size + equation { parity } else { 0 }
+// Every block agrees if the present sites' shards are from a set that agrees, as the encoder's
+// does. So audit_of lists nothing for them, whatever the absent sites hold.
+pub proof fn intact_sites_agree(cluster: Cluster, intact: [List<u8>], block: Int) {
+  require intact.size == cluster.layout.code.sites() and shards_agree(cluster.layout.code, intact)
+  require every site, shard in intact {
+    shard.size == cluster.layout.shard_size
+      and (cluster.is_down()[site] or shard == cluster.shards()[site])
+  }
+
+  claim block_agrees(cluster, block)
+
+  prove every offset in 0..cluster.layout.shard_size {
+    every weights: List<u8> {
+      if is_remaining(cluster.layout.code, cluster.is_down(), weights) {
+        byte_sum(weights, cluster.shards(), offset, intact.size) == 0
+      }
+    }
+  } by {
+    agreeing_shards_obey_a_combination(cluster.layout.code, intact, weights)
+    prove every byte: u8 { field.multiply(byte, 0) == 0 }
+    prove every sites in 0..=intact.size {
+      byte_sum(weights, cluster.shards(), offset, sites) == byte_sum(weights, intact, offset, sites)
     }
   }
 }
@@ -278,7 +320,9 @@ pub spec fn is_at(cluster: Cluster, block: Int, generation: Generation) -> Bool 
 }
 
 pub spec fn is_at_one_generation(cluster: Cluster, block: Int) -> Bool {
-  any generation: Generation { is_at(cluster, block, generation) }
+  0 <= block < cluster.layout.block_count() and every site in 0..cluster.layout.code.sites() {
+    cluster.is_down()[site] or is_at(cluster, block, cluster.generation_of(site, block))
+  }
 }
 
 // The present sites' bytes satisfy every remaining equation at every offset of the block.
@@ -424,6 +468,107 @@ proof fn agreeing_shards_satisfy_the_equations(
   require shards_agree(code, shards) and are_signatures_of(challenge, shards, stamps)
 
   claim verdict.equations_hold(code, stamps)
+
+  prove every weights: List<u8> {
+    if is_remaining(code, absence_in(stamps), weights) {
+      weighted_sum(weights, signatures_of(stamps), stamps.size) == 0
+    }
+  } by {
+    agreeing_shards_obey_a_combination(code, shards, weights)
+    signatures_obey_too(weights, challenge, shards, stamps)
+  }
+}
+
+// An equation that the shards obey, and that no absent site is in, holds of their stamps.
+proof fn signatures_obey_too(
+  weights: [u8],
+  challenge: Challenge,
+  shards: [List<u8>],
+  stamps: [Stamp?],
+) {
+  require stamps.size == shards.size == weights.size, shards.size >= 1
+  require obey(shards, weights), are_signatures_of(challenge, shards, stamps)
+  require every site, stamp in stamps { stamp is not none or weights[site] == 0 }
+  claim weighted_sum(weights, signatures_of(stamps), stamps.size) == 0
+
+  size = shards[0].size
+  prove every word: u64 { field.scale(word, 0) == 0 }
+  prove every sites in 0..=stamps.size {
+    weighted_sum(weights, signatures_of(stamps), sites)
+      == signature_sum(weights, challenge, shards, size, sites)
+  }
+
+  signature_sum_is_zero(weights, challenge, shards, size)
+}
+
+// Shards that obey the parity equations obey every combination of them.
+proof fn agreeing_shards_obey_a_combination(code: ErasureCode, shards: [List<u8>], weights: [u8]) {
+  require shards.size == weights.size == code.sites() and shards_agree(code, shards)
+  require equations.is_combination(parity_equations(code), weights)
+  claim obey(shards, weights)
+
+  prove obey(shards, parity_equations(code)[0])
+  prove every offset in 0..shards[0].size {
+    byte_sum(weights, shards, offset, shards.size) == 0
+  } by {
+    column = column_at(shards, offset)
+    prove every row in parity_equations(code) {
+      weighted_sum(row, column, shards.size) == field.scale(0, row[0])
+    } by {
+      bytes_sum_as_words(row, shards, offset, shards.size)
+      field.zero_absorbs(0, row[0])
+    }
+
+    equations.combinations_follow_the_rows(parity_equations(code), weights, column, 0, 0)
+    bytes_sum_as_words(weights, shards, offset, shards.size)
+    field.zero_absorbs(0, weights[0])
+  }
+}
+
+// The only parity site in an equation is its own, with a weight of 1.
+proof fn parity_sites_add_their_own(
+  code: ErasureCode,
+  shards: [List<u8>],
+  equation: Int,
+  offset: Int,
+  sites: Int,
+) {
+  require 0 <= equation < code.parity_sites(),
+    code.data_sites <= sites <= shards.size == code.sites()
+  require every shard in shards { 0 <= offset < shard.size }
+  decreases sites
+
+  spec weights = parity_equations(code)[equation]
+  spec own = code.data_sites + equation
+  claim byte_sum(weights, shards, offset, sites)
+    == byte_sum(weights, shards, offset, code.data_sites)
+      ^ if own < sites { shards[own][offset] } else { 0 }
+
+  if sites > code.data_sites {
+    byte = shards[sites - 1][offset]
+    parity_sites_add_their_own(code, shards, equation, offset, sites - 1)
+    prove field.multiply(byte, 0) == 0 and field.multiply(byte, 1) == byte
+  }
+}
+
+spec fn column_at(shards: [List<u8>], offset: Int) -> [u64] {
+  require every shard in shards { 0 <= offset < shard.size }
+  claim result.size == shards.size
+
+  shards.map(shard => u64(shard[offset]))
+}
+
+proof fn bytes_sum_as_words(weights: [u8], shards: [List<u8>], offset: Int, sites: Int) {
+  require 0 <= sites <= shards.size == weights.size
+  require every shard in shards { 0 <= offset < shard.size }
+  decreases sites
+  claim weighted_sum(weights, column_at(shards, offset), sites)
+    == byte_sum(weights, shards, offset, sites)
+
+  if sites > 0 {
+    bytes_sum_as_words(weights, shards, offset, sites - 1)
+    field.bytes_scale_to_bytes(shards[sites - 1][offset], weights[sites - 1])
+  }
 }
 
 proof fn a_lone_change_makes_a_suspect(

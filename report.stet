@@ -50,6 +50,11 @@ pub fn Report.is_clean(self) -> Bool {
 pub fn Report.rest_agree(self) -> Bool {
   claim result == (@unchecked.is_empty() and @lists_nothing())
 
+  prove if @repairs.first() is some(repair) { @lists(repair.block) }
+  prove if @inconsistent.first() is some(block) { @lists(block) }
+  prove if @mixed_generations.first() is some(mixed) { @lists(mixed.block) }
+  prove if @unfinished.first() is some(blocks) { @lists(blocks.first) }
+
   @unchecked.is_empty()
     and @repairs.is_empty()
     and @inconsistent.is_empty()

@@ -1,5 +1,7 @@
 // Decides what the sites' signatures of one range say about it.
 
+part laws/verdict
+
 import ./equations { Equations, is_remaining, weighted_sum }
 import ./erasure_code { ErasureCode }
 import ./field
@@ -33,6 +35,7 @@ pub fn judge(remaining: Equations, stamps: [Stamp?]) -> Verdict {
   }
 
   syndromes = syndromes_of(remaining.rows, stamps)
+  proof the_rows_decide(remaining, stamps, syndromes)
   if syndromes.all(sum => sum == 0) { return :consistent }
   if only_suspect(remaining, syndromes) is some(site) { :culprit(site) } else { :inconsistent }
 }

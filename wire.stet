@@ -93,6 +93,40 @@ pub fn decode_reply(site: Size, request: [u8], count: Size, reply: [u8]) -> List
   stamps
 }
 
+// Returns each site's stamps, up to the first reply that's bad or missing. An absent site has no
+// stamps.
+pub fn decode_replies(
+  is_absent: [Bool],
+  request: [u8],
+  count: Size,
+  replies: [List<u8>],
+) -> List<List<Stamp>> {
+  spec places = min(is_absent.size, replies.size)
+  claim result.size <= places
+  claim if result.size < places {
+    not belongs_at(result.size, is_absent[result.size], request, count, replies[result.size])
+  }
+
+  claim every site, stamps in result {
+    belongs_at(site, is_absent[site], request, count, replies[site])
+      and stamps.size == (if is_absent[site] { 0 } else { count })
+      and has_stamps(replies[site], stamps)
+  }
+
+  var stamps_by_site = List<List<Stamp>>()
+  for site in 0..min(is_absent.size, replies.size) {
+    if is_absent[site] {
+      if not replies[site].is_empty() { break }
+      stamps_by_site.push([])
+    } else {
+      stamps = decode_reply(site, request, count, replies[site]) else break
+      stamps_by_site.push(stamps)
+    }
+  }
+
+  stamps_by_site
+}
+
 fn seal(site: Size, request: [u8], body: [u8]) -> u32 {
   crc.crc32c(crc.crc32c(crc.crc32c(0, u64(site).le_bytes()), request), body)
 }
@@ -162,4 +196,21 @@ pub spec fn stamp_in(reply: [u8], index: Int) -> Stamp {
   require 0 <= index, 16 * index + 16 <= reply.size
 
   Stamp { generation: reply.load_le64(16 * index), signature: reply.load_le64(16 * index + 8) }
+}
+
+pub proof fn good_replies_add_up(is_absent: [Bool], count: Int, replies: [List<u8>]) {
+  require replies.size == is_absent.size
+  require every site, reply in replies {
+    reply.size == if is_absent[site] { 0 } else { 16 * count + 4 }
+  }
+
+  decreases replies.size
+  claim replies.sum(reply => reply.size) == is_absent.count(absent => not absent) * (16 * count + 4)
+  claim if count >= 0 {
+    replies.count(reply => not reply.is_empty()) == is_absent.count(absent => not absent)
+  }
+
+  if replies.size > 0 {
+    good_replies_add_up(is_absent[..replies.size - 1], count, replies[..replies.size - 1])
+  }
 }

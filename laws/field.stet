@@ -83,3 +83,69 @@ pub proof fn sums_interchange(a: u64, b: u64, c: u64, d: u64) {
 }
 
 pub proof fn sums_cancel(a: u64, b: u64, c: u64) { claim (a ^ b) ^ (b ^ c) == a ^ c }
+
+pub proof fn bytes_regroup(a: u8, b: u8, c: u8) {
+  claim (a ^ c) ^ b == (a ^ b) ^ c and a ^ (b ^ c) == (a ^ b) ^ c
+}
+
+pub proof fn byte_factors_add(byte: u8, a: u8, b: u8) {
+  claim multiply(byte, a ^ b) == multiply(byte, a) ^ multiply(byte, b)
+}
+
+pub proof fn bytes_scale_to_bytes(byte: u8, factor: u8) {
+  claim scale(byte, factor) == multiply(byte, factor)
+}
+
+proof fn multiply_associates(a: u8, b: u8, c: u8) {
+  claim multiply(multiply(a, b), c) == multiply(a, multiply(b, c))
+
+  scale_associates(a, b, c)
+  bytes_scale_to_bytes(a, b)
+}
+
+pub proof fn no_zero_divisors(a: u8, b: u8) {
+  claim if multiply(a, b) == 0 { a == 0 or b == 0 }
+}
+
+pub proof fn the_inverse_cancels(a: u8, b: u8) {
+  require a != 0
+  claim multiply(a, multiply(b, inverse(a))) == b
+
+  prove multiply(a, inverse(a)) == 1 by bits
+  prove multiply(b, inverse(a)) == multiply(inverse(a), b) by { multiply_commutes(b, inverse(a)) }
+
+  multiply_associates(a, inverse(a), b)
+  prove multiply(1, b) == b
+}
+
+proof fn multiply_commutes(a: u8, b: u8) { claim multiply(a, b) == multiply(b, a) by bits }
+
+pub proof fn multiples_collect(
+  sum: u8,
+  total: u8,
+  weight: u8,
+  pivot: u8,
+  multiple: u8,
+  factor: u8,
+) {
+  claim (sum ^ multiply(pivot, total)) ^ multiply(weight ^ multiply(pivot, multiple), factor)
+    == (sum ^ multiply(weight, factor)) ^ multiply(pivot, total ^ multiply(multiple, factor))
+
+  multiply_distributes(weight, multiply(pivot, multiple), factor)
+  multiply_associates(pivot, multiple, factor)
+  byte_factors_add(pivot, total, multiply(multiple, factor))
+  bytes_interchange(
+    sum,
+    multiply(pivot, total),
+    multiply(weight, factor),
+    multiply(pivot, multiply(multiple, factor)),
+  )
+}
+
+proof fn multiply_distributes(a: u8, b: u8, factor: u8) {
+  claim multiply(a ^ b, factor) == multiply(a, factor) ^ multiply(b, factor)
+}
+
+proof fn bytes_interchange(a: u8, b: u8, c: u8, d: u8) {
+  claim (a ^ b) ^ (c ^ d) == (a ^ c) ^ (b ^ d)
+}

@@ -34,6 +34,8 @@ proof fn recording_keeps_in_step(
     evidence.records(before, after, judgment)
   claim is_in_step(after, judgments + [judgment], waiting[1..], layout)
 
+  prove before.unfinished + waiting == before.unfinished + [judgment.blocks] + waiting[1..]
+
   evidence.recording_keeps_the_findings(before, after, judgments, judgment)
   evidence.recording_accounts_for_its_blocks(before, after, judgments, judgment)
   traffic.recording_keeps_to_halving(
@@ -44,6 +46,13 @@ proof fn recording_keeps_in_step(
     waiting[1..],
     layout.block_count(),
   )
+
+  // The prover can find this step, but only by a long search.
+  prove every block: Size {
+    waiting.count(blocks => blocks.has(block))
+      == waiting[1..].count(blocks => blocks.has(block))
+        + if judgment.blocks.has(block) { 1 } else { 0 }
+  }
 }
 
 proof fn a_waiting_range_stands_apart(

@@ -31,12 +31,6 @@ spec fn has_audited(
     and every judgment in auditor.judgments { is_truthful(judgment, cluster, challenge) }
 }
 
-spec fn is_audit_of(report: Report, cluster: Cluster, challenge: Challenge) -> Bool {
-  opaque
-
-  any auditor: Auditor { has_audited(auditor, cluster, challenge, report) }
-}
-
 // Any judgment that's read from these replies is truthful.
 spec fn are_truthful(cluster: Cluster, request: [u8], replies: [List<u8>]) -> Bool {
   opaque
@@ -77,14 +71,14 @@ fn audit_by_true_replies(cluster: Cluster, seed: u64, absent: [Size]) -> Report 
 
   claim succeeds
 
+  prove cluster.is_down().has(false)
   parityaudit.audit(cluster.layout, seed, request => ask_sites(cluster, request), absent)
 }
 
 fn ask_sites(cluster: Cluster, request: [u8]) -> List<List<u8>> {
-  proved require cluster.is_down().has(false)
-
-  claim if succeeds {
-    are_truthful(cluster, request, result) and wire.are_replies(cluster.is_down(), request, result)
+  claim if succeeds { are_truthful(cluster, request, result) }
+  claim if succeeds and cluster.is_down().has(false) {
+    wire.are_replies(cluster.is_down(), request, result)
   }
 
   claim if wire.is_within(request, cluster.layout.shard_size) { succeeds }
@@ -142,6 +136,29 @@ proof fn agreeing_blocks_satisfy_the_equations(
   require is_truthful(judgment, cluster, challenge)
   require every block in judgment.blocks.first..judgment.blocks.end { block_agrees(cluster, block) }
   claim verdict.equations_hold(cluster.layout.code, judgment.stamps)
+
+  agreeing_blocks_sign_alike(cluster, judgment.blocks, challenge, judgment.stamps)
+}
+
+proof fn agreeing_blocks_sign_alike(
+  cluster: Cluster,
+  blocks: Blocks,
+  challenge: Challenge,
+  stamps: [Stamp?],
+) {
+  require blocks.end <= cluster.layout.block_count(), absence_in(stamps) == cluster.is_down()
+  require every block in blocks.first..blocks.end { block_agrees(cluster, block) }
+  require are_signatures_of(challenge, pieces(cluster, cluster.layout.span_of(blocks)), stamps)
+  claim verdict.equations_hold(cluster.layout.code, stamps)
+
+  prove every weights: List<u8> {
+    if is_remaining(cluster.layout.code, absence_in(stamps), weights) {
+      weighted_sum(weights, signatures_of(stamps), stamps.size) == 0
+    }
+  } by {
+    agreeing_blocks_make_obedient_pieces(cluster, blocks, weights)
+    signatures_obey_too(weights, challenge, pieces(cluster, cluster.layout.span_of(blocks)), stamps)
+  }
 }
 
 proof fn generations_follow_the_blocks(judgment: Judgment, cluster: Cluster, challenge: Challenge) {
@@ -161,6 +178,38 @@ proof fn generations_follow_the_blocks(judgment: Judgment, cluster: Cluster, cha
   claim if every block in blocks.first..blocks.end { is_at_one_generation(cluster, block) } {
     verdict.is_one_generation(judgment.stamps)
   }
+
+  prove every one, first in judgment.stamps {
+    every other, second in judgment.stamps {
+      if first is some(a)
+          and second is some(b)
+          and every block in blocks.first..blocks.end { is_at_one_generation(cluster, block) } {
+        a.generation == b.generation
+      }
+    }
+  } by {
+    if first is some(a) and second is some(b) {
+      the_same_writes_give_one_generation(cluster, blocks, one, other, a.generation, b.generation)
+    }
+  }
+}
+
+proof fn the_same_writes_give_one_generation(
+  cluster: Cluster,
+  blocks: Blocks,
+  one: Size,
+  other: Size,
+  a: Generation,
+  b: Generation,
+) {
+  require blocks.end <= cluster.layout.block_count()
+  require cluster.is_true_generation(one, cluster.layout.span_of(blocks), a)
+  require cluster.is_true_generation(other, cluster.layout.span_of(blocks), b)
+  require every block in blocks.first..blocks.end {
+    cluster.generation_of(one, block) == cluster.generation_of(other, block)
+  }
+
+  claim a == b
 }
 
 spec fn is_true_of_its_block(judgment: Judgment, cluster: Cluster) -> Bool {
@@ -220,6 +269,7 @@ proof fn a_verdict_blames_no_bystander(
   code = cluster.layout.code
   span = cluster.layout.span_of(judgment.blocks)
   healthy = signatures_in(mended, challenge, span)
+  agreeing_blocks_sign_alike(mended, judgment.blocks, challenge, healthy)
 
   prove every other in 0..code.sites() {
     if other != site {
@@ -328,17 +378,24 @@ spec fn keeps_the_rules(report: Report, cluster: Cluster, challenge: Challenge) 
     and exchanges_little(report, cluster)
 }
 
-proof fn an_audit_keeps_the_rules(report: Report, cluster: Cluster, challenge: Challenge) {
-  claim if is_audit_of(report, cluster, challenge) { keeps_the_rules(report, cluster, challenge) }
+proof fn an_audit_keeps_the_rules(
+  auditor: Auditor,
+  cluster: Cluster,
+  challenge: Challenge,
+  report: Report,
+) {
+  require has_audited(auditor, cluster, challenge, report)
+  claim keeps_the_rules(report, cluster, challenge)
 
-  prove every auditor: Auditor {
-    if has_audited(auditor, cluster, challenge, report) {
-      keeps_the_rules(report, cluster, challenge)
-    }
-  } by {
-    findings_are_true(auditor, cluster, challenge, report)
-    repairs_blame_no_bystander(auditor, cluster, challenge, report)
-    unlisted_blocks_were_cleared(auditor, cluster, challenge, report)
-    only_unsound_blocks_cost_bytes(auditor, cluster, challenge, report)
-  }
+  findings_are_true(auditor, cluster, challenge, report)
+  repairs_blame_no_bystander(auditor, cluster, challenge, report)
+  unlisted_blocks_were_cleared(auditor, cluster, challenge, report)
+  only_unsound_blocks_cost_bytes(auditor, cluster, challenge, report)
+}
+
+proof fn no_site_is_named_unless_absent(report: Report, code: ErasureCode, absent: [Size]) {
+  require parityaudit.names_the_sites(report, code, equations.absence_of(absent, code))
+  claim if absent.is_empty() { report.absent.is_empty() and report.unchecked.is_empty() }
+
+  prove if report.absent.first() is some(site) { equations.absence_of(absent, code)[site] }
 }
