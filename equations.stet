@@ -40,8 +40,6 @@ pub fn Equations.new(code: ErasureCode) -> Equations {
     List.filled_by(code.sites(), site => code.weight(equation, site))
   })
 
-  prove rows == parity_equations(code)
-  prove rows[0][code.data_sites] != 0
   proof the_rows_show_if_any_remains(rows, code, is_absent)
   Equations { code: proof_only(code), is_absent, rows }
 }
@@ -64,6 +62,8 @@ pub fn Equations.without(self, sites: [Size]) -> Equations fails CantLeaveOut {
   var is_absent = copy @is_absent, rows = copy @rows
   for at, site in sites {
     invariant is_absent == marking(@is_absent, sites[..at])
+
+    // Each step keeps just the combinations that its site isn't in.
     invariant stand_for_the_remaining(rows, @code, is_absent)
 
     is_absent[site] = true
@@ -85,16 +85,6 @@ fn eliminate(edit rows: List<List<u8>>, site: Size) {
     if site < weights.size {
       is_combination(rows, weights) == (is_combination(old rows, weights) and weights[site] == 0)
     }
-  }
-
-  prove every weights: List<u8> {
-    if site < weights.size
-        and is_combination(rows, weights)
-        and every row in rows { row[site] == 0 } {
-      weights[site] == 0
-    }
-  } by {
-    combinations_add_no_site(rows, weights, site)
   }
 
   at = rows.find_where(row => row[site] != 0) else return

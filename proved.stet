@@ -52,6 +52,7 @@ pub fn audit_of(cluster: Cluster, seed: u64, absent: [Size], challenge: Challeng
     an_audit_keeps_the_rules(auditor, cluster, challenge, report)
   }
 
+  // So this holds of the report, whichever Auditor that was.
   prove keeps_the_rules(report, cluster, challenge)
   proof no_site_is_named_unless_absent(report, cluster.layout.code, absent)
   report
@@ -507,7 +508,6 @@ proof fn agreeing_shards_obey_a_combination(code: ErasureCode, shards: [List<u8>
   require equations.is_combination(parity_equations(code), weights)
   claim obey(shards, weights)
 
-  prove obey(shards, parity_equations(code)[0])
   prove every offset in 0..shards[0].size {
     byte_sum(weights, shards, offset, shards.size) == 0
   } by {
@@ -516,12 +516,9 @@ proof fn agreeing_shards_obey_a_combination(code: ErasureCode, shards: [List<u8>
       weighted_sum(row, column, shards.size) == field.scale(0, row[0])
     } by {
       bytes_sum_as_words(row, shards, offset, shards.size)
-      field.zero_absorbs(0, row[0])
     }
 
     equations.combinations_follow_the_rows(parity_equations(code), weights, column, 0, 0)
-    bytes_sum_as_words(weights, shards, offset, shards.size)
-    field.zero_absorbs(0, weights[0])
   }
 }
 

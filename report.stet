@@ -50,6 +50,7 @@ pub fn Report.is_clean(self) -> Bool {
 pub fn Report.rest_agree(self) -> Bool {
   claim result == (@unchecked.is_empty() and @lists_nothing())
 
+  // An entry in any of these lists has a block that's listed.
   prove if @repairs.first() is some(repair) { @lists(repair.block) }
   prove if @inconsistent.first() is some(block) { @lists(block) }
   prove if @mixed_generations.first() is some(mixed) { @lists(mixed.block) }

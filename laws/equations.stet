@@ -65,10 +65,7 @@ proof fn zeros_sum_to_zero(weights: [u8], words: [u64], sites: Int) {
   decreases sites
   claim weighted_sum(weights, words, sites) == 0
 
-  if sites > 0 {
-    zeros_sum_to_zero(weights, words, sites - 1)
-    field.zero_absorbs(words[sites - 1], 0)
-  }
+  if sites > 0 { zeros_sum_to_zero(weights, words, sites - 1) }
 }
 
 proof fn sums_add(sum: [u8], a: [u8], b: [u8], factor: u8, words: [u64], sites: Int) {
@@ -81,7 +78,6 @@ proof fn sums_add(sum: [u8], a: [u8], b: [u8], factor: u8, words: [u64], sites: 
   claim weighted_sum(sum, words, sites)
     == weighted_sum(a, words, sites) ^ field.scale(weighted_sum(b, words, sites), factor)
 
-  field.zero_absorbs(0, factor)
   if sites > 0 {
     last = sites - 1
     word = words[last]
@@ -95,19 +91,6 @@ proof fn sums_add(sum: [u8], a: [u8], b: [u8], factor: u8, words: [u64], sites: 
       field.scale(word, a[last]),
       field.scale(field.scale(word, b[last]), factor),
     )
-  }
-}
-
-// A site that's in none of the rows is in no combination of them.
-proof fn combinations_add_no_site(rows: [List<u8>], weights: [u8], site: Int) {
-  require is_combination(rows, weights), 0 <= site < weights.size
-  require every row in rows { site < row.size and row[site] == 0 }
-  claim weights[site] == 0
-
-  prove every factors: Factors {
-    if combine_to(rows, factors.of_row, weights) { weights[site] == 0 }
-  } by {
-    zeros_combine_to_zero(rows, factors.of_row, site, rows.size)
   }
 }
 
@@ -163,10 +146,7 @@ proof fn a_row_is_a_combination(rows: [List<u8>], at: Int) {
   } by {
     zeros_combine_to_zero(rows, zeros, site, rows.size)
     one_factor_adds_its_row(rows, zeros, at, 1, site, rows.size)
-    prove field.multiply(weight, 1) == weight
   }
-
-  prove combine_to(rows, factors.of_row, rows[at])
 }
 
 pub proof fn the_rows_remain(remaining: Equations) {
@@ -194,14 +174,6 @@ proof fn the_rows_show_a_site(
   prove every at in 0..rows.size { is_remaining(code, is_absent, rows[at]) } by {
     a_row_is_a_combination(rows, at)
   }
-
-  prove every weights: List<u8> {
-    if is_remaining(code, is_absent, weights) and every row in rows { row[site] == 0 } {
-      weights[site] == 0
-    }
-  } by {
-    combinations_add_no_site(rows, weights, site)
-  }
 }
 
 proof fn the_rows_show_if_any_remains(rows: List<List<u8>>, code: ErasureCode, is_absent: [Bool]) {
@@ -220,8 +192,6 @@ proof fn the_rows_show_if_any_remains(rows: List<List<u8>>, code: ErasureCode, i
     (every row in rows { row[site] == 0 }) == every weights: List<u8> {
       if is_remaining(code, is_absent, weights) { weights[site] == 0 }
     }
-  } by {
-    the_rows_show_a_site(rows, code, is_absent, site)
   }
 }
 
@@ -276,7 +246,6 @@ proof fn a_step_adds_the_pivot(
     == combined_weight(before, factors, site, count)
       ^ field.multiply(pivot[site], total_multiple(multiples, factors, count))
 
-  field.zero_absorbs(0, pivot[site])
   if count > 0 {
     last = count - 1
     a_step_adds_the_pivot(before, after, pivot, multiples, factors, site, last)
@@ -306,7 +275,6 @@ proof fn a_step_keeps_the_rest(
   claim is_combination(after, weights) == (is_combination(before, weights) and weights[site] == 0)
 
   pivot = before[at]
-  if is_combination(after, weights) { combinations_add_no_site(after, weights, site) }
 
   // The same factors give the same equation, since any of the pivot would bring the site back.
   prove every factors: Factors {
@@ -337,7 +305,5 @@ proof fn a_step_keeps_the_rest(
       a_step_adds_the_pivot(before, after, pivot, multiples, factors.of_row, other, before.size)
       one_factor_adds_its_row(before, factors.of_row, at, total, other, before.size)
     }
-
-    prove combine_to(before, earlier.of_row, weights)
   }
 }

@@ -134,18 +134,8 @@ pub proof fn multiples_collect(
   multiply_distributes(weight, multiply(pivot, multiple), factor)
   multiply_associates(pivot, multiple, factor)
   byte_factors_add(pivot, total, multiply(multiple, factor))
-  bytes_interchange(
-    sum,
-    multiply(pivot, total),
-    multiply(weight, factor),
-    multiply(pivot, multiply(multiple, factor)),
-  )
 }
 
 proof fn multiply_distributes(a: u8, b: u8, factor: u8) {
   claim multiply(a ^ b, factor) == multiply(a, factor) ^ multiply(b, factor)
-}
-
-proof fn bytes_interchange(a: u8, b: u8, c: u8, d: u8) {
-  claim (a ^ b) ^ (c ^ d) == (a ^ c) ^ (b ^ d)
 }

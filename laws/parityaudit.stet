@@ -34,8 +34,6 @@ proof fn recording_keeps_in_step(
     evidence.records(before, after, judgment)
   claim is_in_step(after, judgments + [judgment], waiting[1..], layout)
 
-  prove before.unfinished + waiting == before.unfinished + [judgment.blocks] + waiting[1..]
-
   evidence.recording_keeps_the_findings(before, after, judgments, judgment)
   evidence.recording_accounts_for_its_blocks(before, after, judgments, judgment)
   traffic.recording_keeps_to_halving(
