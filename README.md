@@ -180,27 +180,34 @@ against a site that lies.
 ## What's proved, and what's tested
 **Proved of the report that you get,** from `audit` or from an `Auditor` at any point, whatever the
 sites reply (parityaudit.stet):
-- Each range is judged by the signatures and generations that the sites sent for that range.
+- Each range is judged by the signatures and generations that the present sites sent for that range,
+  and by all of the remaining equations, as they stood in that round. That goes for any code.
 - Signatures that come with different generations are never compared. A single block like that is
-  listed in `mixed_generations`, and nowhere else.
-- A block is in `repairs` just when its generations matched, an equation failed, and that's the one
-  site whose signature could be changed to satisfy them all. If there's no such site, it's in
-  `inconsistent`.
+  listed in `mixed_generations`, with the generation that each present site gave, and nowhere else.
+- A block is in `repairs` just when its generations matched, a remaining equation failed, and that's
+  the one present site whose signature could be changed to satisfy them all. If there's no such site,
+  it's in `inconsistent`.
 - Leaving `unsteady` aside, each block is either listed once, or in a range whose generations matched
-  and whose signatures satisfied every equation.
+  and whose signatures satisfied every remaining equation.
 - Every range that disagreed has something listed within it, or is listed itself. So an audit that
-  saw a disagreement is never clean.
+  saw a disagreement is never clean, and the rest don't agree.
 - A range is only `unsteady` if it disagreed and nothing else is listed within it. It has the site
   that the equations singled out in that read, or none if they singled out none.
-- `is_clean()` is true just when every list is empty. The lists are in order.
+- `absent` has just the sites that you named or dropped, and `unchecked` has just the present sites
+  that are in no remaining equation. A site that was once unchecked stays in one list or the other.
+- `is_clean()` is true just when every list is empty, and `rest_agree()` just when all but `absent`
+  are. So an audit that left a site out is never clean. The lists are in order.
+- Leaving sites out is refused just when one doesn't exist, no equation would remain, or it's a drop
+  after the audit has finished. A refused drop changes nothing, and any other only changes who's
+  absent and which equations remain.
 - Every request has the challenge that your seed draws.
-- A round is accepted just when there's one reply for each site, with the right size and seal. A
-  refused one changes nothing but the counts of traffic, and `BadReply` gives a place in the list
-  where a reply was bad, missing or extra. After the last round, any replies are refused, naming
-  site 0, and nothing changes at all.
+- A round is accepted just when there's one reply for each site, which is empty if the site is absent,
+  and otherwise has the right size and seal. A refused one changes nothing but the counts of traffic,
+  and `BadReply` gives a place in the list where a reply was bad, missing or extra. After the last
+  round, any replies are refused, naming site 0, and nothing changes at all.
 - `receive` never panics, short of 2^63 bytes of traffic or 2^48 ranges that disagree.
-- `bytes_exchanged` is the size of all the rounds' requests and replies. An accepted round costs a
-  site 13 bytes, and 32 for each range.
+- `bytes_exchanged` counts each round's request once for each present site, and all of its replies.
+  An accepted round costs a present site 13 bytes, and 32 for each range.
 - The rounds of `audit` come to an end if your link's calls do, and it leaves nothing `unfinished`.
 
 **Proved of a site** (responder.stet and signer.stet):
@@ -210,16 +217,20 @@ sites reply (parityaudit.stet):
   that it returned. That those are the right bytes and generation is up to your reader.
 
 **Proved from the bytes to the report,** for simulated sites that hold any bytes at any generations,
-while no write lands, if the audit's blocks are the sites' sectors (`audit_of` in proved.stet):
-- Shards that agree, at sites that are all up to date, are clean.
-- A block is only listed for repair, or as inconsistent, if every site has it at one generation and
-  its bytes really disagree. So a late or lost write gets no site blamed. A range is only unsteady if
-  some of its bytes really disagree.
+while no write lands, if the audit's blocks are the sites' sectors, and the sites that are down are
+the ones that are absent from the start (`audit_of` in proved.stet):
+- If the present sites agree and are all up to date, no block or range is listed, whatever the absent
+  ones hold. With nobody absent, that report is clean.
+- A block is only listed for repair, or as inconsistent, if every present site has it at one
+  generation and its bytes really fail a remaining equation. So a late or lost write gets no site
+  blamed. A range is only unsteady if some of its bytes really disagree.
+- A block that's listed at mixed generations really is, and comes with the sites' true ones.
 - If a block could be mended at one site alone, no other site is blamed for it.
-- A block that isn't listed is in a range where the signatures of the bytes satisfy every equation.
-- A site exchanges at most 45 + 90 × d × ⌈log2 n⌉ bytes, where d of the n blocks disagree or are at
-  mixed generations.
-- The shards that `parity_of` writes are ones that agree.
+- A block that isn't listed is in a range where the signatures of the bytes satisfy every remaining
+  equation.
+- An audit exchanges at most 45 + 90 × d × ⌈log2 n⌉ bytes for each site in the code, where d of the n
+  blocks disagree or are at mixed generations.
+- The shards that `parity_of` writes are ones that agree, and so are any of them that are present.
 
 **Where the proofs stop.** They're about calls that return, so they only rule out a panic where they
 say so. They don't say that damage changes a signature, that a lost write changes a wider range's
@@ -232,12 +243,14 @@ field's multiplication as the code defines it.
 - That a lost write gets nobody blamed when the audit's blocks aren't the sites' sectors.
 - That writes which land during an audit raise no alarm, and make no range unsteady.
 - That the report is right about the bytes when they're misread, damaged or overwritten between
-  rounds. It's compared with the model after every round.
+  rounds, or when a site is dropped partway. It's compared with the model after every round.
 - That the test for an irreducible challenge is right, that drawing one ends, and that different
   seeds draw different ones.
 - That the field and the Cauchy codes are the usual ones, and how many damaged sites they tell apart.
 - That a reply which is garbled, late or from another site is refused.
-- That an audit takes few rounds, and how the simulation writes, pauses and loses writes.
+- That an audit takes few rounds, and how the simulation writes, pauses, loses writes and holds them
+  for a site that's down.
+- The loop above that retries a round.
 
 **Checked at run time:** each reply's CRC-32C, which ties it to its site and request, and that a site
 signed exactly as many bytes as it was asked for, under this audit's challenge.
