@@ -1,7 +1,12 @@
 # Notes
 
 ## Open questions about the spec
-None. The owner has settled these:
+- **Is an audit of part of the shard "clean" if it finds nothing?** The owner hasn't said. By rule 5
+  it isn't, and the rest don't agree, since a caller takes both for the whole shard, and may rebuild
+  one on their word. The report lists the blocks that it skipped, and has both questions again for
+  just the range.
+
+The owner has settled these:
 - **The shard is its first bytes, up to the layout's size.** What a disk holds after those is no part
   of it. A site with fewer refuses the request, so there's no report.
 - **Keeping strangers out is the link's job,** as README.md warns. A site answers any request.
@@ -13,10 +18,12 @@ None. The owner has settled these:
   may lose a write and apply a later one to part of the same sector. Or as many sites as there are
   parity shards may be damaged in one block, in a way that mimics damage at another site. Each absent
   site uses up one of those parities.
+- **The time that it takes to keep a mixed block's generations is accepted,** as README.md gives it.
 
 ## Rules that must always hold
 The *remaining equations* are all the combinations of the parity equations in which no absent site
-appears, other than 0 = 0. A present site that appears in none of them is *unchecked*.
+appears, other than 0 = 0. A present site that appears in none of them is *unchecked*. An audit
+that's given a range of blocks *skips* all the others.
 
 1. Present sites whose shards agree whenever they're read raise no alarm, whatever the absent ones
    hold, and whatever writes land during the audit.
@@ -26,19 +33,26 @@ appears, other than 0 = 0. A present site that appears in none of them is *unche
 4. Every range that disagreed has something listed within it, or is listed itself. So an audit that
    saw a disagreement is never clean. A range disagreed if every present site gave it the same
    generation and a remaining equation failed.
-5. What wasn't checked is never passed off as clean. An audit that left a site out is never clean,
-   and its report names every site that was absent or unchecked. The rest agree just when no site is
-   unchecked, and no block or range is listed.
+5. What wasn't checked is never passed off as clean. An audit that left a site out or skipped a block
+   is never clean. Its report names every site that was absent or unchecked, and lists every range
+   that was skipped. The rest agree just when no site is unchecked, and no block or range is listed.
 6. The bytes exchanged stay tiny, and the report counts them truthfully.
 7. A block whose generation differs between present sites, as it does after a late or lost write,
    never gets a site blamed and is never called inconsistent.
 8. No list of replies, at any moment, stops the caller's program.
+9. No site is asked for a byte outside the audit's range.
+10. While the sites' bytes and writes stay as they are, a block in the range gets the same finding as
+    in an audit of the whole shard, short of the chance that a signature or a generation's hash
+    misses a difference.
+11. An audit that's given the whole shard as its range has the same messages and report as one that's
+    given no range.
 
 ## Other rules
 - Every present site has to answer. Only the caller leaves a site out, and it then stays absent.
 - A drop after the audit has finished is refused for that reason, even if the site is already absent
   or doesn't exist. A choice with a site that doesn't exist is refused for the first such site, even
   if it would also leave no equation.
+- If a range and the absent sites would both be refused, the reason given is the range's.
 - An audit of empty shards can start without some sites, but it has finished, so none can be dropped.
 - A list of replies that lacks an absent site's empty place is refused, like any that's too short.
 - A block that was listed at mixed generations keeps the generation of a site that's dropped later.
