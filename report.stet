@@ -15,7 +15,7 @@ pub data MixedBlock { block: Size, generations: List<Generation?> }
 // site that the equations singled out in that read, if they did. It isn't a repair.
 pub data Unsteady { blocks: Blocks, site: Size? }
 
-// A block that's in none of the first five lists was found to agree, at the sites that are neither
+// A block that's in none of the first six lists was found to agree, at the sites that are neither
 // absent nor unchecked.
 pub data Report {
   repairs: List<Repair> = [],
@@ -29,6 +29,8 @@ pub data Report {
   unsteady: List<Unsteady> = [],
   // What's still to be checked or narrowed. It's empty once the audit has finished.
   unfinished: List<Blocks> = [],
+  // The blocks before and after the range that was audited. It's empty if that was the whole shard.
+  skipped: List<Blocks> = [],
   // The sites that were left out, from the start or partway through.
   absent: List<Size> = [],
   // Present sites that are in no remaining equation, so that nothing could show their damage.
@@ -38,16 +40,31 @@ pub data Report {
   rounds: Int = 0,
 }
 
-// Whether every block was compared at every site, and no read disagreed.
+// Whether every block of the shard was compared at every site, and no read disagreed.
 pub fn Report.is_clean(self) -> Bool {
-  claim result == (@absent.is_empty() and @unchecked.is_empty() and @lists_nothing())
+  claim result
+    == (@skipped.is_empty() and @absent.is_empty() and @unchecked.is_empty() and @lists_nothing())
 
   @absent.is_empty() and @rest_agree()
 }
 
-// Whether every block was compared at every present site, and no read disagreed. Ask this before
-// you rebuild an absent site's shard from the others.
+// Whether every block of the shard was compared at every present site, and no read disagreed. Ask
+// this before you rebuild an absent site's shard from the others.
 pub fn Report.rest_agree(self) -> Bool {
+  claim result == (@skipped.is_empty() and @unchecked.is_empty() and @lists_nothing())
+
+  @skipped.is_empty() and @rest_agree_in_range()
+}
+
+// As is_clean, for just the range that was audited. Ask this to see that a repair took.
+pub fn Report.is_clean_in_range(self) -> Bool {
+  claim result == (@absent.is_empty() and @unchecked.is_empty() and @lists_nothing())
+
+  @absent.is_empty() and @rest_agree_in_range()
+}
+
+// As rest_agree, for just the range that was audited.
+pub fn Report.rest_agree_in_range(self) -> Bool {
   claim result == (@unchecked.is_empty() and @lists_nothing())
 
   // An entry in any of these lists has a block that's listed.
@@ -112,7 +129,8 @@ internal fn Report.sort(edit self) {
   @unfinished.sort_by(blocks => blocks.first)
 }
 
-// An unsteady range doesn't count, since each of its blocks agreed when it was last read.
+// An unsteady range doesn't count, since each of its blocks agreed when it was last read. Nor does
+// a skipped one, which is no part of the audit.
 pub spec fn Report.lists(self, block: Int) -> Bool {
   (any repair in @repairs { repair.block == block })
     or @inconsistent.has(block)
@@ -204,7 +222,8 @@ pub spec fn Report.is_sorted(self) -> Bool {
     and every at in 1..@unfinished.size { @unfinished[at - 1].first <= @unfinished[at].first }
 }
 
-// It leaves out the unsteady ranges and the lists of sites, which an Auditor keeps elsewhere.
+// It leaves out the unsteady and skipped ranges and the lists of sites, which an Auditor keeps
+// elsewhere.
 internal spec fn Report.has_same_entries(self, other: Report) -> Bool {
   is_permutation(@repairs, other.repairs)
     and is_permutation(@inconsistent, other.inconsistent)

@@ -31,10 +31,20 @@ test "an entry in any one list means that a report isn't clean, and the rest don
   )
 
   expect not report.is_clean() and not report.rest_agree()
+  expect not report.is_clean_in_range() and not report.rest_agree_in_range()
 }
 
 test "with nothing listed the rest agree, but a report is only clean if nobody is absent" {
   report = Report { bytes_exchanged: 270, rounds: 1 }
   expect report.is_clean() and report.rest_agree()
   expect not Report { absent: [1] }.is_clean() and Report { absent: [1] }.rest_agree()
+}
+
+test "a report that skipped blocks only vouches for its range" {
+  found = Report { skipped: [Blocks { first: 4, end: 8 }] }
+  expect found.is_clean_in_range() and found.rest_agree_in_range()
+  expect not found.is_clean() and not found.rest_agree()
+
+  without_a_site = Report { ..found, absent: [1] }
+  expect without_a_site.rest_agree_in_range() and not without_a_site.is_clean_in_range()
 }
