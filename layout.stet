@@ -11,6 +11,15 @@ pub data Layout { code: ErasureCode, shard_size: Size, block_size: BlockSize = 4
 // The blocks from first up to, but not including, end.
 pub data Blocks { first: Size, end: Size } where first < end
 
+// A range goes past the end of shards that have this many blocks.
+pub data PastLastBlock { range: Blocks, block_count: Size }
+
+PastLastBlock is Shown {
+  fn text(self) -> Text {
+    "there's no block {@range.end - 1}, since a shard has {@block_count.with_noun("block", "blocks")}"
+  }
+}
+
 pub fn Blocks.has(self, block: Int) -> Bool { @first <= block < @end }
 
 internal fn Blocks.contains(self, other: Blocks) -> Bool {
@@ -47,4 +56,15 @@ pub fn Layout.span_of_block(self, block: Size) -> Span {
   require block < @block_count()
 
   @span_of(Blocks { first: block, end: block + 1 })
+}
+
+// The blocks before the range and those after it.
+internal fn Layout.outside(self, range: Blocks) -> List<Blocks> {
+  var outside = List<Blocks>()
+  if range.first > 0 { outside.push(Blocks { first: 0, end: range.first }) }
+  if range.end < @block_count() {
+    outside.push(Blocks { first: range.end, end: @block_count() })
+  }
+
+  outside
 }

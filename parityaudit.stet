@@ -25,6 +25,7 @@ pub type CantLeaveOut = equations.CantLeaveOut
 pub type Layout = layout.Layout
 pub type BlockSize = layout.BlockSize
 pub type Blocks = layout.Blocks
+pub type PastLastBlock = layout.PastLastBlock
 pub type Span = wire.Span
 pub type Generation = verdict.Generation
 pub type Signer = signer.Signer
@@ -47,15 +48,17 @@ BadReply is Shown {
   }
 }
 
-// Runs a whole audit. ask_all sends a request to every present site, and returns their replies in
-// order, with an empty one for each absent site. Use a new random seed each time, so that no damage
-// can hide from one audit after another.
+// Runs a whole audit of a range of blocks, or of every block if there's no range. ask_all sends a
+// request to every present site, and returns their replies in order, with an empty one for each
+// absent site. Use a new random seed each time, so that no damage can hide from one audit after
+// another.
 pub fn audit<E>(
   take layout: Layout,
   seed: u64,
   ask_all: fn([u8]) -> List<List<u8>> fails E,
   absent: [Size] = [],
-) -> Report fails E | BadReply | CantLeaveOut {
+  range: Blocks? = none,
+) -> Report fails E | BadReply | CantLeaveOut | PastLastBlock {
   spec is_absent = equations.absence_of(absent, (old layout).code)
 
   // It returns the report of a finished Auditor with this layout, seed and absent sites, which
@@ -85,7 +88,7 @@ pub fn audit<E>(
 
   claim if can_start { succeeds or has_link_failed(is_absent) } else { fails CantLeaveOut }
 
-  var auditor = Auditor(layout, seed, absent)
+  var auditor = Auditor(layout, seed, absent, range)
   auditor.finish(ask_all)
   auditor.report()
 }
@@ -94,9 +97,11 @@ pub fn audit<E>(
 // stop early.
 pub type Auditor {
   pub readonly layout: Layout,
+  // The blocks to audit, or none for all of them.
+  internal readonly range: Blocks?,
   internal readonly challenge: Challenge,
   internal readonly remaining: Equations,
-  // The report so far, apart from what `report` works out from `remaining` and `unexplained`.
+  // The report so far, apart from what `report` works out from the other fields.
   internal readonly found: Report,
   internal readonly unexplained: Unexplained,
   // Every range that has been judged. It's only here for the claims.
@@ -117,8 +122,12 @@ pub type Auditor {
     <= @found.bytes_exchanged
     <= @refused_bytes + 45 * @layout.code.sites() * @judgments.size
 
-pub fn Auditor.new(take layout: Layout, seed: u64, absent: [Size] = []) -> Auditor
-    fails CantLeaveOut {
+pub fn Auditor.new(
+  take layout: Layout,
+  seed: u64,
+  absent: [Size] = [],
+  range: Blocks? = none,
+) -> Auditor fails CantLeaveOut | PastLastBlock {
   spec is_absent = equations.absence_of(absent, (old layout).code)
   claim succeeds == equations.can_leave_out(absent, (old layout).code, is_absent)
   claim if absent.is_empty() { succeeds }
@@ -131,14 +140,18 @@ pub fn Auditor.new(take layout: Layout, seed: u64, absent: [Size] = []) -> Audit
       and result.found.rounds == 0
   }
 
-  remaining = Equations(layout.code).without(absent)
+  block_count = layout.block_count()
   var found = Report {}
-  if layout.block_count() > 0 {
-    found.unfinished.push(Blocks { first: 0, end: layout.block_count() })
+  if range is some(blocks) {
+    if blocks.end > block_count { fail PastLastBlock { range: blocks, block_count } }
+    found.unfinished.push(blocks)
+  } else if block_count > 0 {
+    found.unfinished.push(Blocks { first: 0, end: block_count })
   }
 
+  remaining = Equations(layout.code).without(absent)
   challenge = Challenge.from_seed(seed)
-  Auditor { layout, challenge, remaining, found, unexplained: Unexplained() }
+  Auditor { layout, range, challenge, remaining, found, unexplained: Unexplained() }
 }
 
 // Returns what to send to every present site, or none if the audit has finished. It stays the same
@@ -377,6 +390,7 @@ pub fn Auditor.report(self) -> Report {
   var sorted = copy @found
   sorted.sort()
   sorted.unsteady = @unexplained.unsteady(@found.unfinished)
+  if @range is some(blocks) { sorted.skipped = @layout.outside(blocks) }
   sorted.absent = @remaining.absent()
   sorted.unchecked = @remaining.unchecked()
   proof evidence.tracking_gives_the_unsteady(@unexplained, @found, sorted, @judgments, @layout.code)
