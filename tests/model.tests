@@ -201,10 +201,42 @@ fn World.list_block(self, block: Size, edit report: Report) {
   }
 }
 
-fn World.expected_report(self) -> Report {
-  var report = Report { absent: @absent, unchecked: @unchecked() }
-  for block in 0..blocks { @list_block(block, edit report) }
+fn World.expected_report(self, range: Blocks) -> Report {
+  var report = Report { skipped: skipped_by(range), absent: @absent, unchecked: @unchecked() }
+  for block in range.first..range.end { @list_block(block, edit report) }
   report
+}
+
+const whole_shard = Blocks { first: 0, end: blocks }
+
+// A range's first and last blocks, in either order.
+type Ends = (Block, Block)
+
+// Each test runs with no range, and again with this one.
+fn none_or_between(ends: Ends) -> Blocks? {
+  each(none, some(Blocks { first: min(ends.0, ends.1), end: max(ends.0, ends.1) + 1 }))
+}
+
+// The runs of blocks that aren't in the range.
+fn skipped_by(range: Blocks) -> List<Blocks> {
+  var runs = List<Blocks>()
+  for block in 0..blocks {
+    if range.has(block) { continue }
+    if edit runs.last() is some(run) and run.end == block {
+      run.end += 1
+    } else {
+      runs.push(Blocks { first: block, end: block + 1 })
+    }
+  }
+
+  runs
+}
+
+fn asks_only_for(range: Blocks, request: [u8]) -> Bool {
+  request[9..].chunks(16).all(span => {
+    range.first * block_size <= Int(span.load_le64(0))
+      and Int(span.load_le64(8)) <= min(range.end * block_size, shard_size)
+  })
 }
 
 type Picks = List<u8> where it.size <= 4
@@ -213,8 +245,11 @@ test "an audit finds what hauling the shards would" (
   code: Code,
   steps: Steps,
   picks: Picks,
+  ends: Ends,
   seed: u64,
 ) {
+  range = none_or_between(ends)
+  audited = range else whole_shard
   var world = World(code, seed)
   for step in steps { world.apply(step) }
 
@@ -224,12 +259,13 @@ test "an audit finds what hauling the shards would" (
     if world.leave_out(site) {
       named.push(site)
     } else {
-      expect Auditor(world.cluster.layout, seed, named + [site]) fails :no_equation_left
+      expect Auditor(world.cluster.layout, seed, named + [site], range) fails :no_equation_left
     }
   }
 
-  var auditor = Auditor(world.cluster.layout, seed, named), carried = 0, rounds = 0
+  var auditor = Auditor(world.cluster.layout, seed, named, range), carried = 0, rounds = 0
   while auditor.request() is some(request) {
+    expect asks_only_for(audited, request)
     replies = world.cluster.ask_all(request)
     for site in world.present() { carried += request.size + replies[site].size }
     rounds += 1
@@ -237,12 +273,36 @@ test "an audit finds what hauling the shards would" (
   }
 
   found = auditor.report()
-  expect found == Report { ..world.expected_report(), bytes_exchanged: carried, rounds }
+  expect found == Report { ..world.expected_report(audited), bytes_exchanged: carried, rounds }
 
   // Seven blocks are halved three times, and each reported block costs two ranges each time.
   reported = found.repairs.size + found.inconsistent.size + found.mixed_generations.size
   expect rounds <= 4
     and carried <= world.present().size * (13 * rounds + 32 * (1 + 2 * 3 * reported))
+}
+
+test "every range gets the whole audit's findings for its blocks" (
+  code: Code,
+  steps: Steps,
+  seed: u64,
+) {
+  var world = World(code, seed)
+  for step in steps { world.apply(step) }
+
+  cluster = world.cluster
+  whole = parityaudit.audit(cluster.layout, seed, request => cluster.ask_all(request))
+  for end in 1..=blocks {
+    for first in 0..end {
+      range = Blocks { first, end }
+      found =
+        parityaudit.audit(cluster.layout, seed, request => cluster.ask_all(request), range: range)
+      expect found.repairs == whole.repairs.filter(repair => range.has(repair.block))
+      expect found.inconsistent == whole.inconsistent.filter(block => range.has(block))
+      expect found.mixed_generations
+        == whole.mixed_generations.filter(mixed => range.has(mixed.block))
+      expect found.unsteady.is_empty() and (range != whole_shard or found == whole)
+    }
+  }
 }
 
 // The ranges that disagreed and have nothing inside them in the report, taken narrowest first.
@@ -272,14 +332,18 @@ data Round { steps: List<Step>, dropped: u8?, misreads: List<(u8, Offset, u8)> }
 test "after every round, the report has what hauling each range would have shown" (
   code: Code,
   rounds: [Round; 4],
+  ends: Ends,
   seed: u64,
 ) {
-  var world = World(code, seed), auditor = Auditor(world.cluster.layout, seed)
-  var expected = Report { unfinished: [Blocks { first: 0, end: blocks }] }
+  given = none_or_between(ends)
+  audited = given else whole_shard
+  var world = World(code, seed), auditor = Auditor(world.cluster.layout, seed, range: given)
+  var expected = Report { unfinished: [audited] }
   var disagreed = List<Unsteady>()
   has_drops = each(false, true)
   for round in rounds {
     request = auditor.request() else break
+    expect asks_only_for(audited, request)
     for step in round.steps { world.apply(step) }
     if has_drops and round.dropped is some(pick) {
       site = Int(pick) % world.sites()
@@ -311,12 +375,16 @@ test "after every round, the report has what hauling each range would have shown
     expect found.inconsistent == expected.inconsistent.sorted()
     expect found.mixed_generations == expected.mixed_generations.sorted_by(mixed => mixed.block)
     expect found.unfinished == expected.unfinished
+    expect found.skipped == skipped_by(audited)
     expect found.unsteady == unsteady_among(disagreed, expected)
     expect found.absent == world.absent and found.unchecked == world.unchecked()
 
     is_quiet = expected.is_clean() and disagreed.is_empty()
-    expect found.is_clean() == (is_quiet and world.absent.is_empty())
-    expect found.rest_agree() == (is_quiet and world.unchecked().is_empty())
+    is_whole = audited == whole_shard
+    expect found.is_clean() == (is_whole and is_quiet and world.absent.is_empty())
+    expect found.rest_agree() == (is_whole and is_quiet and world.unchecked().is_empty())
+    expect found.is_clean_in_range() == (is_quiet and world.absent.is_empty())
+    expect found.rest_agree_in_range() == (is_quiet and world.unchecked().is_empty())
   }
 }
 
