@@ -33,7 +33,8 @@ The demo tells a longer story: `stet build demo/main.stet -o tmp/demo && tmp/dem
 ## The report
 Ask `is_clean()`, since an empty repair list doesn't mean that all is well. If you left a site out,
 it's never clean, so ask `rest_agree()`. That's true just when no site is unchecked, and no block or
-range is listed.
+range is listed. Both speak for the whole shard, so if you audited just part of it, ask
+`is_clean_in_range()` or `rest_agree_in_range()`.
 
 | Field | What's in it |
 |-|-|
@@ -42,6 +43,7 @@ range is listed.
 | `mixed_generations` | Blocks that weren't compared, since a write hadn't reached every present site, each with the `generations` that the sites gave for it. An absent site's is none |
 | `unsteady` | Ranges that disagreed and have nothing else listed within them, each with the site that the equations singled out in that read, if any |
 | `unfinished` | Ranges that are left, if you stopped early |
+| `skipped` | The blocks before and after the range that you gave, if there are any |
 | `absent` | The sites that you left out |
 | `unchecked` | Present sites that are in no remaining equation, so that nothing could show their damage |
 | `bytes_exchanged`, `rounds` | Each request once for each present site, and all the replies, without your transport's framing |
@@ -61,6 +63,31 @@ dealt with what's listed.
 
 One parity site can find a bad block but can't name a culprit. Two or more can. With m parities in a
 Cauchy code, fewer than m damaged sites in one block aren't mistaken for another site, but m can be.
+
+## Auditing a range of blocks
+Give `audit` or `Auditor` a `range`, and no site is asked for a byte outside it. This checks one block
+again after its repair:
+
+```stet
+import hospital/parityaudit { Blocks, Repair }
+import hospital/parityaudit/simulation { Cluster }
+
+fn repair_took(cluster: Cluster, repair: Repair, seed: u64) -> Bool {
+  range = Blocks { first: repair.block, end: repair.block + 1 }
+  report =
+    parityaudit.audit(cluster.layout, seed, request => cluster.ask_all(request), range: range)
+  report.is_clean_in_range()
+}
+```
+
+A range has the blocks from `first` up to, but not including, `end`, and at least one of them. Blocks
+keep the numbers that they have in the whole shard, so you can pass an unsteady entry's `blocks`, or a
+range from `unfinished` or `skipped`. `PastLastBlock` refuses a range that goes past the last block,
+before anything is sent.
+
+The first round asks for the range in one piece, and the rest is as in any audit. **A report that
+skipped a block is never clean, and its `rest_agree()` is false,** since nothing is known of that
+block. `is_clean_in_range()` and `rest_agree_in_range()` ask the same of just the range.
 
 ## Real sites
 The package does no input or output, so you carry the messages. Number the sites from 0, data sites
@@ -166,7 +193,8 @@ them, run `stet build bench/main.stet -o tmp/bench && tmp/bench`.
 | all 65,536 at one site | 25,176,318 | 137 | 7.5 s |
 
 With the damaged site absent, that last audit takes 225 bytes and 1 round. With another site absent,
-it takes 20,980,265 bytes and 137 rounds.
+it takes 20,980,265 bytes and 137 rounds. An audit of just one block takes 270 bytes, 1 round and
+under 0.1 ms.
 
 A site reads a range again each time it's halved. It signs at 4 to 6 GB/s, or about 3 with AVX2.
 Keeping a mixed block's generations takes the auditor 16 bytes a site, and about 0.2 microseconds.

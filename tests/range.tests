@@ -20,7 +20,7 @@ fn damaged() -> Cluster {
   cluster
 }
 
-const repair = Repair { block: 122, site: 2, generation: 0 }
+const repair_122 = Repair { block: 122, site: 2, generation: 0 }
 
 // It includes both ends.
 fn blocks(first: Size, last: Size) -> Blocks { Blocks { first, end: last + 1 } }
@@ -58,7 +58,7 @@ test "one block is audited by one request for its bytes" {
   (found, requests) = audit_of(damaged(), blocks(122, 122))
   expect requests.map(request => bytes_asked(request)) == [[(499_712, 503_807)]]
   expect found == Report {
-    repairs: [repair],
+    repairs: [repair_122],
     skipped: [blocks(0, 121), blocks(123, 255)],
     bytes_exchanged: 270,
     rounds: 1,
@@ -67,7 +67,7 @@ test "one block is audited by one request for its bytes" {
 
 test "a wider range is halved, and its blocks keep their numbers" {
   expect report_of(damaged(), blocks(64, 127)) == Report {
-    repairs: [repair],
+    repairs: [repair_122],
     skipped: [blocks(0, 63), blocks(128, 255)],
     bytes_exchanged: 3042,
     rounds: 7,
@@ -95,7 +95,7 @@ test "the whole shard as the range gives the same messages and report as no rang
   clean = report_of(healthy(), blocks(0, 255))
   expect clean.is_clean() and clean == Report { bytes_exchanged: 270, rounds: 1 }
   expect report_of(damaged(), blocks(0, 255))
-    == Report { repairs: [repair], bytes_exchanged: 3966, rounds: 9 }
+    == Report { repairs: [repair_122], bytes_exchanged: 3966, rounds: 9 }
 
   for cluster in [healthy(), damaged()] {
     expect audit_of(cluster, blocks(0, 255)) == audit_of(cluster, none)
@@ -191,7 +191,7 @@ test "an unsteady range from one report is audited in the next" {
   }
 
   expect report_of(cluster, found.unsteady[0].blocks).is_clean_in_range()
-  expect report_of(misread, found.unsteady[0].blocks).repairs == [repair]
+  expect report_of(misread, found.unsteady[0].blocks).repairs == [repair_122]
 }
 
 test "a refused round is sent again, and an early report has what's left of the range" {
@@ -207,5 +207,22 @@ test "a refused round is sent again, and an early report has what's left of the 
   run_round(edit auditor, cluster)
   expect auditor.report().unfinished == [blocks(120, 121), blocks(122, 123)]
   expect finish(edit auditor, cluster)
-    == Report { repairs: [repair], skipped, bytes_exchanged: 6 * 25 + 1194, rounds: 1 + 3 }
+    == Report { repairs: [repair_122], skipped, bytes_exchanged: 6 * 25 + 1194, rounds: 1 + 3 }
+}
+
+// As README.md shows it.
+fn repair_took(cluster: Cluster, repair: Repair, seed: u64) -> Bool {
+  range = Blocks { first: repair.block, end: repair.block + 1 }
+  report =
+    parityaudit.audit(cluster.layout, seed, request => cluster.ask_all(request), range: range)
+  report.is_clean_in_range()
+}
+
+test "a repair is seen to have taken, whatever other blocks hold" {
+  var cluster = damaged()
+  cluster.damage(0, 123 * 4096)
+  expect not repair_took(cluster, repair_122, seed: 2)
+
+  cluster.damage(2, bad_byte)  // This flips the bit back.
+  expect repair_took(cluster, repair_122, seed: 3)
 }
