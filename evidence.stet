@@ -108,6 +108,11 @@ pub spec fn are_fair(judgments: [Judgment], code: ErasureCode) -> Bool {
   every judgment in judgments { verdict.is_due(code, judgment.stamps, judgment.verdict) }
 }
 
+// No block outside the range was judged.
+pub spec fn keep_to(judgments: [Judgment], layout: Layout, range: Blocks?) -> Bool {
+  every judgment in judgments { layout.is_within(range, judgment.blocks) }
+}
+
 // A site that had no part in some judgment is still absent.
 pub spec fn lack_only_the_absent(judgments: [Judgment], is_absent: [Bool]) -> Bool {
   opaque
@@ -191,9 +196,14 @@ pub spec fn times_accounted_for(block: Int, report: Report, judgments: [Judgment
     + judgments.count(judgment => judgment.clears(block))
 }
 
-// Each of the shard's blocks is either listed once or cleared once, and there are no others.
-pub spec fn accounts_for_blocks(report: Report, judgments: [Judgment], block_count: Int) -> Bool {
+// Each of the range's blocks is either listed once or cleared once, and there are no others.
+pub spec fn accounts_for_blocks(
+  report: Report,
+  judgments: [Judgment],
+  layout: Layout,
+  range: Blocks?,
+) -> Bool {
   every block: Size {
-    times_accounted_for(block, report, judgments) == if block < block_count { 1 } else { 0 }
+    times_accounted_for(block, report, judgments) == if layout.is_in(range, block) { 1 } else { 0 }
   }
 }

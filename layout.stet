@@ -60,6 +60,9 @@ pub fn Layout.span_of_block(self, block: Size) -> Span {
 
 // The blocks before the range and those after it.
 internal fn Layout.outside(self, range: Blocks) -> List<Blocks> {
+  proved require range.end <= @block_count()
+  claim @are_skipped_by(range, result)
+
   var outside = List<Blocks>()
   if range.first > 0 { outside.push(Blocks { first: 0, end: range.first }) }
   if range.end < @block_count() {
@@ -67,4 +70,43 @@ internal fn Layout.outside(self, range: Blocks) -> List<Blocks> {
   }
 
   outside
+}
+
+// The claims about an audit's range are written in terms of these definitions. A range of none
+// stands for the whole shard.
+
+internal spec fn Layout.has_range(self, range: Blocks?) -> Bool {
+  if range is some(blocks) { blocks.end <= @block_count() } else { true }
+}
+
+internal spec fn Layout.is_in(self, range: Blocks?, block: Int) -> Bool {
+  if range is some(blocks) { blocks.has(block) } else { 0 <= block < @block_count() }
+}
+
+internal spec fn Layout.is_within(self, range: Blocks?, blocks: Blocks) -> Bool {
+  @is_in(range, blocks.first) and @is_in(range, blocks.end - 1)
+}
+
+internal spec fn Layout.count_in(self, range: Blocks?) -> Int {
+  if range is some(blocks) { blocks.count() } else { @block_count() }
+}
+
+// Whether each of the span's bytes is in the shard, and in one of the range's blocks.
+internal spec fn Layout.keeps_to(self, range: Blocks?, span: Span) -> Bool {
+  span.end <= @shard_size
+    and if range is some(blocks) {
+      blocks.first * @block_size <= span.start and span.end <= blocks.end * @block_size
+    } else {
+      true
+    }
+}
+
+// Whether these have just the shard's blocks that aren't in the range, once each and in order.
+internal spec fn Layout.are_skipped_by(self, range: Blocks?, skipped: [Blocks]) -> Bool {
+  (every block: Size {
+    (any blocks in skipped { blocks.has(block) })
+      == (block < @block_count() and not @is_in(range, block))
+  })
+    and skipped.is_empty() == (@count_in(range) == @block_count())
+    and every at in 1..skipped.size { skipped[at - 1].end < skipped[at].first }
 }

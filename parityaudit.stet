@@ -61,32 +61,48 @@ pub fn audit<E>(
 ) -> Report fails E | BadReply | CantLeaveOut | PastLastBlock {
   spec is_absent = equations.absence_of(absent, (old layout).code)
 
-  // It returns the report of a finished Auditor with this layout, seed and absent sites, which
-  // judged each range by what ask_all returned for it. So Auditor's claims hold of that report.
+  // It returns the report of a finished Auditor with this layout, range, seed and absent sites,
+  // which judged each range by what ask_all returned for it. So Auditor's claims hold of it.
   claim if succeeds {
-    is_outcome(result, old layout, Challenge.from_seed(seed), is_absent)
+    is_outcome(result, old layout, range, Challenge.from_seed(seed), is_absent)
   }
 
   claim if succeeds { result.bytes_exchanged == bytes_carried() }
 
   // An audit that saw a disagreement, in any round, is never clean, and the rest don't agree.
   claim if succeeds and saw_disagreement((old layout).code) {
-    not result.is_clean() and not result.rest_agree()
+    not result.is_clean()
+      and not result.rest_agree()
+      and not result.is_clean_in_range()
+      and not result.rest_agree_in_range()
   }
 
   // An audit that left a site out is never clean, and names that site.
   claim if succeeds {
-    every site in absent { result.absent.has(site) and not result.is_clean() }
+    every site in absent {
+      result.absent.has(site) and not result.is_clean() and not result.is_clean_in_range()
+    }
   }
 
-  // It only asks for bytes that the shards have. It fails if these sites can't be left out, and
-  // otherwise only if the link does or a reply is bad.
-  spec can_start = equations.can_leave_out(absent, (old layout).code, is_absent)
+  // A block that wasn't audited is never passed off as clean.
+  claim if succeeds and (result.is_clean() or result.rest_agree()) {
+    every block in 0..(old layout).block_count() { (old layout).is_in(range, block) }
+  }
+
+  // It only asks for bytes that the shards have, and that are in the range. It fails if the range
+  // goes past the last block or these sites can't be left out, and otherwise only if the link does
+  // or a reply is bad.
+  spec has_range = (old layout).has_range(range)
+  spec can_start = has_range and equations.can_leave_out(absent, (old layout).code, is_absent)
   claim before ask(request) {
-    can_start and wire.is_within(request, (old layout).shard_size)
+    can_start
+      and wire.is_within(request, (old layout).shard_size)
+      and asks_only_for(range, old layout, request)
   }
 
-  claim if can_start { succeeds or has_link_failed(is_absent) } else { fails CantLeaveOut }
+  claim if not has_range { fails PastLastBlock }
+  claim if has_range and not can_start { fails CantLeaveOut }
+  claim if can_start { succeeds or has_link_failed(is_absent) }
 
   var auditor = Auditor(layout, seed, absent, range)
   auditor.finish(ask_all)
@@ -110,13 +126,14 @@ pub type Auditor {
   internal readonly refused_bytes: ProofOnly<Int> = proof_only(0),
 }
   // These hold whatever replies it's given, and wherever it's stopped.
-  claim @remaining.code == @layout.code
+  claim @remaining.code == @layout.code and @layout.has_range(@range)
   claim evidence.are_fair(@judgments, @layout.code)
+  claim evidence.keep_to(@judgments, @layout, @range)
   claim evidence.lack_only_the_absent(@judgments, @remaining.is_absent)
   claim evidence.has_findings_of(@found, @judgments)
-  claim evidence.accounts_for_blocks(@found, @judgments, @layout.block_count())
+  claim evidence.accounts_for_blocks(@found, @judgments, @layout, @range)
   claim evidence.are_tracked(@unexplained, @found, @judgments, @found.unfinished)
-  claim traffic.come_from_halving(@judgments, @found.unfinished, @layout.block_count())
+  claim traffic.come_from_halving(@judgments, @found.unfinished, @layout.count_in(@range))
   claim 0
     <= @refused_bytes
     <= @found.bytes_exchanged
@@ -129,16 +146,22 @@ pub fn Auditor.new(
   range: Blocks? = none,
 ) -> Auditor fails CantLeaveOut | PastLastBlock {
   spec is_absent = equations.absence_of(absent, (old layout).code)
-  claim succeeds == equations.can_leave_out(absent, (old layout).code, is_absent)
-  claim if absent.is_empty() { succeeds }
+  spec has_range = (old layout).has_range(range)
+  claim succeeds == (has_range and equations.can_leave_out(absent, (old layout).code, is_absent))
+  claim if has_range and absent.is_empty() { succeeds }
+  claim (fails PastLastBlock) == not has_range
   claim if succeeds {
     result.challenge == Challenge.from_seed(seed)
       and result.layout == old layout
+      and result.range == range
       and result.remaining.is_absent == is_absent
       and result.judgments.is_empty()
       and result.found.bytes_exchanged == 0
       and result.found.rounds == 0
   }
+
+  // The first round asks for the range in one piece.
+  claim if succeeds and range is some(blocks) { result.found.unfinished == [blocks] }
 
   block_count = layout.block_count()
   var found = Report {}
@@ -161,9 +184,11 @@ pub fn Auditor.request(self) -> List<u8>? {
   claim (result is none) == @found.unfinished.is_empty()
   claim if result is some(request) { @is_asked_by(request) and request.size <= 9 + 16 * 1024 }
   claim if result is some(request) { wire.is_within(request, @layout.shard_size) }
+  claim if result is some(request) { asks_only_for(@range, @layout, request) }
 
   if @found.unfinished.is_empty() { return none }
-  prove every blocks in @found.unfinished { blocks.end <= @layout.block_count() } by {
+  prove every blocks in @found.unfinished { @layout.is_within(@range, blocks) } by {
+    prove evidence.times_accounted_for(blocks.first, @found, @judgments) >= 1
     prove evidence.times_accounted_for(blocks.end - 1, @found, @judgments) >= 1
   }
 
@@ -232,7 +257,7 @@ pub fn Auditor.receive(edit self, replies: [List<u8>]) fails BadReply {
 
   claim if succeeds { cost == present * (13 + 32 * asked.size) and asked.size >= 1 }
 
-  claim @layout == old @layout and @challenge == old @challenge
+  claim @layout == old @layout and @range == old @range and @challenge == old @challenge
   claim identical(@remaining, old @remaining)
 
   request = @request() else fail BadReply { site: 0 }
@@ -252,7 +277,7 @@ pub fn Auditor.receive(edit self, replies: [List<u8>]) fails BadReply {
   var stamps = List<Stamp?>.filled(sites, none)
   for index, blocks in batch {
     // Auditor's claims hold all through the round, counting the ranges that are still waiting.
-    invariant is_in_step(@found, @judgments, batch[index..], @layout)
+    invariant is_in_step(@found, @judgments, batch[index..], @layout, @range)
     invariant evidence.are_tracked(
       @unexplained,
       @found,
@@ -272,13 +297,21 @@ pub fn Auditor.receive(edit self, replies: [List<u8>]) fails BadReply {
     judged = verdict.judge(@remaining, stamps)
     spec before = @found
     spec earlier = @unexplained
-    proof a_waiting_range_stands_apart(before, @judgments, batch[index..], @layout)
+    proof a_waiting_range_stands_apart(before, @judgments, batch[index..], @layout, @range)
     @found.record(blocks, judged, stamps)
     @unexplained.record(blocks, judged)
 
     spec judgment = Judgment { blocks, stamps, verdict: judged }
     prove judgment.is_read_from(replies, index)
-    proof recording_keeps_in_step(before, @found, @judgments, judgment, batch[index..], @layout)
+    proof recording_keeps_in_step(
+      before,
+      @found,
+      @judgments,
+      judgment,
+      batch[index..],
+      @layout,
+      @range,
+    )
     proof evidence.recording_keeps_track(
       before,
       @found,
@@ -325,7 +358,7 @@ fn Auditor.finish<E>(edit self, ask_all: fn([u8]) -> List<List<u8>> fails E) fai
     evidence.any_disagreed(@judgments, @layout.code)
   }
 
-  claim @layout == old @layout and @challenge == old @challenge
+  claim @layout == old @layout and @range == old @range and @challenge == old @challenge
   claim identical(@remaining, old @remaining)
 
   while @request() is some(request) {
@@ -370,27 +403,33 @@ pub fn Auditor.is_absent(self, site: Size) -> Bool {
 pub fn Auditor.report(self) -> Report {
   claim result.is_sorted() and result.has_same_entries(@found)
   claim evidence.has_findings_of(result, @judgments)
-  claim evidence.accounts_for_blocks(result, @judgments, @layout.block_count())
+  claim evidence.accounts_for_blocks(result, @judgments, @layout, @range)
   claim evidence.shows_disagreements(result, @judgments, @layout.code)
   claim evidence.justify_the_unsteady(@judgments, result)
   claim names_the_sites(result, @layout.code, @remaining.is_absent)
+  claim @layout.are_skipped_by(@range, result.skipped)
 
   // An audit that saw a disagreement is never clean, and the rest don't agree.
   claim if evidence.any_disagreed(@judgments, @layout.code) {
-    not result.is_clean() and not result.rest_agree()
+    not result.is_clean()
+      and not result.rest_agree()
+      and not result.is_clean_in_range()
+      and not result.rest_agree_in_range()
   }
 
   // An audit that judged any range without a site is never clean, and names that site.
   claim every judgment in @judgments {
     every site, stamp in judgment.stamps {
-      if stamp is none { result.absent.has(site) and not result.is_clean() }
+      if stamp is none {
+        result.absent.has(site) and not result.is_clean() and not result.is_clean_in_range()
+      }
     }
   }
 
   var sorted = copy @found
   sorted.sort()
   sorted.unsteady = @unexplained.unsteady(@found.unfinished)
-  if @range is some(blocks) { sorted.skipped = @layout.outside(blocks) }
+  sorted.skipped = if @range is some(blocks) { @layout.outside(blocks) } else { [] }
   sorted.absent = @remaining.absent()
   sorted.unchecked = @remaining.unchecked()
   proof evidence.tracking_gives_the_unsteady(@unexplained, @found, sorted, @judgments, @layout.code)
@@ -403,6 +442,14 @@ internal spec fn Auditor.is_asked_by(self, request: [u8]) -> Bool {
     and wire.is_request(request, @challenge, @batch().map(blocks => @layout.span_of(blocks)))
 }
 
+// Whether this is a request, and all the bytes that it asks for are in the range.
+internal spec fn asks_only_for(range: Blocks?, audited: Layout, request: [u8]) -> Bool {
+  any asked: Request {
+    wire.is_request(request, asked.challenge, asked.spans)
+      and every span in asked.spans { audited.keeps_to(range, span) }
+  }
+}
+
 internal spec fn names_the_sites(taken: Report, code: ErasureCode, is_absent: [Bool]) -> Bool {
   equations.are_the_absent(taken.absent, is_absent)
     and (is_absent.has(true) or taken.unchecked.is_empty())
@@ -412,14 +459,17 @@ internal spec fn names_the_sites(taken: Report, code: ErasureCode, is_absent: [B
 internal spec fn is_outcome(
   finished: Report,
   audited: Layout,
+  range: Blocks?,
   challenge: Challenge,
   is_absent: [Bool],
 ) -> Bool {
   finished.unfinished.is_empty()
     and finished.is_sorted()
     and names_the_sites(finished, audited.code, is_absent)
+    and audited.are_skipped_by(range, finished.skipped)
     and any auditor: Auditor {
       auditor.layout == audited
+        and auditor.range == range
         and auditor.challenge == challenge
         and auditor.remaining.is_absent == is_absent
         and auditor.refused_bytes == 0

@@ -15,26 +15,38 @@ import ./traffic
 import ./verdict { Stamp, absence_in, judge, signatures_of }
 import ./wire { Request }
 
-// A whole audit, from the sites' bytes to the caller's report, of sites that hold any bytes at any
-// generations. It leaves out the sites that are down, and no write lands while it runs.
+// A whole audit of any range, from the sites' bytes to the caller's report, of sites that hold any
+// bytes at any generations. It leaves out the sites that are down, and no write lands as it runs.
 // It takes the seed's challenge too, since the prover gets lost if a claim draws it.
-pub fn audit_of(cluster: Cluster, seed: u64, absent: [Size], challenge: Challenge) -> Report {
+pub fn audit_of(
+  cluster: Cluster,
+  seed: u64,
+  absent: [Size],
+  range: Blocks?,
+  challenge: Challenge,
+) -> Report {
   proved require challenge == Challenge.from_seed(seed)
   proved require equations.absence_of(absent, cluster.layout.code) == cluster.is_down()
   proved require equations.can_leave_out(absent, cluster.layout.code, cluster.is_down())
+  proved require cluster.layout.has_range(range)
 
   // Sites that answer truthfully are never refused.
   claim succeeds and result.unfinished.is_empty()
-  claim succeeds and lists_nothing_if_sound(result, cluster)
+  claim succeeds and lists_nothing_if_sound(result, cluster, range)
   claim succeeds and raises_no_false_alarm(result, cluster)
   claim succeeds and blames_no_bystander(result, cluster)
-  claim succeeds and clears_only_by_signatures(result, cluster, challenge)
-  claim succeeds and exchanges_little(result, cluster)
+  claim succeeds and clears_only_by_signatures(result, cluster, range, challenge)
+  claim succeeds and exchanges_little(result, cluster, range)
 
-  // So with nobody absent, sound shards are clean.
-  claim succeeds and if absent.is_empty() { result.is_clean() == result.lists_nothing() }
+  // So with nobody absent, a sound range is clean, and so is the report if that's the whole shard.
+  spec is_whole = cluster.layout.count_in(range) == cluster.layout.block_count()
+  claim succeeds
+    and if absent.is_empty() {
+      result.is_clean_in_range() == result.lists_nothing()
+        and result.is_clean() == (is_whole and result.lists_nothing())
+    }
 
-  report = audit_by_true_replies(cluster, seed, absent)
+  report = audit_by_true_replies(cluster, seed, absent, range)
 
   // Every reply was true, so every judgment that was read from one is.
   prove every auditor: Auditor {
@@ -45,25 +57,26 @@ pub fn audit_of(cluster: Cluster, seed: u64, absent: [Size], challenge: Challeng
 
   // Some Auditor made this report, from true stamps alone.
   prove every auditor: Auditor {
-    if has_audited(auditor, cluster, challenge, report) {
-      keeps_the_rules(report, cluster, challenge)
+    if has_audited(auditor, cluster, range, challenge, report) {
+      keeps_the_rules(report, cluster, range, challenge)
     }
   } by {
-    an_audit_keeps_the_rules(auditor, cluster, challenge, report)
+    an_audit_keeps_the_rules(auditor, cluster, range, challenge, report)
   }
 
   // So this holds of the report, whichever Auditor that was.
-  prove keeps_the_rules(report, cluster, challenge)
+  prove keeps_the_rules(report, cluster, range, challenge)
   proof no_site_is_named_unless_absent(report, cluster.layout.code, absent)
   report
 }
 
-// If the present sites agree, and are all up to date, no block or range is listed.
-pub spec fn lists_nothing_if_sound(report: Report, cluster: Cluster) -> Bool {
+// If the present sites agree in the range, and are all up to date there, nothing is listed in it.
+pub spec fn lists_nothing_if_sound(report: Report, cluster: Cluster, range: Blocks?) -> Bool {
   opaque
 
-  report.lists_nothing()
-    or any block in 0..cluster.layout.block_count() { not is_sound(cluster, block) }
+  report.lists_nothing() or any block in 0..cluster.layout.block_count() {
+    cluster.layout.is_in(range, block) and not is_sound(cluster, block)
+  }
 }
 
 // A block is only listed for repair, or as inconsistent, if every present site has it at one
@@ -109,17 +122,18 @@ pub spec fn is_mended_at(site: Int, block: Int, cluster: Cluster, mended: Cluste
     }
 }
 
-// A block that isn't listed is in a range where the signatures of the sites' bytes satisfy every
-// remaining equation.
+// A block that was audited and isn't listed is in a range where the signatures of the sites' bytes
+// satisfy every remaining equation.
 pub spec fn clears_only_by_signatures(
   report: Report,
   cluster: Cluster,
+  range: Blocks?,
   challenge: Challenge,
 ) -> Bool {
   opaque
 
   every block in 0..cluster.layout.block_count() {
-    report.lists(block) or any blocks: Blocks {
+    not cluster.layout.is_in(range, block) or report.lists(block) or any blocks: Blocks {
       blocks.has(block) and signatures_agree(cluster, challenge, blocks)
     }
   }
@@ -146,18 +160,19 @@ pub spec fn signatures_in(cluster: Cluster, challenge: Challenge, span: Span) ->
   })
 }
 
-// A site exchanges at most 45 bytes, and 90 more for each unsound block and each halving of the
-// shard.
-pub spec fn exchanges_little(report: Report, cluster: Cluster) -> Bool {
+// A site exchanges at most 45 bytes, and 90 more for each unsound block in the range and each
+// halving of the range.
+pub spec fn exchanges_little(report: Report, cluster: Cluster, range: Blocks?) -> Bool {
   opaque
 
-  halvings = traffic.depth(cluster.layout.block_count())
+  halvings = traffic.depth(cluster.layout.count_in(range))
   report.bytes_exchanged
-    <= cluster.layout.code.sites() * (45 + 90 * halvings * unsound_blocks(cluster).size)
+    <= cluster.layout.code.sites() * (45 + 90 * halvings * unsound_blocks(cluster, range).size)
 }
 
-pub spec fn unsound_blocks(cluster: Cluster) -> [Int] {
-  range_list(0, cluster.layout.block_count()).filter(block => not is_sound(cluster, block))
+pub spec fn unsound_blocks(cluster: Cluster, range: Blocks?) -> [Int] {
+  range_list(0, cluster.layout.block_count())
+    .filter(block => cluster.layout.is_in(range, block) and not is_sound(cluster, block))
 }
 
 pub spec fn is_sound(cluster: Cluster, block: Int) -> Bool {
@@ -198,8 +213,8 @@ pub port Outside {
 
 pub data Down {}
 
-pub fn audit_over_any_link(layout: Layout, seed: u64, absent: [Size]) -> Report {
-  parityaudit.audit(layout, seed, request => Outside.ask_all(request), absent)
+pub fn audit_over_any_link(layout: Layout, seed: u64, absent: [Size], range: Blocks?) -> Report {
+  parityaudit.audit(layout, seed, request => Outside.ask_all(request), absent, range)
 }
 
 // A reader can also put any other signer in place of the one that it's lent.

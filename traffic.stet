@@ -31,7 +31,8 @@ pub spec fn most_halvings(block: Int, judgments: [Judgment], open: [Blocks]) -> 
     + open.sum(blocks => if blocks.has(block) { depth(blocks.count()) } else { 0 })
 }
 
-// The ranges that were judged and those that are open all come from halving the whole shard.
+// The ranges that were judged and those that are open all come from halving one range, which has
+// this many blocks.
 pub spec fn come_from_halving(judgments: [Judgment], open: [Blocks], block_count: Int) -> Bool {
   judgments.size + most_ranges(open) <= 2 * block_count
     and judgments.size + open.size <= 1 + 2 * judgments.count(judgment => is_halved(judgment))

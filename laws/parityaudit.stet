@@ -8,16 +8,18 @@ spec fn is_in_step(
   judgments: [Judgment],
   waiting: [Blocks],
   layout: Layout,
+  range: Blocks?,
 ) -> Bool {
   opaque
 
   evidence.are_fair(judgments, layout.code)
+    and evidence.keep_to(judgments, layout, range)
     and evidence.has_findings_of(found, judgments)
-    and traffic.come_from_halving(judgments, found.unfinished + waiting, layout.block_count())
+    and traffic.come_from_halving(judgments, found.unfinished + waiting, layout.count_in(range))
     and every block: Size {
       evidence.times_accounted_for(block, found, judgments)
           + waiting.count(blocks => blocks.has(block))
-        == if block < layout.block_count() { 1 } else { 0 }
+        == if layout.is_in(range, block) { 1 } else { 0 }
     }
 }
 
@@ -28,11 +30,12 @@ proof fn recording_keeps_in_step(
   judgment: Judgment,
   waiting: [Blocks],
   layout: Layout,
+  range: Blocks?,
 ) {
-  require is_in_step(before, judgments, waiting, layout), waiting.first() == judgment.blocks
+  require is_in_step(before, judgments, waiting, layout, range), waiting.first() == judgment.blocks
   require verdict.is_due(layout.code, judgment.stamps, judgment.verdict),
     evidence.records(before, after, judgment)
-  claim is_in_step(after, judgments + [judgment], waiting[1..], layout)
+  claim is_in_step(after, judgments + [judgment], waiting[1..], layout, range)
 
   evidence.recording_keeps_the_findings(before, after, judgments, judgment)
   evidence.recording_accounts_for_its_blocks(before, after, judgments, judgment)
@@ -42,7 +45,7 @@ proof fn recording_keeps_in_step(
     judgments,
     judgment,
     waiting[1..],
-    layout.block_count(),
+    layout.count_in(range),
   )
 
   // The prover can find this step, but only by a long search.
@@ -58,8 +61,9 @@ proof fn a_waiting_range_stands_apart(
   judgments: [Judgment],
   waiting: [Blocks],
   layout: Layout,
+  range: Blocks?,
 ) {
-  require is_in_step(found, judgments, waiting, layout), waiting.size > 0
+  require is_in_step(found, judgments, waiting, layout, range), waiting.size > 0
   claim not found.has_finding_in(waiting[0])
   claim every blocks in found.unfinished + waiting[1..] { not blocks.overlaps(waiting[0]) }
 

@@ -19,10 +19,12 @@ spec fn is_truthful(judgment: Judgment, cluster: Cluster, challenge: Challenge) 
 spec fn has_audited(
   auditor: Auditor,
   cluster: Cluster,
+  range: Blocks?,
   challenge: Challenge,
   report: Report,
 ) -> Bool {
   auditor.layout == cluster.layout
+    and auditor.range == range
     and auditor.challenge == challenge
     and auditor.refused_bytes == 0
     and report.unfinished.is_empty()
@@ -60,9 +62,10 @@ proof fn an_answer_is_truthful(
 }
 
 // These claims are apart from audit_of's, since the prover only finds them on their own.
-fn audit_by_true_replies(cluster: Cluster, seed: u64, absent: [Size]) -> Report {
+fn audit_by_true_replies(cluster: Cluster, seed: u64, absent: [Size], range: Blocks?) -> Report {
   proved require equations.absence_of(absent, cluster.layout.code) == cluster.is_down()
   proved require equations.can_leave_out(absent, cluster.layout.code, cluster.is_down())
+  proved require cluster.layout.has_range(range)
 
   claim every parityaudit.ask(request) returned replies { are_truthful(cluster, request, replies) }
   claim every parityaudit.ask(request) returned replies {
@@ -72,7 +75,7 @@ fn audit_by_true_replies(cluster: Cluster, seed: u64, absent: [Size]) -> Report 
   claim succeeds
 
   prove cluster.is_down().has(false)
-  parityaudit.audit(cluster.layout, seed, request => ask_sites(cluster, request), absent)
+  parityaudit.audit(cluster.layout, seed, request => ask_sites(cluster, request), absent, range)
 }
 
 fn ask_sites(cluster: Cluster, request: [u8]) -> List<List<u8>> {
@@ -240,16 +243,39 @@ proof fn a_verdict_on_a_block_is_true(judgment: Judgment, cluster: Cluster, chal
 proof fn findings_are_true(
   auditor: Auditor,
   cluster: Cluster,
+  range: Blocks?,
   challenge: Challenge,
   report: Report,
 ) {
-  require has_audited(auditor, cluster, challenge, report)
+  require has_audited(auditor, cluster, range, challenge, report)
   claim raises_no_false_alarm(report, cluster)
-  claim lists_nothing_if_sound(report, cluster)
 
   prove every judgment in auditor.judgments { is_true_of_its_block(judgment, cluster) } by {
     a_verdict_on_a_block_is_true(judgment, cluster, challenge)
   }
+}
+
+proof fn only_unsound_ranges_list_anything(
+  auditor: Auditor,
+  cluster: Cluster,
+  range: Blocks?,
+  challenge: Challenge,
+  report: Report,
+) {
+  require has_audited(auditor, cluster, range, challenge, report)
+  require raises_no_false_alarm(report, cluster)
+  claim lists_nothing_if_sound(report, cluster, range)
+
+  prove every block: Size {
+    if report.lists(block) {
+      cluster.layout.is_in(range, block) and not is_sound(cluster, block)
+    }
+  } by {
+    prove evidence.times_accounted_for(block, report, auditor.judgments) >= 1
+  }
+
+  prove every entry in report.unsteady { cluster.layout.is_within(range, entry.blocks) }
+  prove if report.unsteady.first() is some(entry) { has_disagreeing_bytes(cluster, entry.blocks) }
 }
 
 proof fn a_verdict_blames_no_bystander(
@@ -283,10 +309,11 @@ proof fn a_verdict_blames_no_bystander(
 proof fn repairs_blame_no_bystander(
   auditor: Auditor,
   cluster: Cluster,
+  range: Blocks?,
   challenge: Challenge,
   report: Report,
 ) {
-  require has_audited(auditor, cluster, challenge, report)
+  require has_audited(auditor, cluster, range, challenge, report)
   claim blames_no_bystander(report, cluster)
 
   prove every judgment in auditor.judgments {
@@ -316,11 +343,12 @@ proof fn a_clearing_verdict_is_true(judgment: Judgment, cluster: Cluster, challe
 proof fn unlisted_blocks_were_cleared(
   auditor: Auditor,
   cluster: Cluster,
+  range: Blocks?,
   challenge: Challenge,
   report: Report,
 ) {
-  require has_audited(auditor, cluster, challenge, report)
-  claim clears_only_by_signatures(report, cluster, challenge)
+  require has_audited(auditor, cluster, range, challenge, report)
+  claim clears_only_by_signatures(report, cluster, range, challenge)
 
   prove every judgment in auditor.judgments {
     if judgment.verdict is :consistent { signatures_agree(cluster, challenge, judgment.blocks) }
@@ -329,16 +357,26 @@ proof fn unlisted_blocks_were_cleared(
   }
 
   prove every block in 0..cluster.layout.block_count() {
-    report.lists(block) or any judgment in auditor.judgments { judgment.clears(block) }
+    not cluster.layout.is_in(range, block)
+      or report.lists(block)
+      or any judgment in auditor.judgments { judgment.clears(block) }
   } by {
-    prove evidence.times_accounted_for(block, report, auditor.judgments) == 1
+    prove evidence.times_accounted_for(block, report, auditor.judgments)
+      == if cluster.layout.is_in(range, block) { 1 } else { 0 }
   }
 }
 
-proof fn sound_blocks_are_consistent(judgment: Judgment, cluster: Cluster, challenge: Challenge) {
+proof fn sound_blocks_are_consistent(
+  judgment: Judgment,
+  cluster: Cluster,
+  range: Blocks?,
+  challenge: Challenge,
+) {
   require is_truthful(judgment, cluster, challenge)
   require verdict.is_due(cluster.layout.code, judgment.stamps, judgment.verdict)
-  claim judgment.verdict is :consistent or traffic.has_any(judgment.blocks, unsound_blocks(cluster))
+  require cluster.layout.is_within(range, judgment.blocks)
+  claim judgment.verdict is :consistent
+    or traffic.has_any(judgment.blocks, unsound_blocks(cluster, range))
 
   generations_follow_the_blocks(judgment, cluster, challenge)
   if every block in judgment.blocks.first..judgment.blocks.end { is_sound(cluster, block) } {
@@ -349,48 +387,56 @@ proof fn sound_blocks_are_consistent(judgment: Judgment, cluster: Cluster, chall
 proof fn only_unsound_blocks_cost_bytes(
   auditor: Auditor,
   cluster: Cluster,
+  range: Blocks?,
   challenge: Challenge,
   report: Report,
 ) {
-  require has_audited(auditor, cluster, challenge, report)
-  claim exchanges_little(report, cluster)
+  require has_audited(auditor, cluster, range, challenge, report)
+  claim exchanges_little(report, cluster, range)
 
-  unsound = unsound_blocks(cluster)
+  unsound = unsound_blocks(cluster, range)
   prove every judgment in auditor.judgments {
     judgment.verdict is :consistent or traffic.has_any(judgment.blocks, unsound)
   } by {
-    sound_blocks_are_consistent(judgment, cluster, challenge)
+    sound_blocks_are_consistent(judgment, cluster, range, challenge)
   }
 
   traffic.few_ranges_are_judged(
     auditor.judgments,
     auditor.found.unfinished,
-    cluster.layout.block_count(),
+    cluster.layout.count_in(range),
     unsound,
   )
 }
 
-spec fn keeps_the_rules(report: Report, cluster: Cluster, challenge: Challenge) -> Bool {
-  lists_nothing_if_sound(report, cluster)
+spec fn keeps_the_rules(
+  report: Report,
+  cluster: Cluster,
+  range: Blocks?,
+  challenge: Challenge,
+) -> Bool {
+  lists_nothing_if_sound(report, cluster, range)
     and raises_no_false_alarm(report, cluster)
     and blames_no_bystander(report, cluster)
-    and clears_only_by_signatures(report, cluster, challenge)
-    and exchanges_little(report, cluster)
+    and clears_only_by_signatures(report, cluster, range, challenge)
+    and exchanges_little(report, cluster, range)
 }
 
 proof fn an_audit_keeps_the_rules(
   auditor: Auditor,
   cluster: Cluster,
+  range: Blocks?,
   challenge: Challenge,
   report: Report,
 ) {
-  require has_audited(auditor, cluster, challenge, report)
-  claim keeps_the_rules(report, cluster, challenge)
+  require has_audited(auditor, cluster, range, challenge, report)
+  claim keeps_the_rules(report, cluster, range, challenge)
 
-  findings_are_true(auditor, cluster, challenge, report)
-  repairs_blame_no_bystander(auditor, cluster, challenge, report)
-  unlisted_blocks_were_cleared(auditor, cluster, challenge, report)
-  only_unsound_blocks_cost_bytes(auditor, cluster, challenge, report)
+  findings_are_true(auditor, cluster, range, challenge, report)
+  only_unsound_ranges_list_anything(auditor, cluster, range, challenge, report)
+  repairs_blame_no_bystander(auditor, cluster, range, challenge, report)
+  unlisted_blocks_were_cleared(auditor, cluster, range, challenge, report)
+  only_unsound_blocks_cost_bytes(auditor, cluster, range, challenge, report)
 }
 
 proof fn no_site_is_named_unless_absent(report: Report, code: ErasureCode, absent: [Size]) {
