@@ -37,6 +37,7 @@ pub fn audit_of(
   claim succeeds and blames_no_bystander(result, cluster)
   claim succeeds and clears_only_by_signatures(result, cluster, range, challenge)
   claim succeeds and exchanges_little(result, cluster, range)
+  claim succeeds and judges_blocks_alone(result, cluster, challenge)
 
   // So with nobody absent, a sound range is clean, and so is the report if that's the whole shard.
   spec is_whole = cluster.layout.count_in(range) == cluster.layout.block_count()
@@ -158,6 +159,70 @@ pub spec fn signatures_in(cluster: Cluster, challenge: Challenge, span: Span) ->
     bytes = cluster.shards()[site][span.start..span.end]
     some(Stamp { generation: 0, signature: challenge.signature_of(bytes) })
   })
+}
+
+// Each finding is the verdict that's due for its own block's true stamps, so it doesn't depend on
+// the range that was audited.
+pub spec fn judges_blocks_alone(report: Report, cluster: Cluster, challenge: Challenge) -> Bool {
+  opaque
+
+  (every repair in report.repairs {
+    any judgment: Judgment {
+      is_true_and_fair(judgment, cluster, challenge) and judgment.calls_for(repair)
+    }
+  })
+    and (every block in report.inconsistent {
+      any judgment: Judgment {
+        is_true_and_fair(judgment, cluster, challenge)
+          and judgment.is_on(block)
+          and judgment.verdict is :inconsistent
+      }
+    })
+    and every mixed in report.mixed_generations {
+      any judgment: Judgment {
+        is_true_and_fair(judgment, cluster, challenge) and judgment.shows(mixed)
+      }
+    }
+}
+
+// This takes any two reports from audit_of, of the same sites with the same seed. Whatever their
+// ranges, a block that both list has the same finding in each. If both audited a block and just one
+// lists it, the other cleared it by signatures.
+pub proof fn findings_are_borne_out(
+  report: Report,
+  other: Report,
+  cluster: Cluster,
+  challenge: Challenge,
+) {
+  require judges_blocks_alone(report, cluster, challenge),
+    judges_blocks_alone(other, cluster, challenge)
+  require other.unfinished.is_empty()
+  claim is_borne_out(report, other)
+
+  prove every a: Judgment {
+    every b: Judgment {
+      if is_true_and_fair(a, cluster, challenge)
+          and is_true_and_fair(b, cluster, challenge)
+          and a.blocks == b.blocks {
+        a == b
+      }
+    }
+  } by {
+    a_range_has_one_true_judgment(a, b, cluster, challenge)
+  }
+}
+
+// Whether the other report has each of this one's findings, if it lists that block at all.
+pub spec fn is_borne_out(report: Report, other: Report) -> Bool {
+  opaque
+
+  (every repair in report.repairs { other.repairs.has(repair) or not other.lists(repair.block) })
+    and (every block in report.inconsistent {
+      other.inconsistent.has(block) or not other.lists(block)
+    })
+    and every mixed in report.mixed_generations {
+      other.mixed_generations.has(mixed) or not other.lists(mixed.block)
+    }
 }
 
 // A site exchanges at most 45 bytes, and 90 more for each unsound block in the range and each

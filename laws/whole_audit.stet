@@ -409,6 +409,37 @@ proof fn only_unsound_blocks_cost_bytes(
   )
 }
 
+spec fn is_true_and_fair(judgment: Judgment, cluster: Cluster, challenge: Challenge) -> Bool {
+  is_truthful(judgment, cluster, challenge)
+    and verdict.is_due(cluster.layout.code, judgment.stamps, judgment.verdict)
+}
+
+proof fn findings_are_by_their_own_blocks(
+  auditor: Auditor,
+  cluster: Cluster,
+  range: Blocks?,
+  challenge: Challenge,
+  report: Report,
+) {
+  require has_audited(auditor, cluster, range, challenge, report)
+  claim judges_blocks_alone(report, cluster, challenge)
+
+  prove evidence.has_findings_of(report, auditor.judgments)
+}
+
+proof fn a_range_has_one_true_judgment(
+  a: Judgment,
+  b: Judgment,
+  cluster: Cluster,
+  challenge: Challenge,
+) {
+  require is_true_and_fair(a, cluster, challenge), is_true_and_fair(b, cluster, challenge)
+  require a.blocks == b.blocks
+  claim a == b
+
+  prove a.stamps == b.stamps
+}
+
 spec fn keeps_the_rules(
   report: Report,
   cluster: Cluster,
@@ -420,6 +451,7 @@ spec fn keeps_the_rules(
     and blames_no_bystander(report, cluster)
     and clears_only_by_signatures(report, cluster, range, challenge)
     and exchanges_little(report, cluster, range)
+    and judges_blocks_alone(report, cluster, challenge)
 }
 
 proof fn an_audit_keeps_the_rules(
@@ -437,6 +469,7 @@ proof fn an_audit_keeps_the_rules(
   repairs_blame_no_bystander(auditor, cluster, range, challenge, report)
   unlisted_blocks_were_cleared(auditor, cluster, range, challenge, report)
   only_unsound_blocks_cost_bytes(auditor, cluster, range, challenge, report)
+  findings_are_by_their_own_blocks(auditor, cluster, range, challenge, report)
 }
 
 proof fn no_site_is_named_unless_absent(report: Report, code: ErasureCode, absent: [Size]) {
