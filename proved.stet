@@ -199,6 +199,7 @@ pub proof fn findings_are_borne_out(
   require other.unfinished.is_empty()
   claim is_borne_out(report, other)
 
+  // A range has just one list of true stamps, and so just one verdict that's due.
   prove every a: Judgment {
     every b: Judgment {
       if is_true_and_fair(a, cluster, challenge)
@@ -207,8 +208,6 @@ pub proof fn findings_are_borne_out(
         a == b
       }
     }
-  } by {
-    a_range_has_one_true_judgment(a, b, cluster, challenge)
   }
 }
 

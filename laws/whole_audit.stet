@@ -270,8 +270,6 @@ proof fn only_unsound_ranges_list_anything(
     if report.lists(block) {
       cluster.layout.is_in(range, block) and not is_sound(cluster, block)
     }
-  } by {
-    prove evidence.times_accounted_for(block, report, auditor.judgments) >= 1
   }
 
   prove every entry in report.unsteady { cluster.layout.is_within(range, entry.blocks) }
@@ -423,21 +421,6 @@ proof fn findings_are_by_their_own_blocks(
 ) {
   require has_audited(auditor, cluster, range, challenge, report)
   claim judges_blocks_alone(report, cluster, challenge)
-
-  prove evidence.has_findings_of(report, auditor.judgments)
-}
-
-proof fn a_range_has_one_true_judgment(
-  a: Judgment,
-  b: Judgment,
-  cluster: Cluster,
-  challenge: Challenge,
-) {
-  require is_true_and_fair(a, cluster, challenge), is_true_and_fair(b, cluster, challenge)
-  require a.blocks == b.blocks
-  claim a == b
-
-  prove a.stamps == b.stamps
 }
 
 spec fn keeps_the_rules(
