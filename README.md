@@ -216,16 +216,20 @@ sites reply (parityaudit.stet):
 - A block is in `repairs` just when its generations matched, a remaining equation failed, and that's
   the one present site whose signature could be changed to satisfy them all. If there's no such site,
   it's in `inconsistent`.
-- Leaving `unsteady` aside, each block is either listed once, or in a range whose generations matched
-  and whose signatures satisfied every remaining equation.
+- Leaving `unsteady` aside, each block that you asked to audit is either listed once, or in a range
+  whose generations matched and whose signatures satisfied every remaining equation. The shard's other
+  blocks are in `skipped`, which has no others, and are in no other list.
+- No request asks for a byte outside your range, and the first asks for it in one piece. A range is
+  refused just when it goes past the last block, and then nothing is sent.
 - Every range that disagreed has something listed within it, or is listed itself. So an audit that
-  saw a disagreement is never clean, and the rest don't agree.
+  saw a disagreement is never clean, and the rest don't agree, in its range or in the shard.
 - A range is only `unsteady` if it disagreed and nothing else is listed within it. It has the site
   that the equations singled out in that read, or none if they singled out none.
 - `absent` has just the sites that you named or dropped, and `unchecked` has just the present sites
   that are in no remaining equation. A site that was once unchecked stays in one list or the other.
 - `is_clean()` is true just when every list is empty, and `rest_agree()` just when all but `absent`
-  are. So an audit that left a site out is never clean. The lists are in order.
+  are. So an audit that left a site out or skipped a block is never clean. `is_clean_in_range()` and
+  `rest_agree_in_range()` are the same, but ignore `skipped`. The lists are in order.
 - Leaving sites out is refused just when one doesn't exist, no equation would remain, or it's a drop
   after the audit has finished. A refused drop changes nothing, and any other only changes who's
   absent and which equations remain.
@@ -247,18 +251,21 @@ sites reply (parityaudit.stet):
 
 **Proved from the bytes to the report,** for simulated sites that hold any bytes at any generations,
 while no write lands, if the audit's blocks are the sites' sectors, and the sites that are down are
-the ones that are absent from the start (`audit_of` in proved.stet):
-- If the present sites agree and are all up to date, no block or range is listed, whatever the absent
-  ones hold. With nobody absent, that report is clean.
+the ones that are absent from the start (`audit_of` in proved.stet). It can be an audit of any range:
+- If the present sites agree in the range and are all up to date there, nothing is listed in it,
+  whatever the absent ones and the skipped blocks hold. With nobody absent, the range is clean, and so
+  is the report if no block was skipped.
 - A block is only listed for repair, or as inconsistent, if every present site has it at one
   generation and its bytes really fail a remaining equation. So a late or lost write gets no site
   blamed. A range is only unsteady if some of its bytes really disagree.
 - A block that's listed at mixed generations really is, and comes with the sites' true ones.
 - If a block could be mended at one site alone, no other site is blamed for it.
-- A block that isn't listed is in a range where the signatures of the bytes satisfy every remaining
-  equation.
+- A block that's neither listed nor skipped is in a range where the signatures of the bytes satisfy
+  every remaining equation.
+- If two audits with the same seed both find something in a block, it's the same finding, whatever
+  their ranges.
 - An audit exchanges at most 45 + 90 × d × ⌈log2 n⌉ bytes for each site in the code, where d of the n
-  blocks disagree or are at mixed generations.
+  blocks in its range disagree or are at mixed generations.
 - The shards that `parity_of` writes are ones that agree, and so are any of them that are present.
 
 **Where the proofs stop.** They're about calls that return, so they only rule out a panic where they
@@ -269,6 +276,9 @@ field's multiplication as the code defines it.
 **Only tested:**
 - That damage is found, and that a lost write's block does get listed. Whole audits are compared
   with a model that hauls every byte.
+- That an audit of a range lists all that an audit of the whole shard does in those blocks, and no
+  more. A signature that missed the damage in one of them would make them differ.
+- That the whole shard as the range gives the same messages and report as no range.
 - That a lost write gets nobody blamed when the audit's blocks aren't the sites' sectors.
 - That writes which land during an audit raise no alarm, and make no range unsteady.
 - That the report is right about the bytes when they're misread, damaged or overwritten between
@@ -279,7 +289,7 @@ field's multiplication as the code defines it.
 - That a reply which is garbled, late or from another site is refused.
 - That an audit takes few rounds, and how the simulation writes, pauses, loses writes and holds them
   for a site that's down.
-- The loop above that retries a round.
+- The loop above that retries a round, and the check of a repair.
 
 **Checked at run time:** each reply's CRC-32C, which ties it to its site and request, and that a site
 signed exactly as many bytes as it was asked for, under this audit's challenge.
