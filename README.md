@@ -49,7 +49,7 @@ range is listed. Both speak for the whole shard, so if you audited just part of 
 | `bytes_exchanged`, `rounds` | Each request once for each present site, and all the replies, without your transport's framing |
 
 A report covers each shard's first `shard_size` bytes. What a disk holds after those is no part of
-the shard, and a site that has fewer refuses to answer.
+the shard, and a site that has fewer refuses any request for the bytes that it lacks.
 
 **If a range is unsteady,** every present site gave it the same generation and an equation failed,
 but narrower reads then found nothing. A dying disk does that, and so does damage that's repaired or
@@ -211,18 +211,18 @@ against a site that lies.
 sites reply (parityaudit.stet):
 - Each range is judged by the signatures and generations that the present sites sent for that range,
   and by all of the remaining equations, as they stood in that round. That goes for any code.
-- Signatures that come with different generations are never compared. A single block like that is
-  listed in `mixed_generations`, with the generation that each present site gave, and nowhere else.
-- A block is in `repairs` just when its generations matched, a remaining equation failed, and that's
-  the one present site whose signature could be changed to satisfy them all. If there's no such site,
-  it's in `inconsistent`.
+- Signatures that come with different generations are never compared.
+- A block only gets a finding once the audit has asked for it alone. Then:
+  - If its generations differ, it's in `mixed_generations`, with the one that each present site gave.
+  - If they match and a remaining equation fails, it's in `repairs` when there's just one present site
+    whose signature could be changed to satisfy them all, and otherwise it's in `inconsistent`.
 - Leaving `unsteady` aside, each block that you asked to audit is either listed once, or in a range
-  whose generations matched and whose signatures satisfied every remaining equation. The shard's other
-  blocks are in `skipped`, which has no others, and are in no other list.
+  whose generations matched and whose signatures satisfied every remaining equation.
+- `skipped` has just the blocks outside your range, and they're in no other list.
 - No request asks for a byte outside your range, and the first asks for it in one piece. A range is
   refused just when it goes past the last block, and then nothing is sent.
 - Every range that disagreed has something listed within it, or is listed itself. So an audit that
-  saw a disagreement is never clean, and the rest don't agree, in its range or in the shard.
+  saw a disagreement answers false to `is_clean()`, `rest_agree()` and their `_in_range` forms.
 - A range is only `unsteady` if it disagreed and nothing else is listed within it. It has the site
   that the equations singled out in that read, or none if they singled out none.
 - `absent` has just the sites that you named or dropped, and `unchecked` has just the present sites
@@ -249,21 +249,23 @@ sites reply (parityaudit.stet):
 - For each span, a reply has that signature of the bytes that your reader added, and the generation
   that it returned. That those are the right bytes and generation is up to your reader.
 
-**Proved from the bytes to the report,** for simulated sites that hold any bytes at any generations,
-while no write lands, if the audit's blocks are the sites' sectors, and the sites that are down are
-the ones that are absent from the start (`audit_of` in proved.stet). It can be an audit of any range:
-- If the present sites agree in the range and are all up to date there, nothing is listed in it,
+**Proved from the bytes to the report,** for an audit of any range, of simulated sites that hold any
+bytes at any generations (`audit_of` in proved.stet). These assume that nothing changes at the sites
+during the audit, that its blocks are their sectors, and that just the sites that are down are absent:
+- If the present sites agree in the range and have the same generations there, nothing is listed in it,
   whatever the absent ones and the skipped blocks hold. With nobody absent, the range is clean, and so
   is the report if no block was skipped.
 - A block is only listed for repair, or as inconsistent, if every present site has it at one
   generation and its bytes really fail a remaining equation. So a late or lost write gets no site
-  blamed. A range is only unsteady if some of its bytes really disagree.
+  blamed, as long as it leaves the block's generations different.
+- A range is only unsteady if some of its bytes really disagree.
 - A block that's listed at mixed generations really is, and comes with the sites' true ones.
-- If a block could be mended at one site alone, no other site is blamed for it.
+- If just one site is damaged in a block, no other is blamed for it. If several are, a healthy site
+  can be, as "The report" and "Leaving a site out" say.
 - A block that's neither listed nor skipped is in a range where the signatures of the bytes satisfy
   every remaining equation.
-- If two audits with the same seed both find something in a block, it's the same finding, whatever
-  their ranges.
+- If two audits of unchanged sites have the same seed, and both find something in a block, it's the
+  same finding, whatever their ranges.
 - An audit exchanges at most 45 + 90 × d × ⌈log2 n⌉ bytes for each site in the code, where d of the n
   blocks in its range disagree or are at mixed generations.
 - The shards that `parity_of` writes are ones that agree, and so are any of them that are present.
@@ -286,7 +288,8 @@ field's multiplication as the code defines it.
 - That the test for an irreducible challenge is right, that drawing one ends, and that different
   seeds draw different ones.
 - That the field and the Cauchy codes are the usual ones, and how many damaged sites they tell apart.
-- That a reply which is garbled, late or from another site is refused.
+- That a reply which is garbled, from another site or to another request is refused. A late reply to
+  an identical request is accepted, so never reuse a seed, even to check the same block again.
 - That an audit takes few rounds, and how the simulation writes, pauses, loses writes and holds them
   for a site that's down.
 - The loop above that retries a round, and the check of a repair.
