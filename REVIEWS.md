@@ -58,3 +58,47 @@ sites in a Cauchy code, with 256 blocks of 4,096 bytes, where byte 500,000 is in
 The other gaps that the owner has settled are as described: a stranger's request reads eight bytes of
 a shard, a write to part of a stale sector gets a healthy site blamed, and traffic has no cap (four
 times the shards' size, if every block of 16 bytes is damaged).
+
+## 2027-01-07, second review, at 8ce304f
+No new bug. **The bug above is still there:** `stet release` of README.md's first example fails on the
+same claim.
+
+### What I tried
+The first review compared audits with a model, so I used the package as real sites would:
+- 300 sets of shard files from a separate RAID 6 and Cauchy encoder. Each was audited in one process,
+  and then twice at once with a process for each site. The sites ran different builds (AVX-512, AVX2,
+  `--dev` and `--min`) and had different sectors. There were zeroed, shifted and misplaced runs of
+  bytes, lost writes, and files longer than the shard. Every report listed the right blocks and sites.
+- README.md's retry loop with a site that hangs, a file cut short, a file replaced during the audit,
+  and every site failing for two rounds.
+- Up to 1,000 writes landing in the middle of every round, which raised no alarm. Every earlier
+  round's replies, delivered again in each of 137 rounds, which were all refused.
+- 16 million patterns of write numbers, with no two generations of a span alike. About 150,000 seeds in
+  three series, none of which drew a challenge twice. A separate test found 298 challenges irreducible.
+- Catching each of `audit`'s failures by its type, an importer's own tests, the demo and the benchmark.
+  Builds for ARM and Wasm compile, but I didn't run them.
+
+### For the owner to decide
+None of these is counted as a bug. The layout is as above unless it says otherwise.
+
+8. **Two swapped shards can get a healthy site blamed in every block.** That two damaged sites can
+   mimic a third is accepted, but in some codes this everyday mistake does so every time. Swap the
+   files of sites 0 and 1, with each site still answering under its own number:
+   - With `cauchy(3, 2)`, all 256 blocks are to be repaired at healthy data site 2.
+   - With RAID 6, `[[1, 1, 1, 1], [1, 2, 4, 8]]`, all 256 are to be repaired at healthy site 5. Once
+     they are, the audit is clean, and the shards are still swapped.
+   - With RAID 5, the audit is clean. With `cauchy(4, 2)`, every block is inconsistent.
+
+   RAID 6 also blames site 5 if the same bit flips at two data sites, or if its second row is given to
+   `from_rows` in reverse. README.md could warn against acting on a repair list that has every block.
+9. **Taking a report after every round is quadratic.** README.md says to call `report()` whenever you
+   like. With one site wrong in all of 2^18 blocks of one byte, that takes an audit from 0.3 s to 3 s,
+   and with 2^20 blocks from 1.3 s to 68 s. `Auditor.bytes_exchanged()` is enough to cap the traffic,
+   but README.md doesn't mention it.
+10. **The retry loop drops site 0 when the whole link fails.** Site 2 is damaged, and no site answers
+    in rounds 3 and 4. Healthy site 0 is dropped, and block 122 is inconsistent instead of a repair.
+11. **Small chunks are signed far below README.md's speed.** A reader that adds 64 KiB at a time got
+    2.6 GB/s here, one that adds 4,096 bytes got 1.5, and one that adds 512 got 0.4.
+12. **Healthy sites that are being written to read their shards many times.** With shards of 256 MiB,
+    and 100 writes landing between the sites' reads in each round, the report is clean after 81,000
+    bytes, and each site has read 8 times its shard. README.md's costs are for sites with no writes.
