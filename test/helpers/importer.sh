@@ -8,16 +8,13 @@ released=$scratch/app/out/main
 # Makes standard input the program of a new project, as a user would, and releases it as $released.
 # A user's machine has none of our proofs in its cache, so the release is a fresh one.
 release() (
-  program=$(cat)
-  cd "$scratch"
-  rm -rf app
-  stet new app tool > /dev/null
-  cd app
-  rm -r src/rules.stet src/main.tests test
-  stet add "$package" hospital/parityaudit
-  printf '%s\n' "$program" > src/main.stet
-  stet check --fix
-  stet release --fresh
+  cat > "$scratch/main.stet" &&
+    cd "$scratch" && rm -rf app && stet new app tool > /dev/null &&
+    cd app && rm -r src/rules.stet src/main.tests test &&
+    stet add "$package" hospital/parityaudit &&
+    mv ../main.stet src/main.stet &&
+    stet check --fix &&
+    stet release --fresh
 )
 
 # Runs the released program, and compares what it prints with standard input.
