@@ -1,6 +1,6 @@
 // The loop that README.md shows, which retries a refused round once and then drops the site.
 
-import parityaudit { Auditor, BadReply, Blocks, ErasureCode, Layout, Report }
+import parityaudit { Auditor, BadReply, Blocks, ErasureCode, Layout, Repair, Report }
 import parityaudit/simulation { Cluster }
 
 fn audit_with_retries(layout: Layout, seed: u64, ask: fn(Size, [u8]) -> List<u8>) -> Report {
@@ -53,4 +53,42 @@ test "the loop stops when a site that's down can't be dropped" {
   found = report_with_losses(Map.of_pairs([(0, [1, 2]), (5, [1, 2, 3, 4])]))
   expect found.absent == [0] and found.unfinished == [Blocks { first: 0, end: 64 }]
   expect not found.rest_agree() and found.rounds == 4
+}
+
+// One site is damaged in block 122 of 256. is_lost takes a round, counting from 1, and a site.
+fn report_over_link(parity_sites: Size, damaged: Size, is_lost: fn(Int, Size) -> Bool) -> Report {
+  layout = Layout { code: ErasureCode.cauchy(4, parity_sites), shard_size: 1 << 20 }
+  var cluster = Cluster(layout, 1), times_asked = List.filled(layout.code.sites(), 0)
+  cluster.damage(damaged, 500_000)
+  audit_with_retries(layout, 1, (site, request) => {
+    times_asked[site] += 1
+    if is_lost(times_asked[site], site) { return [] }
+    cluster.ask(site, request) catch _ { panic("a bad request") }
+  })
+}
+
+fn repair_at(site: Size) -> Repair { Repair { block: 122, site, generation: 0 } }
+
+test "nobody is dropped when the link fails for two rounds" {
+  expect report_over_link(2, damaged: 0, (round, _) => round is 1 | 2)
+    == Report { repairs: [repair_at(0)], bytes_exchanged: 4266, rounds: 11 }
+  expect report_over_link(2, damaged: 2, (round, _) => round is 3 | 4)
+    == Report { repairs: [repair_at(2)], bytes_exchanged: 4458, rounds: 11 }
+  expect report_over_link(2, damaged: 2, (round, _) => round is 1 | 2 | 4 | 5)
+    == Report { repairs: [repair_at(2)], bytes_exchanged: 4758, rounds: 13 }
+}
+
+test "the loop stops when the link has failed for three rounds in a row" {
+  quarters: List<Blocks> = [Blocks { first: 0, end: 64 }, Blocks { first: 64, end: 128 }]
+  expect report_over_link(2, damaged: 2, (round, _) => round >= 3)
+    == Report { unfinished: quarters, bytes_exchanged: 1470, rounds: 5 }
+  expect report_over_link(4, damaged: 2, (_, _) => true)
+    == Report { unfinished: [Blocks { first: 0, end: 256 }], bytes_exchanged: 600, rounds: 3 }
+}
+
+test "a site that's down is dropped, even if the link fails between its misses" {
+  expect report_over_link(2, damaged: 2, (round, site) => round >= 3 and site == 5)
+    == Report { inconsistent: [122], absent: [5], bytes_exchanged: 4279, rounds: 11 }
+  expect report_over_link(2, damaged: 2, (round, site) => (round >= 3 and site == 5) or round == 4)
+    == Report { inconsistent: [122], absent: [5], bytes_exchanged: 4525, rounds: 12 }
 }
