@@ -92,3 +92,80 @@ test "a site that's down is dropped, even if the link fails between its misses" 
   expect report_over_link(2, damaged: 2, (round, site) => (round >= 3 and site == 5) or round == 4)
     == Report { inconsistent: [122], absent: [5], bytes_exchanged: 4525, rounds: 12 }
 }
+
+type Site = Size where it < 6
+type ParitySites = Size where 1 <= it <= 4
+
+// What the link does in a round.
+type Link = works | is_down | loses(List<Site>) | garbles(Site) | only_carries(Site)
+
+data Round { link: Link, request: List<u8>, asked: List<Size> = [], was_answered: Bool = false }
+
+// Audits six sites over a link that goes through these rounds again and again, and returns the
+// report and what happened in each round. Site 0 is damaged in block 5 of 8.
+fn audit_over(links: [Link], parity_sites: ParitySites) -> (Report, List<Round>) {
+  code = ErasureCode.cauchy(6 - parity_sites, parity_sites)
+  var cluster = Cluster(Layout { code, shard_size: 64, block_size: 8 }, 1), rounds = List<Round>()
+  cluster.damage(0, 40)
+  report = audit_with_retries(cluster.layout, 1, (site, request) => {
+    if rounds.is_empty() or rounds[rounds.size - 1].asked.has(site) {
+      rounds.push(Round { link: links[rounds.size % links.size], request })
+    }
+
+    // The audit needs four good rounds. Each site can miss twice before each of those, and the link
+    // can fail twice before any round.
+    if rounds.size > 4 * (1 + 2 * 6) * 3 { panic("the loop doesn't end") }
+
+    edit round = rounds[rounds.size - 1]
+    var reply = cluster.ask(site, request) catch _ { panic("a bad request") }
+    match round.link {
+      :is_down => reply.clear()
+      :loses(sites) if sites.any(lost => lost == site) => reply.clear()
+      :garbles(garbled) if garbled == site => reply[0] ^= 1
+      :only_carries(carried) if carried != site => reply.clear()
+      else => {}
+    }
+
+    round.asked.push(site)
+    if not reply.is_empty() { round.was_answered = true }
+    reply
+  })
+
+  (report, rounds)
+}
+
+test "a round that no site answers is sent to the same sites again, three times in all" (
+  links: List<Link>,
+  last: Link,
+  parity_sites: ParitySites,
+) {
+  (report, rounds) = audit_over(links + [last], parity_sites)
+  expect report.rounds == rounds.size
+
+  for at, round in rounds {
+    if round.was_answered { continue }
+    is_third = at >= 2 and rounds[at - 2..at].all(earlier => not earlier.was_answered)
+    expect is_third == (at == rounds.size - 1)
+    if is_third {
+      expect round.asked.all(site => not report.absent.has(site))
+      expect not report.unfinished.is_empty() and not report.rest_agree()
+    } else {
+      expect rounds[at + 1].asked == round.asked and rounds[at + 1].request == round.request
+    }
+  }
+}
+
+test "rounds that no site answers change nothing but the traffic" (
+  links: List<Link>,
+  last: Link,
+  parity_sites: ParitySites,
+) {
+  (report, rounds) = audit_over(links + [last], parity_sites)
+
+  // This link has just the rounds that were answered, and then stops the loop if it's still going.
+  var answered = rounds.filter(round => round.was_answered).map(round => round.link)
+  answered.grow_by(3, :is_down)
+  (without, _) = audit_over(answered, parity_sites)
+  expect report
+    == Report { ..without, bytes_exchanged: report.bytes_exchanged, rounds: report.rounds }
+}
