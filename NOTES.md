@@ -46,6 +46,10 @@ that's given a range of blocks *skips* all the others.
     misses a difference.
 11. An audit that's given the whole shard as its range has the same messages and report as one that's
     given no range.
+12. A program that imports the package can be released by `stet release`, whichever public calls it
+    uses, with no edit to its copy of the package.
+13. README.md's retry loop never drops a site for a round in which no site answered, and it always
+    ends.
 
 ## Other rules
 - Every present site has to answer. Only the caller leaves a site out, and it then stays absent.

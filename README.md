@@ -140,21 +140,29 @@ The others are judged by the *remaining equations,* which are the combinations o
 equations that no absent site appears in. `CantLeaveOut` refuses a site that doesn't exist, a choice
 after which no equation remains, and a drop after the audit has finished. A refusal changes nothing.
 
-This loop retries a refused round once, and drops the site if it's refused for that site again:
+This loop retries a refused round once, and drops the site if it's refused for that site again. If no
+site answers, `BadReply` still names the first, but the fault may be the link's. So such a round
+counts against no site and forgives no earlier miss. It's sent again, and after three in a row the
+loop stops. Whenever it stops early, the report lists what's `unfinished`.
 
 ```stet
 import hospital/parityaudit { Auditor, BadReply, Layout, Report }
 
 // ask returns a site's reply, or an empty one if the site can't be reached.
 fn audit_with_retries(layout: Layout, seed: u64, ask: fn(Size, [u8]) -> List<u8>) -> Report {
-  var auditor = Auditor(layout, seed), retried = Set<Size>()
+  var auditor = Auditor(layout, seed), retried = Set<Size>(), silent_rounds = 0
   while auditor.request() is some(request) {
     replies = List.filled_by(layout.code.sites(), site => {
       if auditor.is_absent(site) { [] } else { ask(site, request) }
     })
 
+    is_silent = replies.all(reply => reply.is_empty())
+    silent_rounds = if is_silent { silent_rounds + 1 } else { 0 }
     auditor.receive(replies) catch BadReply { site } {
-      // If no equation would remain, stop. The report then lists what's unfinished.
+      if silent_rounds == 3 { break }
+      if is_silent { continue }
+
+      // If no equation would remain, stop.
       if retried.has(site) {
         auditor.drop_site(site) catch _ { break }
       }
@@ -292,7 +300,9 @@ field's multiplication as the code defines it.
   an identical request is accepted, so never reuse a seed, even to check the same block again.
 - That an audit takes few rounds, and how the simulation writes, pauses, loses writes and holds them
   for a site that's down.
-- The loop above that retries a round, and the check of a repair.
+- The loop above that retries a round, including that it ends, and drops nobody for a round that no
+  site answered.
+- The check of a repair.
 
 **Checked at run time:** each reply's CRC-32C, which ties it to its site and request, and that a site
 signed exactly as many bytes as it was asked for, under this audit's challenge.

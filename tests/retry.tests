@@ -1,17 +1,23 @@
-// The loop that README.md shows, which retries a refused round once and then drops the site.
+// The loop that README.md shows, which retries a refused round once and then drops the site. A
+// round that no site answers counts against none of them.
 
 import parityaudit { Auditor, BadReply, Blocks, ErasureCode, Layout, Repair, Report }
 import parityaudit/simulation { Cluster }
 
 fn audit_with_retries(layout: Layout, seed: u64, ask: fn(Size, [u8]) -> List<u8>) -> Report {
-  var auditor = Auditor(layout, seed), retried = Set<Size>()
+  var auditor = Auditor(layout, seed), retried = Set<Size>(), silent_rounds = 0
   while auditor.request() is some(request) {
     replies = List.filled_by(layout.code.sites(), site => {
       if auditor.is_absent(site) { [] } else { ask(site, request) }
     })
 
+    is_silent = replies.all(reply => reply.is_empty())
+    silent_rounds = if is_silent { silent_rounds + 1 } else { 0 }
     auditor.receive(replies) catch BadReply { site } {
-      // If no equation would remain, stop. The report then lists what's unfinished.
+      if silent_rounds == 3 { break }
+      if is_silent { continue }
+
+      // If no equation would remain, stop.
       if retried.has(site) {
         auditor.drop_site(site) catch _ { break }
       }
