@@ -33,7 +33,7 @@ The demo tells a longer story: `stet build demo/main.stet -o tmp/demo && tmp/dem
 ## The report
 Ask `is_clean()`, since an empty repair list doesn't mean that all is well. If you left a site out,
 it's never clean, so ask `rest_agree()`. That's true just when no site is unchecked, and no block or
-range is listed. Both speak for the whole shard, so if you audited just part of it, ask
+range is listed or skipped. Both speak for the whole shard, so if you audited just part of it, ask
 `is_clean_in_range()` or `rest_agree_in_range()`.
 
 | Field | What's in it |
@@ -185,8 +185,13 @@ call `bring_back`.
 code with m parities and a absent sites is as strong as one with m - a parities. With two parities
 and one site absent, damage is found but nobody is named. With three and one absent, two sites that
 are damaged in one block can be mistaken for a third. In other codes, one absent site can leave
-others `unchecked`, though they're still asked, and their generations still count. So before you
-rebuild a shard from the others, ask `rest_agree()`.
+others `unchecked`, though they're still asked, and their generations still count.
+
+**Ask `rest_agree()` before you rebuild a shard from the others, but don't rebuild on its word
+alone.** It says that the present sites agree with each other. They may still lack the latest writes,
+or be too few to rebuild from, and checking both is up to you. An audit can't know what an absent
+site holds. If that site is the only one with a write, the rest agree, and rebuilding its shard
+destroys the only copy.
 
 ## What it costs
 A present site exchanges 13 bytes a round and 32 bytes a range. These are for six shards of 256 MiB in

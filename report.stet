@@ -49,7 +49,9 @@ pub fn Report.is_clean(self) -> Bool {
 }
 
 // Whether every block of the shard was compared at every present site, and no read disagreed. Ask
-// this before you rebuild an absent site's shard from the others.
+// this before you rebuild an absent site's shard from the others, but it only says that the present
+// sites agree with each other. They may lack the latest writes, or be too few to rebuild from, and
+// checking both is up to you.
 pub fn Report.rest_agree(self) -> Bool {
   claim result == (@skipped.is_empty() and @unchecked.is_empty() and @lists_nothing())
 

@@ -250,3 +250,26 @@ test "a report has the absent and unchecked sites as they stand when it's taken"
   auditor.drop_site(0)
   expect auditor.report().absent == [0, 4] and auditor.report().unchecked == [1]
 }
+
+test "the rest agree when the only site that has a write is left out" {
+  var cluster = cluster_with(2)
+  for site in 1..=5 { cluster.pause(site) }
+  cluster.write(122)
+  for site in 1..=5 {
+    cluster.lose_writes(site)
+    cluster.resume(site)
+  }
+
+  expect audit_without(cluster, []).mixed_generations
+    == [MixedBlock { block: 122, generations: [1, 0, 0, 0, 0, 0] }]
+
+  found = audit_without(cluster, [0])
+  expect found == Report { absent: [0], bytes_exchanged: 225, rounds: 1 }
+  expect found.rest_agree() and not found.is_clean()
+}
+
+test "the rest can agree and be too few to rebuild from" {
+  // No present site's bytes depend on those of sites 0, 1 and 4.
+  cluster = cluster_of(ErasureCode.from_rows([[1, 1, 0, 0], [0, 0, 1, 1]]), [])
+  expect audit_without(cluster, [0, 1, 4]).rest_agree()
+}
