@@ -64,6 +64,12 @@ dealt with what's listed.
 One parity site can find a bad block but can't name a culprit. Two or more can. With m parities in a
 Cauchy code, fewer than m damaged sites in one block aren't mistaken for another site, but m can be.
 
+**If nearly every block is listed, check which shard each site has, and the code's rows, before you
+rewrite anything.** The equations can't tell a mix-up from damage. With the RAID 6 rows
+`[[1, 1, 1, 1], [1, 2, 4, 8]]`, swapping the shards of sites 0 and 1 gets healthy site 5 blamed in
+every block. After those repairs the audit is clean, and the shards are still swapped. Some codes,
+such as RAID 5, don't show a swap at all.
+
 ## Auditing a range of blocks
 Give `audit` or `Auditor` a `range`, and no site is asked for a byte outside it. This checks one block
 again after its repair:
@@ -79,6 +85,9 @@ fn repair_took(cluster: Cluster, repair: Repair, seed: u64) -> Bool {
   report.is_clean_in_range()
 }
 ```
+
+**A clean check after a repair shows that the equations hold again.** It doesn't show that the right
+site was rewritten, since rewriting a site that was wrongly blamed makes them hold too.
 
 A range has the blocks from `first` up to, but not including, `end`, and at least one of them. Blocks
 keep the numbers that they have in the whole shard, so you can pass an unsteady entry's `blocks`, or a

@@ -58,7 +58,8 @@ pub fn Report.rest_agree(self) -> Bool {
   @skipped.is_empty() and @rest_agree_in_range()
 }
 
-// As is_clean, for just the range that was audited. Ask this to see that a repair took.
+// As is_clean, for just the range that was audited. After a repair, it shows that the equations
+// hold again, and not that the right site was rewritten.
 pub fn Report.is_clean_in_range(self) -> Bool {
   claim result == (@absent.is_empty() and @unchecked.is_empty() and @lists_nothing())
 
