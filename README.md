@@ -133,8 +133,14 @@ know which to send it to, or to leave out. A hash doesn't say which is newer. To
 `audit` fails if your link does, or if a reply is missing, garbled, late or from the wrong site.
 `BadReply` names the first such site, or gives the number of sites if there's a reply too many. To
 retry a round or to cap the traffic, use an `Auditor`: send `request()` to every present site, pass
-the replies to `receive` in order of site, and call `report()` whenever you like. Once the audit has
+the replies to `receive` in order of site, and call `report()` when you stop. Once the audit has
 finished, `receive` refuses any replies with a `BadReply` for site 0, and doesn't count them.
+
+**To cap the traffic, use the auditor's running count,** which costs nothing to read. Put
+`if auditor.bytes_exchanged() >= cap { break }` before you send each round, and the report then lists
+what's `unfinished`. The last round can go past the cap, and one that's accepted costs each present
+site at most 32,781 bytes. You can take a report at any point, but **taking one costs more as more is
+listed,** since it copies and sorts the lists. So don't take one after every round to watch the bytes.
 
 **Only let the auditor reach a site, over a private link.** Signatures hide nothing: whoever can send
 requests can read the shard, eight bytes at a time, or keep its disk busy.

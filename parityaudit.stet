@@ -390,6 +390,7 @@ fn ask<E>(request: [u8], ask_all: fn([u8]) -> List<List<u8>> fails E) -> List<Li
   ask_all(request)
 }
 
+// The running count of traffic, as a report would give it. It's cheap, so use it to keep to a cap.
 pub fn Auditor.bytes_exchanged(self) -> Int { @found.bytes_exchanged }
 
 // Whether the site has been left out, so that it's to be sent nothing.
@@ -399,7 +400,8 @@ pub fn Auditor.is_absent(self, site: Size) -> Bool {
   @remaining.is_absent[site]
 }
 
-// Returns what's been found so far, with each list in order of block or site.
+// Returns what's been found so far, with each list in order of block or site. It costs more as more
+// is listed, so watch the traffic with bytes_exchanged instead.
 pub fn Auditor.report(self) -> Report {
   claim result.is_sorted() and result.has_same_entries(@found)
   claim evidence.has_findings_of(result, @judgments)

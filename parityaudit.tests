@@ -384,6 +384,22 @@ data LinkDown {}
 
 fn ask_over_dead_link(_request: [u8]) -> List<List<u8>> { fail LinkDown {} }
 
+test "the running count is the report's, and a round adds at most 32,781 bytes a site to it" {
+  var cluster =
+    Cluster(Layout { code: ErasureCode.cauchy(1, 1), shard_size: 4096, block_size: 1 }, 1)
+  for offset in 0..4096 { cluster.damage(0, offset) }
+
+  var auditor = Auditor(cluster.layout, 1), largest_round = 0
+  while auditor.request() is some(request) {
+    before = auditor.bytes_exchanged()
+    auditor.receive(cluster.ask_all(request))
+    expect auditor.bytes_exchanged() == auditor.report().bytes_exchanged
+    largest_round = max(largest_round, auditor.bytes_exchanged() - before)
+  }
+
+  expect largest_round == 2 * 32_781
+}
+
 test "a link's own failure reaches the caller" {
   expect audit(cluster_with(2).layout, 1, ask_over_dead_link) fails LinkDown {}
 }
