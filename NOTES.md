@@ -1,14 +1,11 @@
 # Notes
 
 ## Open questions about the spec
-- **Is an audit of part of the shard "clean" if it finds nothing?** The owner hasn't said. By rule 5
-  it isn't, and the rest don't agree, since a caller takes both for the whole shard, and may rebuild
-  one on their word. The report lists the blocks that it skipped, and has both questions again for
-  just the range.
-
-The owner has settled these:
+None. The owner has settled these:
+- **An audit that skipped a block is never clean, and the rest don't agree.** `is_clean_in_range()`
+  and `rest_agree_in_range()` answer for the range.
 - **The shard is its first bytes, up to the layout's size.** What a disk holds after those is no part
-  of it. A site with fewer refuses the request, so there's no report.
+  of it. A site that's cut short refuses just the requests for bytes that it lacks.
 - **Keeping strangers out is the link's job,** as README.md warns. A site answers any request.
 - **"Tiny" is the bound on traffic that README.md gives.** There's no cap.
 - **A range's generation is the number of the write that its bytes come from,** or if they come from
@@ -19,6 +16,13 @@ The owner has settled these:
   parity shards may be damaged in one block, in a way that mimics damage at another site. Each absent
   site uses up one of those parities.
 - **The time that it takes to keep a mixed block's generations is accepted,** as README.md gives it.
+- **That the rest agree doesn't make a rebuild safe.** The present sites may lack the latest writes, or
+  be too few to rebuild from. Checking those is up to the caller, and any advice on rebuilding says so.
+- **Swapped shards can get a healthy site blamed in every block, or not show at all,** and a wrong
+  repair passes its check. The equations can't tell, so the answers stay, and README.md warns of both.
+- **The reviews' other cases are accepted.** A reused seed admits an old reply, a misread in an audit
+  of one block is a repair, one finding can hide another, small chunks are signed more slowly, and
+  writes during an audit make the sites read more.
 
 ## Rules that must always hold
 The *remaining equations* are all the combinations of the parity equations in which no absent site
@@ -35,7 +39,8 @@ that's given a range of blocks *skips* all the others.
    generation and a remaining equation failed.
 5. What wasn't checked is never passed off as clean. An audit that left a site out or skipped a block
    is never clean. Its report names every site that was absent or unchecked, and lists every range
-   that was skipped. The rest agree just when no site is unchecked, and no block or range is listed.
+   that was skipped. The rest agree just when no site is unchecked, no block or range is listed, and
+   no block was skipped.
 6. The bytes exchanged stay tiny, and the report counts them truthfully.
 7. A block whose generation differs between present sites, as it does after a late or lost write,
    never gets a site blamed and is never called inconsistent.

@@ -27,6 +27,16 @@ test "a request that can't be met is refused" {
   expect answer("hello", 0, shard.size, read_shard) fails CantAnswer.malformed_request
 }
 
+test "a site that's cut short refuses just the requests for bytes that it lacks" {
+  span = Span { start: 4, end: each(5..=28) }
+  request = request_for([span])
+  if span.end <= 20 {
+    expect answer(request, 0, 20, read_shard) == answer(request, 0, shard.size, read_shard)
+  } else {
+    expect answer(request, 0, 20, read_shard) fails CantAnswer.outside_shard(span)
+  }
+}
+
 test "a read of the wrong size isn't signed" {
   span = Span { start: 0, end: 10 }
   size = each(0, 9, 11)
