@@ -128,7 +128,7 @@ simd fn divide_in_lanes(
     spec before = rows
     var top = [u8(0); lanes]
     for lane in 0..lanes { top[lane] = rows[7][lane] }
-    prove top == before[7]
+    prove top == before[7]  // This is the row that gets shifted out.
     for row in reverse 1..8 {
       invariant every lower in 0..row { rows[lower] == before[lower] }
       invariant every upper in row..8 {

@@ -74,6 +74,7 @@ proof fn a_waiting_range_stands_apart(
     }
   }
 
+  // Two ranges that overlap both have the later of their first blocks.
   prove every blocks in found.unfinished + waiting[1..] { not blocks.overlaps(waiting[0]) } by {
     block = max(blocks.first, waiting[0].first)
     prove if waiting[0].has(block) { evidence.times_accounted_for(block, found, judgments) == 0 }

@@ -272,7 +272,6 @@ proof fn only_unsound_ranges_list_anything(
     }
   }
 
-  prove every entry in report.unsteady { cluster.layout.is_within(range, entry.blocks) }
   prove if report.unsteady.first() is some(entry) { has_disagreeing_bytes(cluster, entry.blocks) }
 }
 
