@@ -323,6 +323,8 @@ field's multiplication as the code defines it.
 - The loop above that retries a round, including that it ends, and drops nobody for a round that no
   site answered.
 - The check of a repair.
+- That a program which imports the package can be released. The scripts in test/ release the examples
+  above, and slow/release_each_call.sh tries every public call.
 
 **Checked at run time:** each reply's CRC-32C, which ties it to its site and request, and that a site
 signed exactly as many bytes as it was asked for, under this audit's challenge.
