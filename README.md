@@ -224,7 +224,14 @@ With the damaged site absent, that last audit takes 225 bytes and 1 round. With 
 it takes 20,980,265 bytes and 137 rounds. An audit of just one block takes 270 bytes, 1 round and
 under 0.1 ms.
 
-A site reads a range again each time it's halved. It signs at 4 to 6 GB/s, or about 3 with AVX2.
+**The table is for sites that aren't being written to.** A site reads a range again each time it's
+halved, and a range is halved whenever a write has reached only some of the sites. With 100 writes in
+each round, each site read its 256 MiB shard 8 times.
+
+**The signing speed is for large chunks.** With those, a site signs at 4 to 6 GB/s on the table's
+machine, or about 3 with AVX2. Another machine signed at 11 GB/s with chunks of 64 KiB, but at 2.9
+with 4,096 bytes and 0.5 with 512. So give `signer.add` as much at a time as you can.
+
 Keeping a mixed block's generations takes the auditor 16 bytes a site, and about 0.2 microseconds.
 
 ## The signature
