@@ -1,27 +1,19 @@
 import random
 import ./responder
 import ./simulation { Cluster }
-
-// Four data sites, with 64 blocks of 32 bytes.
-fn cluster_with(parity_sites: Size) -> Cluster {
-  Cluster(Layout { code: ErasureCode.cauchy(4, parity_sites), shard_size: 2048, block_size: 32 }, 1)
-}
-
-fn audit_of(cluster: Cluster, seed: u64 = 1) -> Report {
-  audit(cluster.layout, seed, request => cluster.ask_all(request))
-}
+import ./tests/helpers { cluster_of_64_blocks, report_of }
 
 test "shards that agree are cleared in one round of 45 bytes a site" {
-  found = audit_of(cluster_with(2))
+  found = report_of(cluster_of_64_blocks(2))
   expect found.is_clean() and found == Report { bytes_exchanged: 6 * 45, rounds: 1 }
 }
 
 test "one flipped bit is narrowed to its site and block" {
   site = each(0..6)
   offset = each(0, 31, 32, 1000, 2047)
-  var cluster = cluster_with(2)
+  var cluster = cluster_of_64_blocks(2)
   cluster.damage(site, offset)
-  found = audit_of(cluster)
+  found = report_of(cluster)
   expect not found.is_clean()
   expect found == Report {
     repairs: [Repair { block: offset / 32, site, generation: 0 }],
@@ -31,49 +23,49 @@ test "one flipped bit is narrowed to its site and block" {
 }
 
 test "sites that are damaged in different blocks are each named" {
-  var cluster = cluster_with(2)
+  var cluster = cluster_of_64_blocks(2)
   cluster.write(9)
   cluster.damage(5, 9 * 32)
   cluster.damage(0, 8 * 32)
-  found = audit_of(cluster)
+  found = report_of(cluster)
   expect found.inconsistent.is_empty()
   expect found.repairs
     == [Repair { block: 8, site: 0, generation: 0 }, Repair { block: 9, site: 5, generation: 1 }]
 }
 
 test "two sites that are damaged in one block aren't named" {
-  var cluster = cluster_with(2)
+  var cluster = cluster_of_64_blocks(2)
   cluster.damage(1, 100)
   cluster.damage(2, 101)
-  found = audit_of(cluster)
+  found = report_of(cluster)
   expect found.repairs.is_empty() and found.inconsistent == [3] and not found.is_clean()
 }
 
 test "with one parity, the block is found but nobody is named" {
-  var cluster = cluster_with(1)
+  var cluster = cluster_of_64_blocks(1)
   cluster.damage(each(0..5), 100)
-  found = audit_of(cluster)
+  found = report_of(cluster)
   expect found.repairs.is_empty() and found.inconsistent == [3]
 }
 
 test "a site that's behind raises no alarm, and hides no damage in other blocks" {
-  var cluster = cluster_with(2)
+  var cluster = cluster_of_64_blocks(2)
   cluster.pause(4)
   cluster.write(20)
-  behind = audit_of(cluster)
+  behind = report_of(cluster)
   expect behind.mixed_generations == [MixedBlock { block: 20, generations: [1, 1, 1, 1, 0, 1] }]
   expect not behind.is_clean()
   expect behind.repairs.is_empty() and behind.inconsistent.is_empty()
 
   cluster.damage(1, 21 * 32)
-  expect audit_of(cluster).repairs == [Repair { block: 21, site: 1, generation: 0 }]
+  expect report_of(cluster).repairs == [Repair { block: 21, site: 1, generation: 0 }]
 
   cluster.resume(4)
-  expect audit_of(cluster).mixed_generations.is_empty()
+  expect report_of(cluster).mixed_generations.is_empty()
 }
 
 // Four sites hold one block of zeros, except that site 1 has a 1 and may be at another generation.
-fn audit_at(generation: Generation, odd_generation: Generation) -> Report {
+fn report_at(generation: Generation, odd_generation: Generation) -> Report {
   audit(Layout { code: ErasureCode.cauchy(2, 2), shard_size: 1 }, 1, request => {
     List.filled_by(4, site => responder.answer(request, site, 1, (_, edit signer) => {
       signer.add([u8(site == 1)])
@@ -85,17 +77,17 @@ fn audit_at(generation: Generation, odd_generation: Generation) -> Report {
 test "generations that differ in any one bit aren't compared" {
   odd = 5 ^ (u64(1) << each(0..64))
   mixed = MixedBlock { block: 0, generations: [5, odd, 5, 5] }
-  expect audit_at(5, odd)
+  expect report_at(5, odd)
     == Report { mixed_generations: [mixed], bytes_exchanged: 4 * 45, rounds: 1 }
 }
 
 test "a repair has all the bits of its generation" {
   generation = each(u64(1) << 32, u64(1) << 63, u64.max_value())
-  expect audit_at(generation, generation).repairs == [Repair { block: 0, site: 1, generation }]
+  expect report_at(generation, generation).repairs == [Repair { block: 0, site: 1, generation }]
 }
 
 test "every round of an audit uses the challenge that its seed draws" (seed: u64) {
-  var cluster = cluster_with(2), challenges = List<Challenge>()
+  var cluster = cluster_of_64_blocks(2), challenges = List<Challenge>()
   cluster.damage(3, 700)
   _ = audit(cluster.layout, seed, request => {
     challenges.push((Request.decode(request) else panic("a bad request")).challenge)
@@ -107,18 +99,18 @@ test "every round of an audit uses the challenge that its seed draws" (seed: u64
 
 test "damage that hides from one seed is found with another" {
   // The damage is the challenge itself, which leaves no remainder.
-  var cluster = cluster_with(2)
+  var cluster = cluster_of_64_blocks(2)
   for at, mask in concat([[u8(1)], Challenge.from_seed(7).low_terms.be_bytes()]) {
     cluster.damage(3, 640 + at, mask)
   }
 
-  expect audit_of(cluster, seed: 7).is_clean()
-  expect audit_of(cluster, seed: each(8, 7 + (1 << 32), 7 + (1 << 63))).repairs
+  expect report_of(cluster, seed: 7).is_clean()
+  expect report_of(cluster, seed: each(8, 7 + (1 << 32), 7 + (1 << 63))).repairs
     == [Repair { block: 20, site: 3, generation: 0 }]
 }
 
 test "a disagreement that's gone when its range is read again is unsteady" {
-  healthy = cluster_with(2)
+  healthy = cluster_of_64_blocks(2)
   bad_rounds = each(1..=6)
   var misread = copy healthy, round = 0
   misread.damage(3, 700)
@@ -137,14 +129,15 @@ test "a disagreement that's gone when its range is read again is unsteady" {
 }
 
 test "bytes past the layout's shard size aren't audited" {
-  var cluster = cluster_with(2)
+  var cluster = cluster_of_64_blocks(2)
   cluster.damage(3, 1024)
   layout = Layout { ..cluster.layout, shard_size: 1024 }
   expect audit(layout, 1, request => cluster.ask_all(request)).is_clean()
 }
 
 test "empty shards are clean, with nothing sent" {
-  expect audit_of(Cluster(Layout { code: ErasureCode.cauchy(2, 2), shard_size: 0 }, 1)) == Report {}
+  expect report_of(Cluster(Layout { code: ErasureCode.cauchy(2, 2), shard_size: 0 }, 1))
+    == Report {}
 }
 
 test "a shard that's wrong throughout is listed in full, in messages of a bounded size" {
@@ -212,7 +205,7 @@ test "unsteady ranges are listed in order of block, as soon as they're settled" 
 }
 
 test "a bad reply blames nobody, and its round can be sent again" {
-  var cluster = cluster_with(2)
+  var cluster = cluster_of_64_blocks(2)
   cluster.damage(3, 700)
   var auditor = Auditor(cluster.layout, 1)
   auditor.receive(cluster.ask_all(auditor.request() else panic("no first round")))
@@ -233,13 +226,13 @@ test "a bad reply blames nobody, and its round can be sent again" {
   expect auditor.request() == request
 
   while auditor.request() is some(next) { auditor.receive(cluster.ask_all(next)) }
-  smooth = audit_of(cluster)
+  smooth = report_of(cluster)
   expect auditor.report()
     == Report { ..smooth, bytes_exchanged: smooth.bytes_exchanged + wasted, rounds: 8 }
 }
 
 test "an audit fails with the site whose reply is bad" {
-  cluster = cluster_with(2)
+  cluster = cluster_of_64_blocks(2)
   site = each(0..6)
   expect audit(cluster.layout, 1, request => {
     var replies = cluster.ask_all(request)
@@ -249,7 +242,7 @@ test "an audit fails with the site whose reply is bad" {
 }
 
 test "an audit fails with the site that its link left out" {
-  cluster = cluster_with(2)
+  cluster = cluster_of_64_blocks(2)
   site = each(0..6)
   expect audit(cluster.layout, 1, request => {
     var replies = cluster.ask_all(request)
@@ -259,7 +252,7 @@ test "an audit fails with the site that its link left out" {
 }
 
 test "replies that arrive after the last round are refused, and the report stays as it was" {
-  cluster = cluster_with(2)
+  cluster = cluster_of_64_blocks(2)
   var auditor = Auditor(cluster.layout, 1)
   replies = cluster.ask_all(auditor.request() else panic("no first round"))
   auditor.receive(replies)
@@ -290,7 +283,7 @@ fn Mishap.befall(self, edit replies: List<List<u8>>) {
 }
 
 test "any list of replies is accepted, or refused at its first wrong place" (mishaps: Mishaps) {
-  cluster = cluster_with(2)
+  cluster = cluster_of_64_blocks(2)
   var auditor = Auditor(cluster.layout, 1)
   request = auditor.request() else panic("no first round")
   sent = cluster.ask_all(request)
@@ -313,13 +306,13 @@ test "any list of replies is accepted, or refused at its first wrong place" (mis
   }
 }
 
-type Round = Int where 0 <= it < 7
+type RoundIndex = Int where 0 <= it < 7
 
 // Each is the round whose replies a link delivers again, and what befalls them on the way.
-type Repeats = List<(Round, Mishaps)> where it.size <= 4
+type Repeats = List<(RoundIndex, Mishaps)> where it.size <= 4
 
 test "repeats after any round are refused, and change no finding" (repeats: Repeats) {
-  var cluster = cluster_with(2), delivered = List<List<List<u8>>>()
+  var cluster = cluster_of_64_blocks(2), delivered = List<List<List<u8>>>()
   cluster.damage(3, 700)
   var auditor = Auditor(cluster.layout, 1)
   while auditor.request() is some(request) {
@@ -367,7 +360,7 @@ test "an audit ends, and lists no block twice, whatever the sites reply" (size: 
 }
 
 test "an audit that's stopped early isn't clean, and says what's left" {
-  var cluster = cluster_with(2)
+  var cluster = cluster_of_64_blocks(2)
   cluster.damage(3, 700)
   var auditor = Auditor(cluster.layout, 1)
   expect auditor.report().unfinished == [Blocks { first: 0, end: 64 }]
@@ -401,7 +394,7 @@ test "the running count is the report's, and a round adds at most 32,781 bytes a
 }
 
 test "a link's own failure reaches the caller" {
-  expect audit(cluster_with(2).layout, 1, ask_over_dead_link) fails LinkDown {}
+  expect audit(cluster_of_64_blocks(2).layout, 1, ask_over_dead_link) fails LinkDown {}
 }
 
 // No shard this large fits in memory, so the replies are written by hand. They're those of shards

@@ -4,65 +4,28 @@ import parityaudit {
   Auditor, BadReply, Blocks, ErasureCode, Layout, MixedBlock, Repair, Report, Unsteady,
 }
 import parityaudit/simulation { Cluster }
-
-// It's in block 122.
-const bad_byte = 500_000
-
-// Shards of 256 blocks of 4096 bytes, with the bad byte damaged at some sites.
-fn cluster_of(code: ErasureCode, damaged: [Size]) -> Cluster {
-  var cluster = Cluster(Layout { code, shard_size: 1 << 20 }, 1)
-  for site in damaged { cluster.damage(site, bad_byte) }
-  cluster
-}
-
-fn cluster_with(parity_sites: Size, damaged: [Size] = []) -> Cluster {
-  cluster_of(ErasureCode.cauchy(4, parity_sites), damaged)
-}
-
-fn audit_without(cluster: Cluster, absent: [Size]) -> Report {
-  parityaudit.audit(cluster.layout, 1, request => ask_present(cluster, absent, request), absent)
-}
-
-fn ask_present(cluster: Cluster, absent: [Size], request: [u8]) -> List<List<u8>> {
-  List.filled_by(cluster.layout.code.sites(), site => {
-    if absent.has(site) { [] } else { cluster.ask(site, request) }
-  })
-}
-
-fn run_rounds(edit auditor: Auditor, cluster: Cluster, rounds: Int) {
-  for _ in 0..rounds {
-    request = auditor.request() else panic("too few rounds")
-    auditor.receive(ask_present(cluster, auditor.report().absent, request))
-  }
-}
-
-fn finish(edit auditor: Auditor, cluster: Cluster) -> Report {
-  while auditor.request() is not none { run_rounds(edit auditor, cluster, 1) }
-  auditor.report()
-}
-
-fn repair_at(site: Size, generation: u64 = 0) -> List<Repair> {
-  [Repair { block: 122, site, generation }]
+import ./helpers {
+  bad_byte, cluster_of, cluster_with, finish, repair_at, report_of, run_rounds, write_losing_it,
 }
 
 test "the rest agree whatever an absent site holds, but the report isn't clean" {
   damaged: List<Size> = each([], [1])
-  found = audit_without(cluster_with(2, damaged), [1])
+  found = report_of(cluster_with(2, damaged), absent: [1])
   expect found == Report { absent: [1], bytes_exchanged: 225, rounds: 1 }
   expect found.rest_agree() and not found.is_clean()
 }
 
 test "with one of two parities used up, damage is found but nobody is named" {
-  found = audit_without(cluster_with(2, damaged: [2]), [1])
+  found = report_of(cluster_with(2, damaged: [2]), absent: [1])
   expect found == Report { absent: [1], inconsistent: [122], bytes_exchanged: 3305, rounds: 9 }
   expect not found.rest_agree() and not found.is_clean()
 }
 
 test "with three parities, a culprit is named with one site absent, but not with two" {
   cluster = cluster_with(3, damaged: [2])
-  expect audit_without(cluster, [1])
-    == Report { absent: [1], repairs: repair_at(2), bytes_exchanged: 3966, rounds: 9 }
-  expect audit_without(cluster, [5, 1, 5])
+  expect report_of(cluster, absent: [1])
+    == Report { absent: [1], repairs: [repair_at(2)], bytes_exchanged: 3966, rounds: 9 }
+  expect report_of(cluster, absent: [5, 1, 5])
     == Report { absent: [1, 5], inconsistent: [122], bytes_exchanged: 3305, rounds: 9 }
 }
 
@@ -76,24 +39,24 @@ test "an audit doesn't start without a site that doesn't exist, or with no equat
 
 test "empty shards aren't clean with a site absent" {
   cluster = Cluster(Layout { code: ErasureCode.cauchy(4, 2), shard_size: 0 }, 1)
-  expect audit_without(cluster, [1]) == Report { absent: [1] }
+  expect report_of(cluster, absent: [1]) == Report { absent: [1] }
 }
 
 test "the rest don't agree while a site is unchecked, and the others are still audited" {
   pairs = ErasureCode.from_rows([[1, 1, 0, 0], [0, 0, 1, 1]])
-  hidden = audit_without(cluster_of(pairs, damaged: [1]), [0])
+  hidden = report_of(cluster_of(pairs, damaged: [1]), absent: [0])
   expect hidden == Report { absent: [0], unchecked: [1, 4], bytes_exchanged: 225, rounds: 1 }
   expect not hidden.rest_agree() and not hidden.is_clean()
 
-  expect audit_without(cluster_of(pairs, damaged: [2]), [0])
+  expect report_of(cluster_of(pairs, damaged: [2]), absent: [0])
     == Report { ..hidden, inconsistent: [122], bytes_exchanged: 3305, rounds: 9 }
 }
 
 test "a third row checks those sites, though it can't tell them apart" {
   code = ErasureCode.from_rows([[1, 1, 0, 0], [0, 0, 1, 1], [1, 2, 4, 8]])
-  expect audit_without(cluster_of(code, damaged: [2]), [0])
-    == Report { absent: [0], repairs: repair_at(2), bytes_exchanged: 3966, rounds: 9 }
-  expect audit_without(cluster_of(code, damaged: [1]), [0])
+  expect report_of(cluster_of(code, damaged: [2]), absent: [0])
+    == Report { absent: [0], repairs: [repair_at(2)], bytes_exchanged: 3966, rounds: 9 }
+  expect report_of(cluster_of(code, damaged: [1]), absent: [0])
     == Report { absent: [0], inconsistent: [122], bytes_exchanged: 3966, rounds: 9 }
 }
 
@@ -108,13 +71,13 @@ fn cluster_with_one_behind(site: Size) -> Cluster {
 
 test "a block at mixed generations has the one that each present site gave" {
   cluster = cluster_with_one_behind(4)
-  expect audit_without(cluster, []) == Report {
+  expect report_of(cluster) == Report {
     mixed_generations: [MixedBlock { block: 122, generations: [1, 1, 1, 1, 0, 1, 1] }],
     bytes_exchanged: 4627,
     rounds: 9,
   }
 
-  expect audit_without(cluster, [0]) == Report {
+  expect report_of(cluster, absent: [0]) == Report {
     absent: [0],
     mixed_generations: [MixedBlock { block: 122, generations: [none, 1, 1, 1, 0, 1, 1] }],
     bytes_exchanged: 3966,
@@ -125,9 +88,9 @@ test "a block at mixed generations has the one that each present site gave" {
 test "with a site that's behind left out, its blocks are compared among the others" {
   behind = each(4, 0)
   cluster = cluster_with_one_behind(behind)
-  expect audit_without(cluster, [behind]) == Report {
+  expect report_of(cluster, absent: [behind]) == Report {
     absent: [behind],
-    repairs: repair_at(2, generation: 1),
+    repairs: [repair_at(2, generation: 1)],
     bytes_exchanged: 3966,
     rounds: 9,
   }
@@ -253,23 +216,17 @@ test "a report has the absent and unchecked sites as they stand when it's taken"
 
 test "the rest agree when the only site that has a write is left out" {
   var cluster = cluster_with(2)
-  for site in 1..=5 { cluster.pause(site) }
-  cluster.write(122)
-  for site in 1..=5 {
-    cluster.lose_writes(site)
-    cluster.resume(site)
-  }
-
-  expect audit_without(cluster, []).mixed_generations
+  write_losing_it(edit cluster, 122, [1, 2, 3, 4, 5])
+  expect report_of(cluster).mixed_generations
     == [MixedBlock { block: 122, generations: [1, 0, 0, 0, 0, 0] }]
 
-  found = audit_without(cluster, [0])
+  found = report_of(cluster, absent: [0])
   expect found == Report { absent: [0], bytes_exchanged: 225, rounds: 1 }
   expect found.rest_agree() and not found.is_clean()
 }
 
 test "the rest can agree and be too few to rebuild from" {
   // No present site's bytes depend on those of sites 0, 1 and 4.
-  cluster = cluster_of(ErasureCode.from_rows([[1, 1, 0, 0], [0, 0, 1, 1]]), [])
-  expect audit_without(cluster, [0, 1, 4]).rest_agree()
+  cluster = cluster_of(ErasureCode.from_rows([[1, 1, 0, 0], [0, 0, 1, 1]]))
+  expect report_of(cluster, absent: [0, 1, 4]).rest_agree()
 }

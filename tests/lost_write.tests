@@ -3,30 +3,16 @@
 import parityaudit { BlockSize, ErasureCode, Generation, Layout, MixedBlock, Repair, Report, Span }
 import parityaudit/responder
 import parityaudit/simulation { Cluster }
+import ./helpers { report_of, without_traffic, write_losing_it }
 
-// Eight blocks of 16 bytes, at two data sites and some parity sites.
-fn cluster_with(parity_sites: Size) -> Cluster {
+// Two data sites, with blocks of 16 bytes.
+fn cluster_of_8_blocks(parity_sites: Size) -> Cluster {
   Cluster(Layout { code: ErasureCode.cauchy(2, parity_sites), shard_size: 128, block_size: 16 }, 1)
 }
 
-fn write_losing_it(edit cluster: Cluster, block: Size, sites: [Size]) {
-  for site in sites { cluster.pause(site) }
-  cluster.write(block)
-  for site in sites {
-    cluster.lose_writes(site)
-    cluster.resume(site)
-  }
-}
-
-fn findings_of(
-  layout: Layout,
-  ask_all: fn([u8]) -> List<List<u8>> fails responder.CantAnswer,
-) -> Report {
-  Report { ..parityaudit.audit(layout, 1, ask_all), bytes_exchanged: 0, rounds: 0 }
-}
-
-fn findings_in(cluster: Cluster) -> Report {
-  findings_of(cluster.layout, request => cluster.ask_all(request))
+// Audits in blocks of this size, which needn't be that of the sites' sectors.
+fn report_in_blocks_of(block_size: BlockSize, cluster: Cluster) -> Report {
+  parityaudit.audit(Layout { ..cluster.layout, block_size }, 1, request => cluster.ask_all(request))
 }
 
 fn mixed_at(block: Size, generations: [Generation]) -> List<MixedBlock> {
@@ -44,45 +30,45 @@ fn generation_of_two(
 }
 
 test "a lost write's block is at mixed generations, wherever the later write is" {
-  var cluster = cluster_with(each(1, 2))
+  var cluster = cluster_of_8_blocks(each(1, 2))
   losers: List<Size> = each([0], [2], [0, 1], [0, 2])
   write_losing_it(edit cluster, 5, losers)
   cluster.write(each(0, 4, 6, 7))
   generations = List.filled_by(cluster.layout.code.sites(), site => u64(not losers.has(site)))
-  expect findings_in(cluster) == Report { mixed_generations: mixed_at(5, generations) }
+  expect without_traffic(report_of(cluster))
+    == Report { mixed_generations: mixed_at(5, generations) }
 }
 
 test "a lost write hides no damage in the next block" {
-  var cluster = cluster_with(2)
+  var cluster = cluster_of_8_blocks(2)
   write_losing_it(edit cluster, 5, [0])
   cluster.write(4)
   site = each(0..4)
   cluster.damage(site, 4 * 16)
-  expect findings_in(cluster) == Report {
+  expect without_traffic(report_of(cluster)) == Report {
     repairs: [Repair { block: 4, site, generation: 2 }],
     mixed_generations: mixed_at(5, [0, 1, 1, 1]),
   }
 }
 
 test "a lost write is reported until its block is written again" {
-  var cluster = cluster_with(2)
+  var cluster = cluster_of_8_blocks(2)
   write_losing_it(edit cluster, 5, [1])
   for block in [0, 1, 2, 3, 4, 6, 7] { cluster.write(block) }
-  expect findings_in(cluster) == Report { mixed_generations: mixed_at(5, [1, 0, 1, 1]) }
+  expect without_traffic(report_of(cluster))
+    == Report { mixed_generations: mixed_at(5, [1, 0, 1, 1]) }
   cluster.write(5)
-  expect findings_in(cluster).is_clean()
+  expect report_of(cluster).is_clean()
 }
 
 // The audit's block 2 is the sites' blocks 4 and 5.
 test "the only site that has a write isn't blamed when the audit's blocks are wider" {
-  var cluster = cluster_with(2)
+  var cluster = cluster_of_8_blocks(2)
   write_losing_it(edit cluster, 5, [1, 2, 3])
   cluster.write(4)
   (fresh, stale) = (generation_of_two([2, 1], 4, 16), generation_of_two([2, 0], 4, 16))
-  expect findings_of(
-    Layout { ..cluster.layout, block_size: 32 },
-    request => cluster.ask_all(request),
-  ) == Report { mixed_generations: mixed_at(2, [fresh, stale, stale, stale]) }
+  expect without_traffic(report_in_blocks_of(32, cluster))
+    == Report { mixed_generations: mixed_at(2, [fresh, stale, stale, stale]) }
 }
 
 type Block = Int where 0 <= it < 8
@@ -97,7 +83,7 @@ test "at any block size, just the blocks where the sites' writes differ aren't c
   block_size: AuditBlockSize,
   damaged_at: Offset,
 ) {
-  var cluster = cluster_with(2), last_writes = [[u64(0); 4]; 8]
+  var cluster = cluster_of_8_blocks(2), last_writes = [[u64(0); 4]; 8]
   for (block, is_lost) in writes {
     losers = List.filled_by(4, site => Size(site)).filter(site => is_lost[site])
     write_losing_it(edit cluster, block, losers)
@@ -114,7 +100,7 @@ test "at any block size, just the blocks where the sites' writes differ aren't c
 
   cluster.damage(1, damaged_at)
   damaged = damaged_at / block_size
-  found = findings_of(Layout { ..cluster.layout, block_size }, request => cluster.ask_all(request))
+  found = report_in_blocks_of(block_size, cluster)
   expect found.mixed_generations.map(entry => entry.block) == mixed
     and found.inconsistent.is_empty()
   expect found.unsteady.is_empty()
@@ -130,12 +116,14 @@ fn findings_by_hand(
   block_size: BlockSize = 2,
 ) -> Report {
   layout = Layout { code: ErasureCode.from_rows([[1, 1], [1, 2]]), shard_size: 2, block_size }
-  findings_of(layout, request => {
+  report = parityaudit.audit(layout, 1, request => {
     List.filled_by(4, site => responder.answer(request, site, 2, (span, edit signer) => {
       signer.add(shards[site][span.start..span.end])
       responder.generation_of(span, last_writes[site], 2 / last_writes[site].size)
     }))
   })
+
+  without_traffic(report)
 }
 
 // Writes 1 and 2 set the first and second bytes of data site 0, and so those of both parities.

@@ -1,26 +1,8 @@
 // Disagreements that are gone when their range is read again.
 
-import parityaudit { Auditor, Blocks, ErasureCode, Layout, MixedBlock, Repair, Report, Unsteady }
+import parityaudit { Auditor, Blocks, MixedBlock, Repair, Report, Unsteady }
 import parityaudit/simulation { Cluster }
-
-// It's in block 122.
-const bad_byte = 500_000
-
-// Four data sites, with 256 blocks of 4096 bytes.
-fn cluster_with(parity_sites: Size) -> Cluster {
-  Cluster(Layout { code: ErasureCode.cauchy(4, parity_sites), shard_size: 1 << 20 }, 1)
-}
-
-fn run_rounds(edit auditor: Auditor, cluster: Cluster, rounds: Int) {
-  for _ in 0..rounds {
-    auditor.receive(cluster.ask_all(auditor.request() else panic("too few rounds")))
-  }
-}
-
-fn finish(edit auditor: Auditor, cluster: Cluster) -> Report {
-  while auditor.request() is some(request) { auditor.receive(cluster.ask_all(request)) }
-  auditor.report()
-}
+import ./helpers { bad_byte, blocks, cluster_with, finish, repair_at, run_rounds, without_traffic }
 
 // Starts an audit with some rounds in which site 2 misreads the bad byte.
 fn after_misreads(cluster: Cluster, rounds: Int) -> Auditor {
@@ -30,15 +12,13 @@ fn after_misreads(cluster: Cluster, rounds: Int) -> Auditor {
   auditor
 }
 
-fn findings_of(report: Report) -> Report { Report { ..report, bytes_exchanged: 0, rounds: 0 } }
-
 fn findings_with_misreads(cluster: Cluster, rounds: Int) -> Report {
   var auditor = after_misreads(cluster, rounds)
-  findings_of(finish(edit auditor, cluster))
+  without_traffic(finish(edit auditor, cluster))
 }
 
 fn unsteady(first: Size, last: Size, site: Size?) -> List<Unsteady> {
-  [Unsteady { blocks: Blocks { first, end: last + 1 }, site }]
+  [Unsteady { blocks: blocks(first, last), site }]
 }
 
 test "an audit that saw a misread isn't clean" {
@@ -58,8 +38,7 @@ test "the narrowest range that disagreed is unsteady, unless it's a single block
   cluster = cluster_with(2)
   expect findings_with_misreads(cluster, 1) == Report { unsteady: unsteady(0, 255, site: 2) }
   expect findings_with_misreads(cluster, 8) == Report { unsteady: unsteady(122, 123, site: 2) }
-  expect findings_with_misreads(cluster, 9)
-    == Report { repairs: [Repair { block: 122, site: 2, generation: 0 }] }
+  expect findings_with_misreads(cluster, 9) == Report { repairs: [repair_at(2)] }
 }
 
 test "lasting damage only hides a misread in a range that has both" {
@@ -72,8 +51,7 @@ test "lasting damage only hides a misread in a range that has both" {
 }
 
 test "damage that's overwritten during the audit is unsteady, once the write has arrived" {
-  var cluster = cluster_with(2)
-  cluster.damage(2, bad_byte)
+  var cluster = cluster_with(2, damaged: [2])
   var auditor = Auditor(cluster.layout, 1)
   run_rounds(edit auditor, cluster, 3)
   cluster.pause(4)
@@ -82,10 +60,11 @@ test "damage that's overwritten during the audit is unsteady, once the write has
 
   var never_resumed = copy auditor
   mixed = MixedBlock { block: 122, generations: [1, 1, 1, 1, 0, 1] }
-  expect findings_of(finish(edit never_resumed, cluster)) == Report { mixed_generations: [mixed] }
+  expect without_traffic(finish(edit never_resumed, cluster))
+    == Report { mixed_generations: [mixed] }
 
   cluster.resume(4)
-  expect findings_of(finish(edit auditor, cluster))
+  expect without_traffic(finish(edit auditor, cluster))
     == Report { unsteady: unsteady(64, 127, site: 2) }
 }
 
@@ -100,6 +79,6 @@ test "a range that was only ever at mixed generations didn't disagree" {
 }
 
 test "a range that's still being narrowed isn't unsteady" {
-  expect findings_of(after_misreads(cluster_with(2), 3).report())
+  expect without_traffic(after_misreads(cluster_with(2), 3).report())
     == Report { unfinished: [Blocks { first: 64, end: 96 }, Blocks { first: 96, end: 128 }] }
 }

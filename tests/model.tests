@@ -14,17 +14,17 @@ table Code | rows: List<List<u8>> {
   local    | [[1, 2, 0], [2, 4, 1], [0, 0, 7]]
 }
 
-const blocks = 7
+const block_count = 7
 const block_size = 10
 const shard_size = 64  // The last block is short.
 
-type Block = Int where 0 <= it < blocks
+type Block = Int where 0 <= it < block_count
 type Offset = Int where 0 <= it < shard_size
 type Step = damage(u8, Offset, u8) | write(Block) | pause(u8) | resume(u8) | lose_write(u8, Block)
 type Steps = List<Step> where it.size <= 12
 
 // The last write to each block, or 0 if there has been none.
-type Writes = [u64; blocks]
+type Writes = [u64; block_count]
 
 // The cluster, and the model's own record of which writes each site has.
 type World {
@@ -41,7 +41,7 @@ type World {
 
 fn World.new(code: Code, seed: u64) -> World {
   layout = Layout { code: ErasureCode.from_rows(code.rows), shard_size, block_size }
-  unwritten = List.filled(layout.code.sites(), [u64(0); blocks])
+  unwritten = List.filled(layout.code.sites(), [u64(0); block_count])
   World {
     code,
     cluster: Cluster(layout, seed),
@@ -207,7 +207,7 @@ fn World.expected_report(self, range: Blocks) -> Report {
   report
 }
 
-const whole_shard = Blocks { first: 0, end: blocks }
+const whole_shard = Blocks { first: 0, end: block_count }
 
 // A range's first and last blocks, in either order.
 type Ends = (Block, Block)
@@ -220,7 +220,7 @@ fn none_or_between(ends: Ends) -> Blocks? {
 // The runs of blocks that aren't in the range.
 fn skipped_by(range: Blocks) -> List<Blocks> {
   var runs = List<Blocks>()
-  for block in 0..blocks {
+  for block in 0..block_count {
     if range.has(block) { continue }
     if edit runs.last() is some(run) and run.end == block {
       run.end += 1
@@ -291,7 +291,7 @@ test "every range gets the whole audit's findings for its blocks" (
 
   cluster = world.cluster
   whole = parityaudit.audit(cluster.layout, seed, request => cluster.ask_all(request))
-  for end in 1..=blocks {
+  for end in 1..=block_count {
     for first in 0..end {
       range = Blocks { first, end }
       found =

@@ -1,8 +1,9 @@
 // The loop that README.md shows, which retries a refused round once and then drops the site. A
 // round that no site answers counts against none of them.
 
-import parityaudit { Auditor, BadReply, Blocks, ErasureCode, Layout, Repair, Report }
+import parityaudit { Auditor, BadReply, Blocks, ErasureCode, Layout, Report }
 import parityaudit/simulation { Cluster }
+import ./helpers { cluster_of_64_blocks, cluster_with, repair_at }
 
 fn audit_with_retries(layout: Layout, seed: u64, ask: fn(Size, [u8]) -> List<u8>) -> Report {
   var auditor = Auditor(layout, seed), retried = Set<Size>(), silent_rounds = 0
@@ -32,71 +33,73 @@ fn audit_with_retries(layout: Layout, seed: u64, ask: fn(Size, [u8]) -> List<u8>
   auditor.report()
 }
 
-// Site 2 is damaged in block 21 of 64. A site's reply is lost in the rounds that are given for it.
-fn report_with_losses(lost_rounds: Map<Int, List<Int>>) -> Report {
-  layout = Layout { code: ErasureCode.cauchy(4, 2), shard_size: 2048, block_size: 32 }
-  var cluster = Cluster(layout, 1), times_asked = [0; 6]
-  cluster.damage(2, 700)
-  audit_with_retries(layout, 1, (site, request) => {
-    times_asked[site] += 1
-    if lost_rounds.get(site) is some(rounds) and rounds.has(times_asked[site]) { return [] }
-    cluster.ask(site, request) catch _ { panic("a bad request") }
-  })
-}
-
-test "a site that misses a round now and then isn't dropped" {
-  found = report_with_losses(Map.of_pairs([(1, [1, 4]), (3, [2])]))
-  expect found.absent.is_empty() and found.rounds == 7 + 3
-  expect found.repairs.map(repair => (repair.block, repair.site)) == [(21, 2)]
-}
-
-test "a site that misses a round and its retry is dropped" {
-  found = report_with_losses(Map.of_pairs([(5, [3, 4])]))
-  expect found.absent == [5] and found.inconsistent == [21] and found.rounds == 7 + 2
-}
-
-test "the loop stops when a site that's down can't be dropped" {
-  found = report_with_losses(Map.of_pairs([(0, [1, 2]), (5, [1, 2, 3, 4])]))
-  expect found.absent == [0] and found.unfinished == [Blocks { first: 0, end: 64 }]
-  expect not found.rest_agree() and found.rounds == 4
-}
-
-// One site is damaged in block 122 of 256. is_lost takes a round, counting from 1, and a site.
-fn report_over_link(parity_sites: Size, damaged: Size, is_lost: fn(Int, Size) -> Bool) -> Report {
-  layout = Layout { code: ErasureCode.cauchy(4, parity_sites), shard_size: 1 << 20 }
-  var cluster = Cluster(layout, 1), times_asked = List.filled(layout.code.sites(), 0)
-  cluster.damage(damaged, 500_000)
-  audit_with_retries(layout, 1, (site, request) => {
+// is_lost says whether a reply is lost, given its round, counting from 1, and its site.
+fn report_over_link(cluster: Cluster, is_lost: fn(Int, Size) -> Bool) -> Report {
+  var times_asked = List.filled(cluster.layout.code.sites(), 0)
+  audit_with_retries(cluster.layout, 1, (site, request) => {
     times_asked[site] += 1
     if is_lost(times_asked[site], site) { return [] }
     cluster.ask(site, request) catch _ { panic("a bad request") }
   })
 }
 
-fn repair_at(site: Size) -> Repair { Repair { block: 122, site, generation: 0 } }
+// Site 2 is the one that's damaged.
+fn cluster_damaged_in_block_21() -> Cluster {
+  var cluster = cluster_of_64_blocks(2)
+  cluster.damage(2, 700)
+  cluster
+}
+
+test "a site that misses a round now and then isn't dropped" {
+  found = report_over_link(cluster_damaged_in_block_21(), (round, site) => {
+    (site == 1 and round is 1 | 4) or (site == 3 and round == 2)
+  })
+
+  expect found.absent.is_empty() and found.rounds == 7 + 3
+  expect found.repairs.map(repair => (repair.block, repair.site)) == [(21, 2)]
+}
+
+test "a site that misses a round and its retry is dropped" {
+  found = report_over_link(cluster_damaged_in_block_21(), (round, site) => {
+    site == 5 and round is 3 | 4
+  })
+
+  expect found.absent == [5] and found.inconsistent == [21] and found.rounds == 7 + 2
+}
+
+test "the loop stops when a site that's down can't be dropped" {
+  found = report_over_link(cluster_damaged_in_block_21(), (round, site) => {
+    (site == 0 and round <= 2) or (site == 5 and round <= 4)
+  })
+
+  expect found.absent == [0] and found.unfinished == [Blocks { first: 0, end: 64 }]
+  expect not found.rest_agree() and found.rounds == 4
+}
 
 test "nobody is dropped when the link fails for two rounds" {
-  expect report_over_link(2, damaged: 0, (round, _) => round is 1 | 2)
+  expect report_over_link(cluster_with(2, damaged: [0]), (round, _) => round is 1 | 2)
     == Report { repairs: [repair_at(0)], bytes_exchanged: 4266, rounds: 11 }
-  expect report_over_link(2, damaged: 2, (round, _) => round is 3 | 4)
+  expect report_over_link(cluster_with(2, damaged: [2]), (round, _) => round is 3 | 4)
     == Report { repairs: [repair_at(2)], bytes_exchanged: 4458, rounds: 11 }
-  expect report_over_link(2, damaged: 2, (round, _) => round is 1 | 2 | 4 | 5)
+  expect report_over_link(cluster_with(2, damaged: [2]), (round, _) => round is 1 | 2 | 4 | 5)
     == Report { repairs: [repair_at(2)], bytes_exchanged: 4758, rounds: 13 }
 }
 
 test "the loop stops when the link has failed for three rounds in a row" {
   quarters: List<Blocks> = [Blocks { first: 0, end: 64 }, Blocks { first: 64, end: 128 }]
-  expect report_over_link(2, damaged: 2, (round, _) => round >= 3)
+  expect report_over_link(cluster_with(2, damaged: [2]), (round, _) => round >= 3)
     == Report { unfinished: quarters, bytes_exchanged: 1470, rounds: 5 }
-  expect report_over_link(4, damaged: 2, (_, _) => true)
+  expect report_over_link(cluster_with(4, damaged: [2]), (_, _) => true)
     == Report { unfinished: [Blocks { first: 0, end: 256 }], bytes_exchanged: 600, rounds: 3 }
 }
 
 test "a site that's down is dropped, even if the link fails between its misses" {
-  expect report_over_link(2, damaged: 2, (round, site) => round >= 3 and site == 5)
+  expect report_over_link(cluster_with(2, damaged: [2]), (round, site) => round >= 3 and site == 5)
     == Report { inconsistent: [122], absent: [5], bytes_exchanged: 4279, rounds: 11 }
-  expect report_over_link(2, damaged: 2, (round, site) => (round >= 3 and site == 5) or round == 4)
-    == Report { inconsistent: [122], absent: [5], bytes_exchanged: 4525, rounds: 12 }
+  expect report_over_link(
+    cluster_with(2, damaged: [2]),
+    (round, site) => (round >= 3 and site == 5) or round == 4,
+  ) == Report { inconsistent: [122], absent: [5], bytes_exchanged: 4525, rounds: 12 }
 }
 
 type Site = Size where it < 6
@@ -105,17 +108,18 @@ type ParitySites = Size where 1 <= it <= 4
 // What the link does in a round.
 type Link = works | is_down | loses(List<Site>) | garbles(Site) | only_carries(Site)
 
-data Round { link: Link, request: List<u8>, asked: List<Size> = [], was_answered: Bool = false }
+data LinkRound { link: Link, request: List<u8>, asked: List<Size> = [], was_answered: Bool = false }
 
 // Audits six sites over a link that goes through these rounds again and again, and returns the
 // report and what happened in each round. Site 0 is damaged in block 5 of 8.
-fn audit_over(links: [Link], parity_sites: ParitySites) -> (Report, List<Round>) {
+fn report_and_rounds(links: [Link], parity_sites: ParitySites) -> (Report, List<LinkRound>) {
   code = ErasureCode.cauchy(6 - parity_sites, parity_sites)
-  var cluster = Cluster(Layout { code, shard_size: 64, block_size: 8 }, 1), rounds = List<Round>()
+  var cluster = Cluster(Layout { code, shard_size: 64, block_size: 8 }, 1)
+  var rounds = List<LinkRound>()
   cluster.damage(0, 40)
   report = audit_with_retries(cluster.layout, 1, (site, request) => {
     if rounds.is_empty() or rounds[rounds.size - 1].asked.has(site) {
-      rounds.push(Round { link: links[rounds.size % links.size], request })
+      rounds.push(LinkRound { link: links[rounds.size % links.size], request })
     }
 
     // The audit needs four good rounds. Each site can miss twice before each of those, and the link
@@ -145,7 +149,7 @@ test "a round that no site answers is sent to the same sites again, three times 
   last: Link,
   parity_sites: ParitySites,
 ) {
-  (report, rounds) = audit_over(links + [last], parity_sites)
+  (report, rounds) = report_and_rounds(links + [last], parity_sites)
   expect report.rounds == rounds.size
 
   for at, round in rounds {
@@ -166,12 +170,12 @@ test "rounds that no site answers change nothing but the traffic" (
   last: Link,
   parity_sites: ParitySites,
 ) {
-  (report, rounds) = audit_over(links + [last], parity_sites)
+  (report, rounds) = report_and_rounds(links + [last], parity_sites)
 
   // This link has just the rounds that were answered, and then stops the loop if it's still going.
   var answered = rounds.filter(round => round.was_answered).map(round => round.link)
   answered.grow_by(3, :is_down)
-  (without, _) = audit_over(answered, parity_sites)
+  (without, _) = report_and_rounds(answered, parity_sites)
   expect report
     == Report { ..without, bytes_exchanged: report.bytes_exchanged, rounds: report.rounds }
 }
