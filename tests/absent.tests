@@ -29,6 +29,18 @@ test "with three parities, a culprit is named with one site absent, but not with
     == Report { absent: [1, 5], inconsistent: [122], bytes_exchanged: 3305, rounds: 9 }
 }
 
+test "the last of 256 sites is named while two parities remain" {
+  var cluster =
+    Cluster(Layout { code: ErasureCode.cauchy(250, 6), shard_size: 64, block_size: 8 }, 1)
+  cluster.damage(255, 40)
+  repairs: List<Repair> = [Repair { block: 5, site: 255, generation: 0 }]
+  expect report_of(cluster) == Report { repairs, bytes_exchanged: 70_656, rounds: 4 }
+  expect report_of(cluster, absent: [0, 1, 2, 3])
+    == Report { absent: [0, 1, 2, 3], repairs, bytes_exchanged: 69_552, rounds: 4 }
+  expect report_of(cluster, absent: [0, 1, 2, 3, 4])
+    == Report { absent: [0, 1, 2, 3, 4], inconsistent: [5], bytes_exchanged: 69_276, rounds: 4 }
+}
+
 test "an audit doesn't start without a site that doesn't exist, or with no equation" {
   layout = Layout { code: ErasureCode.cauchy(4, 2), shard_size: each(0, 1 << 20) }
   expect Auditor(layout, 1, absent: [0, 5]) fails :no_equation_left

@@ -1,6 +1,7 @@
 // What the tests of whole audits share. model.tests uses none of this, so that it stays apart.
 
 import parityaudit { Auditor, Blocks, ErasureCode, Layout, Repair, Report }
+import parityaudit/responder
 import parityaudit/simulation { Cluster }
 
 // It's in block 122.
@@ -73,6 +74,14 @@ fn ask_present(cluster: Cluster, absent: [Size], request: [u8]) -> List<List<u8>
   var replies = cluster.ask_all(request)
   for site in absent { replies[site].clear() }
   replies
+}
+
+// The reply of a site that holds these bytes, and has had no write.
+pub fn reply_from(site: Size, shard: [u8], request: [u8]) -> List<u8> {
+  responder.answer(request, site, shard.size, (span, edit signer) => {
+    signer.add(shard[span.start..span.end])
+    0
+  })
 }
 
 pub fn without_traffic(report: Report) -> Report {

@@ -3,7 +3,7 @@
 import parityaudit { BlockSize, ErasureCode, Generation, Layout, MixedBlock, Repair, Report, Span }
 import parityaudit/responder
 import parityaudit/simulation { Cluster }
-import ./helpers { report_of, without_traffic, write_losing_it }
+import ./helpers { cluster_with, report_of, without_traffic, write_losing_it }
 
 // Two data sites, with blocks of 16 bytes.
 fn cluster_of_8_blocks(parity_sites: Size) -> Cluster {
@@ -59,6 +59,20 @@ test "a lost write is reported until its block is written again" {
     == Report { mixed_generations: mixed_at(5, [1, 0, 1, 1]) }
   cluster.write(5)
   expect report_of(cluster).is_clean()
+}
+
+test "a site that loses one write while it's down still gets the next" {
+  var cluster = cluster_with(2)
+  cluster.take_down(3)
+  cluster.write(122)
+  cluster.lose_writes(3)
+  cluster.write(7)
+  cluster.bring_back(3)
+  expect report_of(cluster) == Report {
+    mixed_generations: mixed_at(122, [1, 1, 1, 0, 1, 1]),
+    bytes_exchanged: 3966,
+    rounds: 9,
+  }
 }
 
 // The audit's block 2 is the sites' blocks 4 and 5.

@@ -5,8 +5,8 @@ import parityaudit/simulation { Cluster }
 import ./helpers { bad_byte, blocks, cluster_with, finish, repair_at, run_rounds, without_traffic }
 
 // Starts an audit with some rounds in which site 2 misreads the bad byte.
-fn after_misreads(cluster: Cluster, rounds: Int) -> Auditor {
-  var auditor = Auditor(cluster.layout, 1), misread = copy cluster
+fn after_misreads(cluster: Cluster, rounds: Int, range: Blocks? = none) -> Auditor {
+  var auditor = Auditor(cluster.layout, 1, range: range), misread = copy cluster
   misread.damage(2, bad_byte)
   run_rounds(edit auditor, misread, rounds)
   auditor
@@ -39,6 +39,25 @@ test "the narrowest range that disagreed is unsteady, unless it's a single block
   expect findings_with_misreads(cluster, 1) == Report { unsteady: unsteady(0, 255, site: 2) }
   expect findings_with_misreads(cluster, 8) == Report { unsteady: unsteady(122, 123, site: 2) }
   expect findings_with_misreads(cluster, 9) == Report { repairs: [repair_at(2)] }
+}
+
+test "one misread is a repair in an audit of its block alone, and unsteady in an audit of two" {
+  cluster = cluster_with(2)
+  var of_one = after_misreads(cluster, 1, blocks(122, 122))
+  expect finish(edit of_one, cluster) == Report {
+    repairs: [repair_at(2)],
+    skipped: [blocks(0, 121), blocks(123, 255)],
+    bytes_exchanged: 270,
+    rounds: 1,
+  }
+
+  var of_two = after_misreads(cluster, 1, blocks(122, 123))
+  expect finish(edit of_two, cluster) == Report {
+    unsteady: unsteady(122, 123, site: 2),
+    skipped: [blocks(0, 121), blocks(124, 255)],
+    bytes_exchanged: 732,
+    rounds: 2,
+  }
 }
 
 test "lasting damage only hides a misread in a range that has both" {

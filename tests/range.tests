@@ -164,6 +164,51 @@ test "an unsteady range from one report is audited in the next" {
   expect report_of(misread, found.unsteady[0].blocks).repairs == [repair_at(2)]
 }
 
+test "what a cap on the traffic leaves unfinished is audited a range at a time" {
+  cluster = cluster_with(2, damaged: [2])
+  var auditor = Auditor(cluster.layout, 1)
+  while auditor.request() is some(request) {
+    if auditor.bytes_exchanged() >= 1000 { break }
+    auditor.receive(cluster.ask_all(request))
+  }
+
+  capped = auditor.report()
+  expect capped
+    == Report { unfinished: [blocks(64, 95), blocks(96, 127)], bytes_exchanged: 1194, rounds: 3 }
+
+  first = report_of(cluster, capped.unfinished[0])
+  expect first.is_clean_in_range() and first.bytes_exchanged == 270 and first.rounds == 1
+  expect report_of(cluster, capped.unfinished[1]) == Report {
+    repairs: [repair_at(2)],
+    skipped: [blocks(0, 95), blocks(128, 255)],
+    bytes_exchanged: 2580,
+    rounds: 6,
+  }
+}
+
+test "a reply that was kept from an earlier audit is accepted only if the seed is used again" {
+  range = blocks(122, 122)
+  skipped: List<Blocks> = [blocks(0, 121), blocks(123, 255)]
+  var cluster = cluster_with(2)
+  earlier = Auditor(cluster.layout, 1, range: range).request() else panic("no first round")
+  kept = cluster.ask(2, earlier)
+  cluster.damage(2, bad_byte)
+
+  seed: u64 = each(1, 2)
+  var auditor = Auditor(cluster.layout, seed, range: range)
+  var replies = cluster.ask_all(auditor.request() else panic("no first round"))
+  replies[2] = kept
+  if seed == 1 {
+    auditor.receive(replies)
+    expect auditor.report() == Report { skipped, bytes_exchanged: 270, rounds: 1 }
+    expect auditor.report().is_clean_in_range()
+  } else {
+    expect auditor.receive(replies) fails BadReply { site: 2 }
+    expect auditor.report()
+      == Report { unfinished: [range], skipped, bytes_exchanged: 270, rounds: 1 }
+  }
+}
+
 test "a refused round is sent again, and an early report has what's left of the range" {
   cluster = cluster_with(2, damaged: [2])
   skipped: List<Blocks> = [blocks(0, 119), blocks(124, 255)]

@@ -3,7 +3,7 @@
 
 import parityaudit { Auditor, BadReply, Blocks, ErasureCode, Layout, Report }
 import parityaudit/simulation { Cluster }
-import ./helpers { cluster_of_64_blocks, cluster_with, repair_at }
+import ./helpers { cluster_of_64_blocks, cluster_with, repair_at, reply_from }
 
 fn audit_with_retries(layout: Layout, seed: u64, ask: fn(Size, [u8]) -> List<u8>) -> Report {
   var auditor = Auditor(layout, seed), retried = Set<Size>(), silent_rounds = 0
@@ -100,6 +100,37 @@ test "a site that's down is dropped, even if the link fails between its misses" 
     cluster_with(2, damaged: [2]),
     (round, site) => (round >= 3 and site == 5) or round == 4,
   ) == Report { inconsistent: [122], absent: [5], bytes_exchanged: 4525, rounds: 12 }
+}
+
+test "two sites that are down from the start are dropped one after the other" {
+  var cluster = cluster_with(4, damaged: [2]), times_asked = [0; 8]
+  cluster.take_down(1)
+  cluster.take_down(6)
+  found = audit_with_retries(cluster.layout, 1, (site, request) => {
+    times_asked[site] += 1
+    cluster.ask(site, request) catch _ { panic("a bad request") }
+  })
+
+  expect times_asked == [13, 2, 13, 13, 13, 13, 4, 13]
+  expect found
+    == Report { repairs: [repair_at(2)], absent: [1, 6], bytes_exchanged: 5196, rounds: 13 }
+}
+
+test "a site that's cut short is dropped after it has refused twice" {
+  cluster = cluster_with(2)
+  var refusals = List<Text>()
+  found = audit_with_retries(cluster.layout, 1, (site, request) => {
+    shard = if site == 2 { cluster.shard(site)[..600_000] } else { cluster.shard(site) }
+    reply_from(site, shard, request) catch refusal {
+      refusals.push("{refusal}")
+      []
+    }
+  })
+
+  expect found == Report { absent: [2], bytes_exchanged: 725, rounds: 3 }
+  expect found.rest_agree() and not found.is_clean()
+  expect refusals.size == 2
+  expect refusals.all(text => text == "bytes 0..1048576 go past the end of the shard")
 }
 
 type Site = Size where it < 6

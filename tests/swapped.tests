@@ -1,8 +1,8 @@
 // Two sites that hold each other's shards, which the equations can't tell from damage.
 
 import parityaudit { Blocks, ErasureCode, Layout, Repair, Report }
-import parityaudit/responder
 import parityaudit/simulation { Cluster }
+import ./helpers { reply_from }
 
 fn layout_of(rows: List<List<u8>>) -> Layout {
   Layout { code: ErasureCode.from_rows(rows), shard_size: 1 << 20 }
@@ -21,12 +21,7 @@ fn audit_shards(layout: Layout, shards: [List<u8>], range: Blocks? = none) -> Re
 }
 
 fn replies_from(shards: [List<u8>], request: [u8]) -> List<List<u8>> {
-  List.filled_by(shards.size, site => {
-    responder.answer(request, site, shards[site].size, (span, edit signer) => {
-      signer.add(shards[site][span.start..span.end])
-      0
-    })
-  })
+  List.filled_by(shards.size, site => reply_from(site, shards[site], request))
 }
 
 test "with RAID 6, a swap gets a healthy site blamed in every block, and repairing it hides that" {
