@@ -78,7 +78,7 @@ again after its repair:
 import hospital/parityaudit { Blocks, Repair }
 import hospital/parityaudit/simulation { Cluster }
 
-fn repair_took(cluster: Cluster, repair: Repair, seed: u64) -> Bool {
+fn block_agrees_again(cluster: Cluster, repair: Repair, seed: u64) -> Bool {
   range = Blocks { first: repair.block, end: repair.block + 1 }
   report =
     parityaudit.audit(cluster.layout, seed, request => cluster.ask_all(request), range: range)

@@ -46,7 +46,7 @@ pub fn Equations.new(code: ErasureCode) -> Equations {
 
 // Returns the equations that remain once these sites are absent too.
 pub fn Equations.without(self, sites: [Size]) -> Equations fails CantLeaveOut {
-  claim succeeds == can_leave_out(sites, @code, marking(@is_absent, sites))
+  claim succeeds == can_leave_out(sites, @code, absence_after_drops(@is_absent, sites))
   claim if fails :no_such_site(site) { sites.has(site) and site >= @code.sites() }
   claim never (fails :audit_finished)
   claim if fails :no_equation_left {
@@ -54,14 +54,14 @@ pub fn Equations.without(self, sites: [Size]) -> Equations fails CantLeaveOut {
   }
 
   claim if succeeds {
-    result.code == @code and result.is_absent == marking(@is_absent, sites)
+    result.code == @code and result.is_absent == absence_after_drops(@is_absent, sites)
   }
 
   if sites.first_where(site => site >= @is_absent.size) is some(site) { fail :no_such_site(site) }
 
   var is_absent = copy @is_absent, rows = copy @rows
   for at, site in sites {
-    invariant is_absent == marking(@is_absent, sites[..at])
+    invariant is_absent == absence_after_drops(@is_absent, sites[..at])
 
     // Each step keeps just the combinations that its site isn't in.
     invariant stand_for_the_remaining(rows, @code, is_absent)
@@ -109,7 +109,7 @@ fn eliminate(edit rows: List<List<u8>>, site: Size) {
 
 pub fn Equations.sites(self) -> Size { @is_absent.size }
 
-pub fn Equations.present_sites(self) -> Size { @is_absent.count(is_absent => not is_absent) }
+pub fn Equations.present_count(self) -> Size { @is_absent.count(is_absent => not is_absent) }
 
 pub fn Equations.absent(self) -> List<Size> {
   claim are_the_absent(result, @is_absent)
@@ -227,8 +227,8 @@ pub spec fn stand_for_the_remaining(
     }
 }
 
-// For each site, whether it was absent already or is one of these.
-pub spec fn marking(is_absent: [Bool], sites: [Size]) -> [Bool] {
+// For each site, whether it's absent once these are dropped too.
+pub spec fn absence_after_drops(is_absent: [Bool], sites: [Size]) -> [Bool] {
   claim result.size == is_absent.size
 
   range_list(0, is_absent.size).map(site => is_absent[site] or sites.any(named => named == site))
@@ -239,9 +239,9 @@ pub spec fn can_leave_out(sites: [Size], code: ErasureCode, is_absent: [Bool]) -
   (every site in sites { site < code.sites() }) and any_remains(code, is_absent)
 }
 
-// For each of the code's sites, whether it's one of these.
-pub spec fn absence_of(sites: [Size], code: ErasureCode) -> [Bool] {
-  marking(range_list(0, code.sites()).map(_ => false), sites)
+// For each of the code's sites, whether it's absent in an audit that starts without these.
+pub spec fn absence_at_start(sites: [Size], code: ErasureCode) -> [Bool] {
+  absence_after_drops(range_list(0, code.sites()).map(_ => false), sites)
 }
 
 pub spec fn are_the_absent(sites: [Size], is_absent: [Bool]) -> Bool {

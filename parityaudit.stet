@@ -37,9 +37,11 @@ pub type Unsteady = report.Unsteady
 // This keeps a message to about 16 KiB. Any other ranges wait for a later round.
 const max_ranges_per_round = 1024
 
-// The first site whose reply is wrong or missing, as an absent site's is unless it's empty. If
-// they're all good and there's another after them, it's the number of sites. Once the audit has
-// finished, it's 0.
+// A list of replies was refused. `site` is the first site whose reply is wrong or missing. An
+// absent site's reply is wrong unless it's empty.
+//
+// If every site's reply is good but the list has one too many, `site` is the number of sites. If
+// the audit had already finished, it's 0.
 pub data BadReply { site: Size }
 
 BadReply is Shown {
@@ -59,7 +61,7 @@ pub fn audit<E>(
   absent: [Size] = [],
   range: Blocks? = none,
 ) -> Report fails E | BadReply | CantLeaveOut | PastLastBlock {
-  spec is_absent = equations.absence_of(absent, (old layout).code)
+  spec is_absent = equations.absence_at_start(absent, (old layout).code)
 
   // It returns the report of a finished Auditor with this layout, range, seed and absent sites,
   // which judged each range by what ask_all returned for it. So Auditor's claims hold of it.
@@ -145,7 +147,7 @@ pub fn Auditor.new(
   absent: [Size] = [],
   range: Blocks? = none,
 ) -> Auditor fails CantLeaveOut | PastLastBlock {
-  spec is_absent = equations.absence_of(absent, (old layout).code)
+  spec is_absent = equations.absence_at_start(absent, (old layout).code)
   spec has_range = (old layout).has_range(range)
   claim succeeds == (has_range and equations.can_leave_out(absent, (old layout).code, is_absent))
   claim if has_range and absent.is_empty() { succeeds }
@@ -263,7 +265,7 @@ pub fn Auditor.receive(edit self, replies: [List<u8>]) fails BadReply {
   request = @request() else fail BadReply { site: 0 }
   batch = copy @batch()
   sites = @layout.code.sites()
-  @found.count_round(@remaining.present_sites(), request, replies)
+  @found.count_round(@remaining.present_count(), request, replies)
 
   stamps_by_site = wire.decode_replies(@remaining.is_absent, request, batch.size, replies)
   if stamps_by_site.size < sites or replies.size > sites {
@@ -293,7 +295,7 @@ pub fn Auditor.receive(edit self, replies: [List<u8>]) fails BadReply {
       stamps[site] = of_site.get(index)
     }
 
-    prove verdict.absence_in(stamps) == is_absent
+    prove verdict.absence_from_stamps(stamps) == is_absent
     judged = verdict.judge(@remaining, stamps)
     spec before = @found
     spec earlier = @unexplained
@@ -328,7 +330,7 @@ pub fn Auditor.receive(edit self, replies: [List<u8>]) fails BadReply {
 // Leaves a site out of the rest of the audit. What was found stays, and so does the request.
 pub fn Auditor.drop_site(edit self, site: Size) fails CantLeaveOut {
   spec had_finished = (old @found).unfinished.is_empty()
-  spec is_absent = equations.marking((old @remaining).is_absent, [site])
+  spec is_absent = equations.absence_after_drops((old @remaining).is_absent, [site])
 
   claim succeeds == (not had_finished and equations.can_leave_out([site], @layout.code, is_absent))
   claim (fails :audit_finished) == had_finished

@@ -373,10 +373,6 @@ test "an audit that's stopped early isn't clean, and says what's left" {
   expect found.unfinished == [Blocks { first: 0, end: 16 }, Blocks { first: 16, end: 32 }]
 }
 
-data LinkDown {}
-
-fn ask_over_dead_link(_request: [u8]) -> List<List<u8>> { fail LinkDown {} }
-
 test "the running count is the report's, and a round adds at most 32,781 bytes a site to it" {
   var cluster =
     Cluster(Layout { code: ErasureCode.cauchy(1, 1), shard_size: 4096, block_size: 1 }, 1)
@@ -392,6 +388,10 @@ test "the running count is the report's, and a round adds at most 32,781 bytes a
 
   expect largest_round == 2 * 32_781
 }
+
+data LinkDown {}
+
+fn ask_over_dead_link(_request: [u8]) -> List<List<u8>> { fail LinkDown {} }
 
 test "a link's own failure reaches the caller" {
   expect audit(cluster_of_64_blocks(2).layout, 1, ask_over_dead_link) fails LinkDown {}

@@ -12,7 +12,7 @@ import ./responder
 import ./signature { Challenge }
 import ./simulation { Cluster }
 import ./traffic
-import ./verdict { Stamp, absence_in, judge, signatures_of }
+import ./verdict { Stamp, absence_from_stamps, judge, signatures_of }
 import ./wire { Request }
 
 // A whole audit of any range, from the sites' bytes to the caller's report, of sites that hold any
@@ -26,7 +26,7 @@ pub fn audit_of(
   challenge: Challenge,
 ) -> Report {
   proved require challenge == Challenge.from_seed(seed)
-  proved require equations.absence_of(absent, cluster.layout.code) == cluster.is_down()
+  proved require equations.absence_at_start(absent, cluster.layout.code) == cluster.is_down()
   proved require equations.can_leave_out(absent, cluster.layout.code, cluster.is_down())
   proved require cluster.layout.has_range(range)
 
@@ -151,7 +151,7 @@ pub spec fn signatures_agree(cluster: Cluster, challenge: Challenge, blocks: Blo
 // Each present site's plain signature of a span. The equations don't look at the generations.
 pub spec fn signatures_in(cluster: Cluster, challenge: Challenge, span: Span) -> [Stamp?] {
   require span.end <= cluster.layout.shard_size
-  claim absence_in(result) == cluster.is_down()
+  claim absence_from_stamps(result) == cluster.is_down()
 
   range_list(0, cluster.layout.code.sites()).map(site => if cluster.is_down()[site] {
     none
@@ -303,7 +303,7 @@ pub proof fn agreeing_shards_raise_no_alarm(
   shards: [List<u8>],
   stamps: [Stamp?],
 ) {
-  require shards.size == remaining.code.sites(), absence_in(stamps) == remaining.is_absent
+  require shards.size == remaining.code.sites(), absence_from_stamps(stamps) == remaining.is_absent
   require shards_agree(remaining.code, shards) and are_signatures_of(challenge, shards, stamps)
 
   claim judge(remaining, stamps) is :consistent | :mixed_generations
@@ -321,7 +321,7 @@ pub proof fn an_unchecked_site_stays_named(
 ) {
   require equations.is_unchecked(code, is_absent, site)
 
-  spec later = equations.marking(is_absent, dropped)
+  spec later = equations.absence_after_drops(is_absent, dropped)
   claim later[site] or equations.is_unchecked(code, later, site)
 }
 
@@ -383,7 +383,8 @@ pub proof fn one_damaged_site_gets_no_other_blamed(
   damaged: Size,
 ) {
   require shards.size == remaining.code.sites()
-  require absence_in(healthy) == remaining.is_absent, absence_in(stamps) == remaining.is_absent
+  require absence_from_stamps(healthy) == remaining.is_absent,
+    absence_from_stamps(stamps) == remaining.is_absent
   require shards_agree(remaining.code, shards) and are_signatures_of(challenge, shards, healthy)
   require damaged < shards.size and differ_only_at(damaged, healthy, stamps)
 
@@ -550,7 +551,7 @@ proof fn agreeing_shards_satisfy_the_equations(
   claim verdict.equations_hold(code, stamps)
 
   prove every weights: List<u8> {
-    if is_remaining(code, absence_in(stamps), weights) {
+    if is_remaining(code, absence_from_stamps(stamps), weights) {
       weighted_sum(weights, signatures_of(stamps), stamps.size) == 0
     }
   } by {
@@ -653,7 +654,7 @@ proof fn a_lone_change_makes_a_suspect(
   stamps: [Stamp?],
   damaged: Int,
 ) {
-  require stamps.size == code.sites(), absence_in(healthy) == absence_in(stamps)
+  require stamps.size == code.sites(), absence_from_stamps(healthy) == absence_from_stamps(stamps)
   require verdict.equations_hold(code, healthy)
   require 0 <= damaged < code.sites() and differ_only_at(damaged, healthy, stamps)
   claim verdict.equations_hold(code, stamps) or verdict.is_suspect(code, damaged, stamps)
@@ -661,7 +662,7 @@ proof fn a_lone_change_makes_a_suspect(
   (before, after) = (signatures_of(healthy), signatures_of(stamps))
   change = after[damaged] ^ before[damaged]
   prove every weights: List<u8> {
-    if is_remaining(code, absence_in(stamps), weights) {
+    if is_remaining(code, absence_from_stamps(stamps), weights) {
       weighted_sum(weights, after, after.size) == field.scale(change, weights[damaged])
     }
   } by {

@@ -1,7 +1,9 @@
 // What an audit has found.
 
 import ./layout { Blocks }
-import ./verdict { Generation, Stamp, Verdict, absence_in, first_generation, generation_in }
+import ./verdict {
+  Generation, Stamp, Verdict, absence_from_stamps, first_generation, generation_in,
+}
 
 // The equations single out this site's copy of the block. That only holds while the block is still
 // at this generation, which is what responder.generation_of gives for the block's span.
@@ -93,7 +95,7 @@ internal fn Report.count_round(edit self, sites: Int, request: [u8], replies: [L
 // Records the verdict on some blocks. A verdict on several is never a finding, since different
 // sites may be at fault in different blocks, so their halves are left to be checked.
 internal fn Report.record(edit self, blocks: Blocks, verdict: Verdict, stamps: [Stamp?]) {
-  proved require absence_in(stamps).has(false)
+  proved require absence_from_stamps(stamps).has(false)
   claim @is_after(old self, blocks, verdict, stamps)
 
   // Halving drops no block, and nothing that was found earlier is forgotten.

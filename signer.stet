@@ -162,11 +162,3 @@ simd fn divide_in_lanes(
   proof rows_join(challenge, rows, remainder, 8)
   remainder
 }
-
-pub fn sign(challenge: Challenge, bytes: [u8]) -> Signature {
-  claim result == challenge.sign_slowly(bytes)
-
-  var signer = Signer(challenge)
-  signer.add(bytes)
-  signer.signature
-}

@@ -1,5 +1,11 @@
 import random
 
+fn sign(challenge: Challenge, bytes: [u8]) -> Signature {
+  var signer = Signer(challenge)
+  signer.add(bytes)
+  signer.signature
+}
+
 test "the fast signature is the slow one, at every size around the vector code's edges" {
   var rng = random.new(1)
   bytes = rng.bytes(wide_remainder_size + 3 * lanes)

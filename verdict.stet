@@ -18,7 +18,7 @@ pub type Verdict = consistent | mixed_generations | culprit(Size) | inconsistent
 // Takes one stamp from each site, in order. An absent site's is none.
 pub fn judge(remaining: Equations, stamps: [Stamp?]) -> Verdict {
   require stamps.size == remaining.sites()
-  proved require absence_in(stamps) == remaining.is_absent
+  proved require absence_from_stamps(stamps) == remaining.is_absent
 
   spec code = remaining.code
   claim is_due(code, stamps, result)
@@ -42,7 +42,7 @@ pub fn judge(remaining: Equations, stamps: [Stamp?]) -> Verdict {
 
 // The generation that the first present site gave.
 pub fn first_generation(stamps: [Stamp?]) -> Generation {
-  proved require absence_in(stamps).has(false)
+  proved require absence_from_stamps(stamps).has(false)
   claim result == generation_in(stamps)
 
   for given in stamps {
@@ -168,8 +168,8 @@ pub spec fn is_due(code: ErasureCode, stamps: [Stamp?], verdict: Verdict) -> Boo
     and every site in 0..code.sites() { not is_singled_out(code, site, stamps) }
 }
 
-// For each site, whether it's absent.
-pub spec fn absence_in(stamps: [Stamp?]) -> [Bool] {
+// For each site, whether it was absent when these stamps were taken, and so gave none.
+pub spec fn absence_from_stamps(stamps: [Stamp?]) -> [Bool] {
   claim result.size == stamps.size
 
   stamps.map(given => given is none)
@@ -200,7 +200,7 @@ pub spec fn equations_hold(code: ErasureCode, stamps: [Stamp?]) -> Bool {
   opaque
 
   every weights: List<u8> {
-    if is_remaining(code, absence_in(stamps), weights) {
+    if is_remaining(code, absence_from_stamps(stamps), weights) {
       weighted_sum(weights, signatures_of(stamps), stamps.size) == 0
     }
   }
@@ -213,7 +213,7 @@ pub spec fn explains(code: ErasureCode, site: Int, change: Signature, stamps: [S
   require 0 <= site < stamps.size
 
   every weights: List<u8> {
-    if is_remaining(code, absence_in(stamps), weights) {
+    if is_remaining(code, absence_from_stamps(stamps), weights) {
       weighted_sum(weights, signatures_of(stamps), stamps.size)
         == field.scale(change, weights[site])
     }

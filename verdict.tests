@@ -56,7 +56,7 @@ test "with three parities, two odd sites are never taken for one" (
   }
 }
 
-// This is a limit of any code with two parities, and NOTES.md raises it.
+// This is a limit of any code with two parities, and README.md warns of it.
 test "with two parities, two odd sites can mimic a third" {
   code = ErasureCode.from_rows([[1, 1, 1], [1, 2, 4]])
   var stamps = consistent_stamps(code, 1)

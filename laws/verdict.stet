@@ -3,7 +3,7 @@
 part of verdict
 
 proof fn the_rows_decide(remaining: Equations, stamps: [Stamp?], syndromes: [Signature]) {
-  require absence_in(stamps) == remaining.is_absent,
+  require absence_from_stamps(stamps) == remaining.is_absent,
     are_syndromes(syndromes, remaining.rows, stamps)
   claim equations_hold(remaining.code, stamps) == every sum in syndromes { sum == 0 }
   claim every site in 0..stamps.size {
@@ -30,7 +30,7 @@ proof fn the_rows_decide_a_change(
   site: Int,
   change: Signature,
 ) {
-  require absence_in(stamps) == remaining.is_absent,
+  require absence_from_stamps(stamps) == remaining.is_absent,
     are_syndromes(syndromes, remaining.rows, stamps)
   require 0 <= site < stamps.size
   claim explains(remaining.code, site, change, stamps) == gives(remaining, site, change, syndromes)

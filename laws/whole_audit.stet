@@ -7,7 +7,7 @@ spec fn is_truthful(judgment: Judgment, cluster: Cluster, challenge: Challenge) 
   opaque
 
   judgment.blocks.end <= cluster.layout.block_count()
-    and absence_in(judgment.stamps) == cluster.is_down()
+    and absence_from_stamps(judgment.stamps) == cluster.is_down()
     and every site, given in judgment.stamps {
       if given is some(stamp) {
         cluster.is_honest_stamp(site, challenge, cluster.layout.span_of(judgment.blocks), stamp)
@@ -63,7 +63,7 @@ proof fn an_answer_is_truthful(
 
 // These claims are apart from audit_of's, since the prover only finds them on their own.
 fn audit_by_true_replies(cluster: Cluster, seed: u64, absent: [Size], range: Blocks?) -> Report {
-  proved require equations.absence_of(absent, cluster.layout.code) == cluster.is_down()
+  proved require equations.absence_at_start(absent, cluster.layout.code) == cluster.is_down()
   proved require equations.can_leave_out(absent, cluster.layout.code, cluster.is_down())
   proved require cluster.layout.has_range(range)
 
@@ -149,13 +149,14 @@ proof fn agreeing_blocks_sign_alike(
   challenge: Challenge,
   stamps: [Stamp?],
 ) {
-  require blocks.end <= cluster.layout.block_count(), absence_in(stamps) == cluster.is_down()
+  require blocks.end <= cluster.layout.block_count(),
+    absence_from_stamps(stamps) == cluster.is_down()
   require every block in blocks.first..blocks.end { block_agrees(cluster, block) }
   require are_signatures_of(challenge, pieces(cluster, cluster.layout.span_of(blocks)), stamps)
   claim verdict.equations_hold(cluster.layout.code, stamps)
 
   prove every weights: List<u8> {
-    if is_remaining(cluster.layout.code, absence_in(stamps), weights) {
+    if is_remaining(cluster.layout.code, absence_from_stamps(stamps), weights) {
       weighted_sum(weights, signatures_of(stamps), stamps.size) == 0
     }
   } by {
@@ -455,8 +456,8 @@ proof fn an_audit_keeps_the_rules(
 }
 
 proof fn no_site_is_named_unless_absent(report: Report, code: ErasureCode, absent: [Size]) {
-  require parityaudit.names_the_sites(report, code, equations.absence_of(absent, code))
+  require parityaudit.names_the_sites(report, code, equations.absence_at_start(absent, code))
   claim if absent.is_empty() { report.absent.is_empty() and report.unchecked.is_empty() }
 
-  prove if report.absent.first() is some(site) { equations.absence_of(absent, code)[site] }
+  prove if report.absent.first() is some(site) { equations.absence_at_start(absent, code)[site] }
 }

@@ -21,9 +21,9 @@ fn main() {
   })
 
   for repair in report.repairs {
-    Console.print("site {repair.site}, before: {repair_took(cluster, repair, 2)}")
+    Console.print("site {repair.site}, before: {block_agrees_again(cluster, repair, 2)}")
     cluster.damage(repair.site, 500_000)  // This flips the bit back.
-    Console.print("site {repair.site}, after: {repair_took(cluster, repair, 3)}")
+    Console.print("site {repair.site}, after: {block_agrees_again(cluster, repair, 3)}")
   }
 }
 END

@@ -226,18 +226,18 @@ test "a refused round is sent again, and an early report has what's left of the 
 }
 
 // As README.md shows it.
-fn repair_took(cluster: Cluster, repair: Repair, seed: u64) -> Bool {
+fn block_agrees_again(cluster: Cluster, repair: Repair, seed: u64) -> Bool {
   range = Blocks { first: repair.block, end: repair.block + 1 }
   report =
     parityaudit.audit(cluster.layout, seed, request => cluster.ask_all(request), range: range)
   report.is_clean_in_range()
 }
 
-test "a repair is seen to have taken, whatever other blocks hold" {
+test "a repaired block agrees again, whatever other blocks hold" {
   var cluster = cluster_with(2, damaged: [2])
   cluster.damage(0, 123 * 4096)
-  expect not repair_took(cluster, repair_at(2), seed: 2)
+  expect not block_agrees_again(cluster, repair_at(2), seed: 2)
 
   cluster.damage(2, bad_byte)  // This flips the bit back.
-  expect repair_took(cluster, repair_at(2), seed: 3)
+  expect block_agrees_again(cluster, repair_at(2), seed: 3)
 }
