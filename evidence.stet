@@ -4,7 +4,7 @@
 part laws/evidence
 
 import ./erasure_code { ErasureCode }
-import ./layout { Blocks, Layout }
+import ./layout { Blocks, Layout, Scope }
 import ./report { MixedBlock, Repair, Report, Unsteady }
 import ./signature { Challenge }
 import ./unexplained { Unexplained }
@@ -108,9 +108,9 @@ pub spec fn are_fair(judgments: [Judgment], code: ErasureCode) -> Bool {
   every judgment in judgments { verdict.is_due(code, judgment.stamps, judgment.verdict) }
 }
 
-// No block outside the range was judged.
-pub spec fn keep_to(judgments: [Judgment], layout: Layout, range: Blocks?) -> Bool {
-  every judgment in judgments { layout.is_within(range, judgment.blocks) }
+// No block outside the scope was judged.
+pub spec fn are_in_scope(judgments: [Judgment], scope: Scope) -> Bool {
+  every judgment in judgments { scope.contains(judgment.blocks) }
 }
 
 // A site that had no part in some judgment is still absent.
@@ -196,14 +196,9 @@ pub spec fn times_accounted_for(block: Int, report: Report, judgments: [Judgment
     + judgments.count(judgment => judgment.clears(block))
 }
 
-// Each of the range's blocks is either listed once or cleared once, and there are no others.
-pub spec fn accounts_for_blocks(
-  report: Report,
-  judgments: [Judgment],
-  layout: Layout,
-  range: Blocks?,
-) -> Bool {
+// Each of the scope's blocks is either listed once or cleared once, and there are no others.
+pub spec fn accounts_for_blocks(report: Report, judgments: [Judgment], scope: Scope) -> Bool {
   every block: Size {
-    times_accounted_for(block, report, judgments) == if layout.is_in(range, block) { 1 } else { 0 }
+    times_accounted_for(block, report, judgments) == if scope.has(block) { 1 } else { 0 }
   }
 }

@@ -11,6 +11,10 @@ pub data Layout { code: ErasureCode, shard_size: Size, block_size: BlockSize = 4
 // The blocks from first up to, but not including, end.
 pub data Blocks { first: Size, end: Size } where first < end
 
+// The blocks that an audit covers, from first up to end. Unlike Blocks, it can be from 0 to 0, as
+// it is for an empty shard.
+internal data Scope { first: Size, end: Size } where first < end or first == 0 == end
+
 // A range goes past the end of shards that have this many blocks.
 pub data PastLastBlock { range: Blocks, block_count: Size }
 
@@ -58,55 +62,57 @@ pub fn Layout.span_of_block(self, block: Size) -> Span {
   @span_of(Blocks { first: block, end: block + 1 })
 }
 
-// The blocks before the range and those after it.
-internal fn Layout.outside(self, range: Blocks) -> List<Blocks> {
-  proved require range.end <= @block_count()
-  claim @are_skipped_by(range, result)
+// Turns the range that a caller gave into the audit's scope.
+internal fn Layout.checked_scope(self, range: Blocks?) -> Scope fails PastLastBlock {
+  claim succeeds == @has_range(range)
+  claim if succeeds { result == @scope_of(range) }
+
+  block_count = @block_count()
+  blocks = range else return Scope { first: 0, end: block_count }
+  if blocks.end > block_count { fail PastLastBlock { range: blocks, block_count } }
+  Scope { first: blocks.first, end: blocks.end }
+}
+
+// The blocks before the scope and those after it.
+internal fn Layout.outside(self, scope: Scope) -> List<Blocks> {
+  proved require scope.end <= @block_count()
+  claim @are_skipped_by(scope, result)
 
   var outside = List<Blocks>()
-  if range.first > 0 { outside.push(Blocks { first: 0, end: range.first }) }
-  if range.end < @block_count() {
-    outside.push(Blocks { first: range.end, end: @block_count() })
+  if scope.first > 0 { outside.push(Blocks { first: 0, end: scope.first }) }
+  if scope.end < @block_count() {
+    outside.push(Blocks { first: scope.end, end: @block_count() })
   }
 
   outside
 }
 
-// The claims about an audit's range are written in terms of these definitions. A range of none
-// stands for the whole shard.
+// The claims about an audit's range are written in terms of these definitions.
+
+// A range of none stands for the whole shard.
+internal spec fn Layout.scope_of(self, range: Blocks?) -> Scope {
+  blocks = range else return Scope { first: 0, end: @block_count() }
+  Scope { first: blocks.first, end: blocks.end }
+}
 
 internal spec fn Layout.has_range(self, range: Blocks?) -> Bool {
-  if range is some(blocks) { blocks.end <= @block_count() } else { true }
+  @scope_of(range).end <= @block_count()
 }
 
-internal spec fn Layout.is_in(self, range: Blocks?, block: Int) -> Bool {
-  if range is some(blocks) { blocks.has(block) } else { 0 <= block < @block_count() }
+internal spec fn Scope.has(self, block: Int) -> Bool { @first <= block < @end }
+
+internal spec fn Scope.contains(self, blocks: Blocks) -> Bool {
+  @first <= blocks.first and blocks.end <= @end
 }
 
-internal spec fn Layout.is_within(self, range: Blocks?, blocks: Blocks) -> Bool {
-  @is_in(range, blocks.first) and @is_in(range, blocks.end - 1)
-}
+internal spec fn Scope.count(self) -> Int { @end - @first }
 
-internal spec fn Layout.count_in(self, range: Blocks?) -> Int {
-  if range is some(blocks) { blocks.count() } else { @block_count() }
-}
-
-// Whether each of the span's bytes is in the shard, and in one of the range's blocks.
-internal spec fn Layout.keeps_to(self, range: Blocks?, span: Span) -> Bool {
-  span.end <= @shard_size
-    and if range is some(blocks) {
-      blocks.first * @block_size <= span.start and span.end <= blocks.end * @block_size
-    } else {
-      true
-    }
-}
-
-// Whether these have just the shard's blocks that aren't in the range, once each and in order.
-internal spec fn Layout.are_skipped_by(self, range: Blocks?, skipped: [Blocks]) -> Bool {
+// Whether these have just the shard's blocks that aren't in the scope, once each and in order.
+internal spec fn Layout.are_skipped_by(self, scope: Scope, skipped: [Blocks]) -> Bool {
   (every block: Size {
     (any blocks in skipped { blocks.has(block) })
-      == (block < @block_count() and not @is_in(range, block))
+      == (block < @block_count() and not scope.has(block))
   })
-    and skipped.is_empty() == (@count_in(range) == @block_count())
+    and skipped.is_empty() == (scope.count() == @block_count())
     and every at in 1..skipped.size { skipped[at - 1].end < skipped[at].first }
 }

@@ -10,7 +10,7 @@ part laws/parityaudit
 import ./equations { Equations }
 import ./erasure_code
 import ./evidence { Judgment }
-import ./layout
+import ./layout { Scope }
 import ./report
 import ./signature { Challenge }
 import ./signer
@@ -62,11 +62,12 @@ pub fn audit<E>(
   range: Blocks? = none,
 ) -> Report fails E | BadReply | CantLeaveOut | PastLastBlock {
   spec is_absent = equations.absence_at_start(absent, (old layout).code)
+  spec scope = (old layout).scope_of(range)
 
   // It returns the report of a finished Auditor with this layout, range, seed and absent sites,
   // which judged each range by what ask_all returned for it. So Auditor's claims hold of it.
   claim if succeeds {
-    is_outcome(result, old layout, range, Challenge.from_seed(seed), is_absent)
+    is_outcome(result, old layout, scope, Challenge.from_seed(seed), is_absent)
   }
 
   claim if succeeds { result.bytes_exchanged == bytes_carried() }
@@ -88,7 +89,7 @@ pub fn audit<E>(
 
   // A block that wasn't audited is never passed off as clean.
   claim if succeeds and (result.is_clean() or result.rest_agree()) {
-    every block in 0..(old layout).block_count() { (old layout).is_in(range, block) }
+    every block in 0..(old layout).block_count() { scope.has(block) }
   }
 
   // It only asks for bytes that the shards have, and that are in the range. It fails if the range
@@ -97,9 +98,7 @@ pub fn audit<E>(
   spec has_range = (old layout).has_range(range)
   spec can_start = has_range and equations.can_leave_out(absent, (old layout).code, is_absent)
   claim before ask(request) {
-    can_start
-      and wire.is_within(request, (old layout).shard_size)
-      and asks_only_for(range, old layout, request)
+    can_start and asks_only_for_bytes_in(scope, old layout, request)
   }
 
   claim if not has_range { fails PastLastBlock }
@@ -115,8 +114,7 @@ pub fn audit<E>(
 // stop early.
 pub type Auditor {
   pub readonly layout: Layout,
-  // The blocks to audit, or none for all of them.
-  internal readonly range: Blocks?,
+  internal readonly scope: Scope,
   internal readonly challenge: Challenge,
   internal readonly remaining: Equations,
   // The report so far, apart from what `report` works out from the other fields.
@@ -128,14 +126,14 @@ pub type Auditor {
   internal readonly refused_bytes: ProofOnly<Int> = proof_only(0),
 }
   // These hold whatever replies it's given, and wherever it's stopped.
-  claim @remaining.code == @layout.code and @layout.has_range(@range)
+  claim @remaining.code == @layout.code and @scope.end <= @layout.block_count()
   claim evidence.are_fair(@judgments, @layout.code)
-  claim evidence.keep_to(@judgments, @layout, @range)
+  claim evidence.are_in_scope(@judgments, @scope)
   claim evidence.lack_only_the_absent(@judgments, @remaining.is_absent)
   claim evidence.has_findings_of(@found, @judgments)
-  claim evidence.accounts_for_blocks(@found, @judgments, @layout, @range)
+  claim evidence.accounts_for_blocks(@found, @judgments, @scope)
   claim evidence.are_tracked(@unexplained, @found, @judgments, @found.unfinished)
-  claim traffic.come_from_halving(@judgments, @found.unfinished, @layout.count_in(@range))
+  claim traffic.come_from_halving(@judgments, @found.unfinished, @scope.count())
   claim 0
     <= @refused_bytes
     <= @found.bytes_exchanged
@@ -155,7 +153,7 @@ pub fn Auditor.new(
   claim if succeeds {
     result.challenge == Challenge.from_seed(seed)
       and result.layout == old layout
-      and result.range == range
+      and result.scope == (old layout).scope_of(range)
       and result.remaining.is_absent == is_absent
       and result.judgments.is_empty()
       and result.found.bytes_exchanged == 0
@@ -165,18 +163,15 @@ pub fn Auditor.new(
   // The first round asks for the range in one piece.
   claim if succeeds and range is some(blocks) { result.found.unfinished == [blocks] }
 
-  block_count = layout.block_count()
+  scope = layout.checked_scope(range)
   var found = Report {}
-  if range is some(blocks) {
-    if blocks.end > block_count { fail PastLastBlock { range: blocks, block_count } }
-    found.unfinished.push(blocks)
-  } else if block_count > 0 {
-    found.unfinished.push(Blocks { first: 0, end: block_count })
+  if scope.end > 0 {
+    found.unfinished.push(Blocks { first: scope.first, end: scope.end })
   }
 
   remaining = Equations(layout.code).without(absent)
   challenge = Challenge.from_seed(seed)
-  Auditor { layout, range, challenge, remaining, found, unexplained: Unexplained() }
+  Auditor { layout, scope, challenge, remaining, found, unexplained: Unexplained() }
 }
 
 // Returns what to send to every present site, or none if the audit has finished. It stays the same
@@ -185,11 +180,10 @@ pub fn Auditor.request(self) -> List<u8>? {
   claim never panics
   claim (result is none) == @found.unfinished.is_empty()
   claim if result is some(request) { @is_asked_by(request) and request.size <= 9 + 16 * 1024 }
-  claim if result is some(request) { wire.is_within(request, @layout.shard_size) }
-  claim if result is some(request) { asks_only_for(@range, @layout, request) }
+  claim if result is some(request) { asks_only_for_bytes_in(@scope, @layout, request) }
 
   if @found.unfinished.is_empty() { return none }
-  prove every blocks in @found.unfinished { @layout.is_within(@range, blocks) } by {
+  prove every blocks in @found.unfinished { @scope.contains(blocks) } by {
     prove evidence.times_accounted_for(blocks.first, @found, @judgments) >= 1
     prove evidence.times_accounted_for(blocks.end - 1, @found, @judgments) >= 1
   }
@@ -259,7 +253,7 @@ pub fn Auditor.receive(edit self, replies: [List<u8>]) fails BadReply {
 
   claim if succeeds { cost == present * (13 + 32 * asked.size) and asked.size >= 1 }
 
-  claim @layout == old @layout and @range == old @range and @challenge == old @challenge
+  claim @layout == old @layout and @scope == old @scope and @challenge == old @challenge
   claim identical(@remaining, old @remaining)
 
   request = @request() else fail BadReply { site: 0 }
@@ -279,7 +273,7 @@ pub fn Auditor.receive(edit self, replies: [List<u8>]) fails BadReply {
   var stamps = List<Stamp?>.filled(sites, none)
   for index, blocks in batch {
     // Auditor's claims hold all through the round, counting the ranges that are still waiting.
-    invariant is_in_step(@found, @judgments, batch[index..], @layout, @range)
+    invariant is_in_step(@found, @judgments, batch[index..], @layout, @scope)
     invariant evidence.are_tracked(
       @unexplained,
       @found,
@@ -299,7 +293,7 @@ pub fn Auditor.receive(edit self, replies: [List<u8>]) fails BadReply {
     judged = verdict.judge(@remaining, stamps)
     spec before = @found
     spec earlier = @unexplained
-    proof a_waiting_range_stands_apart(before, @judgments, batch[index..], @layout, @range)
+    proof a_waiting_range_stands_apart(before, @judgments, batch[index..], @layout, @scope)
     @found.record(blocks, judged, stamps)
     @unexplained.record(blocks, judged)
 
@@ -312,7 +306,7 @@ pub fn Auditor.receive(edit self, replies: [List<u8>]) fails BadReply {
       judgment,
       batch[index..],
       @layout,
-      @range,
+      @scope,
     )
     proof evidence.recording_keeps_track(
       before,
@@ -360,7 +354,7 @@ fn Auditor.finish<E>(edit self, ask_all: fn([u8]) -> List<List<u8>> fails E) fai
     evidence.any_disagreed(@judgments, @layout.code)
   }
 
-  claim @layout == old @layout and @range == old @range and @challenge == old @challenge
+  claim @layout == old @layout and @scope == old @scope and @challenge == old @challenge
   claim identical(@remaining, old @remaining)
 
   while @request() is some(request) {
@@ -407,11 +401,11 @@ pub fn Auditor.is_absent(self, site: Size) -> Bool {
 pub fn Auditor.report(self) -> Report {
   claim result.is_sorted() and result.has_same_entries(@found)
   claim evidence.has_findings_of(result, @judgments)
-  claim evidence.accounts_for_blocks(result, @judgments, @layout, @range)
+  claim evidence.accounts_for_blocks(result, @judgments, @scope)
   claim evidence.shows_disagreements(result, @judgments, @layout.code)
   claim evidence.justify_the_unsteady(@judgments, result)
   claim names_the_sites(result, @layout.code, @remaining.is_absent)
-  claim @layout.are_skipped_by(@range, result.skipped)
+  claim @layout.are_skipped_by(@scope, result.skipped)
 
   // An audit that saw a disagreement is never clean, and the rest don't agree.
   claim if evidence.any_disagreed(@judgments, @layout.code) {
@@ -433,7 +427,7 @@ pub fn Auditor.report(self) -> Report {
   var sorted = copy @found
   sorted.sort()
   sorted.unsteady = @unexplained.unsteady(@found.unfinished)
-  sorted.skipped = if @range is some(blocks) { @layout.outside(blocks) } else { [] }
+  sorted.skipped = @layout.outside(@scope)
   sorted.absent = @remaining.absent()
   sorted.unchecked = @remaining.unchecked()
   proof evidence.tracking_gives_the_unsteady(@unexplained, @found, sorted, @judgments, @layout.code)
@@ -446,11 +440,14 @@ internal spec fn Auditor.is_asked_by(self, request: [u8]) -> Bool {
     and wire.is_request(request, @challenge, @batch().map(blocks => @layout.span_of(blocks)))
 }
 
-// Whether this is a request, and all the bytes that it asks for are in the range.
-internal spec fn asks_only_for(range: Blocks?, audited: Layout, request: [u8]) -> Bool {
+// Whether this is a request, and each byte that it asks for is in the shard and in the scope.
+internal spec fn asks_only_for_bytes_in(scope: Scope, audited: Layout, request: [u8]) -> Bool {
   any asked: Request {
-    wire.is_request(request, asked.challenge, asked.spans)
-      and every span in asked.spans { audited.keeps_to(range, span) }
+    wire.is_request(request, asked.challenge, asked.spans) and every span in asked.spans {
+      span.end <= audited.shard_size
+        and scope.first * audited.block_size <= span.start
+        and span.end <= scope.end * audited.block_size
+    }
   }
 }
 
@@ -463,17 +460,17 @@ internal spec fn names_the_sites(taken: Report, code: ErasureCode, is_absent: [B
 internal spec fn is_outcome(
   finished: Report,
   audited: Layout,
-  range: Blocks?,
+  scope: Scope,
   challenge: Challenge,
   is_absent: [Bool],
 ) -> Bool {
   finished.unfinished.is_empty()
     and finished.is_sorted()
     and names_the_sites(finished, audited.code, is_absent)
-    and audited.are_skipped_by(range, finished.skipped)
+    and audited.are_skipped_by(scope, finished.skipped)
     and any auditor: Auditor {
       auditor.layout == audited
-        and auditor.range == range
+        and auditor.scope == scope
         and auditor.challenge == challenge
         and auditor.remaining.is_absent == is_absent
         and auditor.refused_bytes == 0

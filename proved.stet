@@ -7,6 +7,7 @@ import ./equations { Equations, is_remaining, parity_equations, weighted_sum }
 import ./erasure_code { ErasureCode }
 import ./field
 import ./evidence { Judgment }
+import ./layout { Scope }
 import ./parityaudit { Auditor, Blocks, Generation, Layout, Report, Signer, Span }
 import ./responder
 import ./signature { Challenge }
@@ -30,17 +31,19 @@ pub fn audit_of(
   proved require equations.can_leave_out(absent, cluster.layout.code, cluster.is_down())
   proved require cluster.layout.has_range(range)
 
+  spec scope = cluster.layout.scope_of(range)
+
   // Sites that answer truthfully are never refused.
   claim succeeds and result.unfinished.is_empty()
-  claim succeeds and lists_nothing_if_sound(result, cluster, range)
+  claim succeeds and lists_nothing_if_sound(result, cluster, scope)
   claim succeeds and raises_no_false_alarm(result, cluster)
   claim succeeds and blames_no_bystander(result, cluster)
-  claim succeeds and clears_only_by_signatures(result, cluster, range, challenge)
-  claim succeeds and exchanges_little(result, cluster, range)
+  claim succeeds and clears_only_by_signatures(result, cluster, scope, challenge)
+  claim succeeds and exchanges_little(result, cluster, scope)
   claim succeeds and judges_blocks_alone(result, cluster, challenge)
 
   // So with nobody absent, a sound range is clean, and so is the report if that's the whole shard.
-  spec is_whole = cluster.layout.count_in(range) == cluster.layout.block_count()
+  spec is_whole = scope.count() == cluster.layout.block_count()
   claim succeeds
     and if absent.is_empty() {
       result.is_clean_in_range() == result.lists_nothing()
@@ -58,25 +61,25 @@ pub fn audit_of(
 
   // Some Auditor made this report, from true stamps alone.
   prove every auditor: Auditor {
-    if has_audited(auditor, cluster, range, challenge, report) {
-      keeps_the_rules(report, cluster, range, challenge)
+    if has_audited(auditor, cluster, scope, challenge, report) {
+      keeps_the_rules(report, cluster, scope, challenge)
     }
   } by {
-    an_audit_keeps_the_rules(auditor, cluster, range, challenge, report)
+    an_audit_keeps_the_rules(auditor, cluster, scope, challenge, report)
   }
 
   // So this holds of the report, whichever Auditor that was.
-  prove keeps_the_rules(report, cluster, range, challenge)
+  prove keeps_the_rules(report, cluster, scope, challenge)
   proof no_site_is_named_unless_absent(report, cluster.layout.code, absent)
   report
 }
 
 // If the present sites agree in the range, and are all up to date there, nothing is listed in it.
-pub spec fn lists_nothing_if_sound(report: Report, cluster: Cluster, range: Blocks?) -> Bool {
+pub spec fn lists_nothing_if_sound(report: Report, cluster: Cluster, scope: Scope) -> Bool {
   opaque
 
   report.lists_nothing() or any block in 0..cluster.layout.block_count() {
-    cluster.layout.is_in(range, block) and not is_sound(cluster, block)
+    scope.has(block) and not is_sound(cluster, block)
   }
 }
 
@@ -128,13 +131,13 @@ pub spec fn is_mended_at(site: Int, block: Int, cluster: Cluster, mended: Cluste
 pub spec fn clears_only_by_signatures(
   report: Report,
   cluster: Cluster,
-  range: Blocks?,
+  scope: Scope,
   challenge: Challenge,
 ) -> Bool {
   opaque
 
   every block in 0..cluster.layout.block_count() {
-    not cluster.layout.is_in(range, block) or report.lists(block) or any blocks: Blocks {
+    not scope.has(block) or report.lists(block) or any blocks: Blocks {
       blocks.has(block) and signatures_agree(cluster, challenge, blocks)
     }
   }
@@ -226,17 +229,17 @@ pub spec fn is_borne_out(report: Report, other: Report) -> Bool {
 
 // A site exchanges at most 45 bytes, and 90 more for each unsound block in the range and each
 // halving of the range.
-pub spec fn exchanges_little(report: Report, cluster: Cluster, range: Blocks?) -> Bool {
+pub spec fn exchanges_little(report: Report, cluster: Cluster, scope: Scope) -> Bool {
   opaque
 
-  halvings = traffic.depth(cluster.layout.count_in(range))
+  halvings = traffic.depth(scope.count())
   report.bytes_exchanged
-    <= cluster.layout.code.sites() * (45 + 90 * halvings * unsound_blocks(cluster, range).size)
+    <= cluster.layout.code.sites() * (45 + 90 * halvings * unsound_blocks(cluster, scope).size)
 }
 
-pub spec fn unsound_blocks(cluster: Cluster, range: Blocks?) -> [Int] {
+pub spec fn unsound_blocks(cluster: Cluster, scope: Scope) -> [Int] {
   range_list(0, cluster.layout.block_count())
-    .filter(block => cluster.layout.is_in(range, block) and not is_sound(cluster, block))
+    .filter(block => scope.has(block) and not is_sound(cluster, block))
 }
 
 pub spec fn is_sound(cluster: Cluster, block: Int) -> Bool {

@@ -151,13 +151,6 @@ pub spec fn asks_for(bytes: [u8], challenge: Challenge, index: Int, span: Span) 
     and bytes.load_le64(17 + 16 * index) == span.end
 }
 
-pub spec fn is_within(request: [u8], shard_size: Int) -> Bool {
-  any asked: Request {
-    is_request(request, asked.challenge, asked.spans)
-      and every span in asked.spans { span.end <= shard_size }
-  }
-}
-
 // Whether these are the sites' replies to a request, in order, given which sites are absent.
 pub spec fn are_replies(is_absent: [Bool], request: [u8], replies: [List<u8>]) -> Bool {
   9 <= request.size <= 1 << 48

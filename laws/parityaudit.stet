@@ -8,18 +8,18 @@ spec fn is_in_step(
   judgments: [Judgment],
   waiting: [Blocks],
   layout: Layout,
-  range: Blocks?,
+  scope: Scope,
 ) -> Bool {
   opaque
 
   evidence.are_fair(judgments, layout.code)
-    and evidence.keep_to(judgments, layout, range)
+    and evidence.are_in_scope(judgments, scope)
     and evidence.has_findings_of(found, judgments)
-    and traffic.come_from_halving(judgments, found.unfinished + waiting, layout.count_in(range))
+    and traffic.come_from_halving(judgments, found.unfinished + waiting, scope.count())
     and every block: Size {
       evidence.times_accounted_for(block, found, judgments)
           + waiting.count(blocks => blocks.has(block))
-        == if layout.is_in(range, block) { 1 } else { 0 }
+        == if scope.has(block) { 1 } else { 0 }
     }
 }
 
@@ -30,12 +30,12 @@ proof fn recording_keeps_in_step(
   judgment: Judgment,
   waiting: [Blocks],
   layout: Layout,
-  range: Blocks?,
+  scope: Scope,
 ) {
-  require is_in_step(before, judgments, waiting, layout, range), waiting.first() == judgment.blocks
+  require is_in_step(before, judgments, waiting, layout, scope), waiting.first() == judgment.blocks
   require verdict.is_due(layout.code, judgment.stamps, judgment.verdict),
     evidence.records(before, after, judgment)
-  claim is_in_step(after, judgments + [judgment], waiting[1..], layout, range)
+  claim is_in_step(after, judgments + [judgment], waiting[1..], layout, scope)
 
   evidence.recording_keeps_the_findings(before, after, judgments, judgment)
   evidence.recording_accounts_for_its_blocks(before, after, judgments, judgment)
@@ -45,7 +45,7 @@ proof fn recording_keeps_in_step(
     judgments,
     judgment,
     waiting[1..],
-    layout.count_in(range),
+    scope.count(),
   )
 
   // The prover can find this step, but only by a long search.
@@ -61,9 +61,9 @@ proof fn a_waiting_range_stands_apart(
   judgments: [Judgment],
   waiting: [Blocks],
   layout: Layout,
-  range: Blocks?,
+  scope: Scope,
 ) {
-  require is_in_step(found, judgments, waiting, layout, range), waiting.size > 0
+  require is_in_step(found, judgments, waiting, layout, scope), waiting.size > 0
   claim not found.has_finding_in(waiting[0])
   claim every blocks in found.unfinished + waiting[1..] { not blocks.overlaps(waiting[0]) }
 

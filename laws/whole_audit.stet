@@ -19,12 +19,12 @@ spec fn is_truthful(judgment: Judgment, cluster: Cluster, challenge: Challenge) 
 spec fn has_audited(
   auditor: Auditor,
   cluster: Cluster,
-  range: Blocks?,
+  scope: Scope,
   challenge: Challenge,
   report: Report,
 ) -> Bool {
   auditor.layout == cluster.layout
-    and auditor.range == range
+    and auditor.scope == scope
     and auditor.challenge == challenge
     and auditor.refused_bytes == 0
     and report.unfinished.is_empty()
@@ -84,7 +84,7 @@ fn ask_sites(cluster: Cluster, request: [u8]) -> List<List<u8>> {
     wire.are_replies(cluster.is_down(), request, result)
   }
 
-  claim if wire.is_within(request, cluster.layout.shard_size) { succeeds }
+  claim if cluster.can_answer(request) { succeeds }
 
   cluster.ask_all(request)
 }
@@ -244,11 +244,11 @@ proof fn a_verdict_on_a_block_is_true(judgment: Judgment, cluster: Cluster, chal
 proof fn findings_are_true(
   auditor: Auditor,
   cluster: Cluster,
-  range: Blocks?,
+  scope: Scope,
   challenge: Challenge,
   report: Report,
 ) {
-  require has_audited(auditor, cluster, range, challenge, report)
+  require has_audited(auditor, cluster, scope, challenge, report)
   claim raises_no_false_alarm(report, cluster)
 
   prove every judgment in auditor.judgments { is_true_of_its_block(judgment, cluster) } by {
@@ -259,18 +259,16 @@ proof fn findings_are_true(
 proof fn only_unsound_ranges_list_anything(
   auditor: Auditor,
   cluster: Cluster,
-  range: Blocks?,
+  scope: Scope,
   challenge: Challenge,
   report: Report,
 ) {
-  require has_audited(auditor, cluster, range, challenge, report)
+  require has_audited(auditor, cluster, scope, challenge, report)
   require raises_no_false_alarm(report, cluster)
-  claim lists_nothing_if_sound(report, cluster, range)
+  claim lists_nothing_if_sound(report, cluster, scope)
 
   prove every block: Size {
-    if report.lists(block) {
-      cluster.layout.is_in(range, block) and not is_sound(cluster, block)
-    }
+    if report.lists(block) { scope.has(block) and not is_sound(cluster, block) }
   }
 
   prove if report.unsteady.first() is some(entry) { has_disagreeing_bytes(cluster, entry.blocks) }
@@ -307,11 +305,11 @@ proof fn a_verdict_blames_no_bystander(
 proof fn repairs_blame_no_bystander(
   auditor: Auditor,
   cluster: Cluster,
-  range: Blocks?,
+  scope: Scope,
   challenge: Challenge,
   report: Report,
 ) {
-  require has_audited(auditor, cluster, range, challenge, report)
+  require has_audited(auditor, cluster, scope, challenge, report)
   claim blames_no_bystander(report, cluster)
 
   prove every judgment in auditor.judgments {
@@ -341,12 +339,12 @@ proof fn a_clearing_verdict_is_true(judgment: Judgment, cluster: Cluster, challe
 proof fn unlisted_blocks_were_cleared(
   auditor: Auditor,
   cluster: Cluster,
-  range: Blocks?,
+  scope: Scope,
   challenge: Challenge,
   report: Report,
 ) {
-  require has_audited(auditor, cluster, range, challenge, report)
-  claim clears_only_by_signatures(report, cluster, range, challenge)
+  require has_audited(auditor, cluster, scope, challenge, report)
+  claim clears_only_by_signatures(report, cluster, scope, challenge)
 
   prove every judgment in auditor.judgments {
     if judgment.verdict is :consistent { signatures_agree(cluster, challenge, judgment.blocks) }
@@ -355,26 +353,26 @@ proof fn unlisted_blocks_were_cleared(
   }
 
   prove every block in 0..cluster.layout.block_count() {
-    not cluster.layout.is_in(range, block)
+    not scope.has(block)
       or report.lists(block)
       or any judgment in auditor.judgments { judgment.clears(block) }
   } by {
     prove evidence.times_accounted_for(block, report, auditor.judgments)
-      == if cluster.layout.is_in(range, block) { 1 } else { 0 }
+      == if scope.has(block) { 1 } else { 0 }
   }
 }
 
 proof fn sound_blocks_are_consistent(
   judgment: Judgment,
   cluster: Cluster,
-  range: Blocks?,
+  scope: Scope,
   challenge: Challenge,
 ) {
   require is_truthful(judgment, cluster, challenge)
   require verdict.is_due(cluster.layout.code, judgment.stamps, judgment.verdict)
-  require cluster.layout.is_within(range, judgment.blocks)
+  require scope.contains(judgment.blocks)
   claim judgment.verdict is :consistent
-    or traffic.has_any(judgment.blocks, unsound_blocks(cluster, range))
+    or traffic.has_any(judgment.blocks, unsound_blocks(cluster, scope))
 
   generations_follow_the_blocks(judgment, cluster, challenge)
   if every block in judgment.blocks.first..judgment.blocks.end { is_sound(cluster, block) } {
@@ -385,26 +383,21 @@ proof fn sound_blocks_are_consistent(
 proof fn only_unsound_blocks_cost_bytes(
   auditor: Auditor,
   cluster: Cluster,
-  range: Blocks?,
+  scope: Scope,
   challenge: Challenge,
   report: Report,
 ) {
-  require has_audited(auditor, cluster, range, challenge, report)
-  claim exchanges_little(report, cluster, range)
+  require has_audited(auditor, cluster, scope, challenge, report)
+  claim exchanges_little(report, cluster, scope)
 
-  unsound = unsound_blocks(cluster, range)
+  unsound = unsound_blocks(cluster, scope)
   prove every judgment in auditor.judgments {
     judgment.verdict is :consistent or traffic.has_any(judgment.blocks, unsound)
   } by {
-    sound_blocks_are_consistent(judgment, cluster, range, challenge)
+    sound_blocks_are_consistent(judgment, cluster, scope, challenge)
   }
 
-  traffic.few_ranges_are_judged(
-    auditor.judgments,
-    auditor.found.unfinished,
-    cluster.layout.count_in(range),
-    unsound,
-  )
+  traffic.few_ranges_are_judged(auditor.judgments, auditor.found.unfinished, scope.count(), unsound)
 }
 
 spec fn is_true_and_fair(judgment: Judgment, cluster: Cluster, challenge: Challenge) -> Bool {
@@ -415,44 +408,44 @@ spec fn is_true_and_fair(judgment: Judgment, cluster: Cluster, challenge: Challe
 proof fn findings_are_by_their_own_blocks(
   auditor: Auditor,
   cluster: Cluster,
-  range: Blocks?,
+  scope: Scope,
   challenge: Challenge,
   report: Report,
 ) {
-  require has_audited(auditor, cluster, range, challenge, report)
+  require has_audited(auditor, cluster, scope, challenge, report)
   claim judges_blocks_alone(report, cluster, challenge)
 }
 
 spec fn keeps_the_rules(
   report: Report,
   cluster: Cluster,
-  range: Blocks?,
+  scope: Scope,
   challenge: Challenge,
 ) -> Bool {
-  lists_nothing_if_sound(report, cluster, range)
+  lists_nothing_if_sound(report, cluster, scope)
     and raises_no_false_alarm(report, cluster)
     and blames_no_bystander(report, cluster)
-    and clears_only_by_signatures(report, cluster, range, challenge)
-    and exchanges_little(report, cluster, range)
+    and clears_only_by_signatures(report, cluster, scope, challenge)
+    and exchanges_little(report, cluster, scope)
     and judges_blocks_alone(report, cluster, challenge)
 }
 
 proof fn an_audit_keeps_the_rules(
   auditor: Auditor,
   cluster: Cluster,
-  range: Blocks?,
+  scope: Scope,
   challenge: Challenge,
   report: Report,
 ) {
-  require has_audited(auditor, cluster, range, challenge, report)
-  claim keeps_the_rules(report, cluster, range, challenge)
+  require has_audited(auditor, cluster, scope, challenge, report)
+  claim keeps_the_rules(report, cluster, scope, challenge)
 
-  findings_are_true(auditor, cluster, range, challenge, report)
-  only_unsound_ranges_list_anything(auditor, cluster, range, challenge, report)
-  repairs_blame_no_bystander(auditor, cluster, range, challenge, report)
-  unlisted_blocks_were_cleared(auditor, cluster, range, challenge, report)
-  only_unsound_blocks_cost_bytes(auditor, cluster, range, challenge, report)
-  findings_are_by_their_own_blocks(auditor, cluster, range, challenge, report)
+  findings_are_true(auditor, cluster, scope, challenge, report)
+  only_unsound_ranges_list_anything(auditor, cluster, scope, challenge, report)
+  repairs_blame_no_bystander(auditor, cluster, scope, challenge, report)
+  unlisted_blocks_were_cleared(auditor, cluster, scope, challenge, report)
+  only_unsound_blocks_cost_bytes(auditor, cluster, scope, challenge, report)
+  findings_are_by_their_own_blocks(auditor, cluster, scope, challenge, report)
 }
 
 proof fn no_site_is_named_unless_absent(report: Report, code: ErasureCode, absent: [Size]) {
