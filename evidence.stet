@@ -48,7 +48,7 @@ pub spec fn Judgment.is_read_from(self, replies: [List<u8>], index: Int) -> Bool
 
   @stamps.size == replies.size and every site, reply in replies {
     if @stamps[site] is some(stamp) {
-      16 * index + 16 <= reply.size and stamp == wire.stamp_in(reply, index)
+      wire.stamp_offset(index + 1) <= reply.size and stamp == wire.stamp_in(reply, index)
     } else {
       reply.is_empty()
     }

@@ -134,10 +134,11 @@ pub type Auditor {
   claim evidence.accounts_for_blocks(@found, @judgments, @scope)
   claim evidence.are_tracked(@unexplained, @found, @judgments, @found.unfinished)
   claim traffic.come_from_halving(@judgments, @found.unfinished, @scope.count())
+  // A range costs a site the most when it has a round to itself.
   claim 0
     <= @refused_bytes
     <= @found.bytes_exchanged
-    <= @refused_bytes + 45 * @layout.code.sites() * @judgments.size
+    <= @refused_bytes + wire.exchange_size(1) * @layout.code.sites() * @judgments.size
 
 pub fn Auditor.new(
   take layout: Layout,
@@ -179,7 +180,10 @@ pub fn Auditor.new(
 pub fn Auditor.request(self) -> List<u8>? {
   claim never panics
   claim (result is none) == @found.unfinished.is_empty()
-  claim if result is some(request) { @is_asked_by(request) and request.size <= 9 + 16 * 1024 }
+  claim if result is some(request) {
+    @is_asked_by(request) and request.size <= wire.request_size(spans: 1024)
+  }
+
   claim if result is some(request) { asks_only_for_bytes_in(@scope, @layout, request) }
 
   if @found.unfinished.is_empty() { return none }
@@ -241,17 +245,19 @@ pub fn Auditor.receive(edit self, replies: [List<u8>]) fails BadReply {
       and @judgments == old @judgments
   }
 
-  // A round's bytes are all counted. One that's accepted costs each present site 13, and 32 for
-  // each range.
+  // A round's bytes are all counted. One that's accepted costs each present site just a request
+  // and a reply.
   spec present = is_absent.count(absent => not absent)
-  spec cost = present * (9 + 16 * asked.size) + replies.sum(reply => reply.size)
+  spec cost = present * wire.request_size(asked.size) + replies.sum(reply => reply.size)
   claim if not had_finished {
     @found.bytes_exchanged == old @found.bytes_exchanged + cost
       and @found.rounds == old @found.rounds + 1
       and @refused_bytes == old @refused_bytes + if fails { cost } else { 0 }
   }
 
-  claim if succeeds { cost == present * (13 + 32 * asked.size) and asked.size >= 1 }
+  claim if succeeds {
+    cost == present * wire.exchange_size(asked.size) and asked.size >= 1
+  }
 
   claim @layout == old @layout and @scope == old @scope and @challenge == old @challenge
   claim identical(@remaining, old @remaining)
@@ -364,26 +370,31 @@ fn Auditor.finish<E>(edit self, ask_all: fn([u8]) -> List<List<u8>> fails E) fai
     invariant @found.bytes_exchanged == old @found.bytes_exchanged + bytes_carried()
 
     spec before = self
-    replies = ask(request, ask_all)
-    @receive(replies)
+    exchange = ask(request, ask_all)
+    @receive(exchange.replies)
 
-    // Each present site's reply stands for a request too.
-    prove @found.bytes_exchanged
-      == before.found.bytes_exchanged + replies.sum(reply => with_its_request(reply))
-    proof a_round_adds_answers(before, self, request, replies)
+    proof a_good_round_is_counted(@remaining.is_absent, before.batch().size, exchange)
+    prove @found.bytes_exchanged == before.found.bytes_exchanged + exchange.bytes()
+    proof a_round_adds_answers(before, self, request, exchange.replies)
     proof evidence.a_round_judges_every_disagreement(
       before.judgments,
       @judgments,
       before.batch(),
-      replies,
+      exchange.replies,
       @layout.code,
     )
   }
 }
 
+// What crossed the link in one round. It has the request's size, since a claim can add up the
+// results of a function's calls but not their arguments.
+internal data Exchange { request_size: Size, replies: List<List<u8>> }
+
 // A claim can name this function's calls, and not a closure's.
-fn ask<E>(request: [u8], ask_all: fn([u8]) -> List<List<u8>> fails E) -> List<List<u8>> fails E {
-  ask_all(request)
+fn ask<E>(request: [u8], ask_all: fn([u8]) -> List<List<u8>> fails E) -> Exchange fails E {
+  claim if succeeds { result.request_size == request.size }
+
+  Exchange { request_size: request.size, replies: ask_all(request) }
 }
 
 // The running count of traffic, as a report would give it. It's cheap, so use it to keep to a cap.
@@ -484,31 +495,30 @@ internal spec fn is_outcome(
 // Whether each of its judgments is by the replies to a request that was sent.
 internal spec fn Auditor.has_only_answers(self) -> Bool {
   every judgment in @judgments {
-    any ask(request) returned replies {
-      evidence.is_answer(judgment, @layout, @challenge, request, replies)
+    any ask(request) returned exchange {
+      evidence.is_answer(judgment, @layout, @challenge, request, exchange.replies)
     }
   }
 }
 
 spec fn saw_disagreement(code: ErasureCode) -> Bool {
-  any ask(_) returned replies { evidence.have_disagreement(replies, code) }
+  any ask(_) returned exchange { evidence.have_disagreement(exchange.replies, code) }
 }
 
 spec fn has_link_failed(is_absent: [Bool]) -> Bool {
-  ask failed _
-    or any ask(request) returned replies { not wire.are_replies(is_absent, request, replies) }
+  ask failed _ or any ask(request) returned exchange {
+    not wire.are_replies(is_absent, request, exchange.replies)
+  }
 }
 
 // What has crossed the link, if every reply was good.
 spec fn bytes_carried() -> Int {
-  ask.calls.sum(call => if call.result is some(replies) {
-    replies.sum(reply => with_its_request(reply))
-  } else {
-    0
-  })
+  ask.calls.sum(call => if call.result is some(exchange) { exchange.bytes() } else { 0 })
 }
 
-// A good reply is 5 bytes shorter than its request, and an absent site is sent nothing.
-spec fn with_its_request(reply: [u8]) -> Int {
-  if reply.is_empty() { 0 } else { 2 * reply.size + 5 }
+// The request went to each site that replied, and an absent site was sent nothing.
+spec fn Exchange.bytes(self) -> Int {
+  opaque
+
+  @request_size * @replies.count(reply => not reply.is_empty()) + @replies.sum(reply => reply.size)
 }

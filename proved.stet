@@ -227,14 +227,14 @@ pub spec fn is_borne_out(report: Report, other: Report) -> Bool {
     }
 }
 
-// A site exchanges at most 45 bytes, and 90 more for each unsound block in the range and each
-// halving of the range.
+// An audit asks for its scope, and then for at most two ranges for each unsound block and each
+// halving of the scope. At worst, each of those has a round to itself.
 pub spec fn exchanges_little(report: Report, cluster: Cluster, scope: Scope) -> Bool {
   opaque
 
   halvings = traffic.depth(scope.count())
-  report.bytes_exchanged
-    <= cluster.layout.code.sites() * (45 + 90 * halvings * unsound_blocks(cluster, scope).size)
+  ranges = 1 + 2 * halvings * unsound_blocks(cluster, scope).size
+  report.bytes_exchanged <= wire.exchange_size(1) * cluster.layout.code.sites() * ranges
 }
 
 pub spec fn unsound_blocks(cluster: Cluster, scope: Scope) -> [Int] {

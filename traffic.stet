@@ -107,7 +107,7 @@ proof fn few_ranges_are_halved(
     earlier = troubled[..troubled.size - 1]
     few_ranges_are_halved(judgments, open, block_count, earlier)
     prove most_halvings(last, judgments, open) <= depth(block_count) by {
-      cases 0 <= last <= 1 << 56
+      cases 0 <= last <= Size.largest()
     }
 
     prove judgments.count(judgment => is_halved(judgment) and has_any(judgment.blocks, troubled))

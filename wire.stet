@@ -65,7 +65,7 @@ pub fn encode_reply(site: Size, request: [u8], stamps: [Stamp]) -> List<u8> {
 
   var reply = List<u8>()
   for index, stamp in stamps {
-    invariant reply.size == 16 * index
+    invariant reply.size == stamp_offset(index)
 
     reply.put_le64(stamp.generation)
     reply.put_le64(stamp.signature)
@@ -131,32 +131,61 @@ fn seal(site: Size, request: [u8], body: [u8]) -> u32 {
   crc.crc32c(crc.crc32c(crc.crc32c(0, u64(site).le_bytes()), request), body)
 }
 
-// The claims above are written in terms of these definitions, which follow the table at the top.
+// The claims above are written in terms of these definitions. They follow the table at the top, and
+// use none of the code's constants, so that one slip can't change both.
+
+const challenge_offset = 1
+const bytes_per_span = 8 + 8
+const bytes_per_stamp = 8 + 8
+
+pub spec fn span_start_offset(index: Int) -> Int { challenge_offset + 8 + bytes_per_span * index }
+
+pub spec fn span_end_offset(index: Int) -> Int { span_start_offset(index) + 8 }
+
+pub spec fn stamp_offset(index: Int) -> Int { bytes_per_stamp * index }
+
+pub spec fn request_size(spans: Int) -> Int { span_start_offset(spans) }
+
+pub spec fn reply_size(spans: Int) -> Int { stamp_offset(spans) + 4 }
+
+// What a request and its reply cost one site.
+pub spec fn exchange_size(spans: Int) -> Int {
+  // These are the numbers that README.md gives.
+  claim result == 13 + 32 * spans
+
+  request_size(spans) + reply_size(spans)
+}
+
+pub spec fn span_count(request: [u8]) -> Int { (request.size - request_size(0)) / bytes_per_span }
 
 pub spec fn is_request(bytes: [u8], challenge: Challenge, spans: [Span]) -> Bool {
-  bytes.size == 9 + 16 * spans.size
+  bytes.size == request_size(spans.size)
     and bytes[0] == 1
-    and bytes.load_le64(1) == challenge.low_terms
+    and bytes.load_le64(challenge_offset) == challenge.low_terms
     and every index, span in spans {
-      bytes.load_le64(9 + 16 * index) == span.start and bytes.load_le64(17 + 16 * index) == span.end
+      bytes.load_le64(span_start_offset(index)) == span.start
+        and bytes.load_le64(span_end_offset(index)) == span.end
     }
 }
 
 // Whether a request has this challenge, and this span at this position.
 pub spec fn asks_for(bytes: [u8], challenge: Challenge, index: Int, span: Span) -> Bool {
   index >= 0
-    and 25 + 16 * index <= bytes.size
-    and bytes.load_le64(1) == challenge.low_terms
-    and bytes.load_le64(9 + 16 * index) == span.start
-    and bytes.load_le64(17 + 16 * index) == span.end
+    and request_size(index + 1) <= bytes.size
+    and bytes.load_le64(challenge_offset) == challenge.low_terms
+    and bytes.load_le64(span_start_offset(index)) == span.start
+    and bytes.load_le64(span_end_offset(index)) == span.end
 }
 
-// Whether these are the sites' replies to a request, in order, given which sites are absent.
+// Whether these are the sites' replies to a request, in order, given which sites are absent. A
+// proof's lists can be any size, so it says that these are no longer than the code's can be.
 pub spec fn are_replies(is_absent: [Bool], request: [u8], replies: [List<u8>]) -> Bool {
-  9 <= request.size <= 1 << 48
-    and replies.size == is_absent.size <= 1 << 48
+  opaque
+
+  request_size(0) <= request.size <= Size.max_items()
+    and replies.size == is_absent.size <= Size.max_items()
     and every site, reply in replies {
-      belongs_at(site, is_absent[site], request, (request.size - 9) / 16, reply)
+      belongs_at(site, is_absent[site], request, span_count(request), reply)
     }
 }
 
@@ -174,31 +203,34 @@ pub spec fn belongs_at(
 // Whether this has `count` stamps, and is sealed for this site and request.
 pub spec fn is_reply(site: Size, request: [u8], count: Size, reply: [u8]) -> Bool {
   heading = crc.crc32c_of(crc.crc32c_of(0, u64(site).le_bytes()), request)
-  reply.size == 16 * count + 4
-    and reply.load_le32(16 * count) == crc.crc32c_of(heading, reply[..16 * count])
+  seal_offset = stamp_offset(count)
+  reply.size == reply_size(count)
+    and reply.load_le32(seal_offset) == crc.crc32c_of(heading, reply[..seal_offset])
 }
 
 pub spec fn has_stamps(reply: [u8], stamps: [Stamp]) -> Bool {
-  16 * stamps.size <= reply.size
+  stamp_offset(stamps.size) <= reply.size
     and every index, stamp in stamps { stamp_in(reply, index) == stamp }
 }
 
 pub spec fn stamp_in(reply: [u8], index: Int) -> Stamp {
   opaque
 
-  require 0 <= index, 16 * index + 16 <= reply.size
+  require 0 <= index, stamp_offset(index + 1) <= reply.size
 
-  Stamp { generation: reply.load_le64(16 * index), signature: reply.load_le64(16 * index + 8) }
+  at = stamp_offset(index)
+  Stamp { generation: reply.load_le64(at), signature: reply.load_le64(at + 8) }
 }
 
 pub proof fn good_replies_add_up(is_absent: [Bool], count: Int, replies: [List<u8>]) {
   require replies.size == is_absent.size
   require every site, reply in replies {
-    reply.size == if is_absent[site] { 0 } else { 16 * count + 4 }
+    reply.size == if is_absent[site] { 0 } else { reply_size(count) }
   }
 
   decreases replies.size
-  claim replies.sum(reply => reply.size) == is_absent.count(absent => not absent) * (16 * count + 4)
+  claim replies.sum(reply => reply.size)
+    == is_absent.count(absent => not absent) * reply_size(count)
   claim if count >= 0 {
     replies.count(reply => not reply.is_empty()) == is_absent.count(absent => not absent)
   }

@@ -160,9 +160,8 @@ pub proof fn the_rows_remain(remaining: Equations) {
 }
 
 // `every weights: List<u8>` only covers lists that code can hold, while a lemma's rows can be any
-// size. So the next two lemmas require this limit. Our own proof would infer it, but an importer's
-// release doesn't.
-const max_list_size = 1 << 48
+// size. So the next two lemmas require that they're no longer. Our own proof would infer that, but
+// an importer's release doesn't.
 
 // A site is in some remaining equation just when it's in one of the rows.
 proof fn the_rows_show_a_site(
@@ -171,7 +170,7 @@ proof fn the_rows_show_a_site(
   is_absent: [Bool],
   site: Int,
 ) {
-  require is_absent.size <= max_list_size
+  require is_absent.size <= Size.max_items()
   require stand_for_the_remaining(rows, code, is_absent), 0 <= site < is_absent.size
   claim (every row in rows { row[site] == 0 }) == every weights: List<u8> {
     if is_remaining(code, is_absent, weights) { weights[site] == 0 }
@@ -183,7 +182,7 @@ proof fn the_rows_show_a_site(
 }
 
 proof fn the_rows_show_if_any_remains(rows: List<List<u8>>, code: ErasureCode, is_absent: [Bool]) {
-  require is_absent.size <= max_list_size, stand_for_the_remaining(rows, code, is_absent)
+  require is_absent.size <= Size.max_items(), stand_for_the_remaining(rows, code, is_absent)
   claim any_remains(code, is_absent) == any row in rows {
     any weight in row { weight != 0 }
   }

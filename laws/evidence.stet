@@ -87,7 +87,10 @@ pub proof fn a_round_judges_every_disagreement(
   code: ErasureCode,
 ) {
   require add_round(earlier, later, asked, replies)
-  require every reply in replies { reply.is_empty() or reply.size == 16 * asked.size + 4 }
+  require every reply in replies {
+    reply.is_empty() or reply.size == wire.reply_size(asked.size)
+  }
+
   require any reply in replies { not reply.is_empty() }
   claim if have_disagreement(replies, code) or any_disagreed(earlier, code) {
     any_disagreed(later, code)

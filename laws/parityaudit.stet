@@ -88,3 +88,17 @@ proof fn a_round_adds_answers(before: Auditor, after: Auditor, request: [u8], re
     evidence.is_answer(after.judgments[at], before.layout, before.challenge, request, replies)
   }
 }
+
+// Just the present sites reply, so counting the replies counts the requests.
+proof fn a_good_round_is_counted(is_absent: [Bool], spans: Int, exchange: Exchange) {
+  require spans >= 0, exchange.replies.size == is_absent.size
+  require every site, reply in exchange.replies {
+    reply.size == if is_absent[site] { 0 } else { wire.reply_size(spans) }
+  }
+
+  claim exchange.bytes()
+    == is_absent.count(absent => not absent) * exchange.request_size
+      + exchange.replies.sum(reply => reply.size)
+
+  wire.good_replies_add_up(is_absent, spans, exchange.replies)
+}

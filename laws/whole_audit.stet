@@ -33,17 +33,19 @@ spec fn has_audited(
     and every judgment in auditor.judgments { is_truthful(judgment, cluster, challenge) }
 }
 
-// Any judgment that's read from these replies is truthful.
+// The replies are well formed, and any judgment that's read from them is truthful. If every site is
+// down, nothing checks that the request is one.
 spec fn are_truthful(cluster: Cluster, request: [u8], replies: [List<u8>]) -> Bool {
   opaque
 
-  every judgment: Judgment {
-    every challenge: Challenge {
-      if evidence.is_answer(judgment, cluster.layout, challenge, request, replies) {
-        is_truthful(judgment, cluster, challenge)
+  (not cluster.is_down().has(false) or wire.are_replies(cluster.is_down(), request, replies))
+    and every judgment: Judgment {
+      every challenge: Challenge {
+        if evidence.is_answer(judgment, cluster.layout, challenge, request, replies) {
+          is_truthful(judgment, cluster, challenge)
+        }
       }
     }
-  }
 }
 
 proof fn an_answer_is_truthful(
@@ -67,9 +69,8 @@ fn audit_by_true_replies(cluster: Cluster, seed: u64, absent: [Size], range: Blo
   proved require equations.can_leave_out(absent, cluster.layout.code, cluster.is_down())
   proved require cluster.layout.has_range(range)
 
-  claim every parityaudit.ask(request) returned replies { are_truthful(cluster, request, replies) }
-  claim every parityaudit.ask(request) returned replies {
-    wire.are_replies(cluster.is_down(), request, replies)
+  claim every parityaudit.ask(request) returned exchange {
+    are_truthful(cluster, request, exchange.replies)
   }
 
   claim succeeds
@@ -80,9 +81,6 @@ fn audit_by_true_replies(cluster: Cluster, seed: u64, absent: [Size], range: Blo
 
 fn ask_sites(cluster: Cluster, request: [u8]) -> List<List<u8>> {
   claim if succeeds { are_truthful(cluster, request, result) }
-  claim if succeeds and cluster.is_down().has(false) {
-    wire.are_replies(cluster.is_down(), request, result)
-  }
 
   claim if cluster.can_answer(request) { succeeds }
 
