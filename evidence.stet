@@ -1,9 +1,10 @@
-// What a report rests on. An Auditor keeps a list of these judgments for its claims alone, so none
+// What a report rests on. A Search keeps a list of these judgments for its claims alone, so none
 // of this is built.
 
 part laws/evidence
 
 import ./erasure_code { ErasureCode }
+import ./findings { Findings }
 import ./layout { Blocks, Layout, Scope }
 import ./report { MixedBlock, Repair, Report, Unsteady }
 import ./signature { Challenge }
@@ -40,19 +41,32 @@ pub spec fn Judgment.disagreed(self, code: ErasureCode) -> Bool {
     and not verdict.equations_hold(code, @stamps)
 }
 
-// Whether its stamps are those at this position in each site's reply, or none if it's empty.
-pub spec fn Judgment.is_read_from(self, replies: [List<u8>], index: Int) -> Bool {
+// The ranges that it leaves to be checked.
+pub spec fn Judgment.halves_left(self) -> [Blocks] {
+  if @verdict is :consistent or @blocks.count() == 1 { return [] }
+  middle = (@blocks.first + @blocks.end) / 2
+  [Blocks { first: @blocks.first, end: middle }, Blocks { first: middle, end: @blocks.end }]
+}
+
+// Whether the stamps are those at this position in each site's reply, or none if it's empty.
+pub spec fn are_read_from(stamps: [Stamp?], replies: [List<u8>], index: Int) -> Bool {
   opaque
 
   require index >= 0
 
-  @stamps.size == replies.size and every site, reply in replies {
-    if @stamps[site] is some(stamp) {
+  stamps.size == replies.size and every site, reply in replies {
+    if stamps[site] is some(stamp) {
       wire.stamp_offset(index + 1) <= reply.size and stamp == wire.stamp_in(reply, index)
     } else {
       reply.is_empty()
     }
   }
+}
+
+// Whether these are the earlier findings, with the judgment's own if it's on a single block.
+pub spec fn records(before: Findings, after: Findings, judgment: Judgment) -> Bool {
+  if judgment.blocks.count() > 1 { return after == before }
+  after.are_after(before, judgment.blocks.first, judgment.verdict, judgment.stamps)
 }
 
 // Whether the later judgments are the earlier ones, and then one on each range that was asked for.
@@ -66,7 +80,7 @@ pub spec fn add_round(
     and later[..earlier.size] == earlier
     and every index, blocks in asked {
       later[earlier.size + index].blocks == blocks
-        and later[earlier.size + index].is_read_from(replies, index)
+        and are_read_from(later[earlier.size + index].stamps, replies, index)
     }
 }
 
@@ -82,7 +96,7 @@ pub spec fn is_answer(
 
   judgment.blocks.end <= layout.block_count() and any index: Size {
     wire.asks_for(request, challenge, index, layout.span_of(judgment.blocks))
-      and judgment.is_read_from(replies, index)
+      and are_read_from(judgment.stamps, replies, index)
   }
 }
 
@@ -92,7 +106,7 @@ pub spec fn have_disagreement(replies: [List<u8>], code: ErasureCode) -> Bool {
 
   any index: Size {
     any judgment: Judgment {
-      judgment.is_read_from(replies, index) and judgment.disagreed(code)
+      are_read_from(judgment.stamps, replies, index) and judgment.disagreed(code)
     }
   }
 }
@@ -124,17 +138,17 @@ pub spec fn lack_only_the_absent(judgments: [Judgment], is_absent: [Bool]) -> Bo
   }
 }
 
-// The report's findings are exactly the verdicts on single blocks, each in the list for its kind.
-pub spec fn has_findings_of(report: Report, judgments: [Judgment]) -> Bool {
+// The findings are exactly the verdicts on single blocks, each in the list for its kind.
+pub spec fn are_findings_of(found: Findings, judgments: [Judgment]) -> Bool {
   (every repair: Repair {
-    report.repairs.has(repair) == any judgment in judgments { judgment.calls_for(repair) }
+    found.repairs.has(repair) == any judgment in judgments { judgment.calls_for(repair) }
   })
     and (every block: Size {
-      report.inconsistent.has(block)
+      found.inconsistent.has(block)
         == any judgment in judgments { judgment.is_on(block) and judgment.verdict is :inconsistent }
     })
     and every mixed: MixedBlock {
-      report.mixed_generations.has(mixed) == any judgment in judgments { judgment.shows(mixed) }
+      found.mixed_generations.has(mixed) == any judgment in judgments { judgment.shows(mixed) }
     }
 }
 
@@ -153,7 +167,7 @@ pub spec fn justify_the_unsteady(judgments: [Judgment], found: Report) -> Bool {
 
   report.are_in_order(found.unsteady) and every entry in found.unsteady {
     (any judgment in judgments { entry.is_from(judgment.blocks, judgment.verdict) })
-      and not found.has_finding_in(entry.blocks)
+      and not found.findings().has_any_in(entry.blocks)
       and every blocks in found.unfinished { not entry.blocks.contains(blocks) }
   }
 }
@@ -162,7 +176,7 @@ pub spec fn justify_the_unsteady(judgments: [Judgment], found: Report) -> Bool {
 // one of them or a finding within it. `open` is the ranges that are still to be judged.
 pub spec fn are_tracked(
   unexplained: Unexplained,
-  report: Report,
+  found: Findings,
   judgments: [Judgment],
   open: [Blocks],
 ) -> Bool {
@@ -171,34 +185,44 @@ pub spec fn are_tracked(
   (every range: Unsteady {
     if unexplained.has(range) {
       (any judgment in judgments { range.is_from(judgment.blocks, judgment.verdict) })
-        and not report.has_finding_in(range.blocks)
+        and not found.has_any_in(range.blocks)
     }
   })
     and (every judgment in judgments {
       if judgment.verdict is :culprit(_) | :inconsistent {
-        is_followed_up(judgment.blocks, unexplained, report)
+        is_followed_up(judgment.blocks, unexplained, found)
       }
     })
     and every blocks in open { unexplained.nests(blocks) }
 }
 
-pub spec fn is_followed_up(blocks: Blocks, unexplained: Unexplained, report: Report) -> Bool {
-  report.has_finding_in(blocks)
+pub spec fn is_followed_up(blocks: Blocks, unexplained: Unexplained, found: Findings) -> Bool {
+  found.has_any_in(blocks)
     or any range: Unsteady { unexplained.has(range) and blocks.contains(range.blocks) }
 }
 
-// How often a block has been listed in the report, or cleared by a verdict.
-pub spec fn times_accounted_for(block: Int, report: Report, judgments: [Judgment]) -> Int {
-  report.repairs.count(repair => repair.block == block)
-    + report.inconsistent.count(each => each == block)
-    + report.mixed_generations.count(mixed => mixed.block == block)
-    + report.unfinished.count(blocks => blocks.has(block))
+// How often a block has been found, left open, or cleared by a verdict.
+pub spec fn times_accounted_for(
+  block: Int,
+  found: Findings,
+  open: [Blocks],
+  judgments: [Judgment],
+) -> Int {
+  found.repairs.count(repair => repair.block == block)
+    + found.inconsistent.count(each => each == block)
+    + found.mixed_generations.count(mixed => mixed.block == block)
+    + open.count(blocks => blocks.has(block))
     + judgments.count(judgment => judgment.clears(block))
 }
 
-// Each of the scope's blocks is either listed once or cleared once, and there are no others.
-pub spec fn accounts_for_blocks(report: Report, judgments: [Judgment], scope: Scope) -> Bool {
+// Each of the scope's blocks is found, left open or cleared, just once, and there are no others.
+pub spec fn accounts_for_blocks(
+  found: Findings,
+  open: [Blocks],
+  judgments: [Judgment],
+  scope: Scope,
+) -> Bool {
   every block: Size {
-    times_accounted_for(block, report, judgments) == if scope.has(block) { 1 } else { 0 }
+    times_accounted_for(block, found, open, judgments) == if scope.has(block) { 1 } else { 0 }
   }
 }

@@ -9,13 +9,12 @@ part laws/parityaudit
 
 import ./equations { Equations }
 import ./erasure_code
-import ./evidence { Judgment }
+import ./evidence
 import ./layout { Scope }
 import ./report
+import ./search { Search }
 import ./signature { Challenge }
 import ./signer
-import ./traffic
-import ./unexplained { Unexplained }
 import ./verdict { Stamp }
 import ./wire { Request }
 
@@ -33,9 +32,6 @@ pub type Report = report.Report
 pub type Repair = report.Repair
 pub type MixedBlock = report.MixedBlock
 pub type Unsteady = report.Unsteady
-
-// This keeps a message to about 16 KiB. Any other ranges wait for a later round.
-const max_ranges_per_round = 1024
 
 // A list of replies was refused. `site` is the first site whose reply is wrong or missing. An
 // absent site's reply is wrong unless it's empty.
@@ -65,7 +61,8 @@ pub fn audit<E>(
   spec scope = (old layout).scope_of(range)
 
   // It returns the report of a finished Auditor with this layout, range, seed and absent sites,
-  // which judged each range by what ask_all returned for it. So Auditor's claims hold of it.
+  // which judged each range by what ask_all returned for it. So Auditor's and Search's claims hold
+  // of it.
   claim if succeeds {
     is_outcome(result, old layout, scope, Challenge.from_seed(seed), is_absent)
   }
@@ -114,31 +111,22 @@ pub fn audit<E>(
 // stop early.
 pub type Auditor {
   pub readonly layout: Layout,
-  internal readonly scope: Scope,
   internal readonly challenge: Challenge,
   internal readonly remaining: Equations,
-  // The report so far, apart from what `report` works out from the other fields.
-  internal readonly found: Report,
-  internal readonly unexplained: Unexplained,
-  // Every range that has been judged. It's only here for the claims.
-  internal readonly judgments: ProofOnly<List<Judgment>> = proof_only([]),
-  // The traffic of the rounds that were refused, which is also only for the claims.
-  internal readonly refused_bytes: ProofOnly<Int> = proof_only(0),
+  internal readonly search: Search,
+  internal readonly byte_count: Int = 0,
+  internal readonly round_count: Int = 0,
+  // The traffic of the rounds that weren't refused. It's only here for the claims.
+  internal readonly accepted_bytes: ProofOnly<Int> = proof_only(0),
 }
-  // These hold whatever replies it's given, and wherever it's stopped.
-  claim @remaining.code == @layout.code and @scope.end <= @layout.block_count()
-  claim evidence.are_fair(@judgments, @layout.code)
-  claim evidence.are_in_scope(@judgments, @scope)
-  claim evidence.lack_only_the_absent(@judgments, @remaining.is_absent)
-  claim evidence.has_findings_of(@found, @judgments)
-  claim evidence.accounts_for_blocks(@found, @judgments, @scope)
-  claim evidence.are_tracked(@unexplained, @found, @judgments, @found.unfinished)
-  claim traffic.come_from_halving(@judgments, @found.unfinished, @scope.count())
+  // These hold whatever replies it's given, and wherever it's stopped. So do Search's claims, which
+  // say what its findings rest on.
+  claim @remaining.code == @layout.code and @search.code == @layout.code
+  claim @search.scope.end <= @layout.block_count() and @search.in_hand.is_empty()
+  claim evidence.lack_only_the_absent(@search.judgments, @remaining.is_absent)
+  claim 0 <= @accepted_bytes <= @byte_count
   // A range costs a site the most when it has a round to itself.
-  claim 0
-    <= @refused_bytes
-    <= @found.bytes_exchanged
-    <= @refused_bytes + wire.exchange_size(1) * @layout.code.sites() * @judgments.size
+  claim @accepted_bytes <= wire.exchange_size(1) * @layout.code.sites() * @search.judgments.size
 
 pub fn Auditor.new(
   take layout: Layout,
@@ -154,182 +142,103 @@ pub fn Auditor.new(
   claim if succeeds {
     result.challenge == Challenge.from_seed(seed)
       and result.layout == old layout
-      and result.scope == (old layout).scope_of(range)
+      and result.search.scope == (old layout).scope_of(range)
       and result.remaining.is_absent == is_absent
-      and result.judgments.is_empty()
-      and result.found.bytes_exchanged == 0
-      and result.found.rounds == 0
+      and result.search.judgments.is_empty()
+      and result.byte_count == 0
+      and result.round_count == 0
   }
 
   // The first round asks for the range in one piece.
-  claim if succeeds and range is some(blocks) { result.found.unfinished == [blocks] }
+  claim if succeeds and range is some(blocks) { result.search.pending == [blocks] }
 
   scope = layout.checked_scope(range)
-  var found = Report {}
-  if scope.end > 0 {
-    found.unfinished.push(Blocks { first: scope.first, end: scope.end })
-  }
-
   remaining = Equations(layout.code).without(absent)
-  challenge = Challenge.from_seed(seed)
-  Auditor { layout, scope, challenge, remaining, found, unexplained: Unexplained() }
+  search = Search(scope, proof_only(layout.code))
+  Auditor { layout, challenge: Challenge.from_seed(seed), remaining, search }
 }
 
 // Returns what to send to every present site, or none if the audit has finished. It stays the same
 // until its replies have been accepted.
 pub fn Auditor.request(self) -> List<u8>? {
   claim never panics
-  claim (result is none) == @found.unfinished.is_empty()
+  claim (result is none) == @search.is_finished()
   claim if result is some(request) {
     @is_asked_by(request) and request.size <= wire.request_size(spans: 1024)
   }
 
-  claim if result is some(request) { asks_only_for_bytes_in(@scope, @layout, request) }
+  claim if result is some(request) { asks_only_for_bytes_in(@search.scope, @layout, request) }
 
-  if @found.unfinished.is_empty() { return none }
-  prove every blocks in @found.unfinished { @scope.contains(blocks) } by {
-    prove evidence.times_accounted_for(blocks.first, @found, @judgments) >= 1
-    prove evidence.times_accounted_for(blocks.end - 1, @found, @judgments) >= 1
-  }
-
-  Request { challenge: @challenge, spans: @batch().map(blocks => @layout.span_of(blocks)) }.encode()
+  if @search.is_finished() { return none }
+  proof search.pending_ranges_are_in_scope(@search)
+  spans = @search.batch().map(blocks => @layout.span_of(blocks))
+  Request { challenge: @challenge, spans }.encode()
 }
-
-// The newest ranges go first, which keeps the list of them short however much is damaged.
-internal fn Auditor.batch(self) -> [Blocks] { @found.unfinished.last_items(max_ranges_per_round) }
 
 // Takes every site's reply to the request, in order, with an empty one for each absent site. If one
 // is refused, the round's traffic is counted and nothing else changes, so the request can be sent
 // again. Once the audit has finished, any replies are refused, and aren't counted, since no request
 // was out.
 pub fn Auditor.receive(edit self, replies: [List<u8>]) fails BadReply {
-  spec asked = (old self).batch()
-  spec had_finished = (old @found).unfinished.is_empty()
-  spec is_absent = (old @remaining).is_absent
+  spec asked = (old @search).batch()
+  spec had_finished = (old @search).is_finished()
 
   // No list of replies stops the caller's program, whenever it comes. It would take 2^63 bytes of
   // traffic to overflow the counts, or 2^48 unexplained ranges to fill their map.
-  claim never panics except [Report.count_round, prelude.Slice.sum, sorted.SortedMap.count_one_more]
+  claim never panics except [
+    Auditor.count_round,
+    prelude.Slice.sum,
+    sorted.SortedMap.count_one_more,
+  ]
 
   claim if had_finished { fails BadReply { site: 0 } and identical(self, old self) }
-
-  // It takes the replies just when there's one for each site, which is its reply to this request,
-  // or is empty if it's absent.
   claim if not had_finished {
     (old self).request() is some(sent)
-      and succeeds
-        == (replies.size == @layout.code.sites() and every site, reply in replies {
-          wire.belongs_at(site, is_absent[site], sent, asked.size, reply)
-        })
+      and succeeds == (old self).accepts(sent, replies)
+      and if fails BadReply { site } { (old self).finds_fault_at(site, sent, replies) }
   }
 
-  claim if not had_finished and fails BadReply { site } {
-    (old self).request() is some(sent)
-      and if site < min(replies.size, @layout.code.sites()) {
-        not wire.belongs_at(site, is_absent[site], sent, asked.size, replies[site])
-      } else {
-        site == min(replies.size, @layout.code.sites()) and replies.size != @layout.code.sites()
-      }
-  }
-
-  // Each range that was asked for is judged by its own stamps. Auditor's claims then say what's in
-  // the report.
+  // Each range that was asked for is judged by its own stamps, and a refused round judges none.
   claim if succeeds {
-    evidence.add_round(old @judgments, @judgments, asked, replies)
+    evidence.add_round(old @search.judgments, @search.judgments, asked, replies)
   }
 
-  claim if fails {
-    @found
-        == Report { ..old @found, bytes_exchanged: @found.bytes_exchanged, rounds: @found.rounds }
-      and identical(@unexplained, old @unexplained)
-      and @judgments == old @judgments
-  }
+  claim if fails { identical(@search, old @search) }
 
   // A round's bytes are all counted. One that's accepted costs each present site just a request
   // and a reply.
-  spec present = is_absent.count(absent => not absent)
+  spec present = (old @remaining).is_absent.count(absent => not absent)
   spec cost = present * wire.request_size(asked.size) + replies.sum(reply => reply.size)
   claim if not had_finished {
-    @found.bytes_exchanged == old @found.bytes_exchanged + cost
-      and @found.rounds == old @found.rounds + 1
-      and @refused_bytes == old @refused_bytes + if fails { cost } else { 0 }
+    @byte_count == old @byte_count + cost
+      and @round_count == old @round_count + 1
+      and @accepted_bytes == old @accepted_bytes + if succeeds { cost } else { 0 }
   }
 
   claim if succeeds {
     cost == present * wire.exchange_size(asked.size) and asked.size >= 1
   }
 
-  claim @layout == old @layout and @scope == old @scope and @challenge == old @challenge
-  claim identical(@remaining, old @remaining)
+  claim @has_settings_of(old self)
 
   request = @request() else fail BadReply { site: 0 }
-  batch = copy @batch()
-  sites = @layout.code.sites()
-  @found.count_round(@remaining.present_count(), request, replies)
+  @count_round(request, replies)
+  stamps_by_site = @check_replies(request, replies)
+  @search.judge_batch(@remaining, stamps_by_site, proof_only(replies))
 
-  stamps_by_site = wire.decode_replies(@remaining.is_absent, request, batch.size, replies)
-  if stamps_by_site.size < sites or replies.size > sites {
-    spec wasted = @found.bytes_exchanged - old @found.bytes_exchanged
-    @refused_bytes = proof_only(@refused_bytes + wasted)
-    fail BadReply { site: stamps_by_site.size }
-  }
-
-  proof wire.good_replies_add_up(is_absent, batch.size, replies)
-  @found.unfinished.truncate(@found.unfinished.size - batch.size)
-  var stamps = List<Stamp?>.filled(sites, none)
-  for index, blocks in batch {
-    // Auditor's claims hold all through the round, counting the ranges that are still waiting.
-    invariant is_in_step(@found, @judgments, batch[index..], @layout, @scope)
-    invariant evidence.are_tracked(
-      @unexplained,
-      @found,
-      @judgments,
-      @found.unfinished + batch[index..],
-    )
-    invariant evidence.add_round(old @judgments, @judgments, batch[..index], replies)
-    invariant evidence.lack_only_the_absent(@judgments, is_absent)
-
-    for site, of_site in stamps_by_site {
-      invariant every earlier in 0..site { stamps[earlier] == stamps_by_site[earlier].get(index) }
-
-      stamps[site] = of_site.get(index)
-    }
-
-    prove verdict.absence_from_stamps(stamps) == is_absent
-    judged = verdict.judge(@remaining, stamps)
-    spec before = @found
-    spec earlier = @unexplained
-    proof a_waiting_range_stands_apart(before, @judgments, batch[index..], @layout, @scope)
-    @found.record(blocks, judged, stamps)
-    @unexplained.record(blocks, judged)
-
-    spec judgment = Judgment { blocks, stamps, verdict: judged }
-    prove judgment.is_read_from(replies, index)
-    proof recording_keeps_in_step(
-      before,
-      @found,
-      @judgments,
-      judgment,
-      batch[index..],
-      @layout,
-      @scope,
-    )
-    proof evidence.recording_keeps_track(
-      before,
-      @found,
-      earlier,
-      @unexplained,
-      @judgments,
-      judgment,
-      batch[index + 1..],
-    )
-    @judgments = proof_only(@judgments + [judgment])
-  }
+  proof a_round_costs_little(
+    present,
+    @layout.code.sites(),
+    (old @search.judgments).size,
+    asked.size,
+  )
+  spec round_bytes = @byte_count - old @byte_count
+  @accepted_bytes = proof_only(@accepted_bytes + round_bytes)
 }
 
 // Leaves a site out of the rest of the audit. What was found stays, and so does the request.
 pub fn Auditor.drop_site(edit self, site: Size) fails CantLeaveOut {
-  spec had_finished = (old @found).unfinished.is_empty()
+  spec had_finished = (old @search).is_finished()
   spec is_absent = equations.absence_after_drops((old @remaining).is_absent, [site])
 
   claim succeeds == (not had_finished and equations.can_leave_out([site], @layout.code, is_absent))
@@ -338,48 +247,134 @@ pub fn Auditor.drop_site(edit self, site: Size) fails CantLeaveOut {
   claim if fails { identical(self, old self) } else { @remaining.is_absent == is_absent }
   claim identical(self, Auditor { ..old self, remaining: @remaining })
 
-  if @found.unfinished.is_empty() { fail :audit_finished }
+  if @search.is_finished() { fail :audit_finished }
   @remaining = @remaining.without([site])
 }
 
+// The running count of traffic, as a report would give it. It's cheap, so use it to keep to a cap.
+pub fn Auditor.bytes_exchanged(self) -> Int { @byte_count }
+
+// Whether the site has been left out, so that it's to be sent nothing.
+pub fn Auditor.is_absent(self, site: Size) -> Bool {
+  require site < @layout.code.sites()
+
+  @remaining.is_absent[site]
+}
+
+// Returns what's been found so far, with each list in order of block or site. It costs more as more
+// is listed, so watch the traffic with bytes_exchanged instead.
+pub fn Auditor.report(self) -> Report {
+  claim result.is_sorted() and @has_entries_of(result)
+  claim evidence.are_findings_of(result.findings(), @search.judgments)
+  claim evidence.accounts_for_blocks(
+    result.findings(),
+    result.unfinished,
+    @search.judgments,
+    @search.scope,
+  )
+  claim evidence.shows_disagreements(result, @search.judgments, @layout.code)
+  claim evidence.justify_the_unsteady(@search.judgments, result)
+  claim names_the_sites(result, @layout.code, @remaining.is_absent)
+  claim @layout.are_skipped_by(@search.scope, result.skipped)
+
+  // An audit that saw a disagreement is never clean, and the rest don't agree.
+  claim if evidence.any_disagreed(@search.judgments, @layout.code) {
+    not result.is_clean()
+      and not result.rest_agree()
+      and not result.is_clean_in_range()
+      and not result.rest_agree_in_range()
+  }
+
+  // An audit that judged any range without a site is never clean, and names that site.
+  claim every judgment in @search.judgments {
+    every site, stamp in judgment.stamps {
+      if stamp is none {
+        result.absent.has(site) and not result.is_clean() and not result.is_clean_in_range()
+      }
+    }
+  }
+
+  var taken = Report {
+    repairs: @search.findings.repairs,
+    inconsistent: @search.findings.inconsistent,
+    mixed_generations: @search.findings.mixed_generations,
+    unsteady: @search.unexplained.unsteady(@search.pending),
+    unfinished: @search.pending,
+    skipped: @layout.outside(@search.scope),
+    absent: @remaining.absent(),
+    unchecked: @remaining.unchecked(),
+    bytes_exchanged: @byte_count,
+    rounds: @round_count,
+  }
+
+  taken.sort()
+  proof search.a_report_keeps_the_claims(@search, taken)
+  taken
+}
+
+// Counts a request that went to each present site, and whatever came back.
+fn Auditor.count_round(edit self, request: [u8], replies: [List<u8>]) {
+  @round_count += 1
+  @byte_count += @remaining.present_count() * request.size + replies.sum(reply => reply.size)
+}
+
+// Returns the stamps in each site's reply to the request.
+fn Auditor.check_replies(self, request: [u8], replies: [List<u8>]) -> List<List<Stamp>>
+    fails BadReply {
+  spec spans = @search.batch().size
+  claim succeeds == @accepts(request, replies)
+  claim if fails BadReply { site } { @finds_fault_at(site, request, replies) }
+  claim if succeeds {
+    wire.are_stamps_in(replies, @remaining.is_absent, spans, result)
+      and replies.sum(reply => reply.size)
+        == @remaining.is_absent.count(absent => not absent) * wire.reply_size(spans)
+  }
+
+  sites = @layout.code.sites()
+  stamps_by_site = wire.decode_replies(@remaining.is_absent, request, @search.batch().size, replies)
+  if stamps_by_site.size < sites or replies.size > sites {
+    fail BadReply { site: stamps_by_site.size }
+  }
+
+  proof wire.good_replies_add_up(@remaining.is_absent, spans, replies)
+  stamps_by_site
+}
+
 fn Auditor.finish<E>(edit self, ask_all: fn([u8]) -> List<List<u8>> fails E) fails E | BadReply {
-  proved require @judgments.is_empty()
+  proved require @search.judgments.is_empty() and @byte_count == 0
 
   // No replies can keep it going.
   claim terminates
   claim if fails { has_link_failed(@remaining.is_absent) }
   claim if succeeds {
-    @found.unfinished.is_empty() and @refused_bytes == old @refused_bytes and @has_only_answers()
+    @search.is_finished() and @accepted_bytes == @byte_count and @has_only_answers()
   }
 
-  claim if succeeds {
-    @found.bytes_exchanged == old @found.bytes_exchanged + bytes_carried()
-  }
+  claim if succeeds { @byte_count == bytes_carried() }
 
   claim if succeeds and saw_disagreement(@layout.code) {
-    evidence.any_disagreed(@judgments, @layout.code)
+    evidence.any_disagreed(@search.judgments, @layout.code)
   }
 
-  claim @layout == old @layout and @scope == old @scope and @challenge == old @challenge
-  claim identical(@remaining, old @remaining)
+  claim @has_settings_of(old self)
 
   while @request() is some(request) {
-    decreases 2 * @layout.block_count() - @judgments.size
+    decreases 2 * @layout.block_count() - @search.judgments.size
 
     // The prover can find this and the step on a round's bytes, but only by a long search.
-    invariant @found.bytes_exchanged == old @found.bytes_exchanged + bytes_carried()
+    invariant @byte_count == bytes_carried()
 
     spec before = self
     exchange = ask(request, ask_all)
     @receive(exchange.replies)
 
-    proof a_good_round_is_counted(@remaining.is_absent, before.batch().size, exchange)
-    prove @found.bytes_exchanged == before.found.bytes_exchanged + exchange.bytes()
+    proof a_good_round_is_counted(@remaining.is_absent, before.search.batch().size, exchange)
+    prove @byte_count == before.byte_count + exchange.bytes()
     proof a_round_adds_answers(before, self, request, exchange.replies)
     proof evidence.a_round_judges_every_disagreement(
-      before.judgments,
-      @judgments,
-      before.batch(),
+      before.search.judgments,
+      @search.judgments,
+      before.search.batch(),
       exchange.replies,
       @layout.code,
     )
@@ -397,58 +392,56 @@ fn ask<E>(request: [u8], ask_all: fn([u8]) -> List<List<u8>> fails E) -> Exchang
   Exchange { request_size: request.size, replies: ask_all(request) }
 }
 
-// The running count of traffic, as a report would give it. It's cheap, so use it to keep to a cap.
-pub fn Auditor.bytes_exchanged(self) -> Int { @found.bytes_exchanged }
+// The claims above are written in terms of these definitions.
 
-// Whether the site has been left out, so that it's to be sent nothing.
-pub fn Auditor.is_absent(self, site: Size) -> Bool {
-  require site < @layout.code.sites()
-
-  @remaining.is_absent[site]
+// Whether there's one reply for each site, which is its reply to the request, or is empty if it's
+// absent.
+internal spec fn Auditor.accepts(self, request: [u8], replies: [List<u8>]) -> Bool {
+  replies.size == @layout.code.sites() and every site, reply in replies {
+    wire.belongs_at(site, @remaining.is_absent[site], request, @search.batch().size, reply)
+  }
 }
 
-// Returns what's been found so far, with each list in order of block or site. It costs more as more
-// is listed, so watch the traffic with bytes_exchanged instead.
-pub fn Auditor.report(self) -> Report {
-  claim result.is_sorted() and result.has_same_entries(@found)
-  claim evidence.has_findings_of(result, @judgments)
-  claim evidence.accounts_for_blocks(result, @judgments, @scope)
-  claim evidence.shows_disagreements(result, @judgments, @layout.code)
-  claim evidence.justify_the_unsteady(@judgments, result)
-  claim names_the_sites(result, @layout.code, @remaining.is_absent)
-  claim @layout.are_skipped_by(@scope, result.skipped)
-
-  // An audit that saw a disagreement is never clean, and the rest don't agree.
-  claim if evidence.any_disagreed(@judgments, @layout.code) {
-    not result.is_clean()
-      and not result.rest_agree()
-      and not result.is_clean_in_range()
-      and not result.rest_agree_in_range()
+// Whether the reply in this site's place is bad, or is the first that's missing or extra.
+internal spec fn Auditor.finds_fault_at(
+  self,
+  site: Size,
+  request: [u8],
+  replies: [List<u8>],
+) -> Bool {
+  places = min(replies.size, @layout.code.sites())
+  if site >= places {
+    return site == places and replies.size != @layout.code.sites()
   }
 
-  // An audit that judged any range without a site is never clean, and names that site.
-  claim every judgment in @judgments {
-    every site, stamp in judgment.stamps {
-      if stamp is none {
-        result.absent.has(site) and not result.is_clean() and not result.is_clean_in_range()
-      }
-    }
-  }
+  not wire.belongs_at(
+    site,
+    @remaining.is_absent[site],
+    request,
+    @search.batch().size,
+    replies[site],
+  )
+}
 
-  var sorted = copy @found
-  sorted.sort()
-  sorted.unsteady = @unexplained.unsteady(@found.unfinished)
-  sorted.skipped = @layout.outside(@scope)
-  sorted.absent = @remaining.absent()
-  sorted.unchecked = @remaining.unchecked()
-  proof evidence.tracking_gives_the_unsteady(@unexplained, @found, sorted, @judgments, @layout.code)
-  sorted
+internal spec fn Auditor.has_settings_of(self, other: Auditor) -> Bool {
+  @layout == other.layout
+    and @search.scope == other.search.scope
+    and @challenge == other.challenge
+    and identical(@remaining, other.remaining)
+}
+
+// Whether the report has its findings, its pending ranges and its counts, in any order.
+internal spec fn Auditor.has_entries_of(self, taken: Report) -> Bool {
+  taken.findings().has_same_entries(@search.findings)
+    and is_permutation(taken.unfinished, @search.pending)
+    and taken.bytes_exchanged == @byte_count
+    and taken.rounds == @round_count
 }
 
 // Whether this request has the auditor's challenge, and asks for the bytes of its next ranges.
 internal spec fn Auditor.is_asked_by(self, request: [u8]) -> Bool {
-  (every blocks in @batch() { blocks.end <= @layout.block_count() })
-    and wire.is_request(request, @challenge, @batch().map(blocks => @layout.span_of(blocks)))
+  (every blocks in @search.batch() { blocks.end <= @layout.block_count() })
+    and wire.is_request(request, @challenge, @search.batch().map(blocks => @layout.span_of(blocks)))
 }
 
 // Whether this is a request, and each byte that it asks for is in the shard and in the scope.
@@ -481,20 +474,20 @@ internal spec fn is_outcome(
     and audited.are_skipped_by(scope, finished.skipped)
     and any auditor: Auditor {
       auditor.layout == audited
-        and auditor.scope == scope
+        and auditor.search.scope == scope
         and auditor.challenge == challenge
         and auditor.remaining.is_absent == is_absent
-        and auditor.refused_bytes == 0
-        and finished.has_same_entries(auditor.found)
-        and evidence.shows_disagreements(finished, auditor.judgments, audited.code)
-        and evidence.justify_the_unsteady(auditor.judgments, finished)
+        and auditor.accepted_bytes == auditor.byte_count
+        and auditor.has_entries_of(finished)
+        and evidence.shows_disagreements(finished, auditor.search.judgments, audited.code)
+        and evidence.justify_the_unsteady(auditor.search.judgments, finished)
         and auditor.has_only_answers()
     }
 }
 
 // Whether each of its judgments is by the replies to a request that was sent.
 internal spec fn Auditor.has_only_answers(self) -> Bool {
-  every judgment in @judgments {
+  every judgment in @search.judgments {
     any ask(request) returned exchange {
       evidence.is_answer(judgment, @layout, @challenge, request, exchange.replies)
     }

@@ -55,7 +55,9 @@ pub fn audit_of(
   // Every reply was true, so every judgment that was read from one is.
   prove every auditor: Auditor {
     if auditor.layout == cluster.layout and auditor.has_only_answers() {
-      every judgment in auditor.judgments { is_truthful(judgment, cluster, auditor.challenge) }
+      every judgment in auditor.search.judgments {
+        is_truthful(judgment, cluster, auditor.challenge)
+      }
     }
   }
 

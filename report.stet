@@ -1,9 +1,8 @@
 // What an audit has found.
 
+import ./findings { Findings }
 import ./layout { Blocks }
-import ./verdict {
-  Generation, Stamp, Verdict, absence_from_stamps, first_generation, generation_in,
-}
+import ./verdict { Generation, Stamp, Verdict }
 
 // The equations single out this site's copy of the block. That only holds while the block is still
 // at this generation, which is what responder.generation_of gives for the block's span.
@@ -86,47 +85,10 @@ pub fn Report.rest_agree_in_range(self) -> Bool {
     and @unfinished.is_empty()
 }
 
-// Counts a request that went to each of this many sites, and whatever came back.
-internal fn Report.count_round(edit self, sites: Int, request: [u8], replies: [List<u8>]) {
-  @rounds += 1
-  @bytes_exchanged += sites * request.size + replies.sum(reply => reply.size)
-}
-
-// Records the verdict on some blocks. A verdict on several is never a finding, since different
-// sites may be at fault in different blocks, so their halves are left to be checked.
-internal fn Report.record(edit self, blocks: Blocks, verdict: Verdict, stamps: [Stamp?]) {
-  proved require absence_from_stamps(stamps).has(false)
-  claim @is_after(old self, blocks, verdict, stamps)
-
-  // Halving drops no block, and nothing that was found earlier is forgotten.
-  claim every block: Size {
-    @lists(block) == ((old self).lists(block) or (verdict is not :consistent and blocks.has(block)))
-  }
-
-  claim every repair in @repairs {
-    (old @repairs).has(repair)
-      or (verdict == :culprit(repair.site) and blocks.first == repair.block == blocks.end - 1)
-  }
-
-  block = blocks.first
-  match verdict {
-    :consistent => {}
-    _ if blocks.count() > 1 => {
-      middle = blocks.first + blocks.count() / 2
-      @unfinished.push(Blocks { first: blocks.first, end: middle })
-      @unfinished.push(Blocks { first: middle, end: blocks.end })
-    }
-    :culprit(site) => @repairs.push(Repair { block, site, generation: first_generation(stamps) })
-    :inconsistent => @inconsistent.push(block)
-    :mixed_generations => {
-      generations = stamps.map(stamp => stamp?.generation)
-      @mixed_generations.push(MixedBlock { block, generations })
-    }
-  }
-}
-
 internal fn Report.sort(edit self) {
-  claim @is_sorted() and @has_same_entries(old self)
+  claim @is_sorted() and @findings().has_same_entries((old self).findings())
+  claim is_permutation(@unfinished, old @unfinished)
+  claim @bytes_exchanged == old @bytes_exchanged and @rounds == old @rounds
 
   @repairs.sort_by(repair => repair.block)
   @inconsistent.sort()
@@ -137,10 +99,7 @@ internal fn Report.sort(edit self) {
 // An unsteady range doesn't count, since each of its blocks agreed when it was last read. Nor does
 // a skipped one, which is no part of the audit.
 pub spec fn Report.lists(self, block: Int) -> Bool {
-  (any repair in @repairs { repair.block == block })
-    or @inconsistent.has(block)
-    or (any mixed in @mixed_generations { mixed.block == block })
-    or any blocks in @unfinished { blocks.has(block) }
+  @findings().has(block) or any blocks in @unfinished { blocks.has(block) }
 }
 
 pub spec fn Report.lists_nothing(self) -> Bool {
@@ -148,16 +107,13 @@ pub spec fn Report.lists_nothing(self) -> Bool {
 }
 
 pub spec fn Report.lists_within(self, range: Blocks) -> Bool {
-  @has_finding_in(range)
+  @findings().has_any_in(range)
     or (any entry in @unsteady { range.contains(entry.blocks) })
     or any blocks in @unfinished { range.contains(blocks) }
 }
 
-// Whether one of these blocks is to be repaired, inconsistent or at mixed generations.
-internal spec fn Report.has_finding_in(self, range: Blocks) -> Bool {
-  (any repair in @repairs { range.has(repair.block) })
-    or (any block in @inconsistent { range.has(block) })
-    or any mixed in @mixed_generations { range.has(mixed.block) }
+internal spec fn Report.findings(self) -> Findings {
+  Findings { repairs: @repairs, inconsistent: @inconsistent, mixed_generations: @mixed_generations }
 }
 
 // Whether the verdict is a disagreement in several blocks, and this has those blocks and its site.
@@ -179,45 +135,6 @@ internal spec fn are_in_order(unsteady: [Unsteady]) -> Bool {
   }
 }
 
-// Whether this is the earlier report with one more verdict, in the list that's meant for it.
-internal spec fn Report.is_after(
-  self,
-  earlier: Report,
-  blocks: Blocks,
-  verdict: Verdict,
-  stamps: [Stamp?],
-) -> Bool {
-  block = blocks.first
-  is_one = blocks.end == block + 1
-  @repairs
-      == earlier.repairs
-        + (if is_one and verdict is :culprit(site) {
-          [Repair { block, site, generation: generation_in(stamps) }]
-        } else {
-          []
-        })
-    and @inconsistent
-      == earlier.inconsistent + (if is_one and verdict is :inconsistent { [block] } else { [] })
-    and (if is_one and verdict is :mixed_generations {
-      @mixed_generations.last() is some(mixed)
-        and mixed.is_from(block, stamps)
-        and @mixed_generations == earlier.mixed_generations + [mixed]
-    } else {
-      @mixed_generations == earlier.mixed_generations
-    })
-    and @unfinished
-      == earlier.unfinished + (if is_one or verdict is :consistent { [] } else { halves(blocks) })
-    and @bytes_exchanged == earlier.bytes_exchanged
-    and @rounds == earlier.rounds
-}
-
-internal spec fn halves(blocks: Blocks) -> [Blocks] {
-  require blocks.first + 1 < blocks.end
-
-  middle = (blocks.first + blocks.end) / 2
-  [Blocks { first: blocks.first, end: middle }, Blocks { first: middle, end: blocks.end }]
-}
-
 pub spec fn Report.is_sorted(self) -> Bool {
   (every at in 1..@repairs.size { @repairs[at - 1].block <= @repairs[at].block })
     and (every at in 1..@inconsistent.size { @inconsistent[at - 1] <= @inconsistent[at] })
@@ -225,15 +142,4 @@ pub spec fn Report.is_sorted(self) -> Bool {
       @mixed_generations[at - 1].block <= @mixed_generations[at].block
     })
     and every at in 1..@unfinished.size { @unfinished[at - 1].first <= @unfinished[at].first }
-}
-
-// It leaves out the unsteady and skipped ranges and the lists of sites, which an Auditor keeps
-// elsewhere.
-internal spec fn Report.has_same_entries(self, other: Report) -> Bool {
-  is_permutation(@repairs, other.repairs)
-    and is_permutation(@inconsistent, other.inconsistent)
-    and is_permutation(@mixed_generations, other.mixed_generations)
-    and is_permutation(@unfinished, other.unfinished)
-    and @bytes_exchanged == other.bytes_exchanged
-    and @rounds == other.rounds
 }

@@ -2,7 +2,6 @@
 
 import ./evidence { Judgment }
 import ./layout { Blocks }
-import ./report { Report }
 
 // How many times this many blocks can be halved, which is their logarithm, rounded up.
 pub spec fn depth(blocks: Int) -> Int {
@@ -47,24 +46,26 @@ proof fn fewer_blocks_are_no_deeper(fewer: Int, more: Int) {
   if more > 1 { fewer_blocks_are_no_deeper((fewer + 1) / 2, (more + 1) / 2) }
 }
 
-// `waiting` is the rest of the round's ranges, which aren't in the report just then.
+// `waiting` is the rest of the round's ranges, which aren't on the stack just then.
 pub proof fn recording_keeps_to_halving(
-  before: Report,
-  after: Report,
   judgments: [Judgment],
   judgment: Judgment,
+  pending: [Blocks],
   waiting: [Blocks],
   block_count: Int,
 ) {
-  require evidence.records(before, after, judgment)
-  require come_from_halving(judgments, before.unfinished + [judgment.blocks] + waiting, block_count)
-  claim come_from_halving(judgments + [judgment], after.unfinished + waiting, block_count)
+  require come_from_halving(judgments, pending + [judgment.blocks] + waiting, block_count)
+  claim come_from_halving(
+    judgments + [judgment],
+    pending + judgment.halves_left() + waiting,
+    block_count,
+  )
 
   count = judgment.blocks.count()
   fewer_blocks_are_no_deeper(count / 2, (count + 1) / 2)
   prove every block: Size {
-    most_halvings(block, judgments + [judgment], after.unfinished + waiting)
-      <= most_halvings(block, judgments, before.unfinished + [judgment.blocks] + waiting)
+    most_halvings(block, judgments + [judgment], pending + judgment.halves_left() + waiting)
+      <= most_halvings(block, judgments, pending + [judgment.blocks] + waiting)
   }
 }
 

@@ -213,6 +213,23 @@ pub spec fn has_stamps(reply: [u8], stamps: [Stamp]) -> Bool {
     and every index, stamp in stamps { stamp_in(reply, index) == stamp }
 }
 
+// Whether each present site has the `count` stamps that are in its reply, and an absent one has
+// neither stamps nor a reply.
+pub spec fn are_stamps_in(
+  replies: [List<u8>],
+  is_absent: [Bool],
+  count: Int,
+  stamps_by_site: [List<Stamp>],
+) -> Bool {
+  stamps_by_site.size == replies.size == is_absent.size and every site, stamps in stamps_by_site {
+    if is_absent[site] {
+      stamps.is_empty() and replies[site].is_empty()
+    } else {
+      stamps.size == count and has_stamps(replies[site], stamps)
+    }
+  }
+}
+
 pub spec fn stamp_in(reply: [u8], index: Int) -> Stamp {
   opaque
 

@@ -1,51 +1,59 @@
-// Recording a verdict keeps a report in step with its judgments.
+// Recording a verdict keeps the findings in step with its judgments.
 
 part of evidence
 
-pub spec fn records(before: Report, after: Report, judgment: Judgment) -> Bool {
-  after.is_after(before, judgment.blocks, judgment.verdict, judgment.stamps)
-}
-
 pub proof fn recording_keeps_the_findings(
-  before: Report,
-  after: Report,
+  before: Findings,
+  after: Findings,
   judgments: [Judgment],
   judgment: Judgment,
 ) {
-  require records(before, after, judgment), has_findings_of(before, judgments)
-  claim has_findings_of(after, judgments + [judgment])
+  require records(before, after, judgment), are_findings_of(before, judgments)
+  claim are_findings_of(after, judgments + [judgment])
 }
 
 pub proof fn recording_accounts_for_its_blocks(
-  before: Report,
-  after: Report,
+  before: Findings,
+  after: Findings,
   judgments: [Judgment],
   judgment: Judgment,
+  pending: [Blocks],
+  waiting: [Blocks],
+  block: Size,
 ) {
   require records(before, after, judgment)
-  claim every block: Size {
-    times_accounted_for(block, after, judgments + [judgment])
-      == times_accounted_for(block, before, judgments)
-        + if judgment.blocks.has(block) { 1 } else { 0 }
-  }
+  claim times_accounted_for(
+    block,
+    after,
+    pending + judgment.halves_left() + waiting,
+    judgments + [judgment],
+  )
+    == times_accounted_for(block, before, pending + waiting, judgments)
+      + if judgment.blocks.has(block) { 1 } else { 0 }
 }
 
 // The judgment's blocks were waiting, so no finding and no other open range has any of them.
 pub proof fn recording_keeps_track(
-  before: Report,
-  after: Report,
+  before: Findings,
+  after: Findings,
   earlier: Unexplained,
   later: Unexplained,
   judgments: [Judgment],
   judgment: Judgment,
+  pending: [Blocks],
   waiting: [Blocks],
 ) {
   require records(before, after, judgment),
     later.is_after(earlier, judgment.blocks, judgment.verdict)
-  require are_tracked(earlier, before, judgments, before.unfinished + [judgment.blocks] + waiting)
-  require not before.has_finding_in(judgment.blocks)
-  require every blocks in before.unfinished + waiting { not blocks.overlaps(judgment.blocks) }
-  claim are_tracked(later, after, judgments + [judgment], after.unfinished + waiting)
+  require are_tracked(earlier, before, judgments, pending + [judgment.blocks] + waiting)
+  require not before.has_any_in(judgment.blocks)
+  require every blocks in pending + waiting { not blocks.overlaps(judgment.blocks) }
+  claim are_tracked(
+    later,
+    after,
+    judgments + [judgment],
+    pending + judgment.halves_left() + waiting,
+  )
 
   site: Size? = if judgment.verdict is :culprit(blamed) { blamed } else { none }
   prove if judgment.verdict is :culprit(_) | :inconsistent {
@@ -57,26 +65,31 @@ pub proof fn recording_keeps_track(
     if is_followed_up(blocks, earlier, before) { is_followed_up(blocks, later, after) }
   }
 
-  prove every blocks in after.unfinished + waiting { later.nests(blocks) }
+  prove every blocks in pending + judgment.halves_left() + waiting { later.nests(blocks) }
 }
 
 pub proof fn tracking_gives_the_unsteady(
   unexplained: Unexplained,
-  found: Report,
-  sorted: Report,
+  found: Findings,
+  pending: [Blocks],
+  taken: Report,
   judgments: [Judgment],
   code: ErasureCode,
 ) {
-  require are_tracked(unexplained, found, judgments, found.unfinished), are_fair(judgments, code)
-  require sorted.has_same_entries(found), report.are_in_order(sorted.unsteady)
+  require are_tracked(unexplained, found, judgments, pending), are_fair(judgments, code)
+  require taken.findings().has_same_entries(found), is_permutation(taken.unfinished, pending)
+  require report.are_in_order(taken.unsteady)
   require every range: Unsteady {
-    sorted.unsteady.has(range)
-      == (unexplained.has(range)
-        and every blocks in found.unfinished { not range.blocks.contains(blocks) })
+    taken.unsteady.has(range)
+      == (unexplained.has(range) and every blocks in pending { not range.blocks.contains(blocks) })
   }
 
-  claim shows_disagreements(sorted, judgments, code)
-  claim justify_the_unsteady(judgments, sorted)
+  claim shows_disagreements(taken, judgments, code)
+  claim justify_the_unsteady(judgments, taken)
+
+  prove every blocks: Blocks {
+    taken.findings().has_any_in(blocks) == found.has_any_in(blocks)
+  }
 }
 
 pub proof fn a_round_judges_every_disagreement(

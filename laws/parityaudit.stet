@@ -2,90 +2,22 @@
 
 part of parityaudit
 
-// Auditor's claims, partway through a round, when some ranges are waiting and aren't in the report.
-spec fn is_in_step(
-  found: Report,
-  judgments: [Judgment],
-  waiting: [Blocks],
-  layout: Layout,
-  scope: Scope,
-) -> Bool {
-  opaque
-
-  evidence.are_fair(judgments, layout.code)
-    and evidence.are_in_scope(judgments, scope)
-    and evidence.has_findings_of(found, judgments)
-    and traffic.come_from_halving(judgments, found.unfinished + waiting, scope.count())
-    and every block: Size {
-      evidence.times_accounted_for(block, found, judgments)
-          + waiting.count(blocks => blocks.has(block))
-        == if scope.has(block) { 1 } else { 0 }
-    }
-}
-
-proof fn recording_keeps_in_step(
-  before: Report,
-  after: Report,
-  judgments: [Judgment],
-  judgment: Judgment,
-  waiting: [Blocks],
-  layout: Layout,
-  scope: Scope,
-) {
-  require is_in_step(before, judgments, waiting, layout, scope), waiting.first() == judgment.blocks
-  require verdict.is_due(layout.code, judgment.stamps, judgment.verdict),
-    evidence.records(before, after, judgment)
-  claim is_in_step(after, judgments + [judgment], waiting[1..], layout, scope)
-
-  evidence.recording_keeps_the_findings(before, after, judgments, judgment)
-  evidence.recording_accounts_for_its_blocks(before, after, judgments, judgment)
-  traffic.recording_keeps_to_halving(
-    before,
-    after,
-    judgments,
-    judgment,
-    waiting[1..],
-    scope.count(),
-  )
-
-  // The prover can find this step, but only by a long search.
-  prove every block: Size {
-    waiting.count(blocks => blocks.has(block))
-      == waiting[1..].count(blocks => blocks.has(block))
-        + if judgment.blocks.has(block) { 1 } else { 0 }
-  }
-}
-
-proof fn a_waiting_range_stands_apart(
-  found: Report,
-  judgments: [Judgment],
-  waiting: [Blocks],
-  layout: Layout,
-  scope: Scope,
-) {
-  require is_in_step(found, judgments, waiting, layout, scope), waiting.size > 0
-  claim not found.has_finding_in(waiting[0])
-  claim every blocks in found.unfinished + waiting[1..] { not blocks.overlaps(waiting[0]) }
-
-  prove every block: Size {
-    if waiting[0].has(block) {
-      evidence.times_accounted_for(block, found, judgments) == 0
-        and waiting[1..].count(blocks => blocks.has(block)) == 0
-    }
-  }
-
-  // Two ranges that overlap both have the later of their first blocks.
-  prove every blocks in found.unfinished + waiting[1..] { not blocks.overlaps(waiting[0]) } by {
-    block = max(blocks.first, waiting[0].first)
-    prove if waiting[0].has(block) { evidence.times_accounted_for(block, found, judgments) == 0 }
-  }
-}
-
 proof fn a_round_adds_answers(before: Auditor, after: Auditor, request: [u8], replies: [List<u8>]) {
   require before.is_asked_by(request),
-    evidence.add_round(before.judgments, after.judgments, before.batch(), replies)
-  claim every at in before.judgments.size..after.judgments.size {
-    evidence.is_answer(after.judgments[at], before.layout, before.challenge, request, replies)
+    evidence.add_round(
+      before.search.judgments,
+      after.search.judgments,
+      before.search.batch(),
+      replies,
+    )
+  claim every at in before.search.judgments.size..after.search.judgments.size {
+    evidence.is_answer(
+      after.search.judgments[at],
+      before.layout,
+      before.challenge,
+      request,
+      replies,
+    )
   }
 }
 
@@ -101,4 +33,11 @@ proof fn a_good_round_is_counted(is_absent: [Bool], spans: Int, exchange: Exchan
       + exchange.replies.sum(reply => reply.size)
 
   wire.good_replies_add_up(is_absent, spans, exchange.replies)
+}
+
+// A round adds no more to the traffic than its ranges would in a round each.
+proof fn a_round_costs_little(present: Int, sites: Int, judged: Int, spans: Int) {
+  require 0 <= present <= sites, spans >= 1
+  claim wire.exchange_size(1) * sites * judged + present * wire.exchange_size(spans)
+    <= wire.exchange_size(1) * sites * (judged + spans)
 }

@@ -24,13 +24,13 @@ spec fn has_audited(
   report: Report,
 ) -> Bool {
   auditor.layout == cluster.layout
-    and auditor.scope == scope
+    and auditor.search.scope == scope
     and auditor.challenge == challenge
-    and auditor.refused_bytes == 0
+    and auditor.accepted_bytes == auditor.byte_count
     and report.unfinished.is_empty()
-    and report.has_same_entries(auditor.found)
-    and evidence.justify_the_unsteady(auditor.judgments, report)
-    and every judgment in auditor.judgments { is_truthful(judgment, cluster, challenge) }
+    and auditor.has_entries_of(report)
+    and evidence.justify_the_unsteady(auditor.search.judgments, report)
+    and every judgment in auditor.search.judgments { is_truthful(judgment, cluster, challenge) }
 }
 
 // The replies are well formed, and any judgment that's read from them is truthful. If every site is
@@ -249,7 +249,7 @@ proof fn findings_are_true(
   require has_audited(auditor, cluster, scope, challenge, report)
   claim raises_no_false_alarm(report, cluster)
 
-  prove every judgment in auditor.judgments { is_true_of_its_block(judgment, cluster) } by {
+  prove every judgment in auditor.search.judgments { is_true_of_its_block(judgment, cluster) } by {
     a_verdict_on_a_block_is_true(judgment, cluster, challenge)
   }
 }
@@ -310,7 +310,7 @@ proof fn repairs_blame_no_bystander(
   require has_audited(auditor, cluster, scope, challenge, report)
   claim blames_no_bystander(report, cluster)
 
-  prove every judgment in auditor.judgments {
+  prove every judgment in auditor.search.judgments {
     every mended: Cluster {
       every site in 0..cluster.layout.code.sites() {
         if judgment.blocks.count() == 1
@@ -344,7 +344,7 @@ proof fn unlisted_blocks_were_cleared(
   require has_audited(auditor, cluster, scope, challenge, report)
   claim clears_only_by_signatures(report, cluster, scope, challenge)
 
-  prove every judgment in auditor.judgments {
+  prove every judgment in auditor.search.judgments {
     if judgment.verdict is :consistent { signatures_agree(cluster, challenge, judgment.blocks) }
   } by {
     a_clearing_verdict_is_true(judgment, cluster, challenge)
@@ -353,10 +353,14 @@ proof fn unlisted_blocks_were_cleared(
   prove every block in 0..cluster.layout.block_count() {
     not scope.has(block)
       or report.lists(block)
-      or any judgment in auditor.judgments { judgment.clears(block) }
+      or any judgment in auditor.search.judgments { judgment.clears(block) }
   } by {
-    prove evidence.times_accounted_for(block, report, auditor.judgments)
-      == if scope.has(block) { 1 } else { 0 }
+    prove evidence.times_accounted_for(
+      block,
+      report.findings(),
+      report.unfinished,
+      auditor.search.judgments,
+    ) == if scope.has(block) { 1 } else { 0 }
   }
 }
 
@@ -389,13 +393,18 @@ proof fn only_unsound_blocks_cost_bytes(
   claim exchanges_little(report, cluster, scope)
 
   unsound = unsound_blocks(cluster, scope)
-  prove every judgment in auditor.judgments {
+  prove every judgment in auditor.search.judgments {
     judgment.verdict is :consistent or traffic.has_any(judgment.blocks, unsound)
   } by {
     sound_blocks_are_consistent(judgment, cluster, scope, challenge)
   }
 
-  traffic.few_ranges_are_judged(auditor.judgments, auditor.found.unfinished, scope.count(), unsound)
+  traffic.few_ranges_are_judged(
+    auditor.search.judgments,
+    auditor.search.pending + auditor.search.in_hand,
+    scope.count(),
+    unsound,
+  )
 }
 
 spec fn is_true_and_fair(judgment: Judgment, cluster: Cluster, challenge: Challenge) -> Bool {
