@@ -2,19 +2,6 @@
 
 part of proved
 
-// The judgment's stamps are the true ones for its blocks.
-spec fn is_truthful(judgment: Judgment, cluster: Cluster, challenge: Challenge) -> Bool {
-  opaque
-
-  judgment.blocks.end <= cluster.layout.block_count()
-    and absence_from_stamps(judgment.stamps) == cluster.is_down()
-    and every site, given in judgment.stamps {
-      if given is some(stamp) {
-        cluster.is_honest_stamp(site, challenge, cluster.layout.span_of(judgment.blocks), stamp)
-      }
-    }
-}
-
 // The report is this auditor's, which has only been given true stamps.
 spec fn has_audited(
   auditor: Auditor,
@@ -82,7 +69,9 @@ fn audit_by_true_replies(cluster: Cluster, seed: u64, absent: [Size], range: Blo
 fn ask_sites(cluster: Cluster, request: [u8]) -> List<List<u8>> {
   claim if succeeds { are_truthful(cluster, request, result) }
 
-  claim if cluster.can_answer(request) { succeeds }
+  claim every scope: Scope {
+    if parityaudit.asks_only_for_bytes_in(scope, cluster.layout, request) { succeeds }
+  }
 
   cluster.ask_all(request)
 }
@@ -399,17 +388,14 @@ proof fn only_unsound_blocks_cost_bytes(
     sound_blocks_are_consistent(judgment, cluster, scope, challenge)
   }
 
+  prove report.bytes_exchanged
+    <= wire.exchange_size(1) * cluster.layout.code.sites() * auditor.search.judgments.size
   traffic.few_ranges_are_judged(
     auditor.search.judgments,
     auditor.search.pending + auditor.search.in_hand,
     scope.count(),
     unsound,
   )
-}
-
-spec fn is_true_and_fair(judgment: Judgment, cluster: Cluster, challenge: Challenge) -> Bool {
-  is_truthful(judgment, cluster, challenge)
-    and verdict.is_due(cluster.layout.code, judgment.stamps, judgment.verdict)
 }
 
 proof fn findings_are_by_their_own_blocks(
@@ -460,4 +446,17 @@ proof fn no_site_is_named_unless_absent(report: Report, code: ErasureCode, absen
   claim if absent.is_empty() { report.absent.is_empty() and report.unchecked.is_empty() }
 
   prove if report.absent.first() is some(site) { equations.absence_at_start(absent, code)[site] }
+}
+
+// A range has just one list of true stamps, and so just one verdict that's due.
+proof fn a_range_has_one_true_judgment(cluster: Cluster, challenge: Challenge) {
+  claim every a: Judgment {
+    every b: Judgment {
+      if is_true_and_fair(a, cluster, challenge)
+          and is_true_and_fair(b, cluster, challenge)
+          and a.blocks == b.blocks {
+        a == b
+      }
+    }
+  }
 }
