@@ -1,51 +1,96 @@
 # parityaudit
 
-A Stet package that checks whether distant data and parity shards still agree, without moving them.
-Each site reduces a range of its shard to an 8-byte algebraic signature, which obeys the same parity
-equations as the data. The auditor compares those, halves any range that disagrees until it's one
-block, and returns a repair list and the bytes that were exchanged.
+This Stet package checks that data which is spread over several distant places is still intact,
+without moving it. If it isn't, the package says which part is bad and, where it can, at which place.
+A hospital network's recovery site could use it to confirm that 1.6 GB of stored data is sound by
+exchanging 270 bytes.
 
-Add it to a program with `stet add DIR hospital/parityaudit`, where DIR is this folder.
+It's for data that's stored like this:
+- The data is cut into pieces of equal size, called **shards**. Each is kept at its own **site**, such
+  as a server in another building.
+- Some more sites each keep a **parity** shard, which is worked out from the data shards as in RAID,
+  so that a lost shard can be rebuilt. The **code** says how. It gives one equation for each parity,
+  which the sites' bytes should satisfy at every offset.
+- Writes are numbered, and may reach one site later than another. The **generation** of some bytes
+  says which writes they come from. Bytes at different generations can fail the equations without
+  being damaged, so they aren't compared.
+
+In an **audit,** your program is the **auditor.** It asks each site for the generation of its shard and
+for its **signature,** an 8-byte checksum that obeys the same equations as the bytes do. Each such
+exchange is a **round.** If the generations differ or an equation fails, the auditor asks about each
+half, and so on until it's down to one **block,** which is 4,096 bytes unless you choose another size.
+You get a report of the blocks to repair, and of the bytes that were exchanged.
+
+[What's proved, and what's only tested](#whats-proved-and-whats-only-tested) says what you can rely on.
+
+## Run your first audit
+Make a new project, and add the package to it. In place of `../parityaudit`, give the path from the new
+project to this folder.
+
+```sh
+stet new app tool empty
+cd app
+stet add ../parityaudit hospital/parityaudit
+```
+
+Replace src/main.stet with this program. Its `Cluster` simulates the sites in memory, so you need no
+network and no data of your own.
 
 ```stet
 import hospital/parityaudit { ErasureCode, Layout }
 import hospital/parityaudit/simulation { Cluster }
 
 fn main() {
-  // Four data sites and two parity sites, each with 1 MiB of made-up bytes.
+  // Four data sites and two parity sites, each with 1 MiB of made-up bytes. A Cauchy code is a good
+  // choice for new shards.
   layout = Layout { code: ErasureCode.cauchy(4, 2), shard_size: 1 << 20, block_size: 4096 }
   var cluster = Cluster(layout, seed: 1)
   cluster.damage(site: 2, offset: 500_000)
 
   seed = Random.bytes(8).load_le64(0)  // Use a new one for each audit.
   report = parityaudit.audit(layout, seed, request => cluster.ask_all(request))
-  for repair in report.repairs { Console.print("repair block {repair.block} at site {repair.site}") }
+  for repair in report.repairs {
+    Console.print("repair block {repair.block} at site {repair.site}")
+  }
+
   Console.print("clean: {report.is_clean()}, bytes exchanged: {report.bytes_exchanged}")
 }
+```
+
+Then run it:
+
+```sh
+stet run
 ```
 ```text
 repair block 122 at site 2
 clean: false, bytes exchanged: 3966
 ```
 
-The demo tells a longer story: `stet build demo/main.stet -o tmp/demo && tmp/demo`.
+The program flipped one bit at site 2, in byte 500,000. The audit traced that to its block and its
+site, and exchanged 3,966 bytes to check 6 MiB. The seed chooses how the signatures are worked out, so
+a new one keeps the same damage from hiding twice. To audit your own shards, see
+[Real sites](#real-sites).
+
+The demo tells a longer story. In this folder, run `stet build demo/main.stet -o tmp/demo && tmp/demo`.
 
 ## The report
-Ask `is_clean()`, since an empty repair list doesn't mean that all is well. If you left a site out,
-it's never clean, so ask `rest_agree()`. That's true just when no site is unchecked, and no block or
-range is listed or skipped. Both speak for the whole shard, so if you audited just part of it, ask
-`is_clean_in_range()` or `rest_agree_in_range()`.
+Ask `is_clean()`, since an empty repair list doesn't mean that all is well. You can leave a site out
+of an audit, and it's then *absent,* while the others are *present.* Such a report is never clean, so
+ask `rest_agree()`. That's true just when no site is unchecked, and no block or range is listed or
+skipped. Both speak for the whole shard, so if you audited just part of it, ask `is_clean_in_range()`
+or `rest_agree_in_range()`.
 
 | Field | What's in it |
 |-|-|
 | `repairs` | A block, the site that the equations single out, and the block's generation |
-| `inconsistent` | Blocks that disagree, with no culprit named |
+| `inconsistent` | Blocks that disagree, with no site named as the culprit |
 | `mixed_generations` | Blocks that weren't compared, since a write hadn't reached every present site, each with the `generations` that the sites gave for it. An absent site's is none |
 | `unsteady` | Ranges that disagreed and have nothing else listed within them, each with the site that the equations singled out in that read, if any |
 | `unfinished` | Ranges that are left, if you stopped early |
 | `skipped` | The blocks before and after the range that you gave, if there are any |
 | `absent` | The sites that you left out |
-| `unchecked` | Present sites that are in no remaining equation, so that nothing could show their damage |
+| `unchecked` | Present sites whose damage nothing could show, since no equation that [remains](#leaving-a-site-out) has them in it |
 | `bytes_exchanged`, `rounds` | Each request once for each present site, and all the replies, without your transport's framing |
 
 A report covers each shard's first `shard_size` bytes. What a disk holds after those is no part of
@@ -58,11 +103,13 @@ isn't a repair, so don't rewrite anything on its word. Audit again with a new se
 a repair or a write that explains it, also check the named site's disk, or every site's if none is
 named, and replace a disk that keeps turning up.
 
-A misread can go unlisted when something else is listed in the same range. So audit again once you've
-dealt with what's listed.
+A misread can go unlisted when something else is listed in the same range, and a block at mixed
+generations can hide damage. So audit again once you've dealt with what's listed. A misread of a single
+block can't be told from damage, so in an audit of just one block, one misread is listed as a repair.
 
-One parity site can find a bad block but can't name a culprit. Two or more can. With m parities in a
-Cauchy code, fewer than m damaged sites in one block aren't mistaken for another site, but m can be.
+One parity site can find a bad block but can't name the site at fault. Two or more can. With m
+parities in a Cauchy code, fewer than m damaged sites in one block aren't mistaken for another site,
+but m can be.
 
 **If nearly every block is listed, check which shard each site has, and the code's rows, before you
 rewrite anything.** The equations can't tell a mix-up from damage. With the RAID 6 rows
@@ -241,97 +288,122 @@ chance that it misses any other change in a range of n bytes is at most about n 
 facts come from the algebra, and aren't machine-checked. It finds accidents, and is no defense
 against a site that lies.
 
-## What's proved, and what's tested
-**Proved of the report that you get,** from `audit` or from an `Auditor` at any point, whatever the
-sites reply (parityaudit.stet):
+## What's proved, and what's only tested
+These are the main promises, and each is proved:
+
+1. **Shards that agree raise no alarm.** If the sites have the same writes and their bytes satisfy the
+   equations, the audit lists nothing.
+2. **A late or lost write gets nobody blamed,** as long as it leaves the block's generations
+   different. Signatures from different generations are never compared.
+3. **A site is blamed only when the equations single it out.** If just one site is damaged in a block,
+   no other is blamed for it. If several are, a healthy site can be.
+4. **Nothing doubtful is called clean.** A report is never clean if the audit saw a disagreement, left
+   a site out, skipped a block or stopped early.
+5. **The traffic is tiny, and is counted truthfully.** If d of the n audited blocks disagree or are at
+   mixed generations, an audit exchanges at most 45 + 90 × d × ⌈log2 n⌉ bytes for each site in the
+   code.
+6. **No reply can crash your program or keep an audit going.** It would take 2^63 bytes of traffic, or
+   2^48 ranges that disagree, to make `receive` panic. The rounds of `audit` end if your link's
+   calls do.
+
+**That damage is found is only tested.** A signature is very likely to change when its bytes do, but it
+isn't certain to.
+
+### Where the proofs stop
+What these promises say about signatures, generations and reports holds whatever the sites reply. What
+they say about the sites' bytes and writes, including the bound on traffic, is proved for simulated
+sites that hold any bytes at any generations. That proof assumes that nothing changes at the sites
+during the audit, that its blocks are their sectors, and that just the sites that are down are absent.
+At a real site, it's up to your reader to give the right bytes and generation.
+
+The proofs are about calls that return, so they only rule out a panic where they say so. They don't
+say that damage changes a signature, that a lost write changes a wider range's generation, or that a
+garbled reply fails its seal, since each is only very likely. They take the field's multiplication as
+the code defines it.
+
+### Only tested
+- Damage is found, and a lost write's block does get listed. The tests compare whole audits with a
+  model that hauls every byte.
+- An audit of a range lists all that an audit of the whole shard does in those blocks, and no more. A
+  signature that missed the damage in one of them would make them differ.
+- The whole shard as the range gives the same messages and report as no range.
+- A lost write gets nobody blamed when the audit's blocks aren't the sites' sectors.
+- Writes that land during an audit raise no alarm, and make no range unsteady.
+- The report is right about the bytes when they're misread, damaged or overwritten between rounds, or
+  when a site is dropped partway. It's compared with the model after every round.
+- The test for an irreducible polynomial is right, drawing one ends, and different seeds draw different
+  ones.
+- The field and the Cauchy codes are the usual ones, and tell apart as many damaged sites as this page
+  says.
+- A reply that's garbled, from another site or to another request is refused. A late reply to an
+  identical request is accepted, so never reuse a seed, even to check the same block again.
+- An audit takes few rounds.
+- The simulation writes, pauses, loses writes and holds them for a site that's down as this page says.
+- The loop above that retries a round ends, and drops nobody for a round that no site answered.
+- The check after a repair works as shown.
+- A program that imports the package can be released. The scripts in test/ run and release the examples
+  above, and slow/release_each_call.sh tries every public call.
+
+### Checked as it runs
+Each reply has a seal, a CRC-32C that ties it to its site and request, and the auditor checks it. A
+site checks that it signed exactly as many bytes as it was asked for, with this audit's polynomial.
+
+### The rest of what's proved
+**These hold of any report,** from `audit` or from an `Auditor` at any point, for any code and whatever
+the sites reply. The claims are in parityaudit.stet and search.stet.
 - Each range is judged by the signatures and generations that the present sites sent for that range,
-  and by all of the remaining equations, as they stood in that round. That goes for any code.
-- Signatures that come with different generations are never compared.
+  and by all of the remaining equations, as they stood in that round.
 - A block only gets a finding once the audit has asked for it alone. Then:
   - If its generations differ, it's in `mixed_generations`, with the one that each present site gave.
   - If they match and a remaining equation fails, it's in `repairs` when there's just one present site
     whose signature could be changed to satisfy them all, and otherwise it's in `inconsistent`.
 - Leaving `unsteady` aside, each block that you asked to audit is either listed once, or in a range
   whose generations matched and whose signatures satisfied every remaining equation.
+- Every range that disagreed has something listed within it, or is listed itself. A range is only
+  `unsteady` if it disagreed and nothing else is listed within it. It has the site that the equations
+  singled out in that read, or none if they singled out none.
 - `skipped` has just the blocks outside your range, and they're in no other list.
-- No request asks for a byte outside your range, and the first asks for it in one piece. A range is
-  refused just when it goes past the last block, and then nothing is sent.
-- Every range that disagreed has something listed within it, or is listed itself. So an audit that
-  saw a disagreement answers false to `is_clean()`, `rest_agree()` and their `_in_range` forms.
-- A range is only `unsteady` if it disagreed and nothing else is listed within it. It has the site
-  that the equations singled out in that read, or none if they singled out none.
 - `absent` has just the sites that you named or dropped, and `unchecked` has just the present sites
   that are in no remaining equation. A site that was once unchecked stays in one list or the other.
 - `is_clean()` is true just when every list is empty, and `rest_agree()` just when all but `absent`
-  are. So an audit that left a site out or skipped a block is never clean. `is_clean_in_range()` and
-  `rest_agree_in_range()` are the same, but ignore `skipped`. The lists are in order.
-- Leaving sites out is refused just when one doesn't exist, no equation would remain, or it's a drop
-  after the audit has finished. A refused drop changes nothing, and any other only changes who's
-  absent and which equations remain.
-- Every request has the challenge that your seed draws.
+  are. Their `_in_range` forms are the same, but ignore `skipped`.
+- The lists are in order, and `audit` leaves nothing `unfinished`.
+
+**These hold of the auditor's messages and refusals.** The claims are in parityaudit.stet.
+- No request asks for a byte outside your range, and the first asks for it in one piece. A range is
+  refused just when it goes past the last block, and then nothing is sent.
+- Every request has the polynomial that your seed draws.
 - A round is accepted just when there's one reply for each site, which is empty if the site is absent,
   and otherwise has the right size and seal. A refused one changes nothing but the counts of traffic,
   and `BadReply` gives a place in the list where a reply was bad, missing or extra. After the last
   round, any replies are refused, naming site 0, and nothing changes at all.
-- `receive` never panics, short of 2^63 bytes of traffic or 2^48 ranges that disagree.
 - `bytes_exchanged` counts each round's request once for each present site, and all of its replies.
   An accepted round costs a present site 13 bytes, and 32 for each range.
-- The rounds of `audit` come to an end if your link's calls do, and it leaves nothing `unfinished`.
+- Leaving sites out is refused just when one doesn't exist, no equation would remain, or it's a drop
+  after the audit has finished. A refused drop changes nothing, and any other only changes who's
+  absent and which equations remain.
 
-**Proved of a site** (responder.stet and signer.stet):
+**These hold of a site.** The claims are in responder.stet and signer.stet.
 - `Signer.add`, vector code included, gives the plain long division's signature of all that was
   added, however it was cut into chunks.
 - For each span, a reply has that signature of the bytes that your reader added, and the generation
-  that it returned. That those are the right bytes and generation is up to your reader.
+  that it returned.
 
-**Proved from the bytes to the report,** for an audit of any range, of simulated sites that hold any
-bytes at any generations (`audit_of` in proved.stet). These assume that nothing changes at the sites
-during the audit, that its blocks are their sectors, and that just the sites that are down are absent:
-- If the present sites agree in the range and have the same generations there, nothing is listed in it,
-  whatever the absent ones and the skipped blocks hold. With nobody absent, the range is clean, and so
-  is the report if no block was skipped.
+**These hold from the simulated sites' bytes to the report,** for an audit of any range, with the
+assumptions under "Where the proofs stop". The claims are in proved.stet.
+- Present sites that agree in the range, at the same generations, get nothing listed, whatever the
+  absent ones and the skipped blocks hold. With nobody absent, the range is clean, and so is the report
+  if no block was skipped.
+- The shards that `parity_of` writes are ones that agree, and so are any of them that are present.
 - A block is only listed for repair, or as inconsistent, if every present site has it at one
-  generation and its bytes really fail a remaining equation. So a late or lost write gets no site
-  blamed, as long as it leaves the block's generations different.
-- A range is only unsteady if some of its bytes really disagree.
+  generation and its bytes really fail a remaining equation. A range is only unsteady if some of its
+  bytes really disagree.
 - A block that's listed at mixed generations really is, and comes with the sites' true ones.
-- If just one site is damaged in a block, no other is blamed for it. If several are, a healthy site
-  can be, as "The report" and "Leaving a site out" say.
 - A block that's neither listed nor skipped is in a range where the signatures of the bytes satisfy
   every remaining equation.
 - If two audits of unchanged sites have the same seed, and both find something in a block, it's the
   same finding, whatever their ranges.
-- An audit exchanges at most 45 + 90 × d × ⌈log2 n⌉ bytes for each site in the code, where d of the n
-  blocks in its range disagree or are at mixed generations.
-- The shards that `parity_of` writes are ones that agree, and so are any of them that are present.
 
-**Where the proofs stop.** They're about calls that return, so they only rule out a panic where they
-say so. They don't say that damage changes a signature, that a lost write changes a wider range's
-generation, or that a garbled reply fails its seal, since each is only very likely. They take the
-field's multiplication as the code defines it.
-
-**Only tested:**
-- That damage is found, and that a lost write's block does get listed. Whole audits are compared
-  with a model that hauls every byte.
-- That an audit of a range lists all that an audit of the whole shard does in those blocks, and no
-  more. A signature that missed the damage in one of them would make them differ.
-- That the whole shard as the range gives the same messages and report as no range.
-- That a lost write gets nobody blamed when the audit's blocks aren't the sites' sectors.
-- That writes which land during an audit raise no alarm, and make no range unsteady.
-- That the report is right about the bytes when they're misread, damaged or overwritten between
-  rounds, or when a site is dropped partway. It's compared with the model after every round.
-- That the test for an irreducible challenge is right, that drawing one ends, and that different
-  seeds draw different ones.
-- That the field and the Cauchy codes are the usual ones, and how many damaged sites they tell apart.
-- That a reply which is garbled, from another site or to another request is refused. A late reply to
-  an identical request is accepted, so never reuse a seed, even to check the same block again.
-- That an audit takes few rounds, and how the simulation writes, pauses, loses writes and holds them
-  for a site that's down.
-- The loop above that retries a round, including that it ends, and drops nobody for a round that no
-  site answered.
-- The check of a repair.
-- That a program which imports the package can be released. The scripts in test/ release the examples
-  above, and slow/release_each_call.sh tries every public call.
-
-**Checked at run time:** each reply's CRC-32C, which ties it to its site and request, and that a site
-signed exactly as many bytes as it was asked for, under this audit's challenge.
+**This holds of the verdict on any one range, without those assumptions.** If the present sites signed
+bytes from a set of shards that agrees, the range doesn't disagree. If all but one of them did, no
+other site is blamed.
