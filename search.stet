@@ -75,12 +75,8 @@ pub fn Search.judge_batch(
   for index, blocks in batch {
     invariant @in_hand == batch[index..]
     invariant evidence.add_round(old @judgments, @judgments, batch[..index], replies)
-    invariant evidence.lack_only_the_absent(@judgments, remaining.is_absent)
 
     gather(edit stamps, stamps_by_site, index)
-    proof gathered_stamps_are_the_replies(
-      replies, remaining.is_absent, batch.size, stamps_by_site, index, stamps,
-    )
     @record(blocks, verdict.judge(remaining, stamps), stamps)
   }
 }
@@ -93,7 +89,6 @@ fn Search.take_batch(edit self) -> List<Blocks> {
   batch = copy @batch()
   @pending.truncate(@pending.size - batch.size)
   @in_hand = proof_only(batch)
-  prove @pending + @in_hand == old @pending + old @in_hand
   batch
 }
 
@@ -103,11 +98,7 @@ fn gather(edit stamps: List<Stamp?>, stamps_by_site: [List<Stamp>], index: Size)
   claim stamps.size == stamps_by_site.size
   claim every site, of_site in stamps_by_site { stamps[site] == of_site.get(index) }
 
-  for site, of_site in stamps_by_site {
-    invariant every earlier in 0..site { stamps[earlier] == stamps_by_site[earlier].get(index) }
-
-    stamps[site] = of_site.get(index)
-  }
+  for site, of_site in stamps_by_site { stamps[site] = of_site.get(index) }
 }
 
 // A verdict on several blocks is never a finding, since different sites may be at fault in
@@ -133,7 +124,6 @@ fn Search.record(edit self, blocks: Blocks, judged: Verdict, stamps: [Stamp?]) {
       or (judged == :culprit(repair.site) and blocks.first == repair.block == blocks.end - 1)
   }
 
-  proof the_next_range_stands_apart(self)
   @unexplained.record(blocks, judged)
   if blocks.count() == 1 {
     @findings.record(blocks.first, judged, stamps)

@@ -86,10 +86,6 @@ pub proof fn tracking_gives_the_unsteady(
 
   claim shows_disagreements(taken, judgments, code)
   claim justify_the_unsteady(judgments, taken)
-
-  prove every blocks: Blocks {
-    taken.findings().has_any_in(blocks) == found.has_any_in(blocks)
-  }
 }
 
 pub proof fn a_round_judges_every_disagreement(

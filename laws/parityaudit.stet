@@ -31,8 +31,6 @@ proof fn a_good_round_is_counted(is_absent: [Bool], spans: Int, exchange: Exchan
   claim exchange.bytes()
     == is_absent.count(absent => not absent) * exchange.request_size
       + exchange.replies.sum(reply => reply.size)
-
-  wire.good_replies_add_up(is_absent, spans, exchange.replies)
 }
 
 // A round adds no more to the traffic than its ranges would in a round each.

@@ -2,21 +2,6 @@
 
 part of search
 
-proof fn gathered_stamps_are_the_replies(
-  replies: [List<u8>],
-  is_absent: [Bool],
-  count: Int,
-  stamps_by_site: [List<Stamp>],
-  index: Int,
-  stamps: [Stamp?],
-) {
-  require wire.are_stamps_in(replies, is_absent, count, stamps_by_site), 0 <= index < count
-  require stamps.size == stamps_by_site.size
-  require every site, of_site in stamps_by_site { stamps[site] == of_site.get(index) }
-  claim verdict.absence_from_stamps(stamps) == is_absent
-  claim evidence.are_read_from(stamps, replies, index)
-}
-
 proof fn the_next_range_stands_apart(search: Search) {
   require search.in_hand.size > 0
 
@@ -43,19 +28,13 @@ proof fn the_next_range_stands_apart(search: Search) {
     }
   }
 
+  // A block in any of the three lists is already accounted for.
   prove every repair in search.findings.repairs { not next.has(repair.block) } by {
     prove evidence.times_accounted_for(repair.block, search.findings, others, search.judgments) >= 1
   }
 
-  prove every block in search.findings.inconsistent { not next.has(block) } by {
-    prove evidence.times_accounted_for(block, search.findings, others, search.judgments) >= 1
-  }
-
-  prove every mixed in search.findings.mixed_generations { not next.has(mixed.block) } by {
-    prove evidence.times_accounted_for(mixed.block, search.findings, others, search.judgments) >= 1
-  }
-
-  prove search.scope.has(next.first) and search.scope.has(next.end - 1)
+  prove every block in search.findings.inconsistent { not next.has(block) }
+  prove every mixed in search.findings.mixed_generations { not next.has(mixed.block) }
 }
 
 proof fn the_next_range_counts_once(search: Search, block: Size) {
@@ -65,10 +44,6 @@ proof fn the_next_range_counts_once(search: Search, block: Size) {
   claim evidence.times_accounted_for(block, search.findings, others, search.judgments)
       + (if search.in_hand[0].has(block) { 1 } else { 0 })
     == if search.scope.has(block) { 1 } else { 0 }
-
-  prove search.in_hand.count(blocks => blocks.has(block))
-    == search.in_hand[1..].count(blocks => blocks.has(block))
-      + if search.in_hand[0].has(block) { 1 } else { 0 }
 }
 
 // The last three parameters are the search's fields once the judgment has been recorded.
@@ -94,7 +69,6 @@ proof fn recording_keeps_the_claims(
   claim traffic.come_from_halving(judgments, pending + waiting, before.scope.count())
 
   the_next_range_stands_apart(before)
-  prove before.pending + before.in_hand == before.pending + [judgment.blocks] + waiting
   evidence.recording_keeps_the_findings(before.findings, found, before.judgments, judgment)
   prove every block: Size {
     evidence.times_accounted_for(block, found, pending + waiting, judgments)
@@ -140,8 +114,6 @@ pub proof fn a_report_keeps_the_claims(search: Search, taken: Report) {
 
   claim evidence.shows_disagreements(taken, search.judgments, search.code)
   claim evidence.justify_the_unsteady(search.judgments, taken)
-
-  prove search.pending + search.in_hand == search.pending
 
   evidence.tracking_gives_the_unsteady(
     search.unexplained, search.findings, search.pending, taken, search.judgments, search.code,
